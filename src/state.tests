@@ -1,0 +1,26 @@
+// These tests break each rule in `State.rules` on purpose. The routes never do, so nothing else
+// would notice if a rule were weakened or removed.
+
+// Returns the name or the message of the rule that refuses this edit, or none if it's allowed.
+fn refusal(before: State, user_id: Str, make_edit: fn(edit State)) -> Text? {
+  var after = copy before, tx = saved_state.fake_tx(user_id, Moment.epoch())
+  make_edit(edit after)
+  saved_state.run_rules(before, after, edit tx)
+  tx.broken_rule.map(broken => "{broken.text()}")
+}
+
+fn add_game(edit state: State, id: Str) { state.games.put(id, Game { title: "Bay", host: "ann" }) }
+
+test "a game's host is the member who made it" {
+  expect refusal(State {}, "ann", state => add_game(edit state, "g")) is none
+  expect refusal(State {}, "bo", state => add_game(edit state, "g"))
+    == "a game's host is the member who made it"
+}
+
+test "a member hosts at most 1,000 games" {
+  var full = State {}
+  for i in 0..999 { add_game(edit full, "{i}") }
+  expect refusal(full, "ann", state => add_game(edit state, "last")) is none
+  add_game(edit full, "last")
+  expect refusal(full, "ann", state => add_game(edit state, "extra")) == "You host too many games."
+}
