@@ -25,6 +25,16 @@ test "a game is made once for each idempotency key, even across a crash" with sc
   })
 }
 
+test "anyone can read the chart" with scenarios {
+  with_server(() => {
+    chart = anonymous().get("/bay")
+    expect chart.int_at("beds.size") == 6
+    expect chart.text_at("beds.0.bed") == "outer_bank"
+    expect chart.int_at("beds.0.westerly_drift_percent.gull_ledge") == 25
+    expect chart.int_at("ages.4.shell_mm") == 102
+  })
+}
+
 // One customer of the generated tests below, which find each route by themselves.
 fn set_up_customer(name: Str) -> Customer {
   (host, spare) = (sign_up(name), log_in(name))
