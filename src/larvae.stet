@@ -31,7 +31,7 @@ pub fn weather(seed: u64, year: Int) -> Weather {
 // For each unit of area: the most spat that settle in an ordinary year, and the kilograms of
 // parents whose larvae would fill half of that room.
 const spat_per_area = 10_000
-const half_filling_kg = 60
+const half_filling_kg = 25
 
 fn spawning_kg(counts: ByAge<Count>) -> Int {
   var grams = 0

@@ -9,8 +9,8 @@ fn ordinary(wind: Wind) -> Weather { Weather { wind, luck: List.filled(bed_count
 
 test "larvae settle downstream, and the wind decides which way that is" {
   parents = lone_group(:gull_ledge, 5, 400_000)
-  expect settle(parents, ordinary(:westerly), 1) == [0, 124_000, 247_500, 104_500, 196_700, 118_650]
-  expect settle(parents, ordinary(:easterly), 1) == [304_500, 160_800, 77_000, 0, 0, 0]
+  expect settle(parents, ordinary(:westerly), 1) == [0, 207_600, 364_100, 158_250, 264_250, 193_200]
+  expect settle(parents, ordinary(:easterly), 1) == [454_300, 247_200, 154_550, 0, 0, 0]
 }
 
 test "nothing settles without grown parents" {
