@@ -1,20 +1,108 @@
-// Setting up a game.
+// Setting up a game, joining it, and seeing how it stands.
 import codec
+import error
 import json { Json }
 import server/http { Created, Reply, Request, Response, SignedIn }
+import server/saved_state { Tx }
 import server/verbs { Verbs }
-import ./state { database, Game, Name }
+import ./access { Viewer }
+import ./dredging { max_skippers }
+import ./state { database, Codes, Game, Name, Role, Seat, State }
 
-pub fn add_routes(edit router: http.Router<Text>) { router.write("POST /games", create) }
+pub fn add_routes(edit router: http.Router<Text>) {
+  router.write("POST /games", create)
+  router.read("GET /games", list)
+  router.read("GET /games/:id", show)
+  router.write("POST /seats", join)
+}
 
-data GameView is Json { id: Text, title: Text }
+data Player is Json { name: Text, role: Role, is_host: Bool }
 
-data NewGame is Json { title: Name }
+data GameView is Json {
+  id: Text,
+  title: Text,
+  your_role: Role,
+  players: List<Player>,
+  codes: Codes?,
+}
+
+fn view(state: State, viewer: Viewer) -> GameView {
+  game = viewer.game
+  var players = state.seats_in(viewer.game_id).map(((member, seat)) => Player {
+    name: seat.name,
+    role: seat.role,
+    is_host: member == game.host,
+  })
+
+  players.sort_by(player => player.name[..])
+  GameView {
+    id: viewer.game_id,
+    title: game.title,
+    your_role: viewer.seat.role,
+    players,
+    codes: viewer.codes(),
+  }
+}
+
+fn show(caller: SignedIn<Text>, request: Request, id: Str) -> GameView {
+  database.read(request, state => view(state, access.viewer_for(state, caller, id)))
+}
+
+data GameSummary is Json { id: Text, title: Text, your_role: Role }
+data GameList is Json { games: List<GameSummary>, next: Text? }
+
+type PageSize = Int where 1 <= it <= 200
+data Wanted is http.Query { from: Text = "", limit: PageSize = 50 }
+
+// The caller's games, with the last that they joined first.
+fn list(caller: SignedIn<Text>, request: Request, wanted: Wanted) -> GameList {
+  database.read(request, state => {
+    seats = state.seats.all_by(it => it.joined).under(caller.id).reversed()
+    page = seats.page(wanted.from, wanted.limit, ((id, _), seat) => {
+      game = state.games.get(id) else panic("a seat's game exists")
+      GameSummary { id, title: game.title, your_role: seat.role }
+    })
+
+    GameList { games: page.items, next: page.next }
+  })
+}
+
+fn unguessable() -> Text { codec.hex(Random.bytes(12)) }
+
+// `role` is the host's own.
+data NewGame is Json { title: Name, role: Role = :skipper }
 
 fn create(caller: SignedIn<Text>, request: Request, new: NewGame) -> Response {
   database.write(request, caller, (state, tx) => {
-    id = codec.hex(Random.bytes(12))
-    state.games.insert(id, Game { title: new.title, host: tx.user_id })
-    Created(GameView { id, title: new.title }).respond()
+    id = unguessable()
+    codes = Codes { skipper: unguessable(), scientist: unguessable() }
+    state.games.insert(id, Game { title: new.title, host: tx.user_id, codes })
+    take_seat(edit state, tx, id, new.role)
+    Created(view(state, access.writer_for(state, tx, id))).respond()
   })
+}
+
+data Invitation is Json { code: Text }
+
+fn join(caller: SignedIn<Text>, request: Request, invitation: Invitation) -> Response {
+  database.write(request, caller, (state, tx) => {
+    (id, game) = error.found(state.games.find(it => it.code, invitation.code))
+    role: Role = if invitation.code == game.codes.scientist { :scientist } else { :skipper }
+    if state.seats.has((id, tx.user_id)) {
+      fail error.conflict("You're already in this game.", code: "already_seated")
+    }
+
+    places = if role is :skipper { max_skippers } else { 1 }
+    if state.members_with(id, role).size >= places {
+      fail error.conflict("This game has no room for another in that role.", code: "role_full")
+    }
+
+    take_seat(edit state, tx, id, role)
+    Created(view(state, access.writer_for(state, tx, id))).respond()
+  })
+}
+
+fn take_seat(edit state: State, tx: Tx, game_id: Str, role: Role) {
+  member = tx.members.get(tx.user_id) else panic("a signed-in caller is a member")
+  state.seats.insert((game_id, tx.user_id), Seat { name: member.name, role, joined: tx.now })
 }

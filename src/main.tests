@@ -1,7 +1,9 @@
 // These tests run the real server on a simulated network, disk and clock.
+import json
+import tasks
 import server/access_test { Customer }
 import server/request_search
-import server/scenarios { TestClient, anonymous, as_user, kill, start }
+import server/scenarios { Reply, TestClient, anonymous, as_user, kill, start, wait }
 
 fn with_server(scenario: fn()) { scenarios.run(main, scenario) }
 
@@ -12,6 +14,21 @@ fn sign_up(name: Str) -> TestClient {
 fn log_in(name: Str) -> TestClient {
   as_user(name)
     .with_login(anonymous().post("/login", "name={name}&password={name}+password", :form))
+}
+
+fn join(client: TestClient, code: Str) -> Reply {
+  client.post("/seats", json.object().put("code", code).finish())
+}
+
+// Ann hosts a game, whose path is `game`. She and Bo are its skippers, and Sue is its scientist.
+data Party { ann: TestClient, bo: TestClient, sue: TestClient, game: Text }
+
+fn gather(settings: Str = `{"title":"Spring"}`) -> Party {
+  (ann, bo, sue) = (sign_up("ann"), sign_up("bo"), sign_up("sue"))
+  made = ann.post("/games", settings)
+  expect join(bo, made.text_at("codes.skipper")).status() == 201
+  expect join(sue, made.text_at("codes.scientist")).status() == 201
+  Party { ann, bo, sue, game: "/games/{made.text_at("id")}" }
 }
 
 test "a game is made once for each idempotency key, even across a crash" with scenarios {
@@ -35,15 +52,62 @@ test "anyone can read the chart" with scenarios {
   })
 }
 
+test "a code seats a member in its role, and only the host sees the codes" with scenarios {
+  with_server(() => {
+    Party { ann, bo, sue, game } = gather()
+    expect bo.get(game).text_at("your_role") == "skipper"
+    expect sue.get(game).text_at("your_role") == "scientist"
+    expect bo.get(game).text_at("players.2.name") == "sue"
+    expect not bo.get(game).contains("codes")
+
+    cy = sign_up("cy")
+    expect cy.get(game).status() == 404
+    expect join(cy, each("", "guess", "x".repeat(40_000))).status() == 404
+    expect join(cy, ann.get(game).text_at("codes.scientist")).contains("role_full")
+    expect join(sue, ann.get(game).text_at("codes.skipper")).contains("already_seated")
+  })
+}
+
+test "when two members ask for the scientist's seat, one gets it" with scenarios {
+  with_server(() => {
+    code = sign_up("ann").post("/games", `{"title":"Spring"}`).text_at("codes.scientist")
+    rivals = [sign_up("bo"), sign_up("cy")]
+    statuses = simulate(only: [], () => tasks.map_index(2, i => join(rivals[i], code).status()))
+    expect statuses.sorted() == [201, 409]
+  })
+}
+
+test "a member's games are listed in pages, newest first" with scenarios {
+  with_server(() => {
+    Party { bo, .. } = gather()
+    wait(1s)
+    _ = bo.post("/games", `{"title":"Fall","role":"observer"}`)
+    first = bo.get("/games?limit=1")
+    expect first.text_at("games.0.title") == "Fall"
+      and first.text_at("games.0.your_role") == "observer"
+    expect bo.get("/games?from={first.text_at("next")}").text_at("games.0.title") == "Spring"
+  })
+}
+
 // One customer of the generated tests below, which find each route by themselves.
 fn set_up_customer(name: Str) -> Customer {
   (host, spare) = (sign_up(name), log_in(name))
-  Customer { people: [host], leavers: [(spare, spare.new_request("POST", "/logout", ""))] }
+  made = host.post("/games", json.object().put("title", "{name}'s bay").finish())
+  (skipper, scientist) = (sign_up("{name}-skipper"), sign_up("{name}-scientist"))
+  _ = join(skipper, made.text_at("codes.skipper"))
+  _ = join(scientist, made.text_at("codes.scientist"))
+  Customer {
+    people: [host, skipper, scientist],
+    leavers: [(spare, spare.new_request("POST", "/logout", ""))],
+  }
 }
 
 test "each route keeps games apart" with scenarios {
   set_time_limit(5m)
-  access_test.run(with_server, set_up_customer)
+  access_test.run(with_server, set_up_customer, [
+    :shared("/bay"),
+    :shared_input("POST /seats", "code"),  // A code works for whoever the host gives it to.
+  ])
 }
 
 test "no sequence of requests breaks a rule" (seed: request_search.Seed) with scenarios {

@@ -1,20 +1,55 @@
 // The stored data, and the rules that every change to it has to pass.
+import json { Json }
 import server/saved_state { Tx }
 import server/store
 
 pub type Name = Text
   where 1 <= it.char_count() <= 80 and not it.is_blank(), "must have 1 to 80 characters"
 
-pub data Game { title: Name, host: Text }
+// Whoever has a code can join the game in that role.
+pub data Codes is Json { skipper: Text, scientist: Text }
 
-pub data GameIndexes { host: store.Index<Text> }
+pub data Game { title: Name, host: Text, codes: Codes }
+
+pub data GameIndexes { host: store.Index<Text>, code: store.Index<Text> }
 
 pub GameIndexes is store.Indexes<Text, Game> {
-  fn add_keys(edit self, _id: Text, game: Game) { @host.add(game.host) }
+  fn add_keys(edit self, _id: Text, game: Game) {
+    @host.add(game.host)
+    @code.add_unique(game.codes.skipper)
+    @code.add_unique(game.codes.scientist)
+  }
 }
 
-pub type State { pub games: store.Table<Text, Game, store.InMemory, GameIndexes> = store.Table() }
+// Only a host can be an observer, who runs the game without playing.
+pub type Role = skipper | scientist | observer
+pub Role is Json
+
+pub data Seat { name: Text, role: Role, joined: Moment }
+
+pub data SeatIndexes { joined: store.Index<(Text, Moment)> }
+
+pub SeatIndexes is store.Indexes<(Text, Text), Seat> {
+  fn add_keys(edit self, key: (Text, Text), seat: Seat) { @joined.add((key.1, seat.joined)) }
+}
+
+pub type State {
+  pub games: store.Table<Text, Game, store.InMemory, GameIndexes> = store.Table(),
+
+  // By game and member.
+  pub seats: store.Table<(Text, Text), Seat, store.InMemory, SeatIndexes> = store.Table(),
+}
+
 pub State is store.Tables
+
+// Returns each member's id and seat.
+pub fn State.seats_in(self, game_id: Str) -> List<(Text, Seat)> {
+  @seats.all().under(game_id).to_list().map((((_, member), seat)) => (member, seat))
+}
+
+pub fn State.members_with(self, game_id: Str, role: Role) -> List<Text> {
+  @seats_in(game_id).filter(((_, seat)) => seat.role == role).map(((member, _)) => member)
+}
 
 pub const database = saved_state.Database<State>.new()
 
@@ -24,10 +59,16 @@ pub State is saved_state.Stored {
   keeps_members = true
 
   fn rules(before: State, after: State, edit tx: Tx) {
-    State { games } = after  // A new table won't compile until it's listed here.
+    State { games, seats } = after  // A new table won't compile until it's listed here.
 
     own_games = games.all_new_values(before.games, game => game.host, host => host == tx.user_id)
     tx.guard_rule("a game's host is the member who made it", own_games)
+
+    own_seats = seats.all_changes(before.seats, ((_, member), was, now) => {
+      member == tx.user_id and now is some(seat) and (was?.role else seat.role) == seat.role
+    })
+
+    tx.guard_rule("a member takes their own seat, and keeps its role", own_seats)
 
     within_quota = games.count_by(it => it.host, tx.user_id) <= max_games_hosted
     tx.guard_rule(

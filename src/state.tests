@@ -9,7 +9,23 @@ fn refusal(before: State, user_id: Str, make_edit: fn(edit State)) -> Text? {
   tx.broken_rule.map(broken => "{broken.text()}")
 }
 
-fn add_game(edit state: State, id: Str) { state.games.put(id, Game { title: "Bay", host: "ann" }) }
+fn add_game(edit state: State, id: Str) {
+  codes = Codes { skipper: "{id} skipper", scientist: "{id} scientist" }
+  state.games.put(id, Game { title: "Bay", host: "ann", codes })
+}
+
+fn seat(edit state: State, member: Str, role: Role) {
+  state.seats.put(("g", member), Seat { name: member, role, joined: Moment.epoch() })
+}
+
+// Ann hosts the game "g". She and Bo are its skippers, and Sue is its scientist.
+fn gathered() -> State {
+  var state = State {}
+  add_game(edit state, "g")
+  for skipper in ["ann", "bo"] { seat(edit state, skipper, :skipper) }
+  seat(edit state, "sue", :scientist)
+  state
+}
 
 test "a game's host is the member who made it" {
   expect refusal(State {}, "ann", state => add_game(edit state, "g")) is none
@@ -23,4 +39,12 @@ test "a member hosts at most 1,000 games" {
   expect refusal(full, "ann", state => add_game(edit state, "last")) is none
   add_game(edit full, "last")
   expect refusal(full, "ann", state => add_game(edit state, "extra")) == "You host too many games."
+}
+
+test "a member takes their own seat, and keeps its role" {
+  rule = "a member takes their own seat, and keeps its role"
+  expect refusal(gathered(), "cy", state => seat(edit state, "cy", :skipper)) is none
+  expect refusal(gathered(), "ann", state => seat(edit state, "cy", :skipper)) == rule
+  expect refusal(gathered(), "bo", state => seat(edit state, "bo", :scientist)) == rule
+  expect refusal(gathered(), "bo", state => state.seats.remove(("g", "bo"))) == rule
 }
