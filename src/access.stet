@@ -2,31 +2,56 @@
 // themselves.
 import error
 import server/http
+import server/private_rows { Private, Reader }
 import server/saved_state { Tx }
 import ./state { Codes, Game, Seat, State }
 
 // Someone who has a seat in a game.
-pub check Viewer { pub game_id: Text, pub game: Game, pub member: Text, pub seat: Seat }
+pub check Viewer { pub game_id: Text, pub game: Game, pub seat: Seat, reader: Reader }
 
 // A game that the member isn't in gets 404, as if it didn't exist.
-fn seated(state: State, member: Str, game_id: Str) -> Viewer {
-  seat = error.found(state.seats.get((game_id, member)))
+fn seated(state: State, take reader: Reader, game_id: Str) -> Viewer {
+  seat = error.found(state.seats.get((game_id, reader.owner)))
   game = state.games.get(game_id) else panic("a seat's game exists")
-  Viewer { game_id, game, member, seat }
+  Viewer { game_id, game, seat, reader }
 }
 
 pub fn viewer_for(state: State, caller: http.SignedIn<Text>, game_id: Str) -> Viewer {
-  seated(state, caller.id, game_id)
+  claim if succeeds { result.reader.owner == caller.id }
+
+  seated(state, private_rows.read_as(caller.id), game_id)
 }
 
 // The same, for the member that a change is made for.
 pub fn writer_for(state: State, tx: Tx, game_id: Str) -> Viewer {
-  seated(state, tx.user_id, game_id)
+  claim if succeeds { result.reader.owner == tx.user_id }
+
+  seated(state, private_rows.read_as(tx.user_id), game_id)
 }
 
-pub fn Viewer.is_host(self) -> Bool { @game.host == @member }
+pub type Action = run_game | fish
+
+pub fn Viewer.permit(self, action: Action) {
+  is_allowed = match action {
+    :run_game => @is_host()
+    :fish => @seat.role is :skipper
+  }
+
+  if not is_allowed {
+    fail error.forbidden("That isn't your part in this game.", code: "not_your_role")
+  }
+}
+
+fn Viewer.is_host(self) -> Bool { @game.host == @reader.owner }
 
 // The host decides who gets to join, and in which role.
 pub fn Viewer.codes(self) -> Codes? {
   if @is_host() { @game.codes } else { none }
+}
+
+// The key of one of the viewer's own rows in this game.
+pub fn Viewer.key(self, number: Int) -> (Text, Text, Int) { (@game_id, @reader.owner, number) }
+
+pub fn Viewer.own<T: Copy>(self, stored: Private<T>) -> T {
+  stored.read(@reader) else panic("a row belongs to the member in its key")
 }

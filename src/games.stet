@@ -6,8 +6,9 @@ import server/http { Created, Reply, Request, Response, SignedIn }
 import server/saved_state { Tx }
 import server/verbs { Verbs }
 import ./access { Viewer }
+import ./bay { Bed }
 import ./dredging { max_skippers }
-import ./state { database, Codes, Game, Name, Role, Seat, State }
+import ./state { database, Codes, Game, Name, Role, Seat, State, Terms }
 
 pub fn add_routes(edit router: http.Router<Text>) {
   router.write("POST /games", create)
@@ -22,8 +23,20 @@ data GameView is Json {
   id: Text,
   title: Text,
   your_role: Role,
+  terms: Terms,
+  status: Text,
+  year: Int?,
+  closed_beds: List<Bed>,
   players: List<Player>,
   codes: Codes?,
+}
+
+fn status_of(game: Game) -> Text {
+  match game.phase {
+    :gathering => "gathering"
+    :fishing(_) => "fishing"
+    :finished => "finished"
+  }
 }
 
 fn view(state: State, viewer: Viewer) -> GameView {
@@ -39,6 +52,10 @@ fn view(state: State, viewer: Viewer) -> GameView {
     id: viewer.game_id,
     title: game.title,
     your_role: viewer.seat.role,
+    terms: game.terms,
+    status: status_of(game),
+    year: if game.phase is :fishing(year) { year } else { none },
+    closed_beds: game.closed.keys(),
     players,
     codes: viewer.codes(),
   }
@@ -48,7 +65,7 @@ fn show(caller: SignedIn<Text>, request: Request, id: Str) -> GameView {
   database.read(request, state => view(state, access.viewer_for(state, caller, id)))
 }
 
-data GameSummary is Json { id: Text, title: Text, your_role: Role }
+data GameSummary is Json { id: Text, title: Text, your_role: Role, status: Text }
 data GameList is Json { games: List<GameSummary>, next: Text? }
 
 type PageSize = Int where 1 <= it <= 200
@@ -60,7 +77,7 @@ fn list(caller: SignedIn<Text>, request: Request, wanted: Wanted) -> GameList {
     seats = state.seats.all_by(it => it.joined).under(caller.id).reversed()
     page = seats.page(wanted.from, wanted.limit, ((id, _), seat) => {
       game = state.games.get(id) else panic("a seat's game exists")
-      GameSummary { id, title: game.title, your_role: seat.role }
+      GameSummary { id, title: game.title, your_role: seat.role, status: status_of(game) }
     })
 
     GameList { games: page.items, next: page.next }
@@ -70,13 +87,13 @@ fn list(caller: SignedIn<Text>, request: Request, wanted: Wanted) -> GameList {
 fn unguessable() -> Text { codec.hex(Random.bytes(12)) }
 
 // `role` is the host's own.
-data NewGame is Json { title: Name, role: Role = :skipper }
+data NewGame is Json { title: Name, role: Role = :skipper, terms: Terms = Terms {} }
 
 fn create(caller: SignedIn<Text>, request: Request, new: NewGame) -> Response {
   database.write(request, caller, (state, tx) => {
     id = unguessable()
     codes = Codes { skipper: unguessable(), scientist: unguessable() }
-    state.games.insert(id, Game { title: new.title, host: tx.user_id, codes })
+    state.games.insert(id, Game { title: new.title, host: tx.user_id, codes, terms: new.terms })
     take_seat(edit state, tx, id, new.role)
     Created(view(state, access.writer_for(state, tx, id))).respond()
   })
@@ -90,6 +107,10 @@ fn join(caller: SignedIn<Text>, request: Request, invitation: Invitation) -> Res
     role: Role = if invitation.code == game.codes.scientist { :scientist } else { :skipper }
     if state.seats.has((id, tx.user_id)) {
       fail error.conflict("You're already in this game.", code: "already_seated")
+    }
+
+    if game.phase is not :gathering {
+      fail error.conflict("The game has already started.", code: "started")
     }
 
     places = if role is :skipper { max_skippers } else { 1 }

@@ -7,16 +7,25 @@ import server/auth
 import server/config
 import server/http
 import server/members
+import server/private_rows
 import server/saved_state
+import ./access
 import ./accounts
 import ./games
 import ./chart
+import ./orders
+import ./years
 import ./state { database }
+
+// A hidden row can only be read for the member who owns it, by the referee, or by the rules.
+claim never uses private_rows.read_as except [access.viewer_for, access.writer_for]
 
 fn add_routes(edit router: http.Router<Text>) {
   accounts.add_routes(edit router)
   games.add_routes(edit router)
   chart.add_routes(edit router)
+  orders.add_routes(edit router)
+  years.add_routes(edit router)
   router.health("/healthz", () => true)
 }
 

@@ -4,6 +4,7 @@ import tasks
 import server/access_test { Customer }
 import server/request_search
 import server/scenarios { Reply, TestClient, anonymous, as_user, kill, start, wait }
+import server/two_worlds
 
 fn with_server(scenario: fn()) { scenarios.run(main, scenario) }
 
@@ -29,6 +30,17 @@ fn gather(settings: Str = `{"title":"Spring"}`) -> Party {
   expect join(bo, made.text_at("codes.skipper")).status() == 201
   expect join(sue, made.text_at("codes.scientist")).status() == 201
   Party { ann, bo, sue, game: "/games/{made.text_at("id")}" }
+}
+
+fn set_sail(terms: Str = "\{}") -> Party {
+  party = gather(`{"title":"Spring","terms":` + terms + "}")
+  expect party.ann.post("{party.game}/start", "").status() == 204
+  party
+}
+
+fn orders_json(bed: Str, tows: Int, close: [Text] = [], ring_mm: Int = 90) -> Text {
+  tow = json.object().put("bed", bed).put("count", tows).finish()
+  "\{\"ring_mm\":{ring_mm},\"tows\":[{tow}],\"vote_to_close\":{json.encode(close)}}"
 }
 
 test "a game is made once for each idempotency key, even across a crash" with scenarios {
@@ -89,6 +101,59 @@ test "a member's games are listed in pages, newest first" with scenarios {
   })
 }
 
+test "the host starts a game once, and then nobody can join" with scenarios {
+  with_server(() => {
+    Party { ann, bo, game, .. } = gather()
+    expect bo.put("{game}/years/1/orders", orders_json("the_eddy", 10)).contains("wrong_year")
+    expect bo.post("{game}/start", "").status() == 403
+    expect ann.post("{game}/start", "").status() == 204
+    expect bo.get(game).text_at("status") == "fishing" and bo.get(game).int_at("year") == 1
+    expect ann.post("{game}/start", "").status() == 409
+    expect join(sign_up("cy"), ann.get(game).text_at("codes.skipper")).contains("started")
+
+    empty = ann.post("/games", `{"title":"Fall","role":"observer"}`).text_at("id")
+    expect ann.post("/games/{empty}/start", "").contains("no_skippers")
+  })
+}
+
+test "orders have to keep to the game's terms, and the last good ones stand" with scenarios {
+  with_server(() => {
+    Party { ann, bo, sue, game } = set_sail(`{"tow_limit":50,"smallest_ring_mm":90}`)
+    path = "{game}/years/1/orders"
+    expect bo.put(path, orders_json("outer_bank", 1)).status() == 200
+    expect bo.put(path, orders_json("the_eddy", 50, ["south_gut"])).status() == 200
+
+    expect bo.put(path, orders_json("the_eddy", 50, ring_mm: 89)).contains("ring_too_small")
+    expect bo.put(
+      path,
+      `{"ring_mm":90,"tows":[{"bed":"the_eddy","count":50},{"bed":"south_gut","count":1}]}`,
+    ).contains("too_many_tows")
+    expect bo.put(
+      path,
+      `{"ring_mm":90,"tows":[{"bed":"the_eddy","count":1},{"bed":"the_eddy","count":1}]}`,
+    ).contains("bed_repeated")
+    expect bo.put(path, orders_json("the_eddy", -1)).status() == 400
+    expect bo.put(path, orders_json("atlantis", 1)).status() == 400
+    expect bo.put("{game}/years/2/orders", orders_json("the_eddy", 1)).contains("wrong_year")
+    expect sue.put(path, orders_json("the_eddy", 1)).status() == 403
+
+    expect bo.get(path).body == orders_json("the_eddy", 50, ["south_gut"])
+    expect ann.get(path).status() == 404
+  })
+}
+
+test "nobody else can tell what a skipper has ordered, or whether they have" with scenarios {
+  two_worlds.run(with_server, worlds => {
+    Party { ann, bo, sue, game } = set_sail()
+    _ = worlds.secretly(
+      owner: bo,
+      outsiders: [ann, sue, anonymous()],
+      () => bo.put("{game}/years/1/orders", orders_json("the_eddy", 50, ["south_gut"])),
+    )
+    worlds.also_get(["{game}/years/1/orders"])
+  })
+}
+
 // One customer of the generated tests below, which find each route by themselves.
 fn set_up_customer(name: Str) -> Customer {
   (host, spare) = (sign_up(name), log_in(name))
@@ -96,6 +161,12 @@ fn set_up_customer(name: Str) -> Customer {
   (skipper, scientist) = (sign_up("{name}-skipper"), sign_up("{name}-scientist"))
   _ = join(skipper, made.text_at("codes.skipper"))
   _ = join(scientist, made.text_at("codes.scientist"))
+  game = "/games/{made.text_at("id")}"
+  _ = host.post("{game}/start", "")
+  for boat in [host, skipper] {
+    _ = boat.put("{game}/years/1/orders", orders_json("the_eddy", 20, ["south_gut"]))
+  }
+
   Customer {
     people: [host, skipper, scientist],
     leavers: [(spare, spare.new_request("POST", "/logout", ""))],

@@ -1,7 +1,12 @@
 // The stored data, and the rules that every change to it has to pass.
+import error
 import json { Json }
+import server/private_rows { Private }
 import server/saved_state { Tx }
 import server/store
+import ./bay { Bed, RingMm }
+import ./dredging { Tows }
+import ./season { Orders, Sea }
 
 pub type Name = Text
   where 1 <= it.char_count() <= 80 and not it.is_blank(), "must have 1 to 80 characters"
@@ -9,7 +14,28 @@ pub type Name = Text
 // Whoever has a code can join the game in that role.
 pub data Codes is Json { skipper: Text, scientist: Text }
 
-pub data Game { title: Name, host: Text, codes: Codes }
+pub type Year = Int where 1 <= it <= 100
+
+// What the host fixes for the whole game. The tow limit is for each boat in each year.
+pub data Terms is Json { years: Year = 15, tow_limit: Tows = 150, smallest_ring_mm: RingMm = 60 }
+
+pub type Phase = gathering | fishing(Year) | finished
+
+pub data Game {
+  title: Name,
+  host: Text,
+  codes: Codes,
+  terms: Terms = Terms {},
+  phase: Phase = :gathering,
+  closed: Set<Bed> = Set(),  // for the year that's being fished
+}
+
+// A move names the year that it's for, so that a late one can't land in the next.
+pub fn Game.check_is_open(self, year: Year) {
+  if @phase != :fishing(year) {
+    fail error.conflict("That year isn't being fished.", code: "wrong_year")
+  }
+}
 
 pub data GameIndexes { host: store.Index<Text>, code: store.Index<Text> }
 
@@ -38,6 +64,12 @@ pub type State {
 
   // By game and member.
   pub seats: store.Table<(Text, Text), Seat, store.InMemory, SeatIndexes> = store.Table(),
+
+  // By game, which is also the row's owner, so that no member can read it.
+  pub seas: store.Table<Text, Private<Sea>> = store.Table(),
+
+  // By game, skipper and year.
+  pub orders: store.Table<(Text, Text, Int), Private<Orders>> = store.Table(),
 }
 
 pub State is store.Tables
@@ -59,7 +91,8 @@ pub State is saved_state.Stored {
   keeps_members = true
 
   fn rules(before: State, after: State, edit tx: Tx) {
-    State { games, seats } = after  // A new table won't compile until it's listed here.
+    // A new table won't compile until it's listed here.
+    State { games, seats, seas: _, orders } = after
 
     own_games = games.all_new_values(before.games, game => game.host, host => host == tx.user_id)
     tx.guard_rule("a game's host is the member who made it", own_games)
@@ -69,6 +102,15 @@ pub State is saved_state.Stored {
     })
 
     tx.guard_rule("a member takes their own seat, and keeps its role", own_seats)
+
+    own_orders = orders.all_changes(before.orders, ((id, member, year), _, now) => {
+      member == tx.user_id
+        and now?.owner == member
+        and before.games.get(id)?.phase is some(:fishing(open))
+        and open == year
+    })
+
+    tx.guard_rule("only a skipper changes their orders, and only for the open year", own_orders)
 
     within_quota = games.count_by(it => it.host, tx.user_id) <= max_games_hosted
     tx.guard_rule(

@@ -48,3 +48,22 @@ test "a member takes their own seat, and keeps its role" {
   expect refusal(gathered(), "bo", state => seat(edit state, "bo", :scientist)) == rule
   expect refusal(gathered(), "bo", state => state.seats.remove(("g", "bo"))) == rule
 }
+
+fn started() -> State {
+  var state = gathered()
+  state.seas.put("g", Private("g", Sea(1, 2)))
+  _ = state.games.update("g", game => { game.phase = :fishing(1) })
+  state
+}
+
+fn give_orders(edit state: State, skipper: Str, year: Int) {
+  orders = Orders { ring: 90, tows: Map.of_pairs([(Bed.the_eddy, 30)]), close: Set() }
+  state.orders.put(("g", skipper, year), Private(skipper, orders))
+}
+
+test "only a skipper changes their orders, and only for the open year" {
+  rule = "only a skipper changes their orders, and only for the open year"
+  expect refusal(started(), "bo", state => give_orders(edit state, "bo", 1)) is none
+  expect refusal(started(), "ann", state => give_orders(edit state, "bo", 1)) == rule
+  expect refusal(started(), "bo", state => give_orders(edit state, "bo", 2)) == rule
+}

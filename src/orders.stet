@@ -1,0 +1,72 @@
+// A skipper's orders for the year. They can be replaced until the year ends.
+import error
+import json { Json }
+import server/http { Request, Response, SignedIn }
+import server/private_rows { Private }
+import server/verbs { Verbs }
+import ./access
+import ./bay { Bed, RingMm }
+import ./dredging { Tows }
+import ./season { Orders }
+import ./state { database, Game, Year }
+
+pub fn add_routes(edit router: http.Router<Text>) {
+  router.write("PUT /games/:id/years/:year/orders", hand_in)
+  router.read("GET /games/:id/years/:year/orders", show)
+}
+
+data Tow is Json { bed: Bed, count: Tows }
+
+data Form is Json { ring_mm: RingMm, tows: List<Tow> = [], vote_to_close: List<Bed> = [] }
+
+fn Form.orders(self) -> Orders {
+  tows = Map.of(@tows, tow => (tow.bed, tow.count))
+  error.check(tows.size == @tows.size, "A bed is listed twice in tows.", code: "bed_repeated")
+  Orders { ring: @ring_mm, tows, close: Set.of(@vote_to_close) }
+}
+
+fn form_of(orders: Orders) -> Form {
+  Form {
+    ring_mm: orders.ring,
+    tows: orders.tows.map((bed, count) => Tow { bed, count }),
+    vote_to_close: orders.close.keys(),
+  }
+}
+
+fn check_against(game: Game, orders: Orders) {
+  terms = game.terms
+  if orders.ring < terms.smallest_ring_mm {
+    fail error.conflict(
+      "Rings must be at least {terms.smallest_ring_mm} mm.",
+      code: "ring_too_small",
+    )
+  }
+
+  if Bed.all.sum(bed => orders.tows_on(bed)) > terms.tow_limit {
+    fail error.conflict("A boat may make {terms.tow_limit} tows a year.", code: "too_many_tows")
+  }
+
+  if game.closed.any(bed => orders.tows_on(bed) > 0) {
+    fail error.conflict("The fleet has closed one of those beds this year.", code: "bed_closed")
+  }
+}
+
+fn hand_in(caller: SignedIn<Text>, request: Request, id: Str, year: Year, form: Form) -> Response {
+  orders = form.orders()
+  database.write(request, caller, (state, tx) => {
+    viewer = access.writer_for(state, tx, id)
+    viewer.permit(:fish)
+    viewer.game.check_is_open(year)
+    check_against(viewer.game, orders)
+    state.orders.put(viewer.key(year), Private(tx.user_id, orders))
+    http.json_of(200, form_of(orders))
+  })
+}
+
+fn show(caller: SignedIn<Text>, request: Request, id: Str, year: Year) -> Form {
+  database.read(request, state => {
+    viewer = access.viewer_for(state, caller, id)
+    viewer.permit(:fish)
+    form_of(viewer.own(error.found(state.orders.get(viewer.key(year)))))
+  })
+}
