@@ -49,7 +49,10 @@ pub fn Viewer.codes(self) -> Codes? {
   if @is_host() { @game.codes } else { none }
 }
 
-// The key of one of the viewer's own rows in this game.
+// What the keys of the viewer's own rows in this game begin with.
+pub fn Viewer.own_rows(self) -> (Text, Text) { (@game_id, @reader.owner) }
+
+// The key of one of those rows.
 pub fn Viewer.key(self, number: Int) -> (Text, Text, Int) { (@game_id, @reader.owner, number) }
 
 pub fn Viewer.own<T: Copy>(self, stored: Private<T>) -> T {

@@ -21,6 +21,7 @@ pub type Miles = Int where 0 <= it <= 100
 pub type Percent = Int where 0 <= it <= 100
 
 pub type Wind = westerly | easterly
+pub Wind is Json
 
 // The percent of a bed's larvae that reach each bed, in the order of `Bed`. The rest are lost.
 pub table drift(wind: Wind, source: Bed) -> [Percent; bed_count] {

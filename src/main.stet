@@ -15,10 +15,16 @@ import ./games
 import ./chart
 import ./orders
 import ./years
+import ./records
+import ./referee
 import ./state { database }
 
 // A hidden row can only be read for the member who owns it, by the referee, or by the rules.
-claim never uses private_rows.read_as except [access.viewer_for, access.writer_for]
+claim never uses private_rows.read_as except [
+  access.viewer_for,
+  access.writer_for,
+  referee.end_year,
+]
 
 fn add_routes(edit router: http.Router<Text>) {
   accounts.add_routes(edit router)
@@ -26,6 +32,7 @@ fn add_routes(edit router: http.Router<Text>) {
   chart.add_routes(edit router)
   orders.add_routes(edit router)
   years.add_routes(edit router)
+  records.add_routes(edit router)
   router.health("/healthz", () => true)
 }
 

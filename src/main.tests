@@ -142,15 +142,86 @@ test "orders have to keep to the game's terms, and the last good ones stand" wit
   })
 }
 
+// This is meant to tell: it publishes the fleet's total landings and the count of votes.
+const end_of_year = "POST /games/:id/years/:year/end"
+
 test "nobody else can tell what a skipper has ordered, or whether they have" with scenarios {
-  two_worlds.run(with_server, worlds => {
+  set_time_limit(5m)
+  two_worlds.run(
+    with_server,
+    worlds => {
+      Party { ann, bo, sue, game } = set_sail()
+      _ = worlds.secretly(
+        owner: bo,
+        outsiders: [ann, sue, anonymous()],
+        () => bo.put("{game}/years/1/orders", orders_json("the_eddy", 50, ["south_gut"])),
+      )
+      worlds.also_get(["{game}/years/1/orders"])
+    },
+    except: [end_of_year],
+  )
+}
+
+test "boats on one bed share its catch by their tows, whoever was first" with scenarios {
+  with_server(() => {
     Party { ann, bo, sue, game } = set_sail()
-    _ = worlds.secretly(
-      owner: bo,
-      outsiders: [ann, sue, anonymous()],
-      () => bo.put("{game}/years/1/orders", orders_json("the_eddy", 50, ["south_gut"])),
-    )
-    worlds.also_get(["{game}/years/1/orders"])
+    boats = [(ann, 10), (bo, 30)]
+    for (boat, tows) in each(boats[..].sorted_by(it => it.1), boats.reversed()) {
+      _ = boat.put("{game}/years/1/orders", orders_json("the_eddy", tows))
+    }
+
+    expect bo.post("{game}/years/1/end", "").status() == 403
+    expect ann.post("{game}/years/1/end", "").status() == 204
+
+    (anns, bos) = (ann.get("{game}/logbook"), bo.get("{game}/logbook"))
+    for age in 0..10 {
+      caught = "entries.0.trips.0.caught_by_age.{age}"
+      expect bos.int_at(caught) / 3 == anns.int_at(caught)
+    }
+
+    expect bos.int_at("entries.0.trips.0.sales") > 0
+    expect bos.int_at("balance") == bos.int_at("entries.0.trips.0.sales") - 11_000
+    landed = anns.int_at("entries.0.trips.0.meat_kg") + bos.int_at("entries.0.trips.0.meat_kg")
+    expect landed <= sue.get("{game}/years").int_at("years.0.fleet_meat_kg") <= landed + 1
+    expect sue.get("{game}/logbook").status() == 403
+  })
+}
+
+test "a vote closes a bed for the next year only" with scenarios {
+  with_server(() => {
+    Party { ann, bo, game, .. } = set_sail(`{"years":3}`)
+    _ = ann.put("{game}/years/1/orders", orders_json("the_eddy", 10, ["the_eddy", "south_gut"]))
+    _ = bo.put("{game}/years/1/orders", orders_json("the_eddy", 10, ["the_eddy"]))
+    _ = ann.post("{game}/years/1/end", "")
+    expect bo.get(game).json_at("closed_beds") == `["the_eddy"]`
+    expect bo.get("{game}/years").json_at("years.0.votes.5")
+      == `{"bed":"south_gut","votes_to_close":1}`
+    expect bo.put("{game}/years/2/orders", orders_json("the_eddy", 1)).contains("bed_closed")
+
+    // Nobody sails or votes in the second year.
+    _ = ann.post("{game}/years/2/end", "")
+    expect bo.get("{game}/logbook").int_at("entries.size") == 1
+    expect bo.put("{game}/years/3/orders", orders_json("the_eddy", 1)).status() == 200
+
+    _ = ann.post("{game}/years/3/end", "")
+    expect bo.get(game).text_at("status") == "finished"
+    expect ann.post("{game}/years/{each(3, 4)}/end", "").contains("wrong_year")
+  })
+}
+
+test "whatever fails, a year is fished once, with the orders that were acknowledged"
+    with scenarios {
+  with_server(() => {
+    Party { ann, bo, game, .. } = set_sail()
+    sent = simulate(() => {
+      reply = bo.put("{game}/years/1/orders", orders_json("the_eddy", 10))
+      _ = tasks.map_index(2, _ => ann.post("{game}/years/1/end", ""))
+      reply
+    })
+
+    _ = ann.post("{game}/years/1/end", "")
+    expect ann.get(game).int_at("year") == 2 and ann.get("{game}/years").int_at("years.size") == 1
+    if sent.end is :status(200) { expect bo.get("{game}/logbook").int_at("entries.size") == 1 }
   })
 }
 
@@ -164,9 +235,10 @@ fn set_up_customer(name: Str) -> Customer {
   game = "/games/{made.text_at("id")}"
   _ = host.post("{game}/start", "")
   for boat in [host, skipper] {
-    _ = boat.put("{game}/years/1/orders", orders_json("the_eddy", 20, ["south_gut"]))
+    _ = boat.put("{game}/years/1/orders", orders_json("the_eddy", 20))
   }
 
+  _ = host.post("{game}/years/1/end", "")
   Customer {
     people: [host, skipper, scientist],
     leavers: [(spare, spare.new_request("POST", "/logout", ""))],

@@ -1,11 +1,15 @@
 // The one part of the server that sees the whole game: the true stock and everyone's orders. No
 // function here returns those, only what the players are meant to learn from them.
 import error
-import server/private_rows { Private }
+import server/private_rows { Private, Reader }
 import ./access { Viewer }
+import ./ballot
+import ./bay { Bed }
 import ./larvae { FleetSize }
-import ./season { Sea }
-import ./state { State }
+import ./logbook
+import ./season { Orders, Sea }
+import ./state { Report, State, Tally, Year }
+import ./stock
 
 // Stocks a bay to suit the fleet that has gathered, and opens the first year.
 pub fn start(edit state: State, host: Viewer, seed: u64) {
@@ -21,4 +25,50 @@ pub fn start(edit state: State, host: Viewer, seed: u64) {
 
   state.seas.insert(host.game_id, Private(host.game_id, Sea(seed, FleetSize(skippers))))
   _ = state.games.update(host.game_id, game => { game.phase = :fishing(1) })
+}
+
+// Fishes the open year with the orders that are in, writes its records, and opens the next. A
+// skipper with no orders stays in port.
+pub fn end_year(edit state: State, game_id: Str, year: Year) {
+  var game = state.games.get(game_id) else panic("the game exists")
+  game.check_is_open(year)
+
+  var skippers = List<Text>(), fleet = List<Orders>()
+  for skipper in state.members_with(game_id, :skipper) {
+    sealed = state.orders.get((game_id, skipper, year)) else continue
+    fleet.push(sealed.read(private_rows.read_as(skipper)) else panic("orders are their skipper's"))
+    skippers.push(skipper)
+  }
+
+  sea = sea_of(state, private_rows.read_as(game_id))
+  outcome = season.play(sea, year, game.closed, fleet)
+  state.seas.put(game_id, Private(game_id, Sea {
+    ..sea,
+    stock: stock.closing_stock(outcome.ledger),
+  }))
+
+  state.ledgers.insert((game_id, year), Private(game_id, outcome.ledger))
+  for boat, skipper in skippers {
+    entry = logbook.entry(outcome, boat, fleet[boat])
+    state.logbooks.insert((game_id, skipper, year), Private(skipper, entry))
+  }
+
+  state.reports.insert((game_id, year), Report {
+    wind: larvae.weather(sea.seed, year).wind,
+    closed_beds: game.closed.keys(),
+    fleet_meat_kg: outcome.ledger.sum(lines => stock.meat_grams(lines.map(line => line.caught)))
+      / 1_000,
+    voters: fleet.size,
+    votes: Bed.all.map(bed => Tally { bed, votes_to_close: ballot.votes_for(bed, fleet) }),
+  })
+
+  is_last = year >= game.terms.years
+  game.phase = if is_last { :finished } else { :fishing(year + 1) }
+  game.closed = if is_last { Set() } else { ballot.closures(fleet) }
+  state.games.put(game_id, game)
+}
+
+fn sea_of(state: State, game: Reader) -> Sea {
+  stored = state.seas.get(game.owner) else panic("a game that has started has a sea")
+  stored.read(game) else panic("a sea is its game's")
 }

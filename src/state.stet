@@ -4,9 +4,11 @@ import json { Json }
 import server/private_rows { Private }
 import server/saved_state { Tx }
 import server/store
-import ./bay { Bed, RingMm }
+import ./bay { Bed, RingMm, Wind }
 import ./dredging { Tows }
+import ./logbook { Entry }
 import ./season { Orders, Sea }
+import ./stock { Ledger }
 
 pub type Name = Text
   where 1 <= it.char_count() <= 80 and not it.is_blank(), "must have 1 to 80 characters"
@@ -59,6 +61,17 @@ pub SeatIndexes is store.Indexes<(Text, Text), Seat> {
   fn add_keys(edit self, key: (Text, Text), seat: Seat) { @joined.add((key.1, seat.joined)) }
 }
 
+pub data Tally is Json { bed: Bed, votes_to_close: Int }
+
+// What the whole fleet learns about a year. It has only totals, and names nobody.
+pub data Report is Json {
+  wind: Wind,
+  closed_beds: List<Bed>,
+  fleet_meat_kg: Int,
+  voters: Int,
+  votes: List<Tally>,
+}
+
 pub type State {
   pub games: store.Table<Text, Game, store.InMemory, GameIndexes> = store.Table(),
 
@@ -70,6 +83,11 @@ pub type State {
 
   // By game, skipper and year.
   pub orders: store.Table<(Text, Text, Int), Private<Orders>> = store.Table(),
+  pub logbooks: store.Table<(Text, Text, Int), Private<Entry>> = store.Table(),
+
+  // By game and year. A ledger is owned by its game, as the sea is.
+  pub ledgers: store.Table<(Text, Int), Private<Ledger>> = store.Table(),
+  pub reports: store.Table<(Text, Int), Report> = store.Table(),
 }
 
 pub State is store.Tables
@@ -92,7 +110,7 @@ pub State is saved_state.Stored {
 
   fn rules(before: State, after: State, edit tx: Tx) {
     // A new table won't compile until it's listed here.
-    State { games, seats, seas: _, orders } = after
+    State { games, seats, seas: _, orders, logbooks, ledgers, reports } = after
 
     own_games = games.all_new_values(before.games, game => game.host, host => host == tx.user_id)
     tx.guard_rule("a game's host is the member who made it", own_games)
@@ -111,6 +129,11 @@ pub State is saved_state.Stored {
     })
 
     tx.guard_rule("only a skipper changes their orders, and only for the open year", own_orders)
+
+    records_stand = logbooks.all_old_rows(before.logbooks, _ => false)
+      and ledgers.all_old_rows(before.ledgers, _ => false)
+      and reports.all_old_rows(before.reports, _ => false)
+    tx.guard_rule("a year's records never change", records_stand)
 
     within_quota = games.count_by(it => it.host, tx.user_id) <= max_games_hosted
     tx.guard_rule(

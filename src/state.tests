@@ -1,6 +1,8 @@
 // These tests break each rule in `State.rules` on purpose. The routes never do, so nothing else
 // would notice if a rule were weakened or removed.
 
+import ./referee
+
 // Returns the name or the message of the rule that refuses this edit, or none if it's allowed.
 fn refusal(before: State, user_id: Str, make_edit: fn(edit State)) -> Text? {
   var after = copy before, tx = saved_state.fake_tx(user_id, Moment.epoch())
@@ -66,4 +68,26 @@ test "only a skipper changes their orders, and only for the open year" {
   expect refusal(started(), "bo", state => give_orders(edit state, "bo", 1)) is none
   expect refusal(started(), "ann", state => give_orders(edit state, "bo", 1)) == rule
   expect refusal(started(), "bo", state => give_orders(edit state, "bo", 2)) == rule
+}
+
+// Both skippers have their orders in for the first year.
+fn at_sea() -> State {
+  var state = started()
+  for skipper in ["ann", "bo"] { give_orders(edit state, skipper, 1) }
+  state
+}
+
+fn end_first_year(edit state: State) {
+  referee.end_year(edit state, "g", 1) catch e { panic("{e}") }
+}
+
+test "a year's records never change" {
+  expect refusal(at_sea(), "ann", state => end_first_year(edit state)) is none
+
+  var ended = at_sea()
+  end_first_year(edit ended)
+  rule = "a year's records never change"
+  expect refusal(ended, "bo", state => state.logbooks.remove(("g", "bo", 1))) == rule
+  expect refusal(ended, "ann", state => state.ledgers.remove(("g", 1))) == rule
+  expect refusal(ended, "ann", state => state.reports.remove(("g", 1))) == rule
 }
