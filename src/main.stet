@@ -24,6 +24,7 @@ claim never uses private_rows.read_as except [
   access.viewer_for,
   access.writer_for,
   referee.end_year,
+  state.State.rules,
 ]
 
 fn add_routes(edit router: http.Router<Text>) {

@@ -4,6 +4,7 @@ import json { Json }
 import server/private_rows { Private }
 import server/saved_state { Tx }
 import server/store
+import ./audit
 import ./bay { Bed, RingMm, Wind }
 import ./dredging { Tows }
 import ./logbook { Entry }
@@ -101,6 +102,28 @@ pub fn State.members_with(self, game_id: Str, role: Role) -> List<Text> {
   @seats_in(game_id).filter(((_, seat)) => seat.role == role).map(((member, _)) => member)
 }
 
+fn State.open_year(self, game_id: Str) -> Int? {
+  if @games.get(game_id)?.phase is some(:fishing(year)) { year } else { none }
+}
+
+// This reads hidden rows, so it stays private and says only yes or no.
+fn books_balance(before: State, after: State, id: Str, year: Int, stored: Private<Ledger>) -> Bool {
+  reader = private_rows.read_as(id)
+  game = before.games.get(id) else return false
+  ledger = stored.read(reader) else return false
+  (was, now) = (before.seas.get(id) else return false, after.seas.get(id) else return false)
+  (old_sea, new_sea) = (was.read(reader) else return false, now.read(reader) else return false)
+
+  var entries = List<Entry>()
+  for (member, _) in after.seats_in(id) {
+    written = after.logbooks.get((id, member, year)) else continue
+    entries.push(written.read(private_rows.read_as(member)) else return false)
+  }
+
+  audit.explains(ledger, old_sea.stock, new_sea.stock)
+    and audit.matches_landings(ledger, entries, game.closed)
+}
+
 pub const database = saved_state.Database<State>.new()
 
 const max_games_hosted = 1_000
@@ -110,7 +133,7 @@ pub State is saved_state.Stored {
 
   fn rules(before: State, after: State, edit tx: Tx) {
     // A new table won't compile until it's listed here.
-    State { games, seats, seas: _, orders, logbooks, ledgers, reports } = after
+    State { games, seats, seas, orders, logbooks, ledgers, reports } = after
 
     own_games = games.all_new_values(before.games, game => game.host, host => host == tx.user_id)
     tx.guard_rule("a game's host is the member who made it", own_games)
@@ -122,10 +145,7 @@ pub State is saved_state.Stored {
     tx.guard_rule("a member takes their own seat, and keeps its role", own_seats)
 
     own_orders = orders.all_changes(before.orders, ((id, member, year), _, now) => {
-      member == tx.user_id
-        and now?.owner == member
-        and before.games.get(id)?.phase is some(:fishing(open))
-        and open == year
+      member == tx.user_id and now?.owner == member and before.open_year(id) == year
     })
 
     tx.guard_rule("only a skipper changes their orders, and only for the open year", own_orders)
@@ -134,6 +154,41 @@ pub State is saved_state.Stored {
       and ledgers.all_old_rows(before.ledgers, _ => false)
       and reports.all_old_rows(before.reports, _ => false)
     tx.guard_rule("a year's records never change", records_stand)
+
+    in_order = games.all_changes(before.games, (id, was, now) => match (was?.phase, now?.phase) {
+      (none, some(:gathering)) => true
+      (some(:gathering), some(:fishing(1))) => seas.has(id)
+      (some(:fishing(year)), some(:fishing(next))) if next == year + 1 => ledgers.has((id, year))
+      (some(:fishing(year)), some(:finished)) => ledgers.has((id, year))
+      (old_phase, new_phase) => old_phase == new_phase
+    })
+
+    tx.guard_rule("a game moves on one recorded year at a time", in_order)
+
+    is_recorded = seas.all_changes(before.seas, (id, was, now) => {
+      was is none
+        or (now is not none and before.open_year(id) is some(year) and ledgers.has((id, year)))
+    })
+
+    tx.guard_rule("the stock changes only with a new ledger", is_recorded)
+
+    is_sound = ledgers.all_changes(before.ledgers, ((id, year), _, now) => {
+      ledger = now else return false
+      before.open_year(id) == year
+        and after.open_year(id) != year
+        and books_balance(before, after, id, year, ledger)
+    })
+
+    tx.guard_rule("a ledger matches the stock and the logbooks", is_sound)
+
+    is_counted = logbooks.all_changes(before.logbooks, ((id, member, year), _, now) => {
+      now?.owner == member
+        and seats.has((id, member))
+        and before.open_year(id) == year
+        and ledgers.has((id, year))
+    })
+
+    tx.guard_rule("a logbook is written only with its year's ledger", is_counted)
 
     within_quota = games.count_by(it => it.host, tx.user_id) <= max_games_hosted
     tx.guard_rule(

@@ -91,3 +91,49 @@ test "a year's records never change" {
   expect refusal(ended, "ann", state => state.ledgers.remove(("g", 1))) == rule
   expect refusal(ended, "ann", state => state.reports.remove(("g", 1))) == rule
 }
+
+test "a game moves on one recorded year at a time" {
+  rule = "a game moves on one recorded year at a time"
+  phase: Phase = each(:gathering, :fishing(2), :finished)
+  expect refusal(at_sea(), "ann", state => _ =
+      state.games.update("g", game => { game.phase = phase }))
+    == rule
+  expect refusal(gathered(), "ann", state => _ =
+      state.games.update("g", game => { game.phase = :fishing(1) }))
+    == rule
+}
+
+fn restock(edit state: State) { state.seas.put("g", Private("g", Sea(2, 2))) }
+
+test "the stock changes only with a new ledger" {
+  expect refusal(at_sea(), "ann", state => restock(edit state))
+    == "the stock changes only with a new ledger"
+}
+
+test "a ledger matches the stock and the logbooks" {
+  rule = "a ledger matches the stock and the logbooks"
+  expect refusal(at_sea(), "ann", state => {
+    end_first_year(edit state)
+    restock(edit state)
+  }) == rule
+
+  expect refusal(at_sea(), "ann", state => {
+    end_first_year(edit state)
+    state.logbooks.remove(("g", "bo", 1))
+  }) == rule
+
+  // The year is fished as if the bed were open.
+  var closed = at_sea()
+  _ = closed.games.update("g", game => game.closed.add(:the_eddy))
+  expect refusal(closed, "ann", state => end_first_year(edit state)) is none
+  expect refusal(closed, "ann", state => {
+    state = at_sea()
+    end_first_year(edit state)
+  }) == rule
+}
+
+test "a logbook is written only with its year's ledger" {
+  entry = Private("bo", Entry { ring: 90, trips: [] })
+  expect refusal(at_sea(), "bo", state => state.logbooks.put(("g", "bo", 1), entry))
+    == "a logbook is written only with its year's ledger"
+}
