@@ -17,7 +17,7 @@ pub fn add_routes(edit router: http.Router<Text>) {
   router.write("POST /seats", join)
 }
 
-data Player is Json { name: Text, role: Role, is_host: Bool }
+data Player is Json { name: Text, role: Role, is_host: Bool, is_ready: Bool }
 
 data GameView is Json {
   id: Text,
@@ -45,6 +45,7 @@ fn view(state: State, viewer: Viewer) -> GameView {
     name: seat.name,
     role: seat.role,
     is_host: member == game.host,
+    is_ready: game.phase is :fishing(year) and seat.ready_in == year,
   })
 
   players.sort_by(player => player.name[..])

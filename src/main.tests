@@ -225,6 +225,54 @@ test "whatever fails, a year is fished once, with the orders that were acknowled
   })
 }
 
+test "the year ends once, when the last of the players is ready" with scenarios {
+  with_server(() => {
+    Party { ann, bo, sue, game } = set_sail()
+    _ = simulate(
+      only: [],
+      () => tasks.map_index(4, i => [ann, bo][i % 2].post("{game}/years/1/ready", "")),
+    )
+    waiting = ann.get(game)
+    expect waiting.int_at("year") == 1
+    expect waiting.json_at("players.1.is_ready") == "true"
+      and waiting.json_at("players.2.is_ready") == "false"
+
+    expect sue.post("{game}/years/1/ready", "").status() == 204
+    expect ann.get(game).int_at("year") == 2
+      and ann.get(game).json_at("players.1.is_ready") == "false"
+    expect sue.post("{game}/years/1/ready", "").contains("wrong_year")
+  })
+}
+
+test "orders that race the end of the year are either fished or refused" with scenarios {
+  with_server(() => {
+    Party { ann, bo, sue, game } = set_sail()
+    _ = bo.post("{game}/years/1/ready", "")
+    replies = simulate(only: [], () => tasks.map_index(3, i => match i {
+      0 => ann.post("{game}/years/1/ready", "")
+      1 => sue.post("{game}/years/1/ready", "")
+      else => bo.put("{game}/years/1/orders", orders_json("the_eddy", 10))
+    }))
+
+    expect ann.get(game).int_at("year") == 2
+    expect (replies[2].status(), bo.get("{game}/logbook").int_at("entries.size")) is (200, 1)
+      | (409, 0)
+  })
+}
+
+test "nobody waits for an observer" with scenarios {
+  with_server(() => {
+    (ann, bo) = (sign_up("ann"), sign_up("bo"))
+    made = ann.post("/games", `{"title":"Spring","role":"observer"}`)
+    game = "/games/{made.text_at("id")}"
+    _ = join(bo, made.text_at("codes.skipper"))
+    _ = ann.post("{game}/start", "")
+    expect ann.post("{game}/years/1/ready", "").status() == 403
+    _ = bo.post("{game}/years/1/ready", "")
+    expect ann.get(game).int_at("year") == 2
+  })
+}
+
 // One customer of the generated tests below, which find each route by themselves.
 fn set_up_customer(name: Str) -> Customer {
   (host, spare) = (sign_up(name), log_in(name))

@@ -54,7 +54,8 @@ pub GameIndexes is store.Indexes<Text, Game> {
 pub type Role = skipper | scientist | observer
 pub Role is Json
 
-pub data Seat { name: Text, role: Role, joined: Moment }
+// `ready_in` is the last year that the player said they were done with.
+pub data Seat { name: Text, role: Role, joined: Moment, ready_in: Year? = none }
 
 pub data SeatIndexes { joined: store.Index<(Text, Moment)> }
 

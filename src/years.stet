@@ -7,6 +7,7 @@ import ./state { database, Year }
 
 pub fn add_routes(edit router: http.Router<Text>) {
   router.write("POST /games/:id/start", start)
+  router.write("POST /games/:id/years/:year/ready", declare_ready)
   router.write("POST /games/:id/years/:year/end", end)
 }
 
@@ -19,6 +20,23 @@ fn start(caller: SignedIn<Text>, request: Request, id: Str) -> Response {
   })
 }
 
+// The year ends once every player is ready. That includes the scientist, so that a quick fleet
+// can't leave them no time to survey.
+fn declare_ready(caller: SignedIn<Text>, request: Request, id: Str, year: Year) -> Response {
+  database.write(request, caller, (state, tx) => {
+    viewer = access.writer_for(state, tx, id)
+    viewer.permit(:play)
+    viewer.game.check_is_open(year)
+    _ = state.seats.update(viewer.own_rows(), seat => { seat.ready_in = year })
+    if state.seats_in(id).all(((_, seat)) => seat.role is :observer or seat.ready_in == year) {
+      referee.end_year(edit state, id, year)
+    }
+
+    http.empty(204)
+  })
+}
+
+// The host needn't wait for a player who has gone missing.
 fn end(caller: SignedIn<Text>, request: Request, id: Str, year: Year) -> Response {
   database.write(request, caller, (state, tx) => {
     access.writer_for(state, tx, id).permit(:run_game)
