@@ -29,13 +29,14 @@ pub fn writer_for(state: State, tx: Tx, game_id: Str) -> Viewer {
   seated(state, private_rows.read_as(tx.user_id), game_id)
 }
 
-pub type Action = run_game | play | fish
+pub type Action = run_game | play | fish | survey
 
 pub fn Viewer.permit(self, action: Action) {
   is_allowed = match action {
     :run_game => @is_host()
     :play => @seat.role is not :observer
     :fish => @seat.role is :skipper
+    :survey => @seat.role is :scientist
   }
 
   if not is_allowed {

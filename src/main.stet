@@ -17,6 +17,7 @@ import ./orders
 import ./years
 import ./records
 import ./referee
+import ./science
 import ./state { database }
 
 // A hidden row can only be read for the member who owns it, by the referee, or by the rules.
@@ -24,6 +25,7 @@ claim never uses private_rows.read_as except [
   access.viewer_for,
   access.writer_for,
   referee.end_year,
+  referee.sell_survey,
   state.State.rules,
 ]
 
@@ -34,6 +36,7 @@ fn add_routes(edit router: http.Router<Text>) {
   orders.add_routes(edit router)
   years.add_routes(edit router)
   records.add_routes(edit router)
+  science.add_routes(edit router)
   router.health("/healthz", () => true)
 }
 

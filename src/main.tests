@@ -273,6 +273,38 @@ test "nobody waits for an observer" with scenarios {
   })
 }
 
+test "the scientist buys surveys from a grant that carries over" with scenarios {
+  with_server(() => {
+    Party { ann, sue, game, .. } = set_sail()
+    (path, plan) = ("{game}/years/1/surveys", `{"bed":"outer_bank","stations":16}`)
+    expect ann.post(path, plan).status() == 403 and ann.get("{game}/surveys").status() == 403
+
+    // Each of these costs $8,000, so the grant covers only one.
+    statuses = simulate(only: [], () => tasks.map_index(2, _ => sue.post(path, plan).status()))
+    expect statuses.sorted() == [201, 409]
+    bought = sue.get("{game}/surveys")
+    expect bought.int_at("budget") == 7_000 and bought.int_at("surveys.size") == 1
+    expect bought.int_at("surveys.0.survey.estimate.count_by_age.0") > 0
+
+    _ = ann.post("{game}/years/1/end", "")
+    expect sue.post(path, plan).contains("wrong_year")
+    expect sue.post("{game}/years/2/surveys", `{"bed":"outer_bank","stations":72}`).status() == 201
+    expect sue.get("{game}/surveys").int_at("budget") == 0
+  })
+}
+
+test "the fleet can't tell that a survey was made" with scenarios {
+  set_time_limit(5m)
+  two_worlds.run(with_server, worlds => {
+    Party { ann, bo, sue, game } = set_sail()
+    _ = worlds.secretly(
+      owner: sue,
+      outsiders: [ann, bo],
+      () => sue.post("{game}/years/1/surveys", `{"bed":"the_eddy","stations":4}`),
+    )
+  })
+}
+
 // One customer of the generated tests below, which find each route by themselves.
 fn set_up_customer(name: Str) -> Customer {
   (host, spare) = (sign_up(name), log_in(name))
@@ -286,6 +318,7 @@ fn set_up_customer(name: Str) -> Customer {
     _ = boat.put("{game}/years/1/orders", orders_json("the_eddy", 20))
   }
 
+  _ = scientist.post("{game}/years/1/surveys", `{"bed":"the_eddy","stations":4}`)
   _ = host.post("{game}/years/1/end", "")
   Customer {
     people: [host, skipper, scientist],

@@ -1,6 +1,7 @@
 // The one part of the server that sees the whole game: the true stock and everyone's orders. No
 // function here returns those, only what the players are meant to learn from them.
 import error
+import random
 import server/private_rows { Private, Reader }
 import ./access { Viewer }
 import ./ballot
@@ -10,6 +11,7 @@ import ./logbook
 import ./season { Orders, Sea }
 import ./state { Report, State, Tally, Year }
 import ./stock
+import ./survey { Stations, Survey }
 
 // Stocks a bay to suit the fleet that has gathered, and opens the first year.
 pub fn start(edit state: State, host: Viewer, seed: u64) {
@@ -66,6 +68,45 @@ pub fn end_year(edit state: State, game_id: Str, year: Year) {
   game.phase = if is_last { :finished } else { :fishing(year + 1) }
   game.closed = if is_last { Set() } else { ballot.closures(fleet) }
   state.games.put(game_id, game)
+}
+
+// What's left of the scientist's grant.
+pub fn budget(state: State, scientist: Viewer) -> Int {
+  bought = state.surveys.all().under(scientist.own_rows()).values()
+  scientist.game.years_begun() * survey.yearly_grant
+    - bought.sum(stored => scientist.own(stored).cost)
+}
+
+// Charges the scientist for a survey, saves it, and returns it with its number. Its errors are
+// drawn afresh, so that they don't hint at the seed of the weather.
+pub fn sell_survey(
+  edit state: State,
+  scientist: Viewer,
+  year: Year,
+  bed: Bed,
+  stations: Stations,
+) -> (Int, Survey) {
+  scientist.permit(:survey)
+  scientist.game.check_is_open(year)
+  (cost, left) = (survey.cost(bed, stations), budget(state, scientist))
+  if cost > left {
+    fail error.conflict("That costs ${cost}, and the grant has ${left} left.", code: "over_budget")
+  }
+
+  sea = sea_of(state, private_rows.read_as(scientist.game_id))
+  var rng = random.new(Random.bytes(8).load_le64(0))
+  bought = Survey {
+    year,
+    bed,
+    stations,
+    cost,
+    estimate: survey.estimate(sea.stock[Int(bed)], stations, edit rng),
+  }
+
+  number = state.surveys.count_under(scientist.own_rows()) + 1
+  key = scientist.key(number)
+  state.surveys.insert(key, Private(key.1, bought))
+  (number, bought)
 }
 
 fn sea_of(state: State, game: Reader) -> Sea {

@@ -10,6 +10,7 @@ import ./dredging { Tows }
 import ./logbook { Entry }
 import ./season { Orders, Sea }
 import ./stock { Ledger }
+import ./survey { Survey }
 
 pub type Name = Text
   where 1 <= it.char_count() <= 80 and not it.is_blank(), "must have 1 to 80 characters"
@@ -31,6 +32,14 @@ pub data Game {
   terms: Terms = Terms {},
   phase: Phase = :gathering,
   closed: Set<Bed> = Set(),  // for the year that's being fished
+}
+
+pub fn Game.years_begun(self) -> Int {
+  match @phase {
+    :gathering => 0
+    :fishing(year) => year
+    :finished => @terms.years
+  }
 }
 
 // A move names the year that it's for, so that a late one can't land in the next.
@@ -90,6 +99,9 @@ pub type State {
   // By game and year. A ledger is owned by its game, as the sea is.
   pub ledgers: store.Table<(Text, Int), Private<Ledger>> = store.Table(),
   pub reports: store.Table<(Text, Int), Report> = store.Table(),
+
+  // By game, scientist and the survey's number, which starts at 1.
+  pub surveys: store.Table<(Text, Text, Int), Private<Survey>> = store.Table(),
 }
 
 pub State is store.Tables
@@ -107,7 +119,7 @@ fn State.open_year(self, game_id: Str) -> Int? {
   if @games.get(game_id)?.phase is some(:fishing(year)) { year } else { none }
 }
 
-// This reads hidden rows, so it stays private and says only yes or no.
+// The next two read hidden rows, so they stay private and say only yes or no.
 fn books_balance(before: State, after: State, id: Str, year: Int, stored: Private<Ledger>) -> Bool {
   reader = private_rows.read_as(id)
   game = before.games.get(id) else return false
@@ -125,6 +137,17 @@ fn books_balance(before: State, after: State, id: Str, year: Int, stored: Privat
     and audit.matches_landings(ledger, entries, game.closed)
 }
 
+fn is_within_grant(state: State, id: Str, member: Str) -> Bool {
+  year = state.open_year(id) else return false
+  var spent = 0
+  for row in state.surveys.all().under((id, member)) {
+    stored = row.value()
+    spent += (stored.read(private_rows.read_as(member)) else return false).cost
+  }
+
+  state.seats.get((id, member))?.role == :scientist and spent <= year * survey.yearly_grant
+}
+
 pub const database = saved_state.Database<State>.new()
 
 const max_games_hosted = 1_000
@@ -134,7 +157,7 @@ pub State is saved_state.Stored {
 
   fn rules(before: State, after: State, edit tx: Tx) {
     // A new table won't compile until it's listed here.
-    State { games, seats, seas, orders, logbooks, ledgers, reports } = after
+    State { games, seats, seas, orders, logbooks, ledgers, reports, surveys } = after
 
     own_games = games.all_new_values(before.games, game => game.host, host => host == tx.user_id)
     tx.guard_rule("a game's host is the member who made it", own_games)
@@ -154,6 +177,7 @@ pub State is saved_state.Stored {
     records_stand = logbooks.all_old_rows(before.logbooks, _ => false)
       and ledgers.all_old_rows(before.ledgers, _ => false)
       and reports.all_old_rows(before.reports, _ => false)
+      and surveys.all_old_rows(before.surveys, _ => false)
     tx.guard_rule("a year's records never change", records_stand)
 
     in_order = games.all_changes(before.games, (id, was, now) => match (was?.phase, now?.phase) {
@@ -190,6 +214,12 @@ pub State is saved_state.Stored {
     })
 
     tx.guard_rule("a logbook is written only with its year's ledger", is_counted)
+
+    is_funded = surveys.all_changes(
+      before.surveys,
+      ((id, member, _), _, _) => is_within_grant(after, id, member),
+    )
+    tx.guard_rule("only the scientist buys surveys, and within the grant", is_funded)
 
     within_quota = games.count_by(it => it.host, tx.user_id) <= max_games_hosted
     tx.guard_rule(

@@ -137,3 +137,20 @@ test "a logbook is written only with its year's ledger" {
   expect refusal(at_sea(), "bo", state => state.logbooks.put(("g", "bo", 1), entry))
     == "a logbook is written only with its year's ledger"
 }
+
+fn add_survey(edit state: State, member: Str, number: Int, cost: Int) {
+  estimate = survey.Estimate { count_by_age: List.filled(10, 0), meat_kg: 0, margin_percent: 113 }
+  bought = Survey { year: 1, bed: :the_eddy, stations: 1, cost, estimate }
+  state.surveys.put(("g", member, number), Private(member, bought))
+}
+
+test "only the scientist buys surveys, and within the grant" {
+  rule = "only the scientist buys surveys, and within the grant"
+  var spent = started()
+  add_survey(edit spent, "sue", 1, 10_000)
+  expect refusal(spent, "sue", state => add_survey(edit state, "sue", 2, 5_000)) is none
+  expect refusal(spent, "sue", state => add_survey(edit state, "sue", 2, 5_001)) == rule
+  expect refusal(spent, "bo", state => add_survey(edit state, "bo", 1, 1)) == rule
+  expect refusal(spent, "sue", state => add_survey(edit state, "sue", 1, 1))
+    == "a year's records never change"
+}
