@@ -156,6 +156,7 @@ test "nobody else can tell what a skipper has ordered, or whether they have" wit
         outsiders: [ann, sue, anonymous()],
         () => bo.put("{game}/years/1/orders", orders_json("the_eddy", 50, ["south_gut"])),
       )
+      _ = sue.post("{game}/years/1/surveys", `{"bed":"the_eddy","stations":4}`)
       worlds.also_get(["{game}/years/1/orders"])
     },
     except: [end_of_year],
@@ -305,6 +306,24 @@ test "the fleet can't tell that a survey was made" with scenarios {
   })
 }
 
+test "the fleet sees just the surveys that are shared" with scenarios {
+  with_server(() => {
+    Party { bo, sue, game, .. } = set_sail()
+    _ = sue.post("{game}/years/1/surveys", `{"bed":"south_gut","stations":4}`)
+    bought = sue.post("{game}/years/1/surveys", `{"bed":"the_eddy","stations":4}`)
+    expect bo.post("{game}/surveys/2/share", `{}`).status() == 403
+    expect sue.post("{game}/surveys/3/share", `{}`).status() == 404
+    expect sue.post("{game}/surveys/2/share", `{}`).status() == 200
+    expect sue.post("{game}/surveys/2/share", `{"note":"Leave it be."}`).status() == 200
+
+    shared = bo.get("{game}/estimates")
+    expect shared.int_at("estimates.size") == 1
+    expect shared.json_at("estimates.0.estimate") == bought.json_at("survey.estimate")
+    expect shared.text_at("estimates.0.note") == "Leave it be."
+    expect sue.get("{game}/surveys").json_at("surveys.1.is_shared") == "true"
+  })
+}
+
 // One customer of the generated tests below, which find each route by themselves.
 fn set_up_customer(name: Str) -> Customer {
   (host, spare) = (sign_up(name), log_in(name))
@@ -319,6 +338,10 @@ fn set_up_customer(name: Str) -> Customer {
   }
 
   _ = scientist.post("{game}/years/1/surveys", `{"bed":"the_eddy","stations":4}`)
+  _ = scientist.post(
+    "{game}/surveys/1/share",
+    json.object().put("note", "{name}'s advice").finish(),
+  )
   _ = host.post("{game}/years/1/end", "")
   Customer {
     people: [host, skipper, scientist],

@@ -10,7 +10,7 @@ import ./dredging { Tows }
 import ./logbook { Entry }
 import ./season { Orders, Sea }
 import ./stock { Ledger }
-import ./survey { Survey }
+import ./survey { Estimate, Stations, Survey }
 
 pub type Name = Text
   where 1 <= it.char_count() <= 80 and not it.is_blank(), "must have 1 to 80 characters"
@@ -83,6 +83,17 @@ pub data Report is Json {
   votes: List<Tally>,
 }
 
+pub type Note = Text where it.char_count() <= 500, "must have at most 500 characters"
+
+// A survey as the fleet sees it, once the scientist has shared it.
+pub data Bulletin is Json {
+  year: Int,
+  bed: Bed,
+  stations: Stations,
+  estimate: Estimate,
+  note: Note,
+}
+
 pub type State {
   pub games: store.Table<Text, Game, store.InMemory, GameIndexes> = store.Table(),
 
@@ -102,6 +113,9 @@ pub type State {
 
   // By game, scientist and the survey's number, which starts at 1.
   pub surveys: store.Table<(Text, Text, Int), Private<Survey>> = store.Table(),
+
+  // By game and the survey's number.
+  pub bulletins: store.Table<(Text, Int), Bulletin> = store.Table(),
 }
 
 pub State is store.Tables
@@ -157,7 +171,7 @@ pub State is saved_state.Stored {
 
   fn rules(before: State, after: State, edit tx: Tx) {
     // A new table won't compile until it's listed here.
-    State { games, seats, seas, orders, logbooks, ledgers, reports, surveys } = after
+    State { games, seats, seas, orders, logbooks, ledgers, reports, surveys, bulletins } = after
 
     own_games = games.all_new_values(before.games, game => game.host, host => host == tx.user_id)
     tx.guard_rule("a game's host is the member who made it", own_games)
@@ -220,6 +234,12 @@ pub State is saved_state.Stored {
       ((id, member, _), _, _) => is_within_grant(after, id, member),
     )
     tx.guard_rule("only the scientist buys surveys, and within the grant", is_funded)
+
+    by_buyer = bulletins.all_changes(
+      before.bulletins,
+      ((id, number), _, _) => surveys.has((id, tx.user_id, number)),
+    )
+    tx.guard_rule("only its buyer shares a survey", by_buyer)
 
     within_quota = games.count_by(it => it.host, tx.user_id) <= max_games_hosted
     tx.guard_rule(

@@ -138,9 +138,12 @@ test "a logbook is written only with its year's ledger" {
     == "a logbook is written only with its year's ledger"
 }
 
+fn nothing_found() -> Estimate {
+  Estimate { count_by_age: List.filled(10, 0), meat_kg: 0, margin_percent: 113 }
+}
+
 fn add_survey(edit state: State, member: Str, number: Int, cost: Int) {
-  estimate = survey.Estimate { count_by_age: List.filled(10, 0), meat_kg: 0, margin_percent: 113 }
-  bought = Survey { year: 1, bed: :the_eddy, stations: 1, cost, estimate }
+  bought = Survey { year: 1, bed: :the_eddy, stations: 1, cost, estimate: nothing_found() }
   state.surveys.put(("g", member, number), Private(member, bought))
 }
 
@@ -153,4 +156,13 @@ test "only the scientist buys surveys, and within the grant" {
   expect refusal(spent, "bo", state => add_survey(edit state, "bo", 1, 1)) == rule
   expect refusal(spent, "sue", state => add_survey(edit state, "sue", 1, 1))
     == "a year's records never change"
+}
+
+test "only its buyer shares a survey" {
+  var surveyed = started()
+  add_survey(edit surveyed, "sue", 1, 2_250)
+  bulletin = Bulletin { year: 1, bed: :the_eddy, stations: 1, estimate: nothing_found(), note: "" }
+  expect refusal(surveyed, "sue", state => state.bulletins.put(("g", 1), bulletin)) is none
+  expect refusal(surveyed, "ann", state => state.bulletins.put(("g", 1), bulletin))
+    == "only its buyer shares a survey"
 }
