@@ -18,6 +18,7 @@ import ./years
 import ./records
 import ./referee
 import ./science
+import ./debrief
 import ./state { database }
 
 // A hidden row can only be read for the member who owns it, by the referee, or by the rules.
@@ -26,6 +27,8 @@ claim never uses private_rows.read_as except [
   access.writer_for,
   referee.end_year,
   referee.sell_survey,
+  referee.open_books,
+  referee.standings,
   state.State.rules,
 ]
 
@@ -37,6 +40,7 @@ fn add_routes(edit router: http.Router<Text>) {
   years.add_routes(edit router)
   records.add_routes(edit router)
   science.add_routes(edit router)
+  debrief.add_routes(edit router)
   router.health("/healthz", () => true)
 }
 

@@ -324,6 +324,34 @@ test "the fleet sees just the surveys that are shared" with scenarios {
   })
 }
 
+test "the true stock and the standings come out when the game is over" with scenarios {
+  with_server(() => {
+    Party { ann, bo, sue, game } = set_sail(`{"years":2}`)
+    for year in 1..=2 {
+      expect ann.get("{game}/debrief").contains("not_finished")
+      expect ann.get("{game}/years/1/ledger").contains("not_finished")
+      _ = bo.put("{game}/years/{year}/orders", orders_json("the_eddy", 10))
+      _ = ann.post("{game}/years/{year}/end", "")
+    }
+
+    (debrief, log) = (sue.get("{game}/debrief"), bo.get("{game}/logbook"))
+    expect debrief.text_at("standings.0.skipper") == "bo"
+    expect debrief.int_at("standings.0.balance") == log.int_at("balance")
+    expect debrief.json_at("standings.1") == `{"skipper":"ann","balance":0}`
+    expect debrief.int_at("beds.3.meat_kg.size") == 3
+
+    (first, second) = (sue.get("{game}/years/1/ledger"), sue.get("{game}/years/2/ledger"))
+    expect debrief.int_at("beds.3.spat.1") == second.int_at("beds.3.ages.0.settled")
+    for age in 0..10 {
+      line = "beds.3.ages.{age}"
+      expect first.int_at("{line}.caught") == log.int_at("entries.0.trips.0.caught_by_age.{age}")
+      expect first.int_at("{line}.closing") == second.int_at("{line}.opening")
+    }
+
+    expect sue.get("{game}/years/3/ledger").status() == 404
+  })
+}
+
 // One customer of the generated tests below, which find each route by themselves.
 fn set_up_customer(name: Str) -> Customer {
   (host, spare) = (sign_up(name), log_in(name))
@@ -343,6 +371,18 @@ fn set_up_customer(name: Str) -> Customer {
     json.object().put("note", "{name}'s advice").finish(),
   )
   _ = host.post("{game}/years/1/end", "")
+
+  // A second game is played to its end, so that it has a debrief.
+  short = host.post(
+    "/games",
+    json.object()
+      .put("title", "{name}'s cove")
+      .object("terms", json.object().put("years", 1))
+      .finish(),
+  )
+  finished = "/games/{short.text_at("id")}"
+  for step in ["start", "years/1/end"] { _ = host.post("{finished}/{step}", "") }
+  for page in ["debrief", "years/1/ledger"] { _ = host.get("{finished}/{page}") }
   Customer {
     people: [host, skipper, scientist],
     leavers: [(spare, spare.new_request("POST", "/logout", ""))],

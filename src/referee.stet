@@ -1,6 +1,7 @@
-// The one part of the server that sees the whole game: the true stock and everyone's orders. No
-// function here returns those, only what the players are meant to learn from them.
+// The one part of the server that sees the whole game: the true stock and everyone's orders. Its
+// functions return only what the players are meant to learn from those.
 import error
+import json { Json }
 import random
 import server/private_rows { Private, Reader }
 import ./access { Viewer }
@@ -9,8 +10,8 @@ import ./bay { Bed }
 import ./larvae { FleetSize }
 import ./logbook
 import ./season { Orders, Sea }
-import ./state { Report, State, Tally, Year }
-import ./stock
+import ./state { Game, Report, State, Tally, Year }
+import ./stock { Ledger }
 import ./survey { Stations, Survey }
 
 // Stocks a bay to suit the fleet that has gathered, and opens the first year.
@@ -107,6 +108,43 @@ pub fn sell_survey(
   key = scientist.key(number)
   state.surveys.insert(key, Private(key.1, bought))
   (number, bought)
+}
+
+fn check_is_over(game: Game) {
+  if game.phase is not :finished {
+    fail error.conflict("That stays hidden until the game is over.", code: "not_finished")
+  }
+}
+
+// Returns the true stock's ledger for each year, from the first.
+pub fn open_books(state: State, viewer: Viewer) -> List<Ledger> {
+  claim if succeeds { viewer.game.phase is :finished }
+
+  check_is_over(viewer.game)
+  reader = private_rows.read_as(viewer.game_id)
+  rows = state.ledgers.all().under(viewer.game_id).values()
+  rows.map(stored => stored.read(reader) else panic("a ledger is its game's"))
+}
+
+pub data Standing is Json { skipper: Text, balance: Int }
+
+// Returns each skipper's final balance, richest first. The logbooks themselves stay private.
+pub fn standings(state: State, viewer: Viewer) -> List<Standing> {
+  claim if succeeds { viewer.game.phase is :finished }
+
+  check_is_over(viewer.game)
+  var fleet = List<Standing>()
+  for (member, seat) in state.seats_in(viewer.game_id) {
+    if seat.role is not :skipper { continue }
+
+    reader = private_rows.read_as(member)
+    entries = state.logbooks.all().under((viewer.game_id, member)).values()
+    balance =
+      entries.sum(stored => (stored.read(reader) else panic("a logbook is its skipper's")).profit())
+    fleet.push(Standing { skipper: seat.name, balance })
+  }
+
+  fleet.sorted_by(standing => (-standing.balance, standing.skipper[..]))
 }
 
 fn sea_of(state: State, game: Reader) -> Sea {
