@@ -24,6 +24,7 @@ data GameView is Json {
   title: Text,
   your_role: Role,
   terms: Terms,
+  is_replay: Bool,  // If so, some of the players may know which years will be good.
   status: Text,
   year: Int?,
   closed_beds: List<Bed>,
@@ -54,6 +55,7 @@ fn view(state: State, viewer: Viewer) -> GameView {
     title: game.title,
     your_role: viewer.seat.role,
     terms: game.terms,
+    is_replay: game.replay_of is not none,
     status: status_of(game),
     year: if game.phase is :fishing(year) { year } else { none },
     closed_beds: game.closed.keys(),
@@ -88,13 +90,28 @@ fn list(caller: SignedIn<Text>, request: Request, wanted: Wanted) -> GameList {
 fn unguessable() -> Text { codec.hex(Random.bytes(12)) }
 
 // `role` is the host's own.
-data NewGame is Json { title: Name, role: Role = :skipper, terms: Terms = Terms {} }
+data NewGame is Json {
+  title: Name,
+  role: Role = :skipper,
+  terms: Terms = Terms {},
+  replay_of: Text?,
+}
 
 fn create(caller: SignedIn<Text>, request: Request, new: NewGame) -> Response {
   database.write(request, caller, (state, tx) => {
+    // A replay's debrief would give away the weather of a game that's still being played.
+    if new.replay_of is some(earlier) { access.writer_for(state, tx, earlier).game.check_is_over() }
+
     id = unguessable()
     codes = Codes { skipper: unguessable(), scientist: unguessable() }
-    state.games.insert(id, Game { title: new.title, host: tx.user_id, codes, terms: new.terms })
+    state.games.insert(id, Game {
+      title: new.title,
+      host: tx.user_id,
+      codes,
+      terms: new.terms,
+      replay_of: new.replay_of,
+    })
+
     take_seat(edit state, tx, id, new.role)
     Created(view(state, access.writer_for(state, tx, id))).respond()
   })

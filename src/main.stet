@@ -25,6 +25,7 @@ import ./state { database }
 claim never uses private_rows.read_as except [
   access.viewer_for,
   access.writer_for,
+  referee.start,
   referee.end_year,
   referee.sell_survey,
   referee.open_books,

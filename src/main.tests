@@ -352,6 +352,28 @@ test "the true stock and the standings come out when the game is over" with scen
   })
 }
 
+// Plays a one-year game alone, and returns its id and its ledger.
+fn play_alone(host: TestClient, replay_of: Text? = none) -> (Text, Text) {
+  settings = json.object().put("title", "Solo").object("terms", json.object().put("years", 1))
+  id = host.post("/games", settings.put("replay_of", replay_of).finish()).text_at("id")
+  for step in ["start", "years/1/end"] { _ = host.post("/games/{id}/{step}", "") }
+  (id, host.get("/games/{id}/years/1/ledger").json_at("beds"))
+}
+
+test "a replay has the same bay and weather as a finished game of the host's" with scenarios {
+  with_server(() => {
+    Party { ann, bo, game, .. } = set_sail()
+    (id, ledger) = play_alone(ann)
+    expect play_alone(ann, id).1 == ledger
+    expect play_alone(ann).1 != ledger
+
+    not_his = json.object().put("title", "Again").put("replay_of", id)
+    expect bo.post("/games", not_his.finish()).status() == 404
+    unfinished = json.object().put("title", "Again").put("replay_of", ann.get(game).text_at("id"))
+    expect ann.post("/games", unfinished.finish()).contains("not_finished")
+  })
+}
+
 // One customer of the generated tests below, which find each route by themselves.
 fn set_up_customer(name: Str) -> Customer {
   (host, spare) = (sign_up(name), log_in(name))

@@ -10,12 +10,12 @@ import ./bay { Bed }
 import ./larvae { FleetSize }
 import ./logbook
 import ./season { Orders, Sea }
-import ./state { Game, Report, State, Tally, Year }
+import ./state { Report, State, Tally, Year }
 import ./stock { Ledger }
 import ./survey { Stations, Survey }
 
 // Stocks a bay to suit the fleet that has gathered, and opens the first year.
-pub fn start(edit state: State, host: Viewer, seed: u64) {
+pub fn start(edit state: State, host: Viewer, new_seed: u64) {
   host.permit(:run_game)
   if host.game.phase is not :gathering {
     fail error.conflict("The game has already started.", code: "started")
@@ -24,6 +24,12 @@ pub fn start(edit state: State, host: Viewer, seed: u64) {
   skippers = state.members_with(host.game_id, :skipper).size
   if skippers == 0 {
     fail error.conflict("A game needs a skipper.", code: "no_skippers")
+  }
+
+  seed = if host.game.replay_of is some(earlier) {
+    sea_of(state, private_rows.read_as(earlier)).seed
+  } else {
+    new_seed
   }
 
   state.seas.insert(host.game_id, Private(host.game_id, Sea(seed, FleetSize(skippers))))
@@ -110,17 +116,11 @@ pub fn sell_survey(
   (number, bought)
 }
 
-fn check_is_over(game: Game) {
-  if game.phase is not :finished {
-    fail error.conflict("That stays hidden until the game is over.", code: "not_finished")
-  }
-}
-
 // Returns the true stock's ledger for each year, from the first.
 pub fn open_books(state: State, viewer: Viewer) -> List<Ledger> {
   claim if succeeds { viewer.game.phase is :finished }
 
-  check_is_over(viewer.game)
+  viewer.game.check_is_over()
   reader = private_rows.read_as(viewer.game_id)
   rows = state.ledgers.all().under(viewer.game_id).values()
   rows.map(stored => stored.read(reader) else panic("a ledger is its game's"))
@@ -132,7 +132,7 @@ pub data Standing is Json { skipper: Text, balance: Int }
 pub fn standings(state: State, viewer: Viewer) -> List<Standing> {
   claim if succeeds { viewer.game.phase is :finished }
 
-  check_is_over(viewer.game)
+  viewer.game.check_is_over()
   var fleet = List<Standing>()
   for (member, seat) in state.seats_in(viewer.game_id) {
     if seat.role is not :skipper { continue }

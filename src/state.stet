@@ -30,6 +30,7 @@ pub data Game {
   host: Text,
   codes: Codes,
   terms: Terms = Terms {},
+  replay_of: Text? = none,  // a finished game, whose first stock and weather this one repeats
   phase: Phase = :gathering,
   closed: Set<Bed> = Set(),  // for the year that's being fished
 }
@@ -46,6 +47,12 @@ pub fn Game.years_begun(self) -> Int {
 pub fn Game.check_is_open(self, year: Year) {
   if @phase != :fishing(year) {
     fail error.conflict("That year isn't being fished.", code: "wrong_year")
+  }
+}
+
+pub fn Game.check_is_over(self) {
+  if @phase is not :finished {
+    fail error.conflict("That has to wait until the game is over.", code: "not_finished")
   }
 }
 
