@@ -3,10 +3,21 @@ import json { Json }
 import server/http { Anyone }
 import server/verbs { Verbs }
 import ./bay { AgeGroup, Bed, Wind, age_groups }
+import ./logbook
+import ./survey
 
 pub fn add_routes(edit router: http.Router<Text>) { router.read("GET /bay", show) }
 
-data Chart is Json { beds: List<BedView>, ages: List<AgeGroup> }
+data Chart is Json { beds: List<BedView>, ages: List<AgeGroup>, dollars: Dollars }
+
+data Dollars is Json {
+  fuel_per_tow: Int = logbook.fuel_per_tow,
+  fuel_per_mile_out: Int = logbook.fuel_per_mile_out,
+  yearly_grant: Int = survey.yearly_grant,
+  survey_charter: Int = survey.charter_fee,
+  survey_per_mile_out: Int = survey.fee_per_mile_out,
+  survey_per_station: Int = survey.fee_per_station,
+}
 
 data BedView is Json {
   bed: Bed,
@@ -18,7 +29,7 @@ data BedView is Json {
 }
 
 fn show(_: Anyone) -> Chart {
-  Chart { beds: Bed.all.map(bed => view_of(bed)), ages: copy age_groups[..] }
+  Chart { beds: Bed.all.map(bed => view_of(bed)), ages: copy age_groups[..], dollars: Dollars {} }
 }
 
 fn view_of(bed: Bed) -> BedView {

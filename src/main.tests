@@ -61,6 +61,7 @@ test "anyone can read the chart" with scenarios {
     expect chart.text_at("beds.0.bed") == "outer_bank"
     expect chart.int_at("beds.0.westerly_drift_percent.gull_ledge") == 25
     expect chart.int_at("ages.4.shell_mm") == 102
+    expect chart.int_at("dollars.fuel_per_tow") == 300
   })
 }
 
