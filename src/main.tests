@@ -406,6 +406,10 @@ fn set_up_customer(name: Str) -> Customer {
   finished = "/games/{short.text_at("id")}"
   for step in ["start", "years/1/end"] { _ = host.post("{finished}/{step}", "") }
   for page in ["debrief", "years/1/ledger"] { _ = host.get("{finished}/{page}") }
+  _ = host.post(
+    "/games",
+    json.object().put("title", "{name}'s replay").put("replay_of", short.text_at("id")).finish(),
+  )
   Customer {
     people: [host, skipper, scientist],
     leavers: [(spare, spare.new_request("POST", "/logout", ""))],

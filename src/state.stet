@@ -176,30 +176,37 @@ const max_games_hosted = 1_000
 pub State is saved_state.Stored {
   keeps_members = true
 
+  // Every rule is tested on every change. Those with a `proved require` are also proved, for each
+  // route.
   fn rules(before: State, after: State, edit tx: Tx) {
     // A new table won't compile until it's listed here.
     State { games, seats, seas, orders, logbooks, ledgers, reports, surveys, bulletins } = after
 
     own_games = games.all_new_values(before.games, game => game.host, host => host == tx.user_id)
-    tx.guard_rule("a game's host is the member who made it", own_games)
+    kept_own_games = tx.keeps_rule("a game's host is the member who made it", own_games)
+    proved require kept_own_games
 
     own_seats = seats.all_changes(before.seats, ((_, member), was, now) => {
       member == tx.user_id and now is some(seat) and (was?.role else seat.role) == seat.role
     })
 
-    tx.guard_rule("a member takes their own seat, and keeps its role", own_seats)
+    kept_own_seats = tx.keeps_rule("a member takes their own seat, and keeps its role", own_seats)
+    proved require kept_own_seats
 
     own_orders = orders.all_changes(before.orders, ((id, member, year), _, now) => {
       member == tx.user_id and now?.owner == member and before.open_year(id) == year
     })
 
-    tx.guard_rule("only a skipper changes their orders, and only for the open year", own_orders)
+    kept_own_orders =
+      tx.keeps_rule("only a skipper changes their orders, and only for the open year", own_orders)
+    proved require kept_own_orders
 
     records_stand = logbooks.all_old_rows(before.logbooks, _ => false)
       and ledgers.all_old_rows(before.ledgers, _ => false)
       and reports.all_old_rows(before.reports, _ => false)
       and surveys.all_old_rows(before.surveys, _ => false)
-    tx.guard_rule("a year's records never change", records_stand)
+    kept_records_stand = tx.keeps_rule("a year's records never change", records_stand)
+    proved require kept_records_stand
 
     in_order = games.all_changes(before.games, (id, was, now) => match (was?.phase, now?.phase) {
       (none, some(:gathering)) => true
@@ -209,14 +216,16 @@ pub State is saved_state.Stored {
       (old_phase, new_phase) => old_phase == new_phase
     })
 
-    tx.guard_rule("a game moves on one recorded year at a time", in_order)
+    kept_in_order = tx.keeps_rule("a game moves on one recorded year at a time", in_order)
+    proved require kept_in_order
 
     is_recorded = seas.all_changes(before.seas, (id, was, now) => {
       was is none
         or (now is not none and before.open_year(id) is some(year) and ledgers.has((id, year)))
     })
 
-    tx.guard_rule("the stock changes only with a new ledger", is_recorded)
+    kept_is_recorded = tx.keeps_rule("the stock changes only with a new ledger", is_recorded)
+    proved require kept_is_recorded
 
     is_sound = ledgers.all_changes(before.ledgers, ((id, year), _, now) => {
       ledger = now else return false
@@ -246,7 +255,8 @@ pub State is saved_state.Stored {
       before.bulletins,
       ((id, number), _, _) => surveys.has((id, tx.user_id, number)),
     )
-    tx.guard_rule("only its buyer shares a survey", by_buyer)
+    kept_by_buyer = tx.keeps_rule("only its buyer shares a survey", by_buyer)
+    proved require kept_by_buyer
 
     within_quota = games.count_by(it => it.host, tx.user_id) <= max_games_hosted
     tx.guard_rule(
