@@ -1,0 +1,110 @@
+#!/usr/bin/env python3
+"""Plays the largest game that the limits allow on the built server: 100 skippers for 100 years,
+with every bed worked and the whole grant spent. Then it kills the server, and reads the game back.
+"""
+import http.client
+import json
+import os
+import subprocess
+import threading
+import time
+from concurrent.futures import ThreadPoolExecutor
+
+SKIPPERS, YEARS = 100, 100
+connections = threading.local()
+slowest = {}
+
+
+def start():
+    server = subprocess.Popen(
+        [os.environ["PROGRAM"]], stdout=subprocess.PIPE, stderr=subprocess.DEVNULL
+    )
+    assert server.stdout.readline(), "the server didn't start"
+    return server
+
+
+def call(token, method, path, body=None, status=None):
+    if getattr(connections, "open", None) is None:
+        connections.open = http.client.HTTPConnection("127.0.0.1", int(os.environ["PORT"]))
+    headers = {"content-type": "application/json"}
+    if token:
+        headers["authorization"] = f"Bearer {token}"
+
+    began = time.monotonic()
+    connections.open.request(method, path, None if body is None else json.dumps(body), headers)
+    reply = connections.open.getresponse()
+    text = reply.read()
+    route = path.rsplit("/", 1)[1]
+    slowest[route] = max(slowest.get(route, 0), time.monotonic() - began)
+
+    assert reply.status == status if status else reply.status < 300, (path, reply.status, text)
+    return json.loads(text) if text else None
+
+
+def sign_up(name):
+    return call(None, "POST", "/join", {"name": name, "password": "a long password"})["token"]
+
+
+def play():
+    scientist = sign_up("scientist")
+    *skippers, latecomer = [sign_up(f"skipper{n}") for n in range(SKIPPERS + 1)]
+    terms = {"years": YEARS, "tow_limit": 1000}
+    made = call(scientist, "POST", "/games", {"title": "𝄞" * 80, "role": "scientist", "terms": terms})
+    game, invitation = f"/games/{made['id']}", {"code": made["codes"]["skipper"]}
+    for skipper in skippers:
+        call(skipper, "POST", "/seats", invitation)
+    assert call(latecomer, "POST", "/seats", invitation, 409)["error"] == "role_full"
+    call(scientist, "POST", f"{game}/start")
+
+    beds = [bed["bed"] for bed in call(None, "GET", "/bay")["beds"]]
+    budget = 0
+    with ThreadPoolExecutor(16) as pool:
+        for year in range(1, YEARS + 1):
+            path = f"{game}/years/{year}"
+
+            def hand_in(boat):
+                # The last year is a rush, with as many tows as the terms allow.
+                count = 166 if year == YEARS else 1 + boat % 20
+                tows = [{"bed": bed, "count": count} for bed in beds]
+                call(skippers[boat], "PUT", f"{path}/orders", {"ring_mm": 60 + boat % 61, "tows": tows})
+
+            list(pool.map(hand_in, range(SKIPPERS)))
+            budget += 15_000
+            while budget >= 1_500:
+                bought = call(scientist, "POST", f"{path}/surveys", {"bed": "harbor_flats", "stations": 1})
+                call(scientist, "POST", f"{game}/surveys/{bought['number']}/share", {"note": "𝄞" * 500})
+                budget -= bought["survey"]["cost"]
+            call(scientist, "POST", f"{path}/end")
+
+    return game, scientist, skippers
+
+
+def check(game, scientist, skippers):
+    assert call(scientist, "GET", game)["status"] == "finished"
+    assert call(scientist, "GET", f"{game}/surveys")["budget"] == 0
+    assert len(call(skippers[0], "GET", f"{game}/estimates")["estimates"]) == 10 * YEARS
+    assert len(call(skippers[0], "GET", f"{game}/years")["years"]) == YEARS
+
+    logbooks = [call(skipper, "GET", f"{game}/logbook") for skipper in skippers]
+    standings = call(scientist, "GET", f"{game}/debrief")["standings"]
+    assert [row["balance"] for row in standings] == sorted((log["balance"] for log in logbooks), reverse=True)
+
+    for year in range(YEARS):
+        for at, bed in enumerate(call(scientist, "GET", f"{game}/years/{year + 1}/ledger")["beds"]):
+            for age, line in enumerate(bed["ages"]):
+                landed = sum(log["entries"][year]["trips"][at]["caught_by_age"][age] for log in logbooks)
+                assert landed == line["caught"] <= line["opening"]
+
+
+server = start()
+try:
+    players = play()
+    server.kill()
+    server.wait()
+    connections.open = None
+    server = start()
+    check(*players)
+    print("slowest, in ms:", {route: round(1000 * s) for route, s in slowest.items()})
+finally:
+    server.kill()
+    server.wait()
