@@ -8,6 +8,8 @@
 - **"Whoever submitted first"** is read as "no matter who submitted first".
 - **What is effort when rings differ?** For each age group, it's a boat's tows times the part of
   that group that its rings keep. So boats with the same rings share in proportion to their tows.
+- **Is a rule other than closures put to the vote?** No. The host fixes the tow limit and the
+  smallest ring when making the game.
 
 ## Rules that must always hold
 1. Boats on one bed share its catch by effort. Handing in my orders first, or last, gains me nothing.
@@ -15,7 +17,26 @@
 3. A closed bed yields nothing.
 4. An age group's count changes only through recorded settlement, aging, death and catch, and the
    recorded catch is what the logbooks say was landed.
-5. Nobody else sees my orders or my logbook. Until the game is over, nobody sees the true stock, and
-   the fleet sees only the surveys that the scientist shares.
+5. Nobody else is shown my orders or my logbook. Until the game is over, nobody is shown the true
+   stock, and the fleet sees only the surveys that the scientist shares.
 6. A year is fished once, and its records never change afterward.
 7. The scientist never spends more than the grant.
+
+## Other rules
+- A game has up to 100 skippers and one scientist, and needs one skipper to start. Nobody joins
+  after the start, and nobody leaves or changes role.
+- A member hosts at most 1,000 games. Games and accounts can't be deleted.
+- A bed's area is its `size` times the number of skippers at the start, so any fleet is as crowded.
+- A skipper with no orders stays in port and doesn't vote. Orders don't carry over to the next year.
+- Orders can be replaced until the year ends, even after saying ready. There's no deadline.
+- Orders with tows on a closed bed are refused whole. The fleet may close every bed.
+- Fuel is paid for each tow, and for the miles out to each bed worked. A balance starts at 0 and may
+  go below it, which doesn't stop a boat from sailing.
+- The scallops that rounding leaves over stay on the bed. None outlive age 9.
+- The yearly report and the final ledgers have totals only. In a fleet of two, a skipper can still
+  work out the other's landings and votes from them.
+- The scientist's grant is paid as each year opens, and carries over. A survey sees every age, takes
+  no scallops and works on a closed bed.
+- A shared survey can't be withdrawn or have its numbers changed. Sharing it again replaces its note.
+- Anyone who was in a finished game may replay it. They can know the replay's first stock and its
+  weather, so its players see `is_replay`.

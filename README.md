@@ -1,3 +1,110 @@
 # The Scallop Grounds
 
-A shared fishery game, served over HTTP. SPEC.md says what it's for.
+A shared fishery game, served as a JSON API. Each turn is a year. Skippers choose where to dredge,
+what rings to use and which beds to vote closed, while young scallops that they can't see drift,
+settle and grow. A scientist buys surveys and decides which to share. When the game is over,
+everyone sees what really happened on the seabed, and can replay the same bay under other terms.
+
+## Running it
+
+    stet build
+    tmp/main
+
+It listens on http://127.0.0.1:8080, and saves to data/. Set `HOST`, `PORT` and `DATA` to change
+those, and `HOSTS` to the names that it's reached by.
+
+## A first game
+
+Ann plays one year alone. Others would join before the start, by sending one of the `codes` from
+the new game's reply to `POST /seats`.
+
+```sh
+field() { python3 -c "import json, sys; print(json.load(sys.stdin)['$1'])"; }
+token=$(curl -s 127.0.0.1:8080/join --json '{"name": "ann", "password": "a long password"}' | field token)
+ann() { path=$1; shift; curl -s "127.0.0.1:8080$path" -H "Authorization: Bearer $token" "$@"; echo; }
+
+game=/games/$(ann /games --json '{"title": "Spring trial", "terms": {"years": 1}}' | field id)
+ann $game/start -X POST
+ann $game/years/1/orders -X PUT --json '{
+  "ring_mm": 95,
+  "tows": [{"bed": "middle_ground", "count": 40}, {"bed": "harbor_flats", "count": 20}],
+  "vote_to_close": ["the_eddy"]
+}'
+ann $game/years/1/ready -X POST
+ann $game/logbook
+ann $game/debrief
+```
+
+## How a year goes
+
+1. Skippers hand in sealed orders, which they can replace. The scientist surveys and shares.
+2. The year ends when every player is ready, or when the host ends it.
+3. The boats fish. A boat's effort on an age group is its tows times the part of that group that its
+   rings keep. It lands `stock × its effort ÷ (the fleet's effort + the bed's area)`, rounded down.
+4. Scallops die, naturally or crushed by dredges. The grown survivors spawn, and their larvae drift
+   with the year's wind. Then every group ages, and the spat settle.
+5. Each skipper's logbook gets their catch, sales and fuel. Beds that won a majority close for the
+   next year.
+
+Narrow rings and hard towing pay this year and cost the whole fleet later. Big scallops sell for
+more by the kilogram, and a bed's future depends on the beds upstream of it.
+
+## Routes
+
+Send `Authorization: Bearer TOKEN` on all but the first two rows. A refusal is
+`{"error": CODE, "message": …}`. A write with an `Idempotency-Key` header is safe to send again.
+
+| Route | Who | What |
+|-|-|-|
+| `GET /bay` | anyone | The beds, currents, age groups and prices |
+| `POST /join`, `POST /login` | anyone | `{name, password}` gives a `token` |
+| `POST /logout` | a member | Ends the session |
+| `POST /games` | a member | `{title, role?, terms?, replay_of?}` makes a game, with the caller as host |
+| `GET /games?from=&limit=` | a member | Their games. Pass a page's `next` as `from` |
+| `POST /seats` | a member | `{code}` joins a game, as a skipper or as its scientist |
+
+The host's `role` is `skipper` (the default), `scientist` or `observer`. `terms` has `years` (1 to
+100, by default 15), `tow_limit` for each boat and year (up to 1,000, by default 150) and
+`smallest_ring_mm` (60 to 120, by default 60). `replay_of` is the id of a finished game.
+
+These are under `/games/:id`, and only for those in that game.
+
+| Route | Who | What |
+|-|-|-|
+| `GET` | all | The year, the closed beds and who is ready. The host also sees the codes |
+| `POST /start` | host | Stocks the bay and opens year 1 |
+| `PUT`, `GET /years/:year/orders` | skipper | `{ring_mm, tows: [{bed, count}], vote_to_close: [bed]}` |
+| `POST /years/:year/ready` | skipper, scientist | Done with this year |
+| `POST /years/:year/end` | host | Ends the year without waiting |
+| `GET /logbook` | skipper | Their own catches, fuel and balance |
+| `GET /years` | all | Each past year's wind, total landings and votes |
+| `POST /years/:year/surveys` | scientist | `{bed, stations}` buys an estimate of each age group |
+| `GET /surveys` | scientist | Their surveys and budget |
+| `POST /surveys/:number/share` | scientist | `{note?}` shows a survey to the fleet |
+| `GET /estimates` | all | The shared surveys |
+| `GET /debrief` | all, once it's over | The standings, and each bed's true history |
+| `GET /years/:year/ledger` | all, once it's over | Each age group's settlement, aging, death and catch |
+
+## What's proved, and what isn't
+
+**Proved** of the simulation, for any stock and orders, whenever it completes a year:
+- Each boat's catch follows the formula above, so its place among the orders makes no difference,
+  and it never lands fewer of an age group than a boat that put less effort on it.
+- The fleet takes no more of an age group than the bed holds, and nothing from a closed bed.
+- Each age group's count changes by exactly its recorded settlement, aging, death and catch.
+- A bed is voted closed just when more of the orders are for it than against.
+- Wider rings never keep a larger part of an age group, and none keep the two youngest.
+
+**Proved** of every route, trusting the store and sign-in:
+- Logbook entries, ledgers, yearly reports and surveys are never edited or removed.
+- A game moves on one recorded year at a time, and its stock changes only along with a ledger.
+- Nobody changes another's orders, or any for a year that isn't open.
+- The referee hands out ledgers and standings only for a finished game. Hidden rows can be read
+  only for their owner, by the referee (src/referee.stet) or by the checks below.
+
+**Checked on every save:** the ledger matches the stored stock before and after, the logbooks add up
+to the ledger's catch and have none from a closed bed, and the scientist stays within the grant.
+
+**Only tested:** that each skipper's logbook gets their own share, that the vote's result is what's
+closed next year, sales and fuel, death rates, drift, the surveys' accuracy, roles and the game's
+terms, that no reply gives away orders or unshared surveys, and surviving crashes.

@@ -11,15 +11,15 @@ import server/private_rows
 import server/saved_state
 import ./access
 import ./accounts
-import ./games
 import ./chart
+import ./debrief
+import ./games
 import ./orders
-import ./years
 import ./records
 import ./referee
 import ./science
-import ./debrief
 import ./state { database }
+import ./years
 
 // A hidden row can only be read for the member who owns it, by the referee, or by the rules.
 claim never uses private_rows.read_as except [
