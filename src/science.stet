@@ -61,7 +61,9 @@ fn share(
     viewer.permit(:survey)
     Survey { year, bed, stations, estimate, .. } =
       viewer.own(error.found(state.surveys.get(viewer.key(number))))
-    bulletin = Bulletin { year, bed, stations, estimate, note: advice.note }
+    var bulletin = state.bulletins.get((id, number))
+      else Bulletin { year, bed, stations, estimate, note: "" }
+    bulletin.note = advice.note
     state.bulletins.put((id, number), bulletin)
     http.json_of(200, bulletin)
   })

@@ -140,7 +140,11 @@ fn State.open_year(self, game_id: Str) -> Int? {
   if @games.get(game_id)?.phase is some(:fishing(year)) { year } else { none }
 }
 
-// The next two read hidden rows, so they stay private and say only yes or no.
+// The functions from here on read hidden rows for the rules, so they have to stay private.
+fn opened<T: Copy>(stored: Private<T>?, owner: Str) -> T? {
+  (try stored).read(private_rows.read_as(owner))
+}
+
 fn books_balance(before: State, after: State, id: Str, year: Int, stored: Private<Ledger>) -> Bool {
   reader = private_rows.read_as(id)
   game = before.games.get(id) else return false
@@ -257,6 +261,18 @@ pub State is saved_state.Stored {
     )
     kept_by_buyer = tx.keeps_rule("only its buyer shares a survey", by_buyer)
     proved require kept_by_buyer
+
+    is_faithful = bulletins.all_changes(before.bulletins, ((id, number), was, now) => {
+      shown = now else return false
+      if was is some(earlier) { return shown == Bulletin { ..earlier, note: shown.note } }
+      bought = opened(surveys.get((id, tx.user_id, number)), tx.user_id) else return false
+      (shown.year, shown.bed, shown.stations) == (bought.year, bought.bed, bought.stations)
+        and shown.estimate == bought.estimate
+    })
+
+    kept_is_faithful =
+      tx.keeps_rule("a shared survey shows what was found, and only its note changes", is_faithful)
+    proved require kept_is_faithful
 
     within_quota = games.count_by(it => it.host, tx.user_id) <= max_games_hosted
     tx.guard_rule(

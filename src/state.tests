@@ -158,11 +158,40 @@ test "only the scientist buys surveys, and within the grant" {
     == "a year's records never change"
 }
 
+fn surveyed() -> State {
+  var state = started()
+  add_survey(edit state, "sue", 1, 2_250)
+  state
+}
+
+fn true_bulletin() -> Bulletin {
+  Bulletin { year: 1, bed: :the_eddy, stations: 1, estimate: nothing_found(), note: "" }
+}
+
+fn post(edit state: State, bulletin: Bulletin) { state.bulletins.put(("g", 1), bulletin) }
+
 test "only its buyer shares a survey" {
-  var surveyed = started()
-  add_survey(edit surveyed, "sue", 1, 2_250)
-  bulletin = Bulletin { year: 1, bed: :the_eddy, stations: 1, estimate: nothing_found(), note: "" }
-  expect refusal(surveyed, "sue", state => state.bulletins.put(("g", 1), bulletin)) is none
-  expect refusal(surveyed, "ann", state => state.bulletins.put(("g", 1), bulletin))
+  expect refusal(surveyed(), "sue", state => post(edit state, true_bulletin())) is none
+  expect refusal(surveyed(), "ann", state => post(edit state, true_bulletin()))
     == "only its buyer shares a survey"
+}
+
+test "a shared survey shows what was found, and only its note changes" {
+  rule = "a shared survey shows what was found, and only its note changes"
+  var posted = surveyed(), doctored = true_bulletin()
+  post(edit posted, true_bulletin())
+  reworded = Bulletin { ..true_bulletin(), note: "Leave it be." }
+  expect refusal(posted, "sue", state => post(edit state, reworded)) is none
+  expect refusal(posted, "sue", state => state.bulletins.remove(("g", 1))) == rule
+
+  match each(0..5) {
+    0 => doctored.year = 2
+    1 => doctored.bed = :south_gut
+    2 => doctored.stations = 100
+    3 => doctored.estimate.count_by_age[4] = 1
+    else => doctored.estimate.margin_percent = 1
+  }
+
+  expect refusal(surveyed(), "sue", state => post(edit state, doctored)) == rule
+  expect refusal(posted, "sue", state => post(edit state, doctored)) == rule
 }
