@@ -56,6 +56,13 @@ pub fn Game.check_is_over(self) {
   }
 }
 
+// For the rules. The route has its own tests of these, which tell the skipper what's wrong.
+fn Game.allows(self, orders: Orders) -> Bool {
+  orders.ring >= @terms.smallest_ring_mm
+    and Bed.all.sum(bed => orders.tows_on(bed)) <= @terms.tow_limit
+    and @closed.all(bed => orders.tows_on(bed) == 0)
+}
+
 pub data GameIndexes { host: store.Index<Text>, code: store.Index<Text> }
 
 pub GameIndexes is store.Indexes<Text, Game> {
@@ -190,6 +197,15 @@ pub State is saved_state.Stored {
     kept_own_games = tx.keeps_rule("a game's host is the member who made it", own_games)
     proved require kept_own_games
 
+    terms_stand = games.all_changes(before.games, (_, was, now) => {
+      made = was else return true
+      now is some(game)
+        and (game.host, game.terms, game.replay_of) == (made.host, made.terms, made.replay_of)
+    })
+
+    kept_terms_stand = tx.keeps_rule("a game keeps its host and its terms", terms_stand)
+    proved require kept_terms_stand
+
     own_seats = seats.all_changes(before.seats, ((_, member), was, now) => {
       member == tx.user_id and now is some(seat) and (was?.role else seat.role) == seat.role
     })
@@ -197,13 +213,32 @@ pub State is saved_state.Stored {
     kept_own_seats = tx.keeps_rule("a member takes their own seat, and keeps its role", own_seats)
     proved require kept_own_seats
 
+    seated_in_time = seats.all_changes(before.seats, ((id, _), was, _) => {
+      was is not none or games.get(id)?.phase is some(:gathering)
+    })
+
+    kept_seated_in_time = tx.keeps_rule("nobody joins after the start", seated_in_time)
+    proved require kept_seated_in_time
+
     own_orders = orders.all_changes(before.orders, ((id, member, year), _, now) => {
-      member == tx.user_id and now?.owner == member and before.open_year(id) == year
+      member == tx.user_id
+        and now?.owner == member
+        and seats.get((id, member))?.role == :skipper
+        and before.open_year(id) == year
     })
 
     kept_own_orders =
       tx.keeps_rule("only a skipper changes their orders, and only for the open year", own_orders)
     proved require kept_own_orders
+
+    are_lawful = orders.all_changes(before.orders, ((id, member, _), _, now) => {
+      before.games.get(id) is some(game)
+        and opened(now, member) is some(given)
+        and game.allows(given)
+    })
+
+    kept_are_lawful = tx.keeps_rule("orders keep to the terms, and off closed beds", are_lawful)
+    proved require kept_are_lawful
 
     records_stand = logbooks.all_old_rows(before.logbooks, _ => false)
       and ledgers.all_old_rows(before.ledgers, _ => false)
@@ -222,6 +257,16 @@ pub State is saved_state.Stored {
 
     kept_in_order = tx.keeps_rule("a game moves on one recorded year at a time", in_order)
     proved require kept_in_order
+
+    // A game that finished early would show its true stock while there were years left to fish.
+    runs_its_term = games.all_changes(before.games, (_, was, now) => {
+      (old_game, game) = (was else return true, now else return true)
+      :fishing(year) = old_game.phase else return true
+      game.phase == old_game.phase or (game.phase is :finished) == (year >= game.terms.years)
+    })
+
+    kept_runs_its_term = tx.keeps_rule("a game finishes with its last year", runs_its_term)
+    proved require kept_runs_its_term
 
     is_recorded = seas.all_changes(before.seas, (id, was, now) => {
       was is none

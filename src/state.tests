@@ -35,6 +35,22 @@ test "a game's host is the member who made it" {
     == "a game's host is the member who made it"
 }
 
+fn amend(edit state: State, change: fn(edit Game)) {
+  _ = state.games.update("g", game => change(edit game))
+}
+
+test "a game keeps its host and its terms" {
+  rule = "a game keeps its host and its terms"
+  expect refusal(gathered(), "bo", state => amend(edit state, game => { game.host = "bo" })) == rule
+  expect refusal(gathered(), "ann", state => state.games.remove("g")) == rule
+  expect refusal(started(), "ann", state => amend(edit state, game => match each(0..4) {
+    0 => game.terms.years = 1
+    1 => game.terms.tow_limit = 1_000
+    2 => game.terms.smallest_ring_mm = 120
+    else => game.replay_of = "another"
+  })) == rule
+}
+
 test "a member hosts at most 1,000 games" {
   var full = State {}
   for i in 0..999 { add_game(edit full, "{i}") }
@@ -58,6 +74,11 @@ fn started() -> State {
   state
 }
 
+test "nobody joins after the start" {
+  expect refusal(started(), "cy", state => seat(edit state, "cy", each(Role.all)))
+    == "nobody joins after the start"
+}
+
 fn give_orders(edit state: State, skipper: Str, year: Int) {
   orders = Orders { ring: 90, tows: Map.of_pairs([(Bed.the_eddy, 30)]), close: Set() }
   state.orders.put(("g", skipper, year), Private(skipper, orders))
@@ -68,6 +89,26 @@ test "only a skipper changes their orders, and only for the open year" {
   expect refusal(started(), "bo", state => give_orders(edit state, "bo", 1)) is none
   expect refusal(started(), "ann", state => give_orders(edit state, "bo", 1)) == rule
   expect refusal(started(), "bo", state => give_orders(edit state, "bo", 2)) == rule
+  expect refusal(started(), "sue", state => give_orders(edit state, "sue", 1)) == rule
+}
+
+// Bo orders 30 tows on the Eddy, with rings of 90 mm, in a game that's been set up this way.
+fn refusal_of_orders(set_up: fn(edit Game)) -> Text? {
+  var before = started()
+  amend(edit before, set_up)
+  refusal(before, "bo", state => give_orders(edit state, "bo", 1))
+}
+
+test "orders keep to the terms, and off closed beds" {
+  expect refusal_of_orders(game => {
+    game.terms = Terms { tow_limit: 30, smallest_ring_mm: 90 }
+    game.closed.add(:south_gut)
+  }) is none
+
+  rule = "orders keep to the terms, and off closed beds"
+  expect refusal_of_orders(game => { game.terms.tow_limit = 29 }) == rule
+  expect refusal_of_orders(game => { game.terms.smallest_ring_mm = 91 }) == rule
+  expect refusal_of_orders(game => game.closed.add(:the_eddy)) == rule
 }
 
 // Both skippers have their orders in for the first year.
@@ -101,6 +142,18 @@ test "a game moves on one recorded year at a time" {
   expect refusal(gathered(), "ann", state => _ =
       state.games.update("g", game => { game.phase = :fishing(1) }))
     == rule
+}
+
+test "a game finishes with its last year" {
+  var short = at_sea()
+  amend(edit short, game => { game.terms.years = 1 })
+  expect refusal(short, "ann", state => end_first_year(edit state)) is none
+
+  (before, phase) = each((at_sea(), Phase.finished), (short, Phase.fishing(2)))
+  expect refusal(before, "ann", state => {
+    end_first_year(edit state)
+    amend(edit state, game => { game.phase = phase })
+  }) == "a game finishes with its last year"
 }
 
 fn restock(edit state: State) { state.seas.put("g", Private("g", Sea(2, 2))) }
