@@ -2,6 +2,7 @@
 // there, or in a route that's added later, can't pass unseen.
 import ./bay { Bed, age_count }
 import ./logbook { Entry }
+import ./season { Orders }
 import ./stock { Ledger, Stock }
 
 // Whether the ledger accounts for every scallop by which the two stocks differ.
@@ -34,4 +35,11 @@ pub fn matches_landings(ledger: Ledger, entries: [Entry], closed: Set<Bed>) -> B
   }
 
   true
+}
+
+// Whether the closed beds are just those that more than half of the fleet voted to close.
+pub fn follows_vote(closed: Set<Bed>, fleet: [Orders]) -> Bool {
+  Bed.all.all(
+    bed => closed.has(bed) == (fleet.count(orders => orders.close.has(bed)) > fleet.size / 2)
+  )
 }

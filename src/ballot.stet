@@ -1,4 +1,5 @@
 // The fleet's vote on which beds to close next year.
+import ./audit
 import ./bay { Bed }
 import ./season { Orders }
 
@@ -16,6 +17,7 @@ fn is_carried(bed: Bed, fleet: [Orders]) -> Bool {
 
 pub fn closures(fleet: [Orders]) -> Set<Bed> {
   claim every bed: Bed { result.has(bed) == is_carried(bed, fleet) }
+  claim audit.follows_vote(result, fleet)
 
   Set.of(Bed.all.filter(bed => is_carried(bed, fleet)))
 }

@@ -42,12 +42,11 @@ pub fn end_year(edit state: State, game_id: Str, year: Year) {
   var game = state.games.get(game_id) else panic("the game exists")
   game.check_is_open(year)
 
-  var skippers = List<Text>(), fleet = List<Orders>()
-  for skipper in state.members_with(game_id, :skipper) {
-    sealed = state.orders.get((game_id, skipper, year)) else continue
-    fleet.push(sealed.read(private_rows.read_as(skipper)) else panic("orders are their skipper's"))
-    skippers.push(skipper)
-  }
+  skippers = state.skippers_at_sea(game_id, year)
+  fleet: List<Orders> = skippers.map(skipper => {
+    sealed = state.orders.get((game_id, skipper, year)) else panic("a skipper at sea has orders")
+    sealed.read(private_rows.read_as(skipper)) else panic("orders are their skipper's")
+  })
 
   sea = sea_of(state, private_rows.read_as(game_id))
   outcome = season.play(sea, year, game.closed, fleet)

@@ -143,6 +143,33 @@ pub fn State.members_with(self, game_id: Str, role: Role) -> List<Text> {
   @seats_in(game_id).filter(((_, seat)) => seat.role == role).map(((member, _)) => member)
 }
 
+// The skippers who have handed in orders for this year. The referee and the rules both start from
+// this list, so only its claims would notice a skipper who was left out or counted twice.
+pub fn State.skippers_at_sea(self, game_id: Str, year: Int) -> List<Text> {
+  claim every member: Text {
+    result.has(member)
+      == (@seats.row((game_id, member))?.role == :skipper
+        and @orders.row((game_id, member, year)) is not none)
+  }
+
+  claim every i in 0..result.size {
+    every j in 0..i { result[i] != result[j] }
+  }
+
+  members = @seats.keys_in(:under(game_id)).map(key => key.1)
+  prove every i in 0..members.size {
+    every j in 0..i { members[i] != members[j] }
+  }
+
+  prove every member: Text {
+    if @seats.row((game_id, member)) is not none { members.has(member) }
+  }
+
+  members.filter(member => {
+    @seats.get((game_id, member))?.role == :skipper and @orders.has((game_id, member, year))
+  })
+}
+
 fn State.open_year(self, game_id: Str) -> Int? {
   if @games.get(game_id)?.phase is some(:fishing(year)) { year } else { none }
 }
@@ -150,6 +177,12 @@ fn State.open_year(self, game_id: Str) -> Int? {
 // The functions from here on read hidden rows for the rules, so they have to stay private.
 fn opened<T: Copy>(stored: Private<T>?, owner: Str) -> T? {
   (try stored).read(private_rows.read_as(owner))
+}
+
+fn fleet_of(state: State, id: Str, year: Int) -> List<Orders> {
+  state.skippers_at_sea(id, year).map(skipper => {
+    opened(state.orders.get((id, skipper, year)), skipper) else panic("orders are their skipper's")
+  })
 }
 
 fn books_balance(before: State, after: State, id: Str, year: Int, stored: Private<Ledger>) -> Bool {
@@ -267,6 +300,20 @@ pub State is saved_state.Stored {
 
     kept_runs_its_term = tx.keeps_rule("a game finishes with its last year", runs_its_term)
     proved require kept_runs_its_term
+
+    by_vote = games.all_changes(before.games, (id, was, now) => {
+      game = now else return true
+      old_game = was else return game.closed.is_empty()
+      match (old_game.phase, game.phase) {
+        (:fishing(year), :fishing(next)) if next != year =>
+          audit.follows_vote(game.closed, fleet_of(after, id, year))
+        (:fishing(_), :finished) => game.closed.is_empty()
+        else => game.closed == old_game.closed
+      }
+    })
+
+    kept_by_vote = tx.keeps_rule("only the vote at a year's end opens or closes a bed", by_vote)
+    proved require kept_by_vote
 
     is_recorded = seas.all_changes(before.seas, (id, was, now) => {
       was is none

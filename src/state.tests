@@ -79,8 +79,8 @@ test "nobody joins after the start" {
     == "nobody joins after the start"
 }
 
-fn give_orders(edit state: State, skipper: Str, year: Int) {
-  orders = Orders { ring: 90, tows: Map.of_pairs([(Bed.the_eddy, 30)]), close: Set() }
+fn give_orders(edit state: State, skipper: Str, year: Int, close: [Bed] = []) {
+  orders = Orders { ring: 90, tows: Map.of_pairs([(Bed.the_eddy, 30)]), close: Set.of(close) }
   state.orders.put(("g", skipper, year), Private(skipper, orders))
 }
 
@@ -154,6 +154,36 @@ test "a game finishes with its last year" {
     end_first_year(edit state)
     amend(edit state, game => { game.phase = phase })
   }) == "a game finishes with its last year"
+}
+
+const vote_rule = "only the vote at a year's end opens or closes a bed"
+
+fn set_closed(edit state: State, beds: [Bed]) {
+  amend(edit state, game => { game.closed = Set.of(beds) })
+}
+
+test "a year's end closes just the beds that won the vote" {
+  // The Eddy wins, and South Gut ties.
+  var voted = started()
+  give_orders(edit voted, "ann", 1, close: [:the_eddy, :south_gut])
+  give_orders(edit voted, "bo", 1, close: [:the_eddy])
+  beds = each(List<Bed>(), [:the_eddy], [:the_eddy, :south_gut])
+  expect refusal(voted, "ann", state => {
+    end_first_year(edit state)
+    set_closed(edit state, beds)
+  }) == if beds == [:the_eddy] { none } else { vote_rule }
+}
+
+test "no bed opens or closes at any other time" {
+  var closed = at_sea()
+  set_closed(edit closed, [:south_gut])
+  expect refusal(closed, "ann", state => set_closed(edit state, [])) == vote_rule
+  expect refusal(each(gathered(), at_sea()), "ann", state => set_closed(edit state, [:south_gut]))
+    == vote_rule
+  expect refusal(State {}, "ann", state => {
+    add_game(edit state, "g")
+    set_closed(edit state, [:south_gut])
+  }) == vote_rule
 }
 
 fn restock(edit state: State) { state.seas.put("g", Private("g", Sea(2, 2))) }
