@@ -1,8 +1,8 @@
-// Checks a year's books before they're saved. It shares no code with the simulation, so that a slip
-// there, or in a route that's added later, can't pass unseen.
-import ./bay { Bed, age_count }
+// Checks a year's books before they're saved. It shares only the bay's figures with the
+// simulation, so that a slip there, or in a route that's added later, can't pass unseen.
+import ./bay { Age, Bed, age_count }
 import ./logbook { Entry }
-import ./season { Orders }
+import ./season { Orders, Sea }
 import ./stock { Ledger, Stock }
 
 // Whether the ledger accounts for every scallop by which the two stocks differ.
@@ -23,18 +23,49 @@ pub fn explains(ledger: Ledger, before: Stock, after: Stock) -> Bool {
   true
 }
 
+fn landed(entry: Entry, bed: Bed, age: Age) -> Int {
+  entry.trips.sum(trip => if trip.bed == bed { trip.caught_by_age[age] } else { 0 })
+}
+
 // Whether the logbooks have just the ledger's catch, and none of it is from a closed bed.
 pub fn matches_landings(ledger: Ledger, entries: [Entry], closed: Set<Bed>) -> Bool {
-  trips = entries.flat_map(entry => entry.trips)
-  for bed in Bed.all {
-    on_bed = trips.filter(trip => trip.bed == bed)
-    for age in 0..age_count {
-      landed = on_bed.sum(trip => trip.caught_by_age[age])
-      if landed != ledger[Int(bed)][age].caught or (closed.has(bed) and landed > 0) { return false }
+  every at, bed in Bed.all {
+    every age in 0..age_count {
+      total = entries.sum(entry => landed(entry, bed, age))
+      total == ledger[at][age].caught and (total == 0 or not closed.has(bed))
     }
   }
+}
 
-  true
+// Whether each entry is for the orders at its place in `fleet`, and has the part of every open bed
+// that their effort earned.
+pub fn gives_each_their_share(
+  sea: Sea,
+  closed: Set<Bed>,
+  fleet: [Orders],
+  entries: [Entry],
+) -> Bool {
+  entries.size == fleet.size
+    and (every boat, orders in fleet { follows_orders(entries[boat], orders) })
+    and every at, bed in Bed.all {
+      closed.has(bed) or every age in 0..age_count {
+        whole = fleet.sum(orders => effort(orders, bed, age)) + 100 * bed.size * sea.fleet_size
+        every boat, orders in fleet {
+          landed(entries[boat], bed, age) == sea.stock[at][age] * effort(orders, bed, age) / whole
+        }
+      }
+    }
+}
+
+fn effort(orders: Orders, bed: Bed, age: Age) -> Int {
+  (orders.tows.get(bed) else 0) * bay.percent_kept(orders.ring, age)
+}
+
+fn follows_orders(entry: Entry, orders: Orders) -> Bool {
+  entry.ring == orders.ring and Bed.all.all(bed => {
+    entry.trips.sum(trip => if trip.bed == bed { trip.tows } else { 0 })
+      == (orders.tows.get(bed) else 0)
+  })
 }
 
 // Whether the closed beds are just those that more than half of the fleet voted to close.

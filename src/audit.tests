@@ -10,6 +10,7 @@ test "the books of any run of years pass" (seed: u64, years: [(Set<Bed>, Orders,
     after = stock.closing_stock(outcome.ledger)
     expect explains(outcome.ledger, sea.stock, after)
     expect matches_landings(outcome.ledger, entries, closed)
+    expect gives_each_their_share(sea, closed, [first, second], entries)
     sea.stock = after
   }
 }

@@ -185,21 +185,31 @@ fn fleet_of(state: State, id: Str, year: Int) -> List<Orders> {
   })
 }
 
-fn books_balance(before: State, after: State, id: Str, year: Int, stored: Private<Ledger>) -> Bool {
-  reader = private_rows.read_as(id)
-  game = before.games.get(id) else return false
-  ledger = stored.read(reader) else return false
-  (was, now) = (before.seas.get(id) else return false, after.seas.get(id) else return false)
-  (old_sea, new_sea) = (was.read(reader) else return false, now.read(reader) else return false)
-
+// Returns an entry for each of the fleet, in the same order, or none if one is missing.
+fn entries_of(state: State, id: Str, year: Int) -> List<Entry>? {
   var entries = List<Entry>()
-  for (member, _) in after.seats_in(id) {
-    written = after.logbooks.get((id, member, year)) else continue
-    entries.push(written.read(private_rows.read_as(member)) else return false)
+  for skipper in state.skippers_at_sea(id, year) {
+    entries.push(try opened(state.logbooks.get((id, skipper, year)), skipper))
   }
 
+  entries
+}
+
+fn books_balance(before: State, after: State, id: Str, year: Int) -> Bool {
+  game = before.games.get(id) else return false
+  ledger = opened(after.ledgers.get((id, year)), id) else return false
+  old_sea = opened(before.seas.get(id), id) else return false
+  new_sea = opened(after.seas.get(id), id) else return false
+  entries = entries_of(after, id, year) else return false
   audit.explains(ledger, old_sea.stock, new_sea.stock)
     and audit.matches_landings(ledger, entries, game.closed)
+}
+
+fn shares_are_due(before: State, after: State, id: Str, year: Int) -> Bool {
+  game = before.games.get(id) else return false
+  sea = opened(before.seas.get(id), id) else return false
+  entries = entries_of(after, id, year) else return false
+  audit.gives_each_their_share(sea, game.closed, fleet_of(after, id, year), entries)
 }
 
 fn is_within_grant(state: State, id: Str, member: Str) -> Bool {
@@ -323,18 +333,24 @@ pub State is saved_state.Stored {
     kept_is_recorded = tx.keeps_rule("the stock changes only with a new ledger", is_recorded)
     proved require kept_is_recorded
 
-    is_sound = ledgers.all_changes(before.ledgers, ((id, year), _, now) => {
-      ledger = now else return false
+    is_sound = ledgers.all_changes(before.ledgers, ((id, year), _, _) => {
       before.open_year(id) == year
         and after.open_year(id) != year
-        and books_balance(before, after, id, year, ledger)
+        and books_balance(before, after, id, year)
     })
 
     tx.guard_rule("a ledger matches the stock and the logbooks", is_sound)
 
+    is_fair = ledgers.all_changes(
+      before.ledgers,
+      ((id, year), _, _) => shares_are_due(before, after, id, year),
+    )
+    tx.guard_rule("each logbook has its own skipper's share", is_fair)
+
     is_counted = logbooks.all_changes(before.logbooks, ((id, member, year), _, now) => {
       now?.owner == member
-        and seats.has((id, member))
+        and seats.get((id, member))?.role == :skipper
+        and orders.has((id, member, year))
         and before.open_year(id) == year
         and ledgers.has((id, year))
     })

@@ -215,10 +215,50 @@ test "a ledger matches the stock and the logbooks" {
   }) == rule
 }
 
+fn entry_of(state: State, skipper: Str) -> Entry {
+  opened(state.logbooks.get(("g", skipper, 1)), skipper) else panic("the skipper sailed")
+}
+
+fn write_entry(edit state: State, skipper: Str, entry: Entry) {
+  state.logbooks.put(("g", skipper, 1), Private(skipper, entry))
+}
+
+test "each logbook has its own skipper's share" {
+  var before = at_sea()
+  wider = Orders { ring: 110, tows: Map.of_pairs([(Bed.the_eddy, 30)]), close: Set() }
+  before.orders.put(("g", "bo", 1), Private("bo", wider))
+  expect refusal(before, "ann", state => end_first_year(edit state)) is none
+
+  // None of these changes what the logbooks add up to.
+  expect refusal(before, "ann", state => {
+    end_first_year(edit state)
+    var anns = entry_of(state, "ann"), bos = entry_of(state, "bo")
+    match each(0..5) {
+      0 => swap(edit anns, edit bos)
+      1 => swap(edit anns.trips, edit bos.trips)
+      2 => {
+        anns.trips[0].caught_by_age[5] += 1
+        bos.trips[0].caught_by_age[5] -= 1
+      }
+      3 => anns.ring = 91
+      else => anns.trips[0].tows = 29
+    }
+
+    write_entry(edit state, "ann", anns)
+    write_entry(edit state, "bo", bos)
+  }) == "each logbook has its own skipper's share"
+}
+
 test "a logbook is written only with its year's ledger" {
-  entry = Private("bo", Entry { ring: 90, trips: [] })
-  expect refusal(at_sea(), "bo", state => state.logbooks.put(("g", "bo", 1), entry))
-    == "a logbook is written only with its year's ledger"
+  (rule, entry) =
+    ("a logbook is written only with its year's ledger", Entry { ring: 90, trips: [] })
+  expect refusal(at_sea(), "bo", state => write_entry(edit state, "bo", entry)) == rule
+
+  // Neither of these went to sea, so the audit wouldn't count their entry.
+  expect refusal(started(), "ann", state => {
+    end_first_year(edit state)
+    write_entry(edit state, each("bo", "sue"), entry)
+  }) == rule
 }
 
 fn nothing_found() -> Estimate {
