@@ -1,9 +1,10 @@
 // Checks a year's books before they're saved. It shares only the bay's figures with the
 // simulation, so that a slip there, or in a route that's added later, can't pass unseen.
-import ./bay { Age, Bed, age_count }
+import ./bay { Age, Bed, age_count, age_groups, bed_count }
 import ./logbook { Entry }
 import ./season { Orders, Sea }
-import ./stock { Ledger, Stock }
+import ./state { Report, Tally }
+import ./stock { ByAge, Ledger, Movement, Stock }
 
 // Whether the ledger accounts for every scallop by which the two stocks differ.
 pub fn explains(ledger: Ledger, before: Stock, after: Stock) -> Bool {
@@ -73,4 +74,20 @@ pub fn follows_vote(closed: Set<Bed>, fleet: [Orders]) -> Bool {
   Bed.all.all(
     bed => closed.has(bed) == (fleet.count(orders => orders.close.has(bed)) > fleet.size / 2)
   )
+}
+
+// Whether the report has the ledger's catch, the year's closures and the fleet's votes.
+pub fn reports_truly(report: Report, ledger: Ledger, closed: Set<Bed>, fleet: [Orders]) -> Bool {
+  report.fleet_meat_kg == ledger.sum(lines => caught_grams(lines)) / 1_000
+    and Set.of(report.closed_beds) == closed
+    and report.voters == fleet.size
+    and report.votes.size == bed_count
+    and every at, bed in Bed.all {
+      report.votes[at]
+        == Tally { bed, votes_to_close: fleet.count(orders => orders.close.has(bed)) }
+    }
+}
+
+fn caught_grams(lines: ByAge<Movement>) -> Int {
+  List.filled_by(age_count, age => lines[age].caught * Int(age_groups[age].meat_grams)).sum()
 }

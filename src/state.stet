@@ -7,6 +7,7 @@ import server/store
 import ./audit
 import ./bay { Bed, RingMm, Wind }
 import ./dredging { Tows }
+import ./larvae
 import ./logbook { Entry }
 import ./season { Orders, Sea }
 import ./stock { Ledger }
@@ -212,6 +213,28 @@ fn shares_are_due(before: State, after: State, id: Str, year: Int) -> Bool {
   audit.gives_each_their_share(sea, game.closed, fleet_of(after, id, year), entries)
 }
 
+fn report_is_true(before: State, after: State, id: Str, year: Int) -> Bool {
+  game = before.games.get(id) else return false
+  sea = opened(before.seas.get(id), id) else return false
+  ledger = opened(after.ledgers.get((id, year)), id) else return false
+  report = after.reports.get((id, year)) else return false
+  report.wind == larvae.weather(sea.seed, year).wind
+    and audit.reports_truly(report, ledger, game.closed, fleet_of(after, id, year))
+}
+
+// Whether this is the sea that the game should begin with.
+fn is_first_sea(state: State, id: Str, sea: Sea) -> Bool {
+  game = state.games.get(id) else return false
+  if game.replay_of is some(earlier)
+      and opened(state.seas.get(earlier), earlier)?.seed != sea.seed {
+    return false
+  }
+
+  game.phase == :fishing(1)
+    and sea.fleet_size == state.members_with(id, :skipper).size
+    and sea.stock == larvae.first_stock(sea.seed, sea.fleet_size)
+}
+
 fn is_within_grant(state: State, id: Str, member: Str) -> Bool {
   year = state.open_year(id) else return false
   var spent = 0
@@ -333,6 +356,15 @@ pub State is saved_state.Stored {
     kept_is_recorded = tx.keeps_rule("the stock changes only with a new ledger", is_recorded)
     proved require kept_is_recorded
 
+    is_same_bay = seas.all_changes(before.seas, (id, was, now) => {
+      sea = opened(now, id) else return false
+      if was is none { return is_first_sea(after, id, sea) }
+      opened(was, id) is some(old_sea)
+        and (sea.seed, sea.fleet_size) == (old_sea.seed, old_sea.fleet_size)
+    })
+
+    tx.guard_rule("a bay is stocked from its seed for its fleet, and keeps both", is_same_bay)
+
     is_sound = ledgers.all_changes(before.ledgers, ((id, year), _, _) => {
       before.open_year(id) == year
         and after.open_year(id) != year
@@ -356,6 +388,16 @@ pub State is saved_state.Stored {
     })
 
     tx.guard_rule("a logbook is written only with its year's ledger", is_counted)
+
+    is_reported = ledgers.all_changes(
+      before.ledgers,
+      ((id, year), _, _) => report_is_true(before, after, id, year),
+    )
+      and reports.all_changes(
+        before.reports,
+        (key, _, _) => ledgers.has(key) and not before.ledgers.has(key),
+      )
+    tx.guard_rule("a year's report comes with its ledger, and matches it", is_reported)
 
     is_funded = surveys.all_changes(
       before.surveys,

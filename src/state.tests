@@ -67,10 +67,14 @@ test "a member takes their own seat, and keeps its role" {
   expect refusal(gathered(), "bo", state => state.seats.remove(("g", "bo"))) == rule
 }
 
+fn start_with(edit state: State, sea: Sea) {
+  state.seas.put("g", Private("g", sea))
+  amend(edit state, game => { game.phase = :fishing(1) })
+}
+
 fn started() -> State {
   var state = gathered()
-  state.seas.put("g", Private("g", Sea(1, 2)))
-  _ = state.games.update("g", game => { game.phase = :fishing(1) })
+  start_with(edit state, Sea(1, 2))
   state
 }
 
@@ -186,11 +190,44 @@ test "no bed opens or closes at any other time" {
   }) == vote_rule
 }
 
-fn restock(edit state: State) { state.seas.put("g", Private("g", Sea(2, 2))) }
+fn alter_sea(edit state: State, change: fn(edit Sea)) {
+  var sea = opened(state.seas.get("g"), "g") else panic("the game has started")
+  change(edit sea)
+  state.seas.put("g", Private("g", sea))
+}
+
+fn restock(edit state: State) {
+  alter_sea(edit state, sea => { sea.stock[3][5] += 1 })
+}
 
 test "the stock changes only with a new ledger" {
   expect refusal(at_sea(), "ann", state => restock(edit state))
     == "the stock changes only with a new ledger"
+}
+
+const bay_rule = "a bay is stocked from its seed for its fleet, and keeps both"
+
+test "a game starts with the stock that its seed gives its fleet" {
+  expect refusal(gathered(), "ann", state => start_with(edit state, Sea(1, 2))) is none
+  wrong = each(Sea(1, 3), Sea { ..Sea(1, 2), seed: 2 })
+  expect refusal(gathered(), "ann", state => start_with(edit state, wrong)) == bay_rule
+  expect refusal(gathered(), "ann", state => state.seas.put("g", Private("g", Sea(1, 2))))
+    == bay_rule
+}
+
+test "a replay starts from the seed of the game that it repeats" {
+  var replay = gathered()
+  replay.seas.put("earlier", Private("earlier", Sea(7, 5)))
+  amend(edit replay, game => { game.replay_of = "earlier" })
+  expect refusal(replay, "ann", state => start_with(edit state, Sea(7, 2))) is none
+  expect refusal(replay, "ann", state => start_with(edit state, Sea(1, 2))) == bay_rule
+}
+
+test "a year's end leaves the seed and the fleet's size alone" {
+  expect refusal(at_sea(), "ann", state => {
+    end_first_year(edit state)
+    alter_sea(edit state, sea => if each(true, false) { sea.seed = 2 } else { sea.fleet_size = 3 })
+  }) == bay_rule
 }
 
 test "a ledger matches the stock and the logbooks" {
@@ -258,6 +295,32 @@ test "a logbook is written only with its year's ledger" {
   expect refusal(started(), "ann", state => {
     end_first_year(edit state)
     write_entry(edit state, each("bo", "sue"), entry)
+  }) == rule
+}
+
+test "a year's report comes with its ledger, and matches it" {
+  rule = "a year's report comes with its ledger, and matches it"
+  var ended = at_sea()
+  end_first_year(edit ended)
+  var report = ended.reports.get(("g", 1)) else panic("the year has ended")
+  expect refusal(at_sea(), "ann", state => state.reports.put(("g", 1), report)) == rule
+  expect refusal(at_sea(), "ann", state => {
+    end_first_year(edit state)
+    state.reports.remove(("g", 1))
+  }) == rule
+
+  match each(0..6) {
+    0 => report.fleet_meat_kg += 1
+    1 => report.wind = if report.wind is :westerly { :easterly } else { :westerly }
+    2 => report.closed_beds.push(:south_gut)
+    3 => report.voters += 1
+    4 => report.votes[5].votes_to_close += 1
+    else => report.votes.truncate(5)
+  }
+
+  expect refusal(at_sea(), "ann", state => {
+    end_first_year(edit state)
+    state.reports.put(("g", 1), report)
   }) == rule
 }
 
