@@ -1,6 +1,7 @@
 // Checks a year's books before they're saved. It shares only the bay's figures with the
 // simulation, so that a slip there, or in a route that's added later, can't pass unseen.
 import ./bay { Age, Bed, age_count, age_groups, bed_count }
+import ./dredging { Count, Effort, max_skippers }
 import ./logbook { Entry }
 import ./season { Orders, Sea }
 import ./state { Report, Tally }
@@ -8,31 +9,42 @@ import ./stock { ByAge, Ledger, Movement, Stock }
 
 // Whether the ledger accounts for every scallop by which the two stocks differ.
 pub fn explains(ledger: Ledger, before: Stock, after: Stock) -> Bool {
-  for bed, lines in ledger {
-    var arriving = 0
-    for age, line in lines {
+  every bed, lines in ledger {
+    lines[age_count - 1].aged_out == 0 and every age, line in lines {
       (gained, lost) = (line.settled + line.aged_in, line.caught + line.died + line.aged_out)
-      if line.opening != before[bed][age] or line.closing != after[bed][age] { return false }
-      if lost > line.opening or line.closing != line.opening + gained - lost { return false }
-      if line.aged_in != arriving or (age > 0 and line.settled > 0) { return false }
-      arriving = line.aged_out
+      (line.opening, line.closing) == (before[bed][age], after[bed][age])
+        and lost <= line.opening
+        and line.closing == line.opening + gained - lost
+        and if age == 0 {
+          line.aged_in == 0
+        } else {
+          line.aged_in == lines[age - 1].aged_out and line.settled == 0
+        }
     }
-
-    if arriving > 0 { return false }
   }
-
-  true
 }
 
-fn landed(entry: Entry, bed: Bed, age: Age) -> Int {
-  entry.trips.sum(trip => if trip.bed == bed { trip.caught_by_age[age] } else { 0 })
+// An entry that `follows_orders` has at most one trip to a bed.
+pub fn landed(entry: Entry, bed: Bed, age: Age) -> Count {
+  if entry.trips.first_where(trip => trip.bed == bed) is some(trip) {
+    trip.caught_by_age[age]
+  } else {
+    0
+  }
+}
+
+pub fn total_landed(entries: [Entry], bed: Bed, age: Age) -> Int {
+  require entries.size <= max_skippers
+  claim never panics
+
+  entries.sum(entry => landed(entry, bed, age))
 }
 
 // Whether the logbooks have just the ledger's catch, and none of it is from a closed bed.
 pub fn matches_landings(ledger: Ledger, entries: [Entry], closed: Set<Bed>) -> Bool {
   every at, bed in Bed.all {
     every age in 0..age_count {
-      total = entries.sum(entry => landed(entry, bed, age))
+      total = total_landed(entries, bed, age)
       total == ledger[at][age].caught and (total == 0 or not closed.has(bed))
     }
   }
@@ -48,25 +60,38 @@ pub fn gives_each_their_share(
 ) -> Bool {
   entries.size == fleet.size
     and (every boat, orders in fleet { follows_orders(entries[boat], orders) })
-    and every at, bed in Bed.all {
-      closed.has(bed) or every age in 0..age_count {
-        whole = fleet.sum(orders => effort(orders, bed, age)) + 100 * bed.size * sea.fleet_size
-        every boat, orders in fleet {
-          landed(entries[boat], bed, age) == sea.stock[at][age] * effort(orders, bed, age) / whole
-        }
+    and every _, bed in Bed.all {
+      every age in 0..age_count {
+        closed.has(bed) or is_shared_by_effort(sea, fleet, entries, bed, age)
       }
     }
 }
 
-fn effort(orders: Orders, bed: Bed, age: Age) -> Int {
+pub fn is_shared_by_effort(
+  sea: Sea,
+  fleet: [Orders],
+  entries: [Entry],
+  bed: Bed,
+  age: Age,
+) -> Bool {
+  require fleet.size == entries.size, fleet.size <= max_skippers
+
+  whole = fleet.sum(orders => effort(orders, bed, age)) + 100 * bed.size * sea.fleet_size
+  every boat, orders in fleet {
+    landed(entries[boat], bed, age) == sea.stock[Int(bed)][age] * effort(orders, bed, age) / whole
+  }
+}
+
+fn effort(orders: Orders, bed: Bed, age: Age) -> Effort {
   (orders.tows.get(bed) else 0) * bay.percent_kept(orders.ring, age)
 }
 
-fn follows_orders(entry: Entry, orders: Orders) -> Bool {
-  entry.ring == orders.ring and Bed.all.all(bed => {
-    entry.trips.sum(trip => if trip.bed == bed { trip.tows } else { 0 })
-      == (orders.tows.get(bed) else 0)
-  })
+// Whether the entry has the ordered ring, and one trip for each bed that was to be worked.
+pub fn follows_orders(entry: Entry, orders: Orders) -> Bool {
+  worked = Bed.all.filter(bed => orders.tows_on(bed) > 0)
+  entry.ring == orders.ring and entry.trips.size == worked.size and every at, trip in entry.trips {
+    trip.bed == worked[at] and trip.tows == orders.tows_on(trip.bed)
+  }
 }
 
 // Whether the closed beds are just those that more than half of the fleet voted to close.
@@ -79,7 +104,7 @@ pub fn follows_vote(closed: Set<Bed>, fleet: [Orders]) -> Bool {
 // Whether the report has the ledger's catch, the year's closures and the fleet's votes.
 pub fn reports_truly(report: Report, ledger: Ledger, closed: Set<Bed>, fleet: [Orders]) -> Bool {
   report.fleet_meat_kg == ledger.sum(lines => caught_grams(lines)) / 1_000
-    and Set.of(report.closed_beds) == closed
+    and Bed.all.all(bed => report.closed_beds.has(bed) == closed.has(bed))
     and report.voters == fleet.size
     and report.votes.size == bed_count
     and every at, bed in Bed.all {
@@ -88,6 +113,10 @@ pub fn reports_truly(report: Report, ledger: Ledger, closed: Set<Bed>, fleet: [O
     }
 }
 
-fn caught_grams(lines: ByAge<Movement>) -> Int {
+pub fn caught_grams(lines: ByAge<Movement>) -> Int {
+  // So the sum over the beds can't overflow.
+  claim never panics
+  claim 0 <= result <= 1 << 52
+
   List.filled_by(age_count, age => lines[age].caught * Int(age_groups[age].meat_grams)).sum()
 }

@@ -1,6 +1,7 @@
 // What a boat landed in a year, and what that earned after fuel.
 import json { Json }
-import ./bay { Bed, RingMm, age_groups }
+import ./audit
+import ./bay { Bed, RingMm, age_count, age_groups }
 import ./dredging { Count, Tows }
 import ./season { Orders, Outcome }
 import ./stock { ByAge }
@@ -33,6 +34,14 @@ fn sales(caught: ByAge<Count>) -> Int {
 
 // Writes up the year for the boat that had this place in the fleet and these orders.
 pub fn entry(outcome: Outcome, boat: Size, orders: Orders) -> Entry {
+  claim audit.follows_orders(result, orders)
+  claim every at, bed in Bed.all {
+    every age in 0..age_count {
+      audit.landed(result, bed, age)
+        == if orders.tows_on(bed) > 0 { outcome.takes[at][age].by_boat[boat] } else { 0 }
+    }
+  }
+
   trips = Bed.all.filter(bed => orders.tows_on(bed) > 0).map(bed => {
     (tows, caught) = (orders.tows_on(bed), outcome.landed(bed, boat))
     Trip {

@@ -7,10 +7,11 @@ import server/private_rows { Private, Reader }
 import ./access { Viewer }
 import ./ballot
 import ./bay { Bed }
+import ./books { Books }
 import ./larvae { FleetSize }
 import ./logbook
 import ./season { Orders, Sea }
-import ./state { Report, State, Tally, Year }
+import ./state { State, Year, books_balance, keeps_its_bay, report_is_true, shares_are_due }
 import ./stock { Ledger }
 import ./survey { Stations, Survey }
 
@@ -39,6 +40,12 @@ pub fn start(edit state: State, host: Viewer, new_seed: u64) {
 // Fishes the open year with the orders that are in, writes its records, and opens the next. A
 // skipper with no orders stays in port.
 pub fn end_year(edit state: State, game_id: Str, year: Year) {
+  // Any route that ends a year this way keeps the rules about its books.
+  claim if succeeds and books_balance(old state, state, game_id, year) returns held { held }
+  claim if succeeds and shares_are_due(old state, state, game_id, year) returns held { held }
+  claim if succeeds and report_is_true(old state, state, game_id, year) returns held { held }
+  claim if succeeds { keeps_its_bay(old state, state, game_id) }
+
   var game = state.games.get(game_id) else panic("the game exists")
   game.check_is_open(year)
 
@@ -49,31 +56,36 @@ pub fn end_year(edit state: State, game_id: Str, year: Year) {
   })
 
   sea = sea_of(state, private_rows.read_as(game_id))
-  outcome = season.play(sea, year, game.closed, fleet)
-  state.seas.put(game_id, Private(game_id, Sea {
-    ..sea,
-    stock: stock.closing_stock(outcome.ledger),
-  }))
-
-  state.ledgers.insert((game_id, year), Private(game_id, outcome.ledger))
+  Books { stock, ledger, entries, report } = books.write_up(sea, year, game.closed, fleet)
+  state.seas.put(game_id, Private(game_id, Sea { ..sea, stock }))
+  state.ledgers.insert((game_id, year), Private(game_id, ledger))
   for boat, skipper in skippers {
-    entry = logbook.entry(outcome, boat, fleet[boat])
-    state.logbooks.insert((game_id, skipper, year), Private(skipper, entry))
+    invariant every done in 0..boat {
+      state.logbooks.row((game_id, skippers[done], year)) is some(row)
+        and identical(row, Private(skippers[done], entries[done]))
+    }
+
+    state.logbooks.insert((game_id, skipper, year), Private(skipper, entries[boat]))
   }
 
-  state.reports.insert((game_id, year), Report {
-    wind: larvae.weather(sea.seed, year).wind,
-    closed_beds: game.closed.keys(),
-    fleet_meat_kg: outcome.ledger.sum(lines => stock.meat_grams(lines.map(line => line.caught)))
-      / 1_000,
-    voters: fleet.size,
-    votes: Bed.all.map(bed => Tally { bed, votes_to_close: ballot.votes_for(bed, fleet) }),
-  })
+  state.reports.insert((game_id, year), report)
 
   is_last = year >= game.terms.years
   game.phase = if is_last { :finished } else { :fishing(year + 1) }
   game.closed = if is_last { Set() } else { ballot.closures(fleet) }
   state.games.put(game_id, game)
+
+  // The rules read back the same lists that the books were written from.
+  prove state.skippers_at_sea(game_id, year) == skippers
+  prove identical(state.fleet_of(game_id, year), fleet)
+  prove every boat, skipper in skippers {
+    state.logbooks.row((game_id, skipper, year)) is some(row)
+      and identical(row, Private(skipper, entries[boat]))
+  }
+
+  prove state.entries_of(game_id, year).size == entries.size
+  prove every boat, entry in entries { identical(state.entries_of(game_id, year)[boat], entry) }
+  prove identical(state.entries_of(game_id, year), entries)
 }
 
 // What's left of the scientist's grant.

@@ -27,7 +27,7 @@ spec fn effort(orders: Orders, bed: Bed, age: Age) -> Int {
 
 // The fleet takes no more than is there, and nothing from a closed bed. On an open one, each boat
 // gets the share that its effort is due.
-spec fn is_fair(
+pub spec fn is_fair(
   by_boat: [Count],
   sea: Sea,
   closed: Set<Bed>,

@@ -175,56 +175,68 @@ fn State.open_year(self, game_id: Str) -> Int? {
   if @games.get(game_id)?.phase is some(:fishing(year)) { year } else { none }
 }
 
-// The functions from here on read hidden rows for the rules, so they have to stay private.
+// The functions from here on read hidden rows for the rules. Some are `pub` so that the referee's
+// proofs can name them. A route that called one would break the claim in main.stet.
 fn opened<T: Copy>(stored: Private<T>?, owner: Str) -> T? {
   (try stored).read(private_rows.read_as(owner))
 }
 
-fn fleet_of(state: State, id: Str, year: Int) -> List<Orders> {
-  state.skippers_at_sea(id, year).map(skipper => {
-    opened(state.orders.get((id, skipper, year)), skipper) else panic("orders are their skipper's")
-  })
+// This and the next are in the order of `skippers_at_sea`. If an entry is missing, the lists differ
+// in size, and the audit refuses that.
+pub fn State.fleet_of(self, id: Str, year: Int) -> List<Orders> {
+  @skippers_at_sea(id, year)
+    .filter_map(skipper => opened(@orders.get((id, skipper, year)), skipper))
 }
 
-// Returns an entry for each of the fleet, in the same order, or none if one is missing.
-fn entries_of(state: State, id: Str, year: Int) -> List<Entry>? {
-  var entries = List<Entry>()
-  for skipper in state.skippers_at_sea(id, year) {
-    entries.push(try opened(state.logbooks.get((id, skipper, year)), skipper))
+pub fn State.entries_of(self, id: Str, year: Int) -> List<Entry> {
+  spec skippers = @skippers_at_sea(id, year)
+  claim if (every skipper in skippers { @logbooks.row((id, skipper, year))?.owner == skipper }) {
+    result.size == skippers.size and every boat, skipper in skippers {
+      @logbooks.row((id, skipper, year)) is some(row)
+        and identical(row, Private(skipper, result[boat]))
+    }
   }
 
-  entries
+  @skippers_at_sea(id, year)
+    .filter_map(skipper => opened(@logbooks.get((id, skipper, year)), skipper))
 }
 
-fn books_balance(before: State, after: State, id: Str, year: Int) -> Bool {
+pub fn books_balance(before: State, after: State, id: Str, year: Int) -> Bool {
   game = before.games.get(id) else return false
   ledger = opened(after.ledgers.get((id, year)), id) else return false
   old_sea = opened(before.seas.get(id), id) else return false
   new_sea = opened(after.seas.get(id), id) else return false
-  entries = entries_of(after, id, year) else return false
+  entries = after.entries_of(id, year)
   audit.explains(ledger, old_sea.stock, new_sea.stock)
     and audit.matches_landings(ledger, entries, game.closed)
 }
 
-fn shares_are_due(before: State, after: State, id: Str, year: Int) -> Bool {
+pub fn shares_are_due(before: State, after: State, id: Str, year: Int) -> Bool {
   game = before.games.get(id) else return false
   sea = opened(before.seas.get(id), id) else return false
-  entries = entries_of(after, id, year) else return false
-  audit.gives_each_their_share(sea, game.closed, fleet_of(after, id, year), entries)
+  entries = after.entries_of(id, year)
+  audit.gives_each_their_share(sea, game.closed, after.fleet_of(id, year), entries)
 }
 
-fn report_is_true(before: State, after: State, id: Str, year: Int) -> Bool {
+pub fn report_is_true(before: State, after: State, id: Str, year: Int) -> Bool {
   game = before.games.get(id) else return false
   sea = opened(before.seas.get(id), id) else return false
   ledger = opened(after.ledgers.get((id, year)), id) else return false
   report = after.reports.get((id, year)) else return false
   report.wind == larvae.weather(sea.seed, year).wind
-    and audit.reports_truly(report, ledger, game.closed, fleet_of(after, id, year))
+    and audit.reports_truly(report, ledger, game.closed, after.fleet_of(id, year))
 }
 
-// Whether this is the sea that the game should begin with.
-fn is_first_sea(state: State, id: Str, sea: Sea) -> Bool {
+pub fn keeps_its_bay(before: State, after: State, id: Str) -> Bool {
+  old_sea = opened(before.seas.get(id), id) else return false
+  new_sea = opened(after.seas.get(id), id) else return false
+  new_sea.seed == old_sea.seed and new_sea.fleet_size == old_sea.fleet_size
+}
+
+// Whether the game has the sea that it should begin with.
+fn has_first_sea(state: State, id: Str) -> Bool {
   game = state.games.get(id) else return false
+  sea = opened(state.seas.get(id), id) else return false
   if game.replay_of is some(earlier)
       and opened(state.seas.get(earlier), earlier)?.seed != sea.seed {
     return false
@@ -339,7 +351,7 @@ pub State is saved_state.Stored {
       old_game = was else return game.closed.is_empty()
       match (old_game.phase, game.phase) {
         (:fishing(year), :fishing(next)) if next != year =>
-          audit.follows_vote(game.closed, fleet_of(after, id, year))
+          audit.follows_vote(game.closed, after.fleet_of(id, year))
         (:fishing(_), :finished) => game.closed.is_empty()
         else => game.closed == old_game.closed
       }
@@ -356,14 +368,13 @@ pub State is saved_state.Stored {
     kept_is_recorded = tx.keeps_rule("the stock changes only with a new ledger", is_recorded)
     proved require kept_is_recorded
 
-    is_same_bay = seas.all_changes(before.seas, (id, was, now) => {
-      sea = opened(now, id) else return false
-      if was is none { return is_first_sea(after, id, sea) }
-      opened(was, id) is some(old_sea)
-        and (sea.seed, sea.fleet_size) == (old_sea.seed, old_sea.fleet_size)
+    is_same_bay = seas.all_changes(before.seas, (id, was, _) => {
+      if was is none { has_first_sea(after, id) } else { keeps_its_bay(before, after, id) }
     })
 
-    tx.guard_rule("a bay is stocked from its seed for its fleet, and keeps both", is_same_bay)
+    kept_is_same_bay =
+      tx.keeps_rule("a bay is stocked from its seed for its fleet, and keeps both", is_same_bay)
+    proved require kept_is_same_bay
 
     is_sound = ledgers.all_changes(before.ledgers, ((id, year), _, _) => {
       before.open_year(id) == year
@@ -371,13 +382,15 @@ pub State is saved_state.Stored {
         and books_balance(before, after, id, year)
     })
 
-    tx.guard_rule("a ledger matches the stock and the logbooks", is_sound)
+    kept_is_sound = tx.keeps_rule("a ledger matches the stock and the logbooks", is_sound)
+    proved require kept_is_sound
 
     is_fair = ledgers.all_changes(
       before.ledgers,
       ((id, year), _, _) => shares_are_due(before, after, id, year),
     )
-    tx.guard_rule("each logbook has its own skipper's share", is_fair)
+    kept_is_fair = tx.keeps_rule("each logbook has its own skipper's share", is_fair)
+    proved require kept_is_fair
 
     is_counted = logbooks.all_changes(before.logbooks, ((id, member, year), _, now) => {
       now?.owner == member
@@ -387,7 +400,8 @@ pub State is saved_state.Stored {
         and ledgers.has((id, year))
     })
 
-    tx.guard_rule("a logbook is written only with its year's ledger", is_counted)
+    kept_is_counted = tx.keeps_rule("a logbook is written only with its year's ledger", is_counted)
+    proved require kept_is_counted
 
     is_reported = ledgers.all_changes(
       before.ledgers,
@@ -397,7 +411,9 @@ pub State is saved_state.Stored {
         before.reports,
         (key, _, _) => ledgers.has(key) and not before.ledgers.has(key),
       )
-    tx.guard_rule("a year's report comes with its ledger, and matches it", is_reported)
+    kept_is_reported =
+      tx.keeps_rule("a year's report comes with its ledger, and matches it", is_reported)
+    proved require kept_is_reported
 
     is_funded = surveys.all_changes(
       before.surveys,

@@ -242,6 +242,13 @@ test "a ledger matches the stock and the logbooks" {
     state.logbooks.remove(("g", "bo", 1))
   }) == rule
 
+  // Only a bed's first trip is added up, so the next rule has to refuse a second.
+  expect refusal(at_sea(), "ann", state => {
+    end_first_year(edit state)
+    bos = entry_of(state, "bo")
+    write_entry(edit state, "bo", Entry { ..bos, trips: bos.trips + bos.trips })
+  }) == "each logbook has its own skipper's share"
+
   // The year is fished as if the bed were open.
   var closed = at_sea()
   _ = closed.games.update("g", game => game.closed.add(:the_eddy))

@@ -47,6 +47,7 @@ pub spec fn adds_up(lines: [Movement]) -> Bool {
   every age, line in lines {
     line.closing
         == line.opening - line.caught - line.died - line.aged_out + line.aged_in + line.settled
+      and line.caught + line.died + line.aged_out <= line.opening
       and line.aged_in == (if age == 0 { 0 } else { lines[age - 1].aged_out })
       and (age == 0 or line.settled == 0)
       and (age < lines.size - 1 or line.aged_out == 0)
@@ -90,6 +91,8 @@ pub fn closing_stock(ledger: Ledger) -> Stock {
 }
 
 pub fn meat_grams(counts: ByAge<Count>) -> Int {
+  claim result == range_list(0, age_count).sum(age => counts[age] * age_groups[age].meat_grams)
+
   var grams = 0
   for age, count in counts { grams += count * Int(age_groups[age].meat_grams) }
   grams
