@@ -415,6 +415,18 @@ pub State is saved_state.Stored {
       tx.keeps_rule("a year's report comes with its ledger, and matches it", is_reported)
     proved require kept_is_reported
 
+    is_priced = surveys.all_changes(before.surveys, ((id, member, _), _, now) => {
+      bought = opened(now, member) else return false
+      member == tx.user_id
+        and seats.get((id, member))?.role == :scientist
+        and before.open_year(id) == bought.year
+        and bought.cost == survey.cost(bought.bed, bought.stations)
+    })
+
+    kept_is_priced =
+      tx.keeps_rule("the scientist buys a survey in the open year, at its price", is_priced)
+    proved require kept_is_priced
+
     is_funded = surveys.all_changes(
       before.surveys,
       ((id, member, _), _, _) => is_within_grant(after, id, member),

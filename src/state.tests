@@ -335,25 +335,48 @@ fn nothing_found() -> Estimate {
   Estimate { count_by_age: List.filled(10, 0), meat_kg: 0, margin_percent: 113 }
 }
 
-fn add_survey(edit state: State, member: Str, number: Int, cost: Int) {
-  bought = Survey { year: 1, bed: :the_eddy, stations: 1, cost, estimate: nothing_found() }
+// A survey of the Eddy costs $2,000, and $250 for each station.
+fn survey_of(stations: Stations) -> Survey {
+  Survey {
+    year: 1,
+    bed: :the_eddy,
+    stations,
+    cost: 2_000 + 250 * stations,
+    estimate: nothing_found(),
+  }
+}
+
+fn add_survey(edit state: State, member: Str, number: Int, bought: Survey) {
   state.surveys.put(("g", member, number), Private(member, bought))
 }
 
+test "the scientist buys a survey in the open year, at its price" {
+  (rule, fair) = ("the scientist buys a survey in the open year, at its price", survey_of(1))
+  expect refusal(started(), "sue", state => add_survey(edit state, "sue", 1, fair)) is none
+  expect refusal(started(), "bo", state => add_survey(edit state, each("bo", "sue"), 1, fair))
+    == rule
+  expect refusal(gathered(), "sue", state => add_survey(edit state, "sue", 1, fair)) == rule
+
+  wrong = each(Survey { ..fair, cost: 2_249 }, Survey { ..fair, year: 2 })
+  expect refusal(started(), "sue", state => add_survey(edit state, "sue", 1, wrong)) == rule
+}
+
 test "only the scientist buys surveys, and within the grant" {
-  rule = "only the scientist buys surveys, and within the grant"
   var spent = started()
-  add_survey(edit spent, "sue", 1, 10_000)
-  expect refusal(spent, "sue", state => add_survey(edit state, "sue", 2, 5_000)) is none
-  expect refusal(spent, "sue", state => add_survey(edit state, "sue", 2, 5_001)) == rule
-  expect refusal(spent, "bo", state => add_survey(edit state, "bo", 1, 1)) == rule
-  expect refusal(spent, "sue", state => add_survey(edit state, "sue", 1, 1))
+  add_survey(edit spent, "sue", 1, survey_of(32))
+  expect refusal(spent, "sue", state => add_survey(edit state, "sue", 2, survey_of(12))) is none
+  expect refusal(spent, "sue", state => add_survey(edit state, "sue", 1, survey_of(1)))
     == "a year's records never change"
+
+  // This is one dollar over.
+  add_survey(edit spent, "sue", 1, Survey { ..survey_of(32), cost: 10_001 })
+  expect refusal(spent, "sue", state => add_survey(edit state, "sue", 2, survey_of(12)))
+    == "only the scientist buys surveys, and within the grant"
 }
 
 fn surveyed() -> State {
   var state = started()
-  add_survey(edit state, "sue", 1, 2_250)
+  add_survey(edit state, "sue", 1, survey_of(1))
   state
 }
 
