@@ -143,7 +143,7 @@ test "orders have to keep to the game's terms, and the last good ones stand" wit
   })
 }
 
-// This is meant to tell: it publishes the fleet's total landings and the count of votes.
+// This is meant to tell: it publishes the wind, the fleet's total landings and the count of votes.
 const end_of_year = "POST /games/:id/years/:year/end"
 
 test "nobody else can tell what a skipper has ordered, or whether they have" with scenarios {
@@ -186,6 +186,36 @@ test "boats on one bed share its catch by their tows, whoever was first" with sc
     landed = anns.int_at("entries.0.trips.0.meat_kg") + bos.int_at("entries.0.trips.0.meat_kg")
     expect landed <= sue.get("{game}/years").int_at("years.0.fleet_meat_kg") <= landed + 1
     expect sue.get("{game}/logbook").status() == 403
+  })
+}
+
+// Bo and Cy trade orders between the two worlds, so the fleet's totals are the same in both.
+test "nobody else can tell what's in a skipper's logbook" with scenarios {
+  set_time_limit(5m)
+  two_worlds.run(with_server, worlds => {
+    Party { ann, bo, sue, game } = gather()
+    (cy, path) = (sign_up("cy"), "{game}/years/1/orders")
+    _ = join(cy, ann.get(game).text_at("codes.skipper"))
+    _ = ann.post("{game}/start", "")
+    _ = ann.put(path, orders_json("the_eddy", 20))
+
+    (hard, light) =
+      (orders_json("the_eddy", 90, ["south_gut"], ring_mm: 60), orders_json("outer_bank", 5))
+    _ = worlds.secretly_either(
+      owner: bo,
+      outsiders: [ann, sue],
+      () => {
+        _ = bo.put(path, hard)
+        cy.put(path, light)
+      },
+      () => {
+        _ = bo.put(path, light)
+        cy.put(path, hard)
+      },
+    )
+
+    expect ann.post("{game}/years/1/end", "").status() == 204
+    worlds.also_get([path, "{game}/years/1/ledger"])
   })
 }
 
@@ -323,6 +353,36 @@ test "the fleet sees just the surveys that are shared" with scenarios {
     expect shared.text_at("estimates.0.note") == "Leave it be."
     expect sue.get("{game}/surveys").json_at("surveys.1.is_shared") == "true"
   })
+}
+
+// A refused start draws a seed too, so the two worlds get different bays. If they didn't, Sue's
+// survey would be the same in both, and the test would fail. Nobody fishes, since a catch is meant
+// to say something about the stock.
+test "the fleet can't tell the true stock, or last year's ledger" with scenarios {
+  set_time_limit(5m)
+  two_worlds.run(
+    with_server,
+    worlds => {
+      Party { ann, bo, sue, game } = gather()
+      _ = worlds.secretly_either(
+        owner: sue,
+        outsiders: [ann, bo],
+        () => ann.post("{game}/start", ""),
+        () => {
+          _ = bo.post("{game}/start", "")
+          ann.post("{game}/start", "")
+        },
+      )
+
+      // The wind is public, so the bays have to share it. If they don't, refuse another start.
+      _ = ann.post("{game}/years/1/end", "")
+      expect sue.get("{game}/years").text_at("years.0.wind") == "westerly"
+
+      _ = sue.post("{game}/years/2/surveys", `{"bed":"the_eddy","stations":4}`)
+      worlds.also_get(["{game}/years/1/ledger"])
+    },
+    except: [end_of_year],
+  )
 }
 
 test "the true stock and the standings come out when the game is over" with scenarios {
