@@ -3,10 +3,10 @@ import error
 import json { Json }
 import server/http { Request, SignedIn }
 import server/verbs { Verbs }
-import ./access
+import ./access { Viewer }
 import ./bay { Bed }
 import ./referee { Standing }
-import ./state { database, Year }
+import ./state { database, State, Year }
 import ./stock { Ledger, Movement }
 import ./dredging
 
@@ -17,9 +17,9 @@ pub fn add_routes(edit router: http.Router<Text>) {
 
 // Each list has an item for each year. `meat_kg` is the stock as the year opened, and has one more
 // item, for what the game left behind.
-data History is Json { bed: Bed, meat_kg: List<Int>, landed_kg: List<Int>, spat: List<Int> }
+pub data History is Json { bed: Bed, meat_kg: List<Int>, landed_kg: List<Int>, spat: List<Int> }
 
-data Debrief is Json { standings: List<Standing>, beds: List<History> }
+pub data Debrief is Json { standings: List<Standing>, beds: List<History> }
 
 fn weight_kg(lines: [Movement], count: fn(Movement) -> dredging.Count) -> Int {
   stock.meat_grams(lines.map(line => count(line))) / 1_000
@@ -37,23 +37,26 @@ fn history(bed: Bed, ledgers: [Ledger]) -> History {
 }
 
 fn show(caller: SignedIn<Text>, request: Request, id: Str) -> Debrief {
-  database.read(request, state => {
-    viewer = access.viewer_for(state, caller, id)
-    ledgers = referee.open_books(state, viewer)
-    Debrief {
-      standings: referee.standings(state, viewer),
-      beds: Bed.all.map(bed => history(bed, ledgers)),
-    }
-  })
+  database.read(request, state => debrief_for(state, access.viewer_for(state, caller, id)))
 }
 
-data BedLedger is Json { bed: Bed, ages: List<Movement> }
-data LedgerView is Json { year: Int, beds: List<BedLedger> }
+pub fn debrief_for(state: State, viewer: Viewer) -> Debrief {
+  ledgers = referee.open_books(state, viewer)
+  Debrief {
+    standings: referee.standings(state, viewer),
+    beds: Bed.all.map(bed => history(bed, ledgers)),
+  }
+}
+
+pub data BedLedger is Json { bed: Bed, ages: List<Movement> }
+pub data LedgerView is Json { year: Int, beds: List<BedLedger> }
 
 fn show_ledger(caller: SignedIn<Text>, request: Request, id: Str, year: Year) -> LedgerView {
-  database.read(request, state => {
-    ledgers = referee.open_books(state, access.viewer_for(state, caller, id))
-    ledger = error.found(ledgers.get(year - 1))
-    LedgerView { year, beds: Bed.all.map(bed => BedLedger { bed, ages: ledger[Int(bed)] }) }
-  })
+  database.read(request, state => ledger_for(state, access.viewer_for(state, caller, id), year))
+}
+
+pub fn ledger_for(state: State, viewer: Viewer, year: Year) -> LedgerView {
+  ledgers = referee.open_books(state, viewer)
+  ledger = error.found(ledgers.get(year - 1))
+  LedgerView { year, beds: Bed.all.map(bed => BedLedger { bed, ages: ledger[Int(bed)] }) }
 }

@@ -17,9 +17,9 @@ pub fn add_routes(edit router: http.Router<Text>) {
   router.write("POST /seats", join)
 }
 
-data Player is Json { name: Text, role: Role, is_host: Bool, is_ready: Bool }
+pub data Player is Json { name: Text, role: Role, is_host: Bool, is_ready: Bool }
 
-data GameView is Json {
+pub data GameView is Json {
   id: Text,
   title: Text,
   your_role: Role,
@@ -40,7 +40,7 @@ fn status_of(game: Game) -> Text {
   }
 }
 
-fn view(state: State, viewer: Viewer) -> GameView {
+pub fn view(state: State, viewer: Viewer) -> GameView {
   game = viewer.game
   var players = state.seats_in(viewer.game_id).map(((member, seat)) => Player {
     name: seat.name,

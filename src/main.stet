@@ -15,6 +15,7 @@ import ./chart
 import ./debrief
 import ./games
 import ./orders
+import ./privacy
 import ./records
 import ./referee
 import ./science

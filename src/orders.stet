@@ -4,20 +4,20 @@ import json { Json }
 import server/http { Request, Response, SignedIn }
 import server/private_rows { Private }
 import server/verbs { Verbs }
-import ./access
+import ./access { Viewer }
 import ./bay { Bed, RingMm }
 import ./dredging { Tows }
 import ./season { Orders }
-import ./state { database, Game, Year }
+import ./state { database, Game, State, Year }
 
 pub fn add_routes(edit router: http.Router<Text>) {
   router.write("PUT /games/:id/years/:year/orders", hand_in)
   router.read("GET /games/:id/years/:year/orders", show)
 }
 
-data Tow is Json { bed: Bed, count: Tows }
+pub data Tow is Json { bed: Bed, count: Tows }
 
-data Form is Json { ring_mm: RingMm, tows: List<Tow> = [], vote_to_close: List<Bed> = [] }
+pub data Form is Json { ring_mm: RingMm, tows: List<Tow> = [], vote_to_close: List<Bed> = [] }
 
 fn Form.orders(self) -> Orders {
   tows = Map.of(@tows, tow => (tow.bed, tow.count))
@@ -64,9 +64,10 @@ fn hand_in(caller: SignedIn<Text>, request: Request, id: Str, year: Year, form: 
 }
 
 fn show(caller: SignedIn<Text>, request: Request, id: Str, year: Year) -> Form {
-  database.read(request, state => {
-    viewer = access.viewer_for(state, caller, id)
-    viewer.permit(:fish)
-    form_of(viewer.own(error.found(state.orders.get(viewer.key(year)))))
-  })
+  database.read(request, state => orders_for(state, access.viewer_for(state, caller, id), year))
+}
+
+pub fn orders_for(state: State, viewer: Viewer, year: Year) -> Form {
+  viewer.permit(:fish)
+  form_of(viewer.own(error.found(state.orders.get(viewer.key(year)))))
 }

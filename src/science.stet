@@ -3,10 +3,10 @@ import error
 import json { Json }
 import server/http { Created, Reply, Request, Response, SignedIn }
 import server/verbs { Verbs }
-import ./access
+import ./access { Viewer }
 import ./bay { Bed }
 import ./referee
-import ./state { database, Bulletin, Note, Year }
+import ./state { database, Bulletin, Note, State, Year }
 import ./survey { Stations, Survey }
 
 pub fn add_routes(edit router: http.Router<Text>) {
@@ -16,7 +16,7 @@ pub fn add_routes(edit router: http.Router<Text>) {
   router.read("GET /games/:id/estimates", list_shared)
 }
 
-data SurveyView is Json { number: Int, is_shared: Bool, survey: Survey }
+pub data SurveyView is Json { number: Int, is_shared: Bool, survey: Survey }
 
 data Plan is Json { bed: Bed, stations: Stations }
 
@@ -28,22 +28,23 @@ fn buy(caller: SignedIn<Text>, request: Request, id: Str, year: Year, plan: Plan
   })
 }
 
-data Surveys is Json { budget: Int, surveys: List<SurveyView> }
+pub data Surveys is Json { budget: Int, surveys: List<SurveyView> }
 
 fn list(caller: SignedIn<Text>, request: Request, id: Str) -> Surveys {
-  database.read(request, state => {
-    viewer = access.viewer_for(state, caller, id)
-    viewer.permit(:survey)
-    rows = state.surveys.all().under(viewer.own_rows()).to_list()
-    Surveys {
-      budget: referee.budget(state, viewer),
-      surveys: rows.map(((key, stored)) => SurveyView {
-        number: key.2,
-        is_shared: state.bulletins.has((id, key.2)),
-        survey: viewer.own(stored),
-      }),
-    }
-  })
+  database.read(request, state => surveys_for(state, access.viewer_for(state, caller, id)))
+}
+
+pub fn surveys_for(state: State, viewer: Viewer) -> Surveys {
+  viewer.permit(:survey)
+  rows = state.surveys.all().under(viewer.own_rows()).to_list()
+  Surveys {
+    budget: referee.budget(state, viewer),
+    surveys: rows.map(((key, stored)) => SurveyView {
+      number: key.2,
+      is_shared: state.bulletins.has((viewer.game_id, key.2)),
+      survey: viewer.own(stored),
+    }),
+  }
 }
 
 data Advice is Json { note: Note = "" }
@@ -69,11 +70,12 @@ fn share(
   })
 }
 
-data Bulletins is Json { estimates: List<Bulletin> }
+pub data Bulletins is Json { estimates: List<Bulletin> }
 
 fn list_shared(caller: SignedIn<Text>, request: Request, id: Str) -> Bulletins {
-  database.read(request, state => {
-    viewer = access.viewer_for(state, caller, id)
-    Bulletins { estimates: state.bulletins.all().under(viewer.game_id).values() }
-  })
+  database.read(request, state => estimates_for(state, access.viewer_for(state, caller, id)))
+}
+
+pub fn estimates_for(state: State, viewer: Viewer) -> Bulletins {
+  Bulletins { estimates: state.bulletins.all().under(viewer.game_id).values() }
 }
