@@ -435,6 +435,138 @@ test "a replay has the same bay and weather as a finished game of the host's" wi
   })
 }
 
+// A plain version of the rules in README.md, which knows only the chart and the final ledgers. The
+// boats keep to three beds, so that they often meet.
+const grounds = [(0, "outer_bank"), (3, "the_eddy"), (4, "harbor_flats")]
+
+type Tows = Int where 0 <= it <= 50
+type Ring = Int where 60 <= it <= 120
+data Plan { ring: Ring, tows: [Tows; 3], votes: [Bool; 3] }
+
+// Each year has the plans of three skippers. None stays in port.
+type Plans = List<[Plan?; 3]> where 1 <= it.size <= 3
+
+fn plan_json(plan: Plan) -> Text {
+  var tows = List<Text>(), close = List<Text>()
+  for at, (_, bed) in grounds {
+    tows.push(json.object().put("bed", bed).put("count", plan.tows[at]).finish())
+    if plan.votes[at] { close.push(bed) }
+  }
+
+  "\{\"ring_mm\":{plan.ring},\"tows\":[{tows.join(",")}],\"vote_to_close\":{json.encode(close)}}"
+}
+
+// Plays the plans, and returns them without the tows that a closure ruled out.
+fn play_out(host: TestClient, game: Str, boats: [TestClient], plans: Plans) -> List<[Plan?; 3]> {
+  var played = List<[Plan?; 3]>(), is_closed = [false; 3]
+  for at, planned in plans {
+    var fleet = planned
+    for boat, skipper in boats {
+      edit plan = fleet[boat] else continue
+      path = "{game}/years/{at + 1}/orders"
+      for ground in 0..3 {
+        if is_closed[ground] and plan.tows[ground] > 0 {
+          expect skipper.put(path, plan_json(plan)).contains("bed_closed")
+          plan.tows[ground] = 0
+        }
+      }
+
+      expect skipper.put(path, plan_json(plan)).status() == 200
+    }
+
+    expect host.post("{game}/years/{at + 1}/end", "").status() == 204
+    for ground in 0..3 {
+      is_closed[ground] = fleet.count(plan => plan?.votes[ground] == true)
+        > fleet.count(plan => plan?.votes[ground] == false)
+    }
+
+    played.push(fleet)
+  }
+
+  played
+}
+
+data AgeFacts is json.Json { shell_mm: Int, meat_grams: Int, dollars_per_kg: Int }
+data BedFacts is json.Json { size: Int, miles_out: Int }
+data Facts is json.Json { ages: List<AgeFacts>, beds: List<BedFacts> }
+data Line is json.Json { opening: Int }
+
+data Trip is json.Json {
+  bed: Text,
+  tows: Int,
+  caught_by_age: List<Int>,
+  meat_kg: Int,
+  sales: Int,
+  fuel: Int,
+}
+
+fn effort(plan: Plan, ground: Int, age: AgeFacts) -> Int {
+  plan.tows[ground] * ((age.shell_mm - plan.ring + 20) * 5 / 2).clamp(0, 100)
+}
+
+fn expected_trip(facts: Facts, ledger: Reply, fleet: [Plan?], plan: Plan, ground: Int) -> Trip {
+  (at, bed) = grounds[ground]
+  lines = json.decode<List<Line>>(ledger.json_at("beds.{at}.ages")) catch e { panic("{e}") }
+  var caught_by_age = List<Int>(), grams = 0, mills = 0
+  for age, group in facts.ages {
+    all_effort = fleet.sum(other => other.map(it => effort(it, ground, group)) else 0)
+    caught = lines[age].opening * effort(plan, ground, group)
+      / (all_effort + 100 * 3 * facts.beds[at].size)
+    caught_by_age.push(caught)
+    grams += caught * group.meat_grams
+    mills += caught * group.meat_grams * group.dollars_per_kg
+  }
+
+  tows = plan.tows[ground]
+  fuel = 300 * tows + 100 * facts.beds[at].miles_out
+  Trip { bed, tows, caught_by_age, meat_kg: grams / 1_000, sales: mills / 1_000, fuel }
+}
+
+fn expect_plain_version(plans: Plans) {
+  (host, boats) = (sign_up("host"), ["ann", "bo", "cy"].map(name => sign_up(name)))
+  settings = json.object().put("title", "Trial").put("role", "observer")
+  made =
+    host.post("/games", settings.object("terms", json.object().put("years", plans.size)).finish())
+  game = "/games/{made.text_at("id")}"
+  for skipper in boats { _ = join(skipper, made.text_at("codes.skipper")) }
+  _ = host.post("{game}/start", "")
+  played = play_out(host, game, boats, plans)
+
+  facts = json.decode<Facts>(host.get("/bay").body) catch e { panic("{e}") }
+  ledgers = List.filled_by(played.size, at => host.get("{game}/years/{at + 1}/ledger"))
+  debrief = host.get("{game}/debrief")
+  for boat, skipper in boats {
+    log = skipper.get("{game}/logbook")
+    var entries = 0, balance = 0
+    for at, fleet in played {
+      plan = fleet[boat] else continue
+      worked = [0, 1, 2].filter(ground => plan.tows[ground] > 0)
+      trips = worked.map(ground => expected_trip(facts, ledgers[at], fleet, plan, ground))
+      expect log.int_at("entries.{entries}.year") == at + 1
+      expect log.json_at("entries.{entries}.trips") == json.encode(trips)
+      entries += 1
+      balance += trips.sum(trip => trip.sales - trip.fuel)
+    }
+
+    expect log.int_at("entries.size") == entries and log.int_at("balance") == balance
+    standing = json.object().put("skipper", ["ann", "bo", "cy"][boat]).put("balance", balance)
+    expect debrief.json_at("standings").contains(standing.finish())
+  }
+}
+
+test "any game agrees with a plain version of the rules" (plans: Plans) with scenarios {
+  set_time_limit(120s)
+  with_server(() => expect_plain_version(plans))
+}
+
+test "so does one with mixed rings, a skipper in port and a closure" with scenarios {
+  narrow = Plan { ring: 60, tows: [50, 7, 0], votes: [true, true, false] }
+  middling = Plan { ring: 93, tows: [13, 40, 1], votes: [false, true, true] }
+  wide = Plan { ring: 120, tows: [29, 31, 50], votes: [false, false, false] }
+  plans: Plans = [[narrow, middling, wide], [none, narrow, middling], [wide, none, narrow]]
+  with_server(() => expect_plain_version(plans))
+}
+
 // One customer of the generated tests below, which find each route by themselves.
 fn set_up_customer(name: Str) -> Customer {
   (host, spare) = (sign_up(name), log_in(name))
