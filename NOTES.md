@@ -10,17 +10,21 @@
   that group that its rings keep. So boats with the same rings share in proportion to their tows.
 - **Is a rule other than closures put to the vote?** No. The host fixes the tow limit and the
   smallest ring when making the game.
+- **May a catch give the stock away?** Catches have no noise and the formula is public, so a boat
+  that's alone on a bed can work out, almost exactly, last year's count of each age that it landed.
+  Rule 5 is read as allowing that. Noise would hide it, but would bend the sharing by effort.
 
 ## Rules that must always hold
 1. Boats on one bed share its catch by effort. Handing in my orders first, or last, gains me nothing.
 2. The fleet never takes more scallops from a bed than it holds.
-3. A closed bed yields nothing.
+3. A closed bed yields nothing, and only the vote at a year's end opens or closes one.
 4. An age group's count changes only through recorded settlement, aging, death and catch, and the
    recorded catch is what the logbooks say was landed.
 5. Nobody else is shown my orders or my logbook. Until the game is over, nobody is shown the true
    stock, and the fleet sees only the surveys that the scientist shares.
 6. A year is fished once, and its records never change afterward.
 7. The scientist never spends more than the grant.
+8. A game keeps its host, its terms and its bay, and doesn't finish before its last year.
 
 ## Other rules
 - A game has up to 100 skippers and one scientist, and needs one skipper to start. Nobody joins

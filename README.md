@@ -95,16 +95,44 @@ These are under `/games/:id`, and only for those in that game.
 - A bed is voted closed just when more of the orders are for it than against.
 - Wider rings never keep a larger part of an age group, and none keep the two youngest.
 
-**Proved** of every route, trusting the store and sign-in:
+**Proved** of every change that any route saves, and checked again as it's saved (`State.rules`):
+- Each skipper who handed in orders gets a logbook entry for the year, with their own ring and tows
+  and just the catch that the formula gives them. Nobody else gets one, and a closed bed yields nothing.
+- The stock changes only along with a ledger, which matches the stock before and after, adds up, and
+  has the catch that the logbooks have. The year's report has that ledger's total, and the true wind,
+  closures and votes.
 - Logbook entries, ledgers, yearly reports and surveys are never edited or removed.
-- A game moves on one recorded year at a time, and its stock changes only along with a ledger.
-- Nobody changes another's orders, or any for a year that isn't open.
-- The referee hands out ledgers and standings only for a finished game. Hidden rows can be read
-  only for their owner, by the referee (src/referee.stet) or by the checks below.
+- A bed opens or closes only as a year ends. Next year's closed beds are just those that won the vote.
+- A game keeps its host and terms, takes no players after the start, moves on one recorded year at a
+  time, and finishes with its last. Its bay keeps its seed and size, and a replay has the original's seed.
+- Only a skipper changes their orders, only for the open year, and within the terms and closures.
+- Only the scientist buys a survey, at its listed price. Once shared it shows what was found, and
+  only its note can change.
 
-**Checked on every save:** the ledger matches the stored stock before and after, the logbooks add up
-to the ledger's catch and have none from a closed bed, and the scientist stays within the grant.
+**Proved** of what's hidden:
+- The answer to a `GET` under `/games/:id`, even a refusal, doesn't depend on the true stock, the
+  ledgers, or anyone else's orders or logbook. For all but the scientist, it doesn't depend on
+  unshared surveys either. The debrief and the ledgers are left out of this once the game is over.
+- Hidden rows can be read only for their owner, by the referee (src/referee.stet) or by the rules.
 
-**Only tested:** that each skipper's logbook gets their own share, that the vote's result is what's
-closed next year, sales and fuel, death rates, drift, the surveys' accuracy, roles and the game's
-terms, that no reply gives away orders or unshared surveys, and surviving crashes.
+**Where the proofs stop:**
+- They trust the store and sign-in, and say nothing of a request that panics, which saves nothing.
+- They don't show that a good request is accepted, or that the orders saved are the ones sent.
+- The audit takes the part of an age group that a ring keeps, the wind and a survey's price from the
+  same functions as the game does. Those figures are only tested, as is the count of skippers that
+  sets a bay's size.
+- The proof about `GET`s covers the eight routes listed in src/privacy.stet, and trusts each handler
+  to send what its function there returns. It doesn't cover timing, the replies to writes, or a write
+  that copies a secret into a public table.
+
+**Only checked on every save:** the scientist stays within the grant, and a member hosts at most 1,000
+games.
+
+**Only tested:**
+- Sales, fuel, balances and standings. Generated games of three boats are compared with a plain
+  version of the rules, which also covers their catches and closures from request to reply.
+- That no route, read or write, gives away orders, logbooks, unshared surveys or the true stock. Each
+  is played in two worlds that differ only in that secret. Ending a year is left out for orders and
+  the stock, since it's meant to publish the totals and the wind.
+- The first stock, death rates, drift and the surveys' accuracy.
+- Who may start a game or end a year, the limits on seats, races, and surviving crashes.
