@@ -8,6 +8,7 @@ import server/config
 import server/http
 import server/members
 import server/private_rows
+import server/rate
 import server/saved_state
 import ./access
 import ./accounts
@@ -33,6 +34,10 @@ claim never uses private_rows.read_as except [
   referee.standings,
   state.State.rules,
 ]
+
+// Nothing that's saved is ever deleted, so no route may save without a limit on how often.
+claim before saved_state.Database.write { rate.enforce returned _ }
+claim never uses saved_state.Database.change except [accounts.add_routes]
 
 fn add_routes(edit router: http.Router<Text>) {
   accounts.add_routes(edit router)
