@@ -30,6 +30,8 @@
 - A game has up to 100 skippers and one scientist, and needs one skipper to start. Nobody joins
   after the start, and nobody leaves or changes role.
 - A member hosts at most 1,000 games. Games and accounts can't be deleted.
+- A member may send 5,000 writes about games at once, and an address 30,000. Each gets that many back
+  over a day, or at a restart. Past either, a write gets 429, and reads still work. Refused writes count.
 - A bed's area is its `size` times the number of skippers at the start, so any fleet is as crowded.
 - A skipper with no orders stays in port and doesn't vote. Orders don't carry over to the next year.
 - Orders can be replaced until the year ends, even after saying ready. There's no deadline.

@@ -11,7 +11,8 @@ everyone sees what really happened on the seabed, and can replay the same bay un
     tmp/main
 
 It listens on http://127.0.0.1:8080, and saves to data/. Set `HOST`, `PORT` and `DATA` to change
-those, and `HOSTS` to the names that it's reached by.
+those, and `HOSTS` to the names that it's reached by. Behind a proxy, set `STET_BEHIND_PROXY=https`,
+or every player will count as one address, and share its limits on sign-ups and writes.
 
 ## A first game
 
@@ -114,6 +115,9 @@ These are under `/games/:id`, and only for those in that game.
   ledgers, or anyone else's orders or logbook. For all but the scientist, it doesn't depend on
   unshared surveys either. The debrief and the ledgers are left out of this once the game is over.
 - Hidden rows can be read only for their owner, by the referee (src/referee.stet) or by the rules.
+
+**Proved** of every route but sign-up, login and logout: it passes a rate limit before it saves. The
+limits themselves are only tested.
 
 **Where the proofs stop:**
 - They trust the store and sign-in, and say nothing of a request that panics, which saves nothing.

@@ -6,6 +6,7 @@ import server/http { Created, Reply, Request, Response, SignedIn }
 import server/saved_state { Tx }
 import server/verbs { Verbs }
 import ./access { Viewer }
+import ./allowance
 import ./bay { Bed }
 import ./dredging { max_skippers }
 import ./state { database, Codes, Game, Name, Role, Seat, State, Terms }
@@ -98,6 +99,7 @@ data NewGame is Json {
 }
 
 fn create(caller: SignedIn<Text>, request: Request, new: NewGame) -> Response {
+  allowance.spend(caller, request)
   database.write(request, caller, (state, tx) => {
     // A replay's debrief would give away the weather of a game that's still being played.
     if new.replay_of is some(earlier) { access.writer_for(state, tx, earlier).game.check_is_over() }
@@ -120,6 +122,7 @@ fn create(caller: SignedIn<Text>, request: Request, new: NewGame) -> Response {
 data Invitation is Json { code: Text }
 
 fn join(caller: SignedIn<Text>, request: Request, invitation: Invitation) -> Response {
+  allowance.spend(caller, request)
   database.write(request, caller, (state, tx) => {
     (id, game) = error.found(state.games.find(it => it.code, invitation.code))
     role: Role = if invitation.code == game.codes.scientist { :scientist } else { :skipper }

@@ -143,6 +143,24 @@ test "orders have to keep to the game's terms, and the last good ones stand" wit
   })
 }
 
+test "a member who has used up their writes can still read, and soon write again" with scenarios {
+  set_time_limit(120s)
+  with_server(() => {
+    Party { ann, bo, game, .. } = set_sail()
+    (path, orders) = ("{game}/years/1/orders", orders_json("the_eddy", 10))
+
+    // Bo has made one write, to take his seat. A few more come back while the loop runs.
+    var made = 1
+    while made < 6_000 and bo.put(path, orders).status() == 200 { made += 1 }
+    expect 5_000 <= made <= 5_005
+
+    expect bo.post("{game}/years/1/ready", "").status() == 429
+    expect bo.get(path).body == orders and ann.put(path, orders).status() == 200
+    wait(18s)
+    expect bo.post("{game}/years/1/ready", "").status() == 204
+  })
+}
+
 // This is meant to tell: it publishes the wind, the fleet's total landings and the count of votes.
 const end_of_year = "POST /games/:id/years/:year/end"
 

@@ -5,6 +5,7 @@ import server/http { Request, Response, SignedIn }
 import server/private_rows { Private }
 import server/verbs { Verbs }
 import ./access { Viewer }
+import ./allowance
 import ./bay { Bed, RingMm }
 import ./dredging { Tows }
 import ./season { Orders }
@@ -53,6 +54,7 @@ fn check_against(game: Game, orders: Orders) {
 
 fn hand_in(caller: SignedIn<Text>, request: Request, id: Str, year: Year, form: Form) -> Response {
   orders = form.orders()
+  allowance.spend(caller, request)
   database.write(request, caller, (state, tx) => {
     viewer = access.writer_for(state, tx, id)
     viewer.permit(:fish)

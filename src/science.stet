@@ -4,6 +4,7 @@ import json { Json }
 import server/http { Created, Reply, Request, Response, SignedIn }
 import server/verbs { Verbs }
 import ./access { Viewer }
+import ./allowance
 import ./bay { Bed }
 import ./referee
 import ./state { database, Bulletin, Note, State, Year }
@@ -21,6 +22,7 @@ pub data SurveyView is Json { number: Int, is_shared: Bool, survey: Survey }
 data Plan is Json { bed: Bed, stations: Stations }
 
 fn buy(caller: SignedIn<Text>, request: Request, id: Str, year: Year, plan: Plan) -> Response {
+  allowance.spend(caller, request)
   database.write(request, caller, (state, tx) => {
     scientist = access.writer_for(state, tx, id)
     (number, bought) = referee.sell_survey(edit state, scientist, year, plan.bed, plan.stations)
@@ -57,6 +59,7 @@ fn share(
   number: Int,
   advice: Advice,
 ) -> Response {
+  allowance.spend(caller, request)
   database.write(request, caller, (state, tx) => {
     viewer = access.writer_for(state, tx, id)
     viewer.permit(:survey)

@@ -2,6 +2,7 @@
 import server/http { Request, Response, SignedIn }
 import server/verbs { Verbs }
 import ./access
+import ./allowance
 import ./referee
 import ./state { database, Year }
 
@@ -13,6 +14,7 @@ pub fn add_routes(edit router: http.Router<Text>) {
 
 fn start(caller: SignedIn<Text>, request: Request, id: Str) -> Response {
   seed = Random.bytes(8).load_le64(0)
+  allowance.spend(caller, request)
   database.write(request, caller, (state, tx) => {
     host = access.writer_for(state, tx, id)
     referee.start(edit state, host, seed)
@@ -23,6 +25,7 @@ fn start(caller: SignedIn<Text>, request: Request, id: Str) -> Response {
 // The year ends once every player is ready. That includes the scientist, so that a quick fleet
 // can't leave them no time to survey.
 fn declare_ready(caller: SignedIn<Text>, request: Request, id: Str, year: Year) -> Response {
+  allowance.spend(caller, request)
   database.write(request, caller, (state, tx) => {
     viewer = access.writer_for(state, tx, id)
     viewer.permit(:play)
@@ -38,6 +41,7 @@ fn declare_ready(caller: SignedIn<Text>, request: Request, id: Str, year: Year) 
 
 // The host needn't wait for a player who has gone missing.
 fn end(caller: SignedIn<Text>, request: Request, id: Str, year: Year) -> Response {
+  allowance.spend(caller, request)
   database.write(request, caller, (state, tx) => {
     access.writer_for(state, tx, id).permit(:run_game)
     referee.end_year(edit state, id, year)

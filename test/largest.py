@@ -1,6 +1,7 @@
 #!/usr/bin/env python3
 """Plays the largest game that the limits allow on the built server: 100 skippers for 100 years,
-with every bed worked and the whole grant spent. Then it kills the server, and reads the game back.
+with every bed worked and the whole grant spent. All its players share one address, and have to stay
+within their allowance of writes. Then it kills the server, and reads the game back.
 """
 import http.client
 import json
@@ -67,6 +68,7 @@ def play():
                 count = 166 if year == YEARS else 1 + boat % 20
                 tows = [{"bed": bed, "count": count} for bed in beds]
                 call(skippers[boat], "PUT", f"{path}/orders", {"ring_mm": 60 + boat % 61, "tows": tows})
+                call(skippers[boat], "POST", f"{path}/ready")
 
             list(pool.map(hand_in, range(SKIPPERS)))
             budget += 15_000
