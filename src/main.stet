@@ -35,6 +35,9 @@ claim never uses private_rows.read_as except [
   state.State.rules,
 ]
 
+// Any code can search an index, so none may be built from a hidden row.
+claim never uses private_rows.Private.read_for_index
+
 // Nothing that's saved is ever deleted, so no route may save without a limit on how often.
 claim before saved_state.Database.write { rate.enforce returned _ }
 claim never uses saved_state.Database.change except [accounts.add_routes]
