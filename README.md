@@ -114,6 +114,7 @@ These are under `/games/:id`, and only for those in that game.
 - The answer to a `GET` under `/games/:id`, even a refusal, doesn't depend on the true stock, the
   ledgers, or anyone else's orders or logbook. For all but the scientist, it doesn't depend on
   unshared surveys either. The debrief and the ledgers are left out of this once the game is over.
+- Someone who isn't in the game gets a refusal from each of those `GET`s.
 - Hidden rows can be read only for their owner, by the referee (src/referee.stet) or by the rules.
 
 **Proved** of every route but sign-up, login and logout: it passes a rate limit before it saves. The
@@ -125,9 +126,10 @@ limits themselves are only tested.
 - The audit takes the part of an age group that a ring keeps, the wind and a survey's price from the
   same functions as the game does. Those figures are only tested, as is the count of skippers that
   sets a bay's size.
-- The proof about `GET`s covers the eight routes listed in src/privacy.stet, and trusts each handler
-  to send what its function there returns. It doesn't cover timing, the replies to writes, or a write
-  that copies a secret into a public table.
+- The proofs about `GET`s cover the eight routes listed in src/privacy.stet. A new route that only
+  reads fails the proof until it's named there. They trust each handler to send what its function
+  there returns, and don't cover timing, the replies to writes, or a write that copies a secret into
+  a public table or tests an exact guess at one.
 
 **Only checked on every save:** the scientist stays within the grant, and a member hosts at most 1,000
 games.
@@ -139,4 +141,5 @@ games.
   is played in two worlds that differ only in that secret. Ending a year is left out for orders and
   the stock, since it's meant to publish the totals and the wind.
 - The first stock, death rates, drift and the surveys' accuracy.
+- That only the host sees the codes, and that `GET /games` lists only the caller's games.
 - Who may start a game or end a year, the limits on seats, races, and surviving crashes.

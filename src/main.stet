@@ -43,6 +43,8 @@ claim before saved_state.Database.write { rate.enforce returned _ }
 claim never uses saved_state.Database.change except [accounts.add_routes]
 
 fn add_routes(edit router: http.Router<Text>) {
+  claim before http.Router.adds(_, route, _) { route.writes or privacy.is_considered(route.text) }
+
   accounts.add_routes(edit router)
   games.add_routes(edit router)
   chart.add_routes(edit router)

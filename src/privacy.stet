@@ -14,6 +14,15 @@ import ./state { State, Year }
 // Every GET route under /games/:id.
 pub type Get = game | orders(Year) | logbook | years | surveys | estimates | debrief | ledger(Year)
 
+// The routes that only read: those of `Get`, and three that aren't about one game. main.stet claims
+// that there are no others.
+pub spec fn is_considered(route: Str) -> Bool {
+  route is "GET /games/:id" | "GET /games/:id/years/:year/orders" | "GET /games/:id/logbook"
+    | "GET /games/:id/years" | "GET /games/:id/surveys" | "GET /games/:id/estimates"
+    | "GET /games/:id/debrief" | "GET /games/:id/years/:year/ledger" | "GET /games" | "GET /bay"
+    | "GET /healthz"
+}
+
 fn reply_to(state: State, caller: SignedIn<Text>, id: Str, get: Get) -> Response {
   viewer = access.viewer_for(state, caller, id)
   match get {
@@ -65,4 +74,12 @@ pub proof fn hidden_rows_change_no_answer(
       and answer(other, caller, id, get) returns second {
     identical(first, second)
   }
+}
+
+// The proof above takes the games, seats, reports and shared surveys as known to the caller. This
+// one says that they're shown only to those in the game.
+pub proof fn strangers_are_refused(state: State, caller: SignedIn<Text>, id: Str, get: Get) {
+  require state.seats.row((id, caller.id)) is none
+
+  claim if answer(state, caller, id, get) returns given { given is :refused(_) }
 }
