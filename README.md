@@ -105,7 +105,8 @@ These are under `/games/:id`, and only for those in that game.
 - Logbook entries, ledgers, yearly reports and surveys are never edited or removed.
 - A bed opens or closes only as a year ends. Next year's closed beds are just those that won the vote.
 - A game keeps its host and terms, takes no players after the start, moves on one recorded year at a
-  time, and finishes with its last. Its bay keeps its seed and size, and a replay has the original's seed.
+  time, and finishes with its last. Its bay keeps its seed and size.
+- A replay is of a finished game that its host was in, and has that game's seed.
 - Only a skipper changes their orders, only for the open year, and within the terms and closures.
 - Only the scientist buys a survey, at its listed price. Once shared it shows what was found, and
   only its note can change.

@@ -284,6 +284,18 @@ pub State is saved_state.Stored {
     kept_terms_stand = tx.keeps_rule("a game keeps its host and its terms", terms_stand)
     proved require kept_terms_stand
 
+    // A replay's ledgers would show the true stock of a game that's still being played.
+    replays_the_past = games.all_changes(before.games, (_, was, now) => {
+      earlier = now?.replay_of else return true
+      was is not none
+        or (before.games.get(earlier)?.phase is some(:finished)
+          and before.seats.has((earlier, tx.user_id)))
+    })
+
+    kept_replays_the_past =
+      tx.keeps_rule("a replay is of a finished game that its host was in", replays_the_past)
+    proved require kept_replays_the_past
+
     own_seats = seats.all_changes(before.seats, ((_, member), was, now) => {
       member == tx.user_id and now is some(seat) and (was?.role else seat.role) == seat.role
     })

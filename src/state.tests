@@ -51,6 +51,17 @@ test "a game keeps its host and its terms" {
   })) == rule
 }
 
+test "a replay is of a finished game that its host was in" {
+  (phase, host) = (each(Phase.gathering, Phase.fishing(1), Phase.finished), each("bo", "cy"))
+  var before = started()
+  amend(edit before, game => { game.phase = phase })
+  codes = Codes { skipper: "one", scientist: "another" }
+  replay = Game { title: "Again", host, codes, replay_of: "g" }
+  is_allowed = phase is :finished and host == "bo"
+  expect refusal(before, host, state => state.games.put("replay", replay))
+    == if is_allowed { none } else { "a replay is of a finished game that its host was in" }
+}
+
 test "a member hosts at most 1,000 games" {
   var full = State {}
   for i in 0..999 { add_game(edit full, "{i}") }
