@@ -33,3 +33,14 @@ test "the weather changes from year to year, and repeats with its seed" {
 test "every bed begins with scallops of every age" (seed: u64, fleet_size: FleetSize) {
   expect first_stock(seed, fleet_size).all(counts => counts.all(count => count > 0))
 }
+
+// By chance, an age group's thickest bed is a later year's luckiest one time in six.
+test "the first stock doesn't foretell the weather" {
+  (age, year) = (each(0..age_count), each(1..age_count))
+  hits = List.filled_by(120, seed => u64(seed)).count(seed => {
+    (counts, luck) = (first_stock(seed, 1), weather(seed, year).luck)
+    Bed.all.find_max_by(bed => counts[Int(bed)][age] / bed.size) == luck.find_max_by(it => it)
+  })
+
+  expect hits < 40
+}
