@@ -343,6 +343,29 @@ test "the scientist buys surveys from a grant that carries over" with scenarios 
   })
 }
 
+// With 100 stations, an error of 25% is over four standard deviations.
+test "a survey finds its own bed's stock this year, with errors of its own" with scenarios {
+  with_server(() => {
+    Party { ann, sue, game, .. } = set_sail(`{"years":4}`)
+    for year in 1..=3 { _ = ann.post("{game}/years/{year}/end", "") }
+    (at, bed) = each(grounds)
+    plan = json.object().put("bed", bed).put("stations", 100).finish()
+    surveys = List.filled_by(2, _ => sue.post("{game}/years/4/surveys", plan))
+    _ = ann.post("{game}/years/4/end", "")
+
+    ledger = sue.get("{game}/years/4/ledger")
+    for bought in surveys {
+      expect bought.int_at("survey.estimate.margin_percent") == 11
+      for age in 0..10 {
+        held = ledger.int_at("beds.{at}.ages.{age}.opening")
+        expect 4 * (bought.int_at("survey.estimate.count_by_age.{age}") - held).abs() <= held
+      }
+    }
+
+    expect surveys[0].json_at("survey.estimate") != surveys[1].json_at("survey.estimate")
+  })
+}
+
 test "the fleet can't tell that a survey was made" with scenarios {
   set_time_limit(5m)
   two_worlds.run(with_server, worlds => {
@@ -507,7 +530,7 @@ fn play_out(host: TestClient, game: Str, boats: [TestClient], plans: Plans) -> L
 data AgeFacts is json.Json { shell_mm: Int, meat_grams: Int, dollars_per_kg: Int }
 data BedFacts is json.Json { size: Int, miles_out: Int }
 data Facts is json.Json { ages: List<AgeFacts>, beds: List<BedFacts> }
-data Line is json.Json { opening: Int }
+data Line is json.Json { opening: Int, caught: Int, settled: Int, closing: Int }
 
 data Trip is json.Json {
   bed: Text,
@@ -522,9 +545,13 @@ fn effort(plan: Plan, ground: Int, age: AgeFacts) -> Int {
   plan.tows[ground] * ((age.shell_mm - plan.ring + 20) * 5 / 2).clamp(0, 100)
 }
 
+fn lines_of(ledger: Reply, bed: Int) -> List<Line> {
+  json.decode<List<Line>>(ledger.json_at("beds.{bed}.ages")) catch e { panic("{e}") }
+}
+
 fn expected_trip(facts: Facts, ledger: Reply, fleet: [Plan?], plan: Plan, ground: Int) -> Trip {
   (at, bed) = grounds[ground]
-  lines = json.decode<List<Line>>(ledger.json_at("beds.{at}.ages")) catch e { panic("{e}") }
+  lines = lines_of(ledger, at)
   var caught_by_age = List<Int>(), grams = 0, mills = 0
   for age, group in facts.ages {
     all_effort = fleet.sum(other => other.map(it => effort(it, ground, group)) else 0)
@@ -540,6 +567,20 @@ fn expected_trip(facts: Facts, ledger: Reply, fleet: [Plan?], plan: Plan, ground
   Trip { bed, tows, caught_by_age, meat_kg: grams / 1_000, sales: mills / 1_000, fuel }
 }
 
+fn weigh(facts: Facts, lines: [Line], count: fn(Line) -> Int) -> Int {
+  List.filled_by(lines.size, age => count(lines[age]) * facts.ages[age].meat_grams).sum() / 1_000
+}
+
+fn expect_true_history(facts: Facts, ledgers: [Reply], debrief: Reply, bed: Int) {
+  years = ledgers.map(ledger => lines_of(ledger, bed))
+  left_kg = weigh(facts, years[years.size - 1], line => line.closing)
+  meat_kg = years.map(lines => weigh(facts, lines, line => line.opening)) + [left_kg]
+  landed_kg = years.map(lines => weigh(facts, lines, line => line.caught))
+  expect debrief.json_at("beds.{bed}.meat_kg") == json.encode(meat_kg)
+  expect debrief.json_at("beds.{bed}.landed_kg") == json.encode(landed_kg)
+  expect debrief.json_at("beds.{bed}.spat") == json.encode(years.map(lines => lines[0].settled))
+}
+
 fn expect_plain_version(plans: Plans) {
   (host, boats) = (sign_up("host"), ["ann", "bo", "cy"].map(name => sign_up(name)))
   settings = json.object().put("title", "Trial").put("role", "observer")
@@ -553,6 +594,7 @@ fn expect_plain_version(plans: Plans) {
   facts = json.decode<Facts>(host.get("/bay").body) catch e { panic("{e}") }
   ledgers = List.filled_by(played.size, at => host.get("{game}/years/{at + 1}/ledger"))
   debrief = host.get("{game}/debrief")
+  for bed in 0..facts.beds.size { expect_true_history(facts, ledgers, debrief, bed) }
   for boat, skipper in boats {
     log = skipper.get("{game}/logbook")
     var entries = 0, balance = 0
