@@ -53,7 +53,8 @@ more by the kilogram, and a bed's future depends on the beds upstream of it.
 ## Routes
 
 Send `Authorization: Bearer TOKEN` on all but the first two rows. A refusal is
-`{"error": CODE, "message": …}`. A write with an `Idempotency-Key` header is safe to send again.
+`{"error": CODE, "message": …}`. A write about a game that has an `Idempotency-Key` header is safe to
+send again for a day.
 
 | Route | Who | What |
 |-|-|-|
@@ -100,8 +101,8 @@ These are under `/games/:id`, and only for those in that game.
 - Each skipper who handed in orders gets a logbook entry for the year, with their own ring and tows
   and just the catch that the formula gives them. Nobody else gets one, and a closed bed yields nothing.
 - The stock changes only along with a ledger, which matches the stock before and after, adds up, and
-  has the catch that the logbooks have. The year's report has that ledger's total, and the true wind,
-  closures and votes.
+  has the catch that the logbooks have. The year's report has that ledger's total, the seed's wind
+  for that year, and the true closures and votes.
 - Logbook entries, ledgers, yearly reports and surveys are never edited or removed.
 - A bed opens or closes only as a year ends. Next year's closed beds are just those that won the vote.
 - A game keeps its host and terms, takes no players after the start, moves on one recorded year at a
@@ -141,6 +142,8 @@ games.
 - That no route, read or write, gives away orders, logbooks, unshared surveys or the true stock. Each
   is played in two worlds that differ only in that secret. Ending a year is left out for orders and
   the stock, since it's meant to publish the totals and the wind.
-- The first stock, death rates, drift and the surveys' accuracy.
+- The first stock, and how many scallops die, age and settle. The proofs accept any numbers that add
+  up, and don't tie the larvae's drift to the reported wind.
+- That a survey measures its own bed, its accuracy, and the debrief's histories.
 - That only the host sees the codes, and that `GET /games` lists only the caller's games.
 - Who may start a game or end a year, the limits on seats, races, and surviving crashes.
