@@ -14,6 +14,9 @@ It listens on http://127.0.0.1:8080, and saves to data/. Set `HOST`, `PORT` and 
 those, and `HOSTS` to the names that it's reached by. Behind a proxy, set `STET_BEHIND_PROXY=https`,
 or every player will count as one address, and share its limits on sign-ups and writes.
 
+The service is meant for an association's own network, or to sit behind something that admits only
+its members. Anyone who can reach it may sign up, and nothing is deleted, so strangers could fill it.
+
 ## A first game
 
 Ann plays one year alone. Others would join before the start, by sending one of the `codes` from
