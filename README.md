@@ -69,8 +69,9 @@ send again for a day.
 | `POST /seats` | a member | `{code}` joins a game, as a skipper or as its scientist |
 
 The host's `role` is `skipper` (the default), `scientist` or `observer`. `terms` has `years` (1 to
-100, by default 15), `tow_limit` for each boat and year (up to 1,000, by default 150) and
-`smallest_ring_mm` (60 to 120, by default 60). `replay_of` is the id of a finished game.
+100, by default 15), `tow_limit` for each boat and year (up to 1,000, by default 150),
+`smallest_ring_mm` (60 to 120, by default 60) and `notice_seconds` (30 to 604,800, by default 300).
+`replay_of` is the id of a finished game.
 
 These are under `/games/:id`, and only for those in that game.
 

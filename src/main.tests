@@ -102,6 +102,21 @@ test "a member's games are listed in pages, newest first" with scenarios {
   })
 }
 
+test "a game's notice is from 30 seconds to a week, and by default 300" with scenarios {
+  with_server(() => {
+    ann = sign_up("ann")
+    expect ann.post("/games", `{"title":"Spring"}`).int_at("terms.notice_seconds") == 300
+    for (seconds, status) in [(29, 400), (30, 201), (604_800, 201), (604_801, 400)] {
+      terms = json.object().put("notice_seconds", seconds)
+      made = ann.post("/games", json.object().put("title", "Fall").object("terms", terms).finish())
+      expect made.status() == status
+      if status == 201 {
+        expect ann.get("/games/{made.text_at("id")}").int_at("terms.notice_seconds") == seconds
+      }
+    }
+  })
+}
+
 test "the host starts a game once, and then nobody can join" with scenarios {
   with_server(() => {
     Party { ann, bo, game, .. } = gather()

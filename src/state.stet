@@ -20,9 +20,15 @@ pub type Name = Text
 pub data Codes is Json { skipper: Text, scientist: Text }
 
 pub type Year = Int where 1 <= it <= 100
+pub type NoticeSeconds = Int where 30 <= it <= 604_800
 
 // What the host fixes for the whole game. The tow limit is for each boat in each year.
-pub data Terms is Json { years: Year = 15, tow_limit: Tows = 150, smallest_ring_mm: RingMm = 60 }
+pub data Terms is Json {
+  years: Year = 15,
+  tow_limit: Tows = 150,
+  smallest_ring_mm: RingMm = 60,
+  notice_seconds: NoticeSeconds = 300,
+}
 
 pub type Phase = gathering | fishing(Year) | finished
 

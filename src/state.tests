@@ -43,10 +43,11 @@ test "a game keeps its host and its terms" {
   rule = "a game keeps its host and its terms"
   expect refusal(gathered(), "bo", state => amend(edit state, game => { game.host = "bo" })) == rule
   expect refusal(gathered(), "ann", state => state.games.remove("g")) == rule
-  expect refusal(started(), "ann", state => amend(edit state, game => match each(0..4) {
+  expect refusal(started(), "ann", state => amend(edit state, game => match each(0..5) {
     0 => game.terms.years = 1
     1 => game.terms.tow_limit = 1_000
     2 => game.terms.smallest_ring_mm = 120
+    3 => game.terms.notice_seconds = 30
     else => game.replay_of = "another"
   })) == rule
 }
