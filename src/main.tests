@@ -5,6 +5,7 @@ import server/access_test { Customer }
 import server/request_search
 import server/scenarios { Reply, TestClient, anonymous, as_user, kill, start, wait }
 import server/two_worlds
+import ./bay { Bed }
 
 fn with_server(scenario: fn()) { scenarios.run(main, scenario) }
 
@@ -335,6 +336,51 @@ test "nobody waits for an observer" with scenarios {
     expect ann.post("{game}/years/1/ready", "").status() == 403
     _ = bo.post("{game}/years/1/ready", "")
     expect ann.get(game).int_at("year") == 2
+  })
+}
+
+// Ann hosts three years, with 30 seconds' notice. She, Bob, Cara and Dan are the skippers.
+data Fleet { ann: TestClient, bob: TestClient, cara: TestClient, dan: TestClient, game: Text }
+
+fn launch_fleet() -> Fleet {
+  (ann, bob, cara, dan) = (sign_up("ann"), sign_up("bob"), sign_up("cara"), sign_up("dan"))
+  made = ann.post("/games", `{"title":"Spring","terms":{"years":3,"notice_seconds":30}}`)
+  for skipper in [bob, cara, dan] { _ = join(skipper, made.text_at("codes.skipper")) }
+  game = "/games/{made.text_at("id")}"
+  expect ann.post("{game}/start", "").status() == 204
+  Fleet { ann, bob, cara, dan, game }
+}
+
+test "a host who is a skipper can't end a year before the others can fish and vote" with scenarios {
+  with_server(() => {
+    Fleet { ann, bob, game, .. } = launch_fleet()
+    (orders, end) = ("{game}/years/1/orders", "{game}/years/1/end")
+    _ = ann.put(orders, orders_json("middle_ground", 100, Bed.all.map(bed => "{bed.name}")))
+    notice = ann.post(end, "")
+    expect bob.get(game).int_at("year") == 1
+    expect notice.status() == 202 and notice.is_time_near("may_end_at", 30s)
+    may_end_at = notice.text_at("may_end_at")
+    expect bob.get(game).text_at("may_end_at") == may_end_at
+    expect ann.get("{game}/logbook").int_at("entries.size") == 0
+    expect ann.get("{game}/years").int_at("years.size") == 0
+
+    wait(10s)
+    early = ann.post(end, "")
+    expect early.status() == 409 and early.text_at("error") == "notice_running"
+    expect bob.get(game).text_at("may_end_at") == may_end_at
+    expect bob.put(orders, orders_json("middle_ground", 100)).status() == 200
+
+    wait(20s)
+    expect ann.post(end, "").status() == 204
+    expect ann.get("{game}/logbook").int_at("balance") > 0
+    expect ann.get("{game}/logbook").body == bob.get("{game}/logbook").body
+    expect bob.get("{game}/years").int_at("years.0.voters") == 2
+
+    // Each vote was a tie, and the notice was for one year only.
+    next = bob.get(game)
+    expect next.int_at("year") == 2 and next.json_at("closed_beds") == "[]"
+    expect not next.contains("may_end_at")
+    expect ann.post("{game}/years/2/end", "").status() == 202
   })
 }
 
