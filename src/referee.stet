@@ -34,7 +34,7 @@ pub fn start(edit state: State, host: Viewer, new_seed: u64) {
   }
 
   state.seas.insert(host.game_id, Private(host.game_id, Sea(seed, FleetSize(skippers))))
-  _ = state.games.update(host.game_id, game => { game.phase = :fishing(1) })
+  _ = state.games.update(host.game_id, game => game.move_to(:fishing(1)))
 }
 
 // Fishes the open year with the orders that are in, writes its records, and opens the next. A
@@ -71,7 +71,7 @@ pub fn end_year(edit state: State, game_id: Str, year: Year) {
   state.reports.insert((game_id, year), report)
 
   is_last = year >= game.terms.years
-  game.phase = if is_last { :finished } else { :fishing(year + 1) }
+  game.move_to(if is_last { :finished } else { :fishing(year + 1) })
   game.closed = if is_last { Set() } else { ballot.closures(fleet) }
   state.games.put(game_id, game)
 

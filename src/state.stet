@@ -39,7 +39,8 @@ pub data Game {
   terms: Terms = Terms {},
   replay_of: Text? = none,  // a finished game, whose first stock and weather this one repeats
   phase: Phase = :gathering,
-  closed: Set<Bed> = Set(),  // for the year that's being fished
+  closed: Set<Bed> = Set(),    // for the year that's being fished
+  may_end_at: Moment? = none,  // when the host's notice runs out, if that year has one
 }
 
 pub fn Game.years_begun(self) -> Int {
@@ -48,6 +49,12 @@ pub fn Game.years_begun(self) -> Int {
     :fishing(year) => year
     :finished => @terms.years
   }
+}
+
+// Notice is for one year only.
+pub fn Game.move_to(edit self, phase: Phase) {
+  @phase = phase
+  @may_end_at = none
 }
 
 // A move names the year that it's for, so that a late one can't land in the next.
@@ -174,6 +181,28 @@ pub fn State.skippers_at_sea(self, game_id: Str, year: Int) -> List<Text> {
 
   members.filter(member => {
     @seats.get((game_id, member))?.role == :skipper and @orders.has((game_id, member, year))
+  })
+}
+
+// The skippers and scientist who haven't said that they're done with this year. The routes and the
+// rules both start from this list, so only its claim would notice a player who was left out.
+pub fn State.players_not_ready(self, game_id: Str, year: Int) -> List<Text> {
+  claim every member: Text {
+    result.has(member)
+      == (@seats.row((game_id, member)) is some(seat)
+        and seat.role is :skipper | :scientist
+        and seat.ready_in != year)
+  }
+
+  members = @seats.keys_in(:under(game_id)).map(key => key.1)
+  prove every member: Text {
+    if @seats.row((game_id, member)) is not none { members.has(member) }
+  }
+
+  members.filter(member => {
+    @seats.get((game_id, member)) is some(seat)
+      and seat.role is not :observer
+      and seat.ready_in != year
   })
 }
 
@@ -363,6 +392,43 @@ pub State is saved_state.Stored {
 
     kept_runs_its_term = tx.keeps_rule("a game finishes with its last year", runs_its_term)
     proved require kept_runs_its_term
+
+    // Whoever ends a year cuts off the players who aren't ready, and a skipper gains by that.
+    cuts_nobody_off = games.all_changes(before.games, (id, was, now) => {
+      game = was else return true
+      :fishing(year) = game.phase else return true
+      if now?.phase == game.phase { return true }
+
+      has_had_notice = game.may_end_at is some(time) and time <= tx.now
+      is_skipper = seats.get((id, game.host))?.role == :skipper
+      after.players_not_ready(id, year).all(player => {
+        tx.user_id == game.host and (player == game.host or has_had_notice or not is_skipper)
+      })
+    })
+
+    kept_cuts_nobody_off = tx.keeps_rule(
+      "only the host ends a year early, and a skipper only after notice",
+      cuts_nobody_off,
+    )
+    proved require kept_cuts_nobody_off
+
+    notice_stands = games.all_changes(before.games, (_, was, now) => {
+      game = now else return true
+      old_game = was else return game.may_end_at is none
+      if game.phase != old_game.phase { return game.may_end_at is none }
+
+      game.may_end_at == old_game.may_end_at
+        or (old_game.may_end_at is none
+          and game.phase is :fishing(_)
+          and tx.user_id == game.host
+          and game.may_end_at == tx.now + Duration.from_seconds(game.terms.notice_seconds))
+    })
+
+    kept_notice_stands = tx.keeps_rule(
+      "the host's notice is given in full, and stands for just its year",
+      notice_stands,
+    )
+    proved require kept_notice_stands
 
     by_vote = games.all_changes(before.games, (id, was, now) => {
       game = now else return true

@@ -84,9 +84,15 @@ fn start_with(edit state: State, sea: Sea) {
   amend(edit state, game => { game.phase = :fishing(1) })
 }
 
+fn set_ready_in(edit state: State, member: Str, year: Year?) {
+  _ = state.seats.update(("g", member), seat => { seat.ready_in = year })
+}
+
+// Bo and Sue are ready, so Ann may end the first year.
 fn started() -> State {
   var state = gathered()
   start_with(edit state, Sea(1, 2))
+  for player in ["bo", "sue"] { set_ready_in(edit state, player, 1) }
   state
 }
 
@@ -170,6 +176,68 @@ test "a game finishes with its last year" {
     end_first_year(edit state)
     amend(edit state, game => { game.phase = phase })
   }) == "a game finishes with its last year"
+}
+
+const early_rule = "only the host ends a year early, and a skipper only after notice"
+
+// The time that's this long after the change that `refusal` makes.
+fn from_now(time: Duration) -> Moment { Moment.epoch() + time }
+
+fn set_notice(edit state: State, may_end_at: Moment?) {
+  amend(edit state, game => { game.may_end_at = may_end_at })
+}
+
+test "a skipper ends a year on a player who isn't ready only after notice" {
+  var before = at_sea()
+  amend(edit before, game => { game.terms.years = each(1, 2) })
+  set_ready_in(edit before, each("bo", "sue"), each(none, some(2)))
+  expect refusal(before, "ann", state => end_first_year(edit state)) == early_rule
+
+  left = each(1ms, 0s, -1ms)
+  set_notice(edit before, from_now(left))
+  expect refusal(before, "ann", state => end_first_year(edit state))
+    == if left > 0s { early_rule } else { none }
+}
+
+test "a host with no boat needs no notice, and nobody else ends a year early" {
+  var before = started()
+  role = each(Role.all)
+  seat(edit before, "ann", role)
+  set_ready_in(edit before, "bo", none)
+  expect refusal(before, "ann", state => end_first_year(edit state))
+    == if role is :skipper { early_rule } else { none }
+
+  set_notice(edit before, from_now(0s))
+  expect refusal(before, each("bo", "sue"), state => end_first_year(edit state)) == early_rule
+
+  for player in ["ann", "bo"] { set_ready_in(edit before, player, 1) }
+  expect refusal(before, "bo", state => end_first_year(edit state)) is none
+}
+
+const notice_rule = "the host's notice is given in full, and stands for just its year"
+
+test "only the host gives notice, in full, and in an open year" {
+  seconds = each(299, 300, 301)
+  may_end_at = from_now(Duration.from_seconds(seconds))
+  expect refusal(started(), "ann", state => set_notice(edit state, may_end_at))
+    == if seconds == 300 { none } else { notice_rule }
+  expect refusal(started(), "bo", state => set_notice(edit state, may_end_at)) == notice_rule
+  expect refusal(gathered(), "ann", state => set_notice(edit state, may_end_at)) == notice_rule
+  expect refusal(State {}, "ann", state => {
+    add_game(edit state, "g")
+    set_notice(edit state, may_end_at)
+  }) == notice_rule
+}
+
+test "notice is never moved, withdrawn or carried into the next year" {
+  var given = at_sea()
+  set_notice(edit given, from_now(10s))
+  moved = each(none, some(from_now(9s)), some(from_now(300s)))
+  expect refusal(given, "ann", state => set_notice(edit state, moved)) == notice_rule
+  expect refusal(given, "ann", state => {
+    end_first_year(edit state)
+    set_notice(edit state, from_now(each(10s, 300s)))
+  }) == notice_rule
 }
 
 const vote_rule = "only the vote at a year's end opens or closes a bed"

@@ -31,9 +31,7 @@ fn declare_ready(caller: SignedIn<Text>, request: Request, id: Str, year: Year) 
     viewer.permit(:play)
     viewer.game.check_is_open(year)
     _ = state.seats.update(viewer.own_rows(), seat => { seat.ready_in = year })
-    if state.seats_in(id).all(((_, seat)) => seat.role is :observer or seat.ready_in == year) {
-      referee.end_year(edit state, id, year)
-    }
+    if state.players_not_ready(id, year).is_empty() { referee.end_year(edit state, id, year) }
 
     http.empty(204)
   })
