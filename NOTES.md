@@ -1,9 +1,7 @@
 # Notes
 
 ## Open questions
-- **May a host who plays end a year early?** Here they may, at once. So a host who is a skipper can
-  hand in orders, end the year, and be the only one to fish and to vote, which is an exception to
-  rule 1. The alternatives are a notice period, or leaving it to hosts who are observers.
+None.
 
 ## Rules that must always hold
 1. Boats on one bed share its catch by effort. Handing in my orders first, or last, gains me nothing.
@@ -16,6 +14,9 @@
 6. A year is fished once, and its records never change afterward.
 7. The scientist never spends more than the grant.
 8. A game keeps its host, its terms and its bay, and doesn't finish before its last year.
+9. A host who is a skipper never ends a year on another player who isn't ready, unless that year's
+   notice has run in full.
+10. Notice, once given, is never shortened or moved.
 
 ## Other rules
 - A game has up to 100 skippers and one scientist, and needs one skipper to start. Nobody joins
@@ -35,6 +36,7 @@
   orders, so a tie leaves it open. Only closures go to the vote.
 - A skipper with no orders stays in port and doesn't vote. Orders don't carry over to the next year.
 - Orders can be replaced until the year ends, even after saying ready. There's no deadline.
+- Notice is timed by the server's date, so it runs on while the server is down.
 - Orders with tows on a closed bed are refused whole. The fleet may close every bed.
 - Fuel is paid for each tow, and for the miles out to each bed worked. A balance starts at 0 and may
   go below it, which doesn't stop a boat from sailing.

@@ -42,7 +42,7 @@ ann $game/debrief
 ## How a year goes
 
 1. Skippers hand in sealed orders, which they can replace. The scientist surveys and shares.
-2. The year ends when every player is ready, or when the host ends it.
+2. The year ends when every player is ready, or when the host ends it, which may take notice (below).
 3. The boats fish. A boat's effort on an age group is its tows times the part of that group that its
    rings keep. It lands `stock × its effort ÷ (the fleet's effort + the bed's area)`, rounded down.
 4. Scallops die, naturally or crushed by dredges. The grown survivors spawn, and their larvae drift
@@ -52,6 +52,14 @@ ann $game/debrief
 
 Narrow rings and hard towing pay this year and cost the whole fleet later. Big scallops sell for
 more by the kilogram, and a bed's future depends on the beds upstream of it.
+
+A host who is a skipper has to give notice before ending a year on another player who isn't ready.
+Their first `end` of that year only gives it, and answers 202 with `{"may_end_at": …}`, the UTC time
+that's `notice_seconds` away. Everyone sees that time in the game. Before it, another `end` gets 409
+`notice_running`, and from then on it ends the year, with 204. Notice never ends a year by itself, so
+play goes on until the host does. It's for one year only, and lasts through a restart. Once all the
+other players are ready, `end` works at once, as it always does for a host who is an observer or the
+scientist.
 
 ## Routes
 
@@ -77,11 +85,11 @@ These are under `/games/:id`, and only for those in that game.
 
 | Route | Who | What |
 |-|-|-|
-| `GET` | all | The year, the closed beds and who is ready. The host also sees the codes |
+| `GET` | all | The year, its `may_end_at` if it has notice, the closed beds and who is ready. The host also sees the codes |
 | `POST /start` | host | Stocks the bay and opens year 1 |
 | `PUT`, `GET /years/:year/orders` | skipper | `{ring_mm, tows: [{bed, count}], vote_to_close: [bed]}` |
 | `POST /years/:year/ready` | skipper, scientist | Done with this year |
-| `POST /years/:year/end` | host | Ends the year without waiting |
+| `POST /years/:year/end` | host | Ends the year (204), or gives notice (202) |
 | `GET /logbook` | skipper | Their own catches, fuel and balance |
 | `GET /years` | all | Each past year's wind, total landings and votes |
 | `POST /years/:year/surveys` | scientist | `{bed, stations}` buys an estimate of each age group |

@@ -46,6 +46,11 @@ pub fn Viewer.permit(self, action: Action) {
 
 fn Viewer.is_host(self) -> Bool { @game.host == @reader.owner }
 
+// A skipper would gain by ending a year before the other players have had their turn.
+pub fn Viewer.owes_notice(self, not_ready: [Text]) -> Bool {
+  @seat.role is :skipper and not_ready.any(player => player != @reader.owner)
+}
+
 // The host decides who gets to join, and in which role.
 pub fn Viewer.codes(self) -> Codes? {
   if @is_host() { @game.codes } else { none }

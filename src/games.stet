@@ -28,6 +28,7 @@ pub data GameView is Json {
   is_replay: Bool,  // If so, some of the players may know which years will be good.
   status: Text,
   year: Int?,
+  may_end_at: Moment?,
   closed_beds: List<Bed>,
   players: List<Player>,
   codes: Codes?,
@@ -59,6 +60,7 @@ pub fn view(state: State, viewer: Viewer) -> GameView {
     is_replay: game.replay_of is not none,
     status: status_of(game),
     year: if game.phase is :fishing(year) { year } else { none },
+    may_end_at: game.may_end_at,
     closed_beds: game.closed.keys(),
     players,
     codes: viewer.codes(),

@@ -3,7 +3,7 @@ import json
 import tasks
 import server/access_test { Customer }
 import server/request_search
-import server/scenarios { Reply, TestClient, anonymous, as_user, kill, start, wait }
+import server/scenarios { Reply, TestClient, anonymous, as_user, kill, move_clock, start, wait }
 import server/two_worlds
 import ./bay { Bed }
 
@@ -37,6 +37,25 @@ fn set_sail(terms: Str = "\{}") -> Party {
   party = gather(`{"title":"Spring","terms":` + terms + "}")
   expect party.ann.post("{party.game}/start", "").status() == 204
   party
+}
+
+// A host who is a skipper gives the default notice, and it runs out.
+fn run_out_notice(host: TestClient, game: Str, year: Int) {
+  expect host.post("{game}/years/{year}/end", "").status() == 202
+  move_clock(300s)
+}
+
+fn end_after_notice(host: TestClient, game: Str, year: Int) {
+  run_out_notice(host, game, year)
+  expect host.post("{game}/years/{year}/end", "").status() == 204
+}
+
+// The two-worlds tests end their year this way. They try each value that they've seen in a reply,
+// and with a notice's time as well, an outsider would run out of writes.
+fn say_ready(players: [TestClient], game: Str) {
+  for player in players {
+    expect player.post("{game}/years/1/ready", "").status() == 204
+  }
 }
 
 fn orders_json(bed: Str, tows: Int, close: [Text] = [], ring_mm: Int = 90) -> Text {
@@ -207,7 +226,7 @@ test "boats on one bed share its catch by their tows, whoever was first" with sc
     }
 
     expect bo.post("{game}/years/1/end", "").status() == 403
-    expect ann.post("{game}/years/1/end", "").status() == 204
+    end_after_notice(ann, game, 1)
 
     (anns, bos) = (ann.get("{game}/logbook"), bo.get("{game}/logbook"))
     for age in 0..10 {
@@ -248,7 +267,7 @@ test "nobody else can tell what's in a skipper's logbook" with scenarios {
       },
     )
 
-    expect ann.post("{game}/years/1/end", "").status() == 204
+    say_ready([ann, bo, cy, sue], game)
     worlds.also_get([path, "{game}/years/1/ledger"])
   })
 }
@@ -258,18 +277,18 @@ test "a vote closes a bed for the next year only" with scenarios {
     Party { ann, bo, game, .. } = set_sail(`{"years":3}`)
     _ = ann.put("{game}/years/1/orders", orders_json("the_eddy", 10, ["the_eddy", "south_gut"]))
     _ = bo.put("{game}/years/1/orders", orders_json("the_eddy", 10, ["the_eddy"]))
-    _ = ann.post("{game}/years/1/end", "")
+    end_after_notice(ann, game, 1)
     expect bo.get(game).json_at("closed_beds") == `["the_eddy"]`
     expect bo.get("{game}/years").json_at("years.0.votes.5")
       == `{"bed":"south_gut","votes_to_close":1}`
     expect bo.put("{game}/years/2/orders", orders_json("the_eddy", 1)).contains("bed_closed")
 
     // Nobody sails or votes in the second year.
-    _ = ann.post("{game}/years/2/end", "")
+    end_after_notice(ann, game, 2)
     expect bo.get("{game}/logbook").int_at("entries.size") == 1
     expect bo.put("{game}/years/3/orders", orders_json("the_eddy", 1)).status() == 200
 
-    _ = ann.post("{game}/years/3/end", "")
+    end_after_notice(ann, game, 3)
     expect bo.get(game).text_at("status") == "finished"
     expect ann.post("{game}/years/{each(3, 4)}/end", "").contains("wrong_year")
   })
@@ -279,6 +298,7 @@ test "whatever fails, a year is fished once, with the orders that were acknowled
     with scenarios {
   with_server(() => {
     Party { ann, bo, game, .. } = set_sail()
+    run_out_notice(ann, game, 1)
     sent = simulate(() => {
       reply = bo.put("{game}/years/1/orders", orders_json("the_eddy", 10))
       _ = tasks.map_index(2, _ => ann.post("{game}/years/1/end", ""))
@@ -397,7 +417,7 @@ test "the scientist buys surveys from a grant that carries over" with scenarios 
     expect bought.int_at("budget") == 7_000 and bought.int_at("surveys.size") == 1
     expect bought.int_at("surveys.0.survey.estimate.count_by_age.0") > 0
 
-    _ = ann.post("{game}/years/1/end", "")
+    end_after_notice(ann, game, 1)
     expect sue.post(path, plan).contains("wrong_year")
     expect sue.post("{game}/years/2/surveys", `{"bed":"outer_bank","stations":72}`).status() == 201
     expect sue.get("{game}/surveys").int_at("budget") == 0
@@ -408,11 +428,11 @@ test "the scientist buys surveys from a grant that carries over" with scenarios 
 test "a survey finds its own bed's stock this year, with errors of its own" with scenarios {
   with_server(() => {
     Party { ann, sue, game, .. } = set_sail(`{"years":4}`)
-    for year in 1..=3 { _ = ann.post("{game}/years/{year}/end", "") }
+    for year in 1..=3 { end_after_notice(ann, game, year) }
     (at, bed) = each(grounds)
     plan = json.object().put("bed", bed).put("stations", 100).finish()
     surveys = List.filled_by(2, _ => sue.post("{game}/years/4/surveys", plan))
-    _ = ann.post("{game}/years/4/end", "")
+    end_after_notice(ann, game, 4)
 
     ledger = sue.get("{game}/years/4/ledger")
     for bought in surveys {
@@ -477,7 +497,7 @@ test "the fleet can't tell the true stock, or last year's ledger" with scenarios
       )
 
       // The wind is public, so the bays have to share it. If they don't, refuse another start.
-      _ = ann.post("{game}/years/1/end", "")
+      say_ready([ann, bo, sue], game)
       expect sue.get("{game}/years").text_at("years.0.wind") == "westerly"
 
       _ = sue.post("{game}/years/2/surveys", `{"bed":"the_eddy","stations":4}`)
@@ -494,7 +514,7 @@ test "the true stock and the standings come out when the game is over" with scen
       expect ann.get("{game}/debrief").contains("not_finished")
       expect ann.get("{game}/years/1/ledger").contains("not_finished")
       _ = bo.put("{game}/years/{year}/orders", orders_json("the_eddy", 10))
-      _ = ann.post("{game}/years/{year}/end", "")
+      end_after_notice(ann, game, year)
     }
 
     (debrief, log) = (sue.get("{game}/debrief"), bo.get("{game}/logbook"))
@@ -706,7 +726,8 @@ fn set_up_customer(name: Str) -> Customer {
     "{game}/surveys/1/share",
     json.object().put("note", "{name}'s advice").finish(),
   )
-  _ = host.post("{game}/years/1/end", "")
+  end_after_notice(host, game, 1)
+  run_out_notice(host, game, 2)  // so that a generated request can end this year
 
   // A second game is played to its end, so that it has a debrief.
   short = host.post(

@@ -8,6 +8,9 @@ import ./stock { ByAge, ByBed, Ledger, Stock, Toll }
 pub data Sea { seed: u64, fleet_size: FleetSize, stock: Stock }
 
 pub fn Sea.new(seed: u64, fleet_size: FleetSize) -> Sea {
+  claim result.seed == seed and result.fleet_size == fleet_size
+  claim result.stock == larvae.first_stock(seed, fleet_size)
+
   Sea { seed, fleet_size, stock: larvae.first_stock(seed, fleet_size) }
 }
 

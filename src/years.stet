@@ -1,10 +1,12 @@
 // Starting a game, and moving it on from one year to the next.
+import error
+import json { Json }
 import server/http { Request, Response, SignedIn }
 import server/verbs { Verbs }
-import ./access
+import ./access { Viewer }
 import ./allowance
 import ./referee
-import ./state { database, Year }
+import ./state { database, State, Year }
 
 pub fn add_routes(edit router: http.Router<Text>) {
   router.write("POST /games/:id/start", start)
@@ -37,12 +39,30 @@ fn declare_ready(caller: SignedIn<Text>, request: Request, id: Str, year: Year) 
   })
 }
 
-// The host needn't wait for a player who has gone missing.
+// The host needn't wait for a player who has gone missing. If they owe notice, their first call
+// gives it, and they call again once it has run.
 fn end(caller: SignedIn<Text>, request: Request, id: Str, year: Year) -> Response {
   allowance.spend(caller, request)
   database.write(request, caller, (state, tx) => {
-    access.writer_for(state, tx, id).permit(:run_game)
+    host = access.writer_for(state, tx, id)
+    host.permit(:run_game)
+    host.game.check_is_open(year)
+    if host.owes_notice(state.players_not_ready(id, year)) {
+      may_end_at = host.game.may_end_at else return give_notice(edit state, host, tx.now)
+      if tx.now < may_end_at {
+        fail error.conflict("The fleet has until {may_end_at}.", code: "notice_running")
+      }
+    }
+
     referee.end_year(edit state, id, year)
     http.empty(204)
   })
+}
+
+data Notice is Json { may_end_at: Moment }
+
+fn give_notice(edit state: State, host: Viewer, now: Moment) -> Response {
+  may_end_at = now + Duration.from_seconds(host.game.terms.notice_seconds)
+  _ = state.games.update(host.game_id, game => { game.may_end_at = may_end_at })
+  http.json_of(202, Notice { may_end_at })
 }

@@ -8,7 +8,9 @@ import http.client
 import json
 import os
 import subprocess
+import time
 import zipfile
+from datetime import datetime
 from pathlib import Path
 
 
@@ -34,6 +36,10 @@ def play():
     game = "/games/" + call(bob, "GET", "/games", 200)["games"][0]["id"]
     terms = call(bob, "GET", game, 200)["terms"]
     assert terms == {"years": 2, "tow_limit": 150, "smallest_ring_mm": 60, "notice_seconds": 300}
+
+    notice = call(ann, "POST", f"{game}/years/1/end", 202)
+    left = datetime.fromisoformat(notice["may_end_at"].replace("Z", "+00:00")).timestamp() - time.time()
+    assert 270 < left <= 300, left
 
     for year in 1, 2:
         call(bob, "POST", f"{game}/years/{year}/ready", 204)
