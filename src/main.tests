@@ -1,9 +1,12 @@
 // These tests run the real server on a simulated network, disk and clock.
 import json
 import tasks
+import time
 import server/access_test { Customer }
 import server/request_search
-import server/scenarios { Reply, TestClient, anonymous, as_user, kill, move_clock, start, wait }
+import server/scenarios {
+  Reply, TestClient, anonymous, as_user, checkpoint, kill, move_clock, power_loss, start, wait,
+}
 import server/two_worlds
 import ./bay { Bed }
 
@@ -50,8 +53,8 @@ fn end_after_notice(host: TestClient, game: Str, year: Int) {
   expect host.post("{game}/years/{year}/end", "").status() == 204
 }
 
-// The two-worlds tests end their year this way. They try each value that they've seen in a reply,
-// and with a notice's time as well, an outsider would run out of writes.
+// The two-worlds tests end their year this way, and not by notice. They try each value that they've
+// seen in a reply, and with a notice's time as well, an outsider would run out of writes.
 fn say_ready(players: [TestClient], game: Str) {
   for player in players {
     expect player.post("{game}/years/1/ready", "").status() == 204
@@ -371,6 +374,10 @@ fn launch_fleet() -> Fleet {
   Fleet { ann, bob, cara, dan, game }
 }
 
+fn expect_refusal(reply: Reply, status: Int, code: Str) {
+  expect reply.status() == status and reply.text_at("error") == code
+}
+
 test "a host who is a skipper can't end a year before the others can fish and vote" with scenarios {
   with_server(() => {
     Fleet { ann, bob, game, .. } = launch_fleet()
@@ -385,8 +392,7 @@ test "a host who is a skipper can't end a year before the others can fish and vo
     expect ann.get("{game}/years").int_at("years.size") == 0
 
     wait(10s)
-    early = ann.post(end, "")
-    expect early.status() == 409 and early.text_at("error") == "notice_running"
+    expect_refusal(ann.post(end, ""), 409, "notice_running")
     expect bob.get(game).text_at("may_end_at") == may_end_at
     expect bob.put(orders, orders_json("middle_ground", 100)).status() == 200
 
@@ -401,6 +407,123 @@ test "a host who is a skipper can't end a year before the others can fish and vo
     expect next.int_at("year") == 2 and next.json_at("closed_beds") == "[]"
     expect not next.contains("may_end_at")
     expect ann.post("{game}/years/2/end", "").status() == 202
+  })
+}
+
+test "notice lasts through a restart, and ends no year by itself" with scenarios {
+  with_server(() => {
+    Fleet { ann, cara, game, .. } = launch_fleet()
+    may_end_at = ann.post("{game}/years/1/end", "").text_at("may_end_at")
+    power_loss()
+    start([])
+    expect cara.get(game).text_at("may_end_at") == may_end_at
+    expect ann.post("{game}/years/1/end", "").contains("notice_running")
+
+    wait(90s)
+    expect cara.get(game).int_at("year") == 1 and cara.get(game).text_at("may_end_at") == may_end_at
+    expect cara.put("{game}/years/1/orders", orders_json("the_eddy", 10)).status() == 200
+    expect ann.post("{game}/years/1/end", "").status() == 204
+    expect cara.get("{game}/logbook").int_at("entries.0.trips.0.meat_kg") > 0
+  })
+}
+
+// A request arrives up to 1 ms after it's sent, so years.tests has the exact moment.
+test "notice runs out at the time that it gave" with scenarios {
+  with_server(() => {
+    seconds = each(30, 604_800)
+    Party { ann, game, .. } = set_sail(`{"years":1,"notice_seconds":` + "{seconds}}")
+    due = Moment.from_ms(checkpoint().at) + Duration.from_seconds(seconds)
+    notice = ann.post("{game}/years/1/end", "")
+    may_end_at = time.parse(notice.text_at("may_end_at")) else panic("it isn't a time")
+    expect due <= may_end_at <= due + 1ms
+
+    early = each(2ms, 0s)
+    move_clock(may_end_at - Moment.from_ms(checkpoint().at) - early)
+    expect ann.post("{game}/years/1/end", "").status() == if early > 0s { 409 } else { 204 }
+    expect ann.get(game).contains("may_end_at") == (early > 0s)
+  })
+}
+
+test "the host needs no notice once the other skippers are ready" with scenarios {
+  with_server(() => {
+    Fleet { ann, bob, cara, dan, game } = launch_fleet()
+    say_ready([bob, cara, dan], game)
+    expect ann.post("{game}/years/1/end", "").status() == 204
+
+    // They were ready for that year only.
+    expect ann.post("{game}/years/2/end", "").status() == 202
+  })
+}
+
+test "the scientist gets notice too, and can survey until they're ready" with scenarios {
+  with_server(() => {
+    Party { ann, bo, sue, game } = set_sail(`{"notice_seconds":30}`)
+    say_ready([bo], game)
+    may_end_at = ann.post("{game}/years/1/end", "").text_at("may_end_at")
+    expect sue.get(game).text_at("may_end_at") == may_end_at
+    expect sue.post("{game}/years/1/surveys", `{"bed":"the_eddy","stations":4}`).status() == 201
+
+    say_ready([sue], game)
+    expect ann.post("{game}/years/1/end", "").status() == 204
+  })
+}
+
+test "a year with notice still ends as soon as every player is ready" with scenarios {
+  with_server(() => {
+    Fleet { ann, bob, cara, dan, game } = launch_fleet()
+    expect ann.post("{game}/years/1/end", "").status() == 202
+    say_ready([ann, bob, cara, dan], game)
+    expect bob.get(game).int_at("year") == 2 and not bob.get(game).contains("may_end_at")
+  })
+}
+
+test "a host who has no boat, or plays alone, ends a year at once" with scenarios {
+  with_server(() => {
+    (ann, role) = (sign_up("ann"), each("observer", "scientist", "skipper"))
+    made = ann.post("/games", json.object().put("title", "Spring").put("role", role).finish())
+    if role != "skipper" { _ = join(sign_up("bob"), made.text_at("codes.skipper")) }
+    game = "/games/{made.text_at("id")}"
+    _ = ann.post("{game}/start", "")
+    expect ann.post("{game}/years/1/end", "").status() == 204 and ann.get(game).int_at("year") == 2
+  })
+}
+
+test "only the host gives notice or acts on it, and only for the open year" with scenarios {
+  with_server(() => {
+    Fleet { ann, bob, game, .. } = launch_fleet()
+    end = "{game}/years/1/end"
+    expect_refusal(bob.post(end, ""), 403, "not_your_role")
+    expect_refusal(ann.post("{game}/years/2/end", ""), 409, "wrong_year")
+    expect not ann.get(game).contains("may_end_at")
+
+    expect ann.post(end, "").status() == 202
+    expect_refusal(bob.post(end, ""), 403, "not_your_role")
+    wait(30s)
+    expect_refusal(bob.post(end, ""), 403, "not_your_role")
+  })
+}
+
+test "of several ends that are sent together, one gives notice and none ends the year"
+    with scenarios {
+  with_server(() => {
+    Fleet { ann, bob, game, .. } = launch_fleet()
+    statuses = simulate(only: [], () => tasks.map_index(4, i => match i {
+      0 => bob.put("{game}/years/1/orders", orders_json("the_eddy", 10)).status()
+      else => ann.post("{game}/years/1/end", "").status()
+    }))
+
+    expect statuses.sorted() == [200, 202, 409, 409] and bob.get(game).int_at("year") == 1
+  })
+}
+
+test "an end that's sent again with its idempotency key only repeats the notice" with scenarios {
+  with_server(() => {
+    Fleet { ann, game, .. } = launch_fleet()
+    keyed = ann.with_header("idempotency-key", "k")
+    notice = keyed.post("{game}/years/1/end", "")
+    wait(30s)
+    again = keyed.post("{game}/years/1/end", "")
+    expect again.status() == 202 and again.body == notice.body and ann.get(game).int_at("year") == 1
   })
 }
 

@@ -49,9 +49,7 @@ fn end(caller: SignedIn<Text>, request: Request, id: Str, year: Year) -> Respons
     host.game.check_is_open(year)
     if host.owes_notice(state.players_not_ready(id, year)) {
       may_end_at = host.game.may_end_at else return give_notice(edit state, host, tx.now)
-      if tx.now < may_end_at {
-        fail error.conflict("The fleet has until {may_end_at}.", code: "notice_running")
-      }
+      check_has_run(may_end_at, tx.now)
     }
 
     referee.end_year(edit state, id, year)
@@ -65,4 +63,10 @@ fn give_notice(edit state: State, host: Viewer, now: Moment) -> Response {
   may_end_at = now + Duration.from_seconds(host.game.terms.notice_seconds)
   _ = state.games.update(host.game_id, game => { game.may_end_at = may_end_at })
   http.json_of(202, Notice { may_end_at })
+}
+
+fn check_has_run(may_end_at: Moment, now: Moment) {
+  if now < may_end_at {
+    fail error.conflict("The fleet has until {may_end_at}.", code: "notice_running")
+  }
 }
