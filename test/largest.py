@@ -1,7 +1,8 @@
 #!/usr/bin/env python3
 """Plays the largest game that the limits allow on the built server: 100 skippers for 100 years,
 with every bed worked and the whole grant spent. All its players share one address, and have to stay
-within their allowance of writes. Then it kills the server, and reads the game back.
+within their allowance of writes. Then it kills the server, and reads the game back. Last,
+a skipper hosts the same fleet, and gives it the longest notice.
 """
 import http.client
 import json
@@ -81,6 +82,23 @@ def play():
     return game, scientist, skippers
 
 
+def give_notice(scientist, skippers):
+    host, *others = skippers
+    made = call(host, "POST", "/games", {"title": "Notice", "terms": {"notice_seconds": 604_800}})
+    game = f"/games/{made['id']}"
+    for skipper in others:
+        call(skipper, "POST", "/seats", {"code": made["codes"]["skipper"]})
+    call(scientist, "POST", "/seats", {"code": made["codes"]["scientist"]})
+    call(host, "POST", f"{game}/start")
+
+    notice = call(host, "POST", f"{game}/years/1/end", status=202)
+    for player in [scientist, *others]:
+        assert call(host, "POST", f"{game}/years/1/end", status=409)["error"] == "notice_running"
+        assert call(player, "GET", game)["may_end_at"] == notice["may_end_at"]
+        call(player, "POST", f"{game}/years/1/ready")
+    call(host, "POST", f"{game}/years/1/end", status=204)
+
+
 def check(game, scientist, skippers):
     assert call(scientist, "GET", game)["status"] == "finished"
     assert call(scientist, "GET", f"{game}/surveys")["budget"] == 0
@@ -106,6 +124,7 @@ try:
     connections.open = None
     server = start()
     check(*players)
+    give_notice(*players[1:])
     print("slowest, in ms:", {route: round(1000 * s) for route, s in slowest.items()})
 finally:
     server.kill()
