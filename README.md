@@ -65,7 +65,7 @@ scientist.
 
 Send `Authorization: Bearer TOKEN` on all but the first two rows. A refusal is
 `{"error": CODE, "message": …}`. A write about a game that has an `Idempotency-Key` header is safe to
-send again for a day.
+send again for a day. So the `end` that follows a notice needs a new key, or it gets the same 202.
 
 | Route | Who | What |
 |-|-|-|
@@ -119,6 +119,10 @@ These are under `/games/:id`, and only for those in that game.
 - A bed opens or closes only as a year ends. Next year's closed beds are just those that won the vote.
 - A game keeps its host and terms, takes no players after the start, moves on one recorded year at a
   time, and finishes with its last. Its bay keeps its seed and size.
+- Only the host ends a year while a player isn't ready. A host who is a skipper does that to another
+  player only at or after the year's `may_end_at`.
+- Only the host gives notice, and its `may_end_at` is `notice_seconds` from then. It's never moved or
+  withdrawn, and goes when its year ends.
 - A replay is of a finished game that its host was in, and has that game's seed.
 - Only a skipper changes their orders, only for the open year, and within the terms and closures.
 - Only the scientist buys a survey, at its listed price. Once shared it shows what was found, and
@@ -136,6 +140,7 @@ limits themselves are only tested.
 
 **Where the proofs stop:**
 - They trust the store and sign-in, and say nothing of a request that panics, which saves nothing.
+- Notice is timed by the server's clock, so setting that forward would cut it short.
 - They don't show that a good request is accepted, or that the orders saved are the ones sent.
 - The audit takes the part of an age group that a ring keeps, the wind and a survey's price from the
   same functions as the game does. Those figures are only tested, as is the count of skippers that
@@ -158,4 +163,6 @@ games.
   up, and don't tie the larvae's drift to the reported wind.
 - That a survey measures its own bed, its accuracy, and the debrief's histories.
 - That only the host sees the codes, and that `GET /games` lists only the caller's games.
-- Who may start a game or end a year, the limits on seats, races, and surviving crashes.
+- That a year does end when it may, the replies about notice, and that a player is marked ready only
+  by saying so.
+- Who may start a game, the limits on seats, races, and surviving crashes.
