@@ -60,6 +60,7 @@ pub fn end_year(edit state: State, game_id: Str, year: Year) {
   state.seas.put(game_id, Private(game_id, Sea { ..sea, stock }))
   state.ledgers.insert((game_id, year), Private(game_id, ledger))
   for boat, skipper in skippers {
+    // Each skipper so far has their own boat's entry.
     invariant every done in 0..boat {
       state.logbooks.row((game_id, skippers[done], year)) is some(row)
         and identical(row, Private(skippers[done], entries[done]))
@@ -78,12 +79,7 @@ pub fn end_year(edit state: State, game_id: Str, year: Year) {
   // The rules read back the same lists that the books were written from.
   prove state.skippers_at_sea(game_id, year) == skippers
   prove identical(state.fleet_of(game_id, year), fleet)
-  prove every boat, skipper in skippers {
-    state.logbooks.row((game_id, skipper, year)) is some(row)
-      and identical(row, Private(skipper, entries[boat]))
-  }
 
-  prove state.entries_of(game_id, year).size == entries.size
   prove every boat, entry in entries { identical(state.entries_of(game_id, year)[boat], entry) }
   prove identical(state.entries_of(game_id, year), entries)
 }
