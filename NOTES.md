@@ -1,7 +1,9 @@
 # Notes
 
 ## Open questions
-None.
+- **Should every host give notice?** A host who is an observer or the scientist ends a year at once.
+  Anyone may sign up, so such a host can fish and vote from a second account, and still cut the others
+  off. The alternative is notice from any host.
 
 ## Rules that must always hold
 1. Boats on one bed share its catch by effort. Handing in my orders first, or last, gains me nothing.
