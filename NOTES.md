@@ -38,7 +38,8 @@
   orders, so a tie leaves it open. Only closures go to the vote.
 - A skipper with no orders stays in port and doesn't vote. Orders don't carry over to the next year.
 - Orders can be replaced until the year ends, even after saying ready. There's no deadline.
-- Notice is timed by the server's date, so it runs on while the server is down.
+- Notice is timed by the server's date, so it runs on while the server is down, and lasts longer if
+  the date is set back.
 - Orders with tows on a closed bed are refused whole. The fleet may close every bed.
 - Fuel is paid for each tow, and for the miles out to each bed worked. A balance starts at 0 and may
   go below it, which doesn't stop a boat from sailing.

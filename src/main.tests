@@ -302,12 +302,15 @@ test "whatever fails, a year is fished once, with the orders that were acknowled
   with_server(() => {
     Party { ann, bo, game, .. } = set_sail()
     run_out_notice(ann, game, 1)
+    date = checkpoint().at
     sent = simulate(() => {
       reply = bo.put("{game}/years/1/orders", orders_json("the_eddy", 10))
       _ = tasks.map_index(2, _ => ann.post("{game}/years/1/end", ""))
       reply
     })
 
+    // A fault may have set the date back, to when the notice was still running.
+    if checkpoint().at < date { move_clock(Duration.from_ms(date - checkpoint().at)) }
     _ = ann.post("{game}/years/1/end", "")
     expect ann.get(game).int_at("year") == 2 and ann.get("{game}/years").int_at("years.size") == 1
     if sent.end is :status(200) { expect bo.get("{game}/logbook").int_at("entries.size") == 1 }
@@ -441,6 +444,19 @@ test "notice runs out at the time that it gave" with scenarios {
     move_clock(may_end_at - Moment.from_ms(checkpoint().at) - early)
     expect ann.post("{game}/years/1/end", "").status() == if early > 0s { 409 } else { 204 }
     expect ann.get(game).contains("may_end_at") == (early > 0s)
+  })
+}
+
+test "if the date is set back, notice keeps its time and runs until then" with scenarios {
+  with_server(() => {
+    Fleet { ann, game, .. } = launch_fleet()
+    may_end_at = ann.post("{game}/years/1/end", "").text_at("may_end_at")
+    wait(30s)
+    move_clock(-1h)
+    expect_refusal(ann.post("{game}/years/1/end", ""), 409, "notice_running")
+    expect ann.get(game).text_at("may_end_at") == may_end_at
+    move_clock(1h)
+    expect ann.post("{game}/years/1/end", "").status() == 204
   })
 }
 
