@@ -1,14 +1,13 @@
 # Notes
 
 ## Open questions
-- **Should every host give notice?** A host who is an observer or the scientist ends a year at once.
-  Anyone may sign up, so such a host can fish and vote from a second account, and still cut the others
-  off. The alternative is notice from any host.
+None.
 
 ## Rules that must always hold
 1. Boats on one bed share its catch by effort. Handing in my orders first, or last, gains me nothing.
 2. The fleet never takes more scallops from a bed than it holds.
-3. A closed bed yields nothing, and only the vote at a year's end opens or closes one.
+3. A closed bed yields nothing. A bed opens or closes only at a year's end, as the fleet has voted,
+   for that one year or by a measure.
 4. An age group's count changes only through recorded settlement, aging, death and catch, and the
    recorded catch is what the logbooks say was landed.
 5. Nobody else is shown my orders or my logbook. Until the game is over, nobody is shown the true
@@ -19,6 +18,9 @@
 9. A host who is a skipper never ends a year on another player who isn't ready, unless that year's
    notice has run in full.
 10. Notice, once given, is never shortened or moved.
+11. The fleet never lands more from a bed in a year than its catch limit.
+12. A measure starts, changes or ends early only by a motion that more than half of all the skippers
+    voted for, and runs just as they voted it.
 
 ## Other rules
 - A game has up to 100 skippers and one scientist, and needs one skipper to start. Nobody joins
@@ -30,14 +32,24 @@
   over a day, or at a restart. Past either, a write gets 429, and reads still work. A write counts even
   if the game refuses it.
 - A bed's area is its `size` times the number of skippers at the start, so any fleet is as crowded.
-- The order in which skippers submit doesn't matter. A boat's effort on an age group is its tows
-  times the part of that group that its rings keep.
+- The order in which skippers submit doesn't matter. A boat's effort on an age group is the tows
+  that it really makes times the part of that group that its rings keep.
 - Catches have no noise. What a skipper works out from their own catch, or from the totals, is fair
   inference, and doesn't break rule 5.
-- A vote closes a bed for the next year only, and needs more than half of the skippers who handed in
-  orders, so a tie leaves it open. Only closures go to the vote.
+- `vote_to_close` closes a bed for the next year only, and needs more than half of the skippers who
+  handed in orders, so a tie leaves it open.
+- A player may move after saying ready, and may repeat a motion. A refused motion isn't one of their
+  six. A year that hasn't begun has an empty list of motions.
+- A skipper can vote only for motions that have already been made. Orders that vote for none are
+  shown without `vote_for`.
+- Motions in the last year are counted and adopted as usual, but never come into force.
+- Measures are listed as closures, catch limits, the smallest ring and the tow limit, with beds in
+  the chart's order.
+- A catch limit on a bed that's closed, or that nobody works, has a `season_percent` of 100. Tows that
+  a short season takes away aren't made elsewhere, and still count toward the tow limit.
 - A skipper with no orders stays in port and doesn't vote. Orders don't carry over to the next year.
 - Orders can be replaced until the year ends, even after saying ready. There's no deadline.
+- A host who doesn't fish is trusted, and gives no notice.
 - Notice is timed by the server's date, so it runs on while the server is down, and lasts longer if
   the date is set back.
 - Orders with tows on a closed bed are refused whole. The fleet may close every bed.
