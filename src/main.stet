@@ -15,6 +15,7 @@ import ./accounts
 import ./chart
 import ./debrief
 import ./games
+import ./motions
 import ./orders
 import ./privacy
 import ./records
@@ -49,6 +50,7 @@ fn add_routes(edit router: http.Router<Text>) {
   games.add_routes(edit router)
   chart.add_routes(edit router)
   orders.add_routes(edit router)
+  motions.add_routes(edit router)
   years.add_routes(edit router)
   records.add_routes(edit router)
   science.add_routes(edit router)

@@ -543,6 +543,125 @@ test "an end that's sent again with its idempotency key only repeats the notice"
   })
 }
 
+// Ann, Bob, Cara and Dan are the skippers, and Sue is the scientist. Olga hosts as an observer, so
+// she can end a year at once.
+data Council { skippers: List<TestClient>, sue: TestClient, olga: TestClient, game: Text }
+
+fn convene(terms: Str = "\{}") -> Council {
+  (olga, sue) = (sign_up("olga"), sign_up("sue"))
+  skippers = ["ann", "bob", "cara", "dan"].map(name => sign_up(name))
+  made = olga.post("/games", `{"title":"Spring","role":"observer","terms":` + terms + "}")
+  for skipper in skippers { _ = join(skipper, made.text_at("codes.skipper")) }
+  _ = join(sue, made.text_at("codes.scientist"))
+  game = "/games/{made.text_at("id")}"
+  expect olga.post("{game}/start", "").status() == 204
+  Council { skippers, sue, olga, game }
+}
+
+fn motion_json(measure: Str, bed: Text? = none, value: Int? = none, years: Int = 1) -> Text {
+  motion = json.object().put("measure", measure).put("bed", bed)
+  motion.put("value", value).put("years", years).finish()
+}
+
+test "players' motions are numbered from 1 each year, and the whole game can read them"
+    with scenarios {
+  with_server(() => {
+    Council { skippers, sue, olga, game } = convene()
+    (ann, path) = (skippers[0], "{game}/years/1/motions")
+    first = sue.post(path, `{"measure":"smallest_ring","value":100,"years":2}`)
+    second = ann.post(path, `{"measure":"closure","bed":"the_eddy","years":0}`)
+    expect first.status() == 201
+    expect first.body == `{"number":1,"by":"sue","measure":"smallest_ring","value":100,"years":2}`
+    expect second.body == `{"number":2,"by":"ann","measure":"closure","bed":"the_eddy","years":0}`
+    for reader in [ann, sue, olga] {
+      expect reader.get(path).json_at("motions") == "[{first.body},{second.body}]"
+    }
+
+    (motion, next_year, stranger) =
+      (motion_json("tow_limit", value: 10), "{game}/years/2/motions", sign_up("eve"))
+    expect_refusal(ann.post(next_year, motion), 409, "wrong_year")
+    expect_refusal(olga.post(path, motion), 403, "not_your_role")
+    expect stranger.post(path, motion).status() == 404 and stranger.get(path).status() == 404
+    expect ann.get(next_year).json_at("motions") == "[]"
+
+    _ = olga.post("{game}/years/1/end", "")
+    expect_refusal(ann.post(path, motion), 409, "wrong_year")
+    expect ann.post(next_year, motion).int_at("number") == 1
+  })
+}
+
+test "a motion needs the bed and the value that its measure takes, and no others" with scenarios {
+  with_server(() => {
+    Council { skippers, game, .. } = convene(`{"tow_limit":1000}`)
+    path = "{game}/years/1/motions"
+    malformed = [
+      motion_json("catch_limit", value: 500),
+      motion_json("closure"),
+      motion_json("closure", years: 0),
+      motion_json("closure", "atlantis"),
+      motion_json("tow_limit", "the_eddy", 10),
+      motion_json("smallest_ring", "the_eddy", years: 0),
+      motion_json("closure", "the_eddy", 1),
+      motion_json("catch_limit", "the_eddy"),
+      motion_json("smallest_ring", years: 2),
+      motion_json("tow_limit", value: 0, years: 0),
+      motion_json("tow_limit", value: 10, years: 11),
+      motion_json("tow_limit", value: 10, years: -1),
+      motion_json("quota", value: 10),
+      `{"measure":"tow_limit","value":10}`,
+    ]
+    for motion in malformed { expect skippers[0].post(path, motion).status() == 400 }
+
+    ranges: List<(Str, Text?, Int, Int)> = [
+      ("catch_limit", "the_eddy", 1, 10_000_000),
+      ("smallest_ring", none, 60, 120),
+      ("tow_limit", none, 0, 1_000),
+    ]
+    for (measure, bed, least, most) in ranges {
+      for (value, status) in [(least - 1, 400), (least, 201), (most, 201), (most + 1, 400)] {
+        expect skippers[0].post(path, motion_json(measure, bed, value, 10)).status() == status
+      }
+    }
+  })
+}
+
+test "a motion can't loosen the terms" with scenarios {
+  with_server(() => {
+    Council { sue, game, .. } = convene(`{"smallest_ring_mm":90}`)
+    path = "{game}/years/1/motions"
+    for (measure, loosest, looser) in [("tow_limit", 150, 151), ("smallest_ring", 90, 89)] {
+      expect_refusal(sue.post(path, motion_json(measure, value: looser)), 409, "beyond_terms")
+      expect sue.post(path, motion_json(measure, value: loosest)).status() == 201
+    }
+  })
+}
+
+test "each player has six motions a year" with scenarios {
+  with_server(() => {
+    Council { skippers, olga, game, .. } = convene()
+    (path, motion) = ("{game}/years/1/motions", motion_json("tow_limit", value: 150))
+    for _ in 0..6 { expect skippers[0].post(path, motion).status() == 201 }
+    expect_refusal(skippers[0].post(path, motion), 409, "too_many_motions")
+    expect skippers[1].post(path, motion).int_at("number") == 7
+
+    _ = olga.post("{game}/years/1/end", "")
+    expect skippers[0].post("{game}/years/2/motions", motion).status() == 201
+  })
+}
+
+test "motions that are sent together get their own numbers, and nobody gets a seventh"
+    with scenarios {
+  with_server(() => {
+    Council { skippers, game, .. } = convene()
+    (path, motion) = ("{game}/years/1/motions", motion_json("tow_limit", value: 150))
+    for _ in 0..5 { _ = skippers[0].post(path, motion) }
+    replies = simulate(only: [], () => tasks.map_index(4, i => skippers[i % 2].post(path, motion)))
+    made = replies.filter(reply => reply.status() == 201)
+    expect made.map(reply => reply.int_at("number")).sorted() == [6, 7, 8]
+    expect made.count(reply => reply.text_at("by") == "ann") == 1
+  })
+}
+
 test "the scientist buys surveys from a grant that carries over" with scenarios {
   with_server(() => {
     Party { ann, sue, game, .. } = set_sail()
@@ -856,6 +975,7 @@ fn set_up_customer(name: Str) -> Customer {
   _ = join(scientist, made.text_at("codes.scientist"))
   game = "/games/{made.text_at("id")}"
   _ = host.post("{game}/start", "")
+  _ = scientist.post("{game}/years/1/motions", motion_json("tow_limit", value: 100, years: 3))
   for boat in [host, skipper] {
     _ = boat.put("{game}/years/1/orders", orders_json("the_eddy", 20))
   }

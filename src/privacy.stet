@@ -6,21 +6,31 @@ import server/http { Response, SignedIn }
 import ./access
 import ./debrief
 import ./games
+import ./motions
 import ./orders
 import ./records
 import ./science
 import ./state { State, Year }
 
 // Every GET route under /games/:id.
-pub type Get = game | orders(Year) | logbook | years | surveys | estimates | debrief | ledger(Year)
+pub type Get =
+  | game
+  | orders(Year)
+  | logbook
+  | years
+  | surveys
+  | estimates
+  | debrief
+  | ledger(Year)
+  | motions(Year)
 
 // The routes that only read: those of `Get`, and three that aren't about one game. main.stet claims
 // that there are no others.
 pub spec fn is_considered(route: Str) -> Bool {
   route is "GET /games/:id" | "GET /games/:id/years/:year/orders" | "GET /games/:id/logbook"
     | "GET /games/:id/years" | "GET /games/:id/surveys" | "GET /games/:id/estimates"
-    | "GET /games/:id/debrief" | "GET /games/:id/years/:year/ledger" | "GET /games" | "GET /bay"
-    | "GET /healthz"
+    | "GET /games/:id/debrief" | "GET /games/:id/years/:year/ledger"
+    | "GET /games/:id/years/:year/motions" | "GET /games" | "GET /bay" | "GET /healthz"
 }
 
 fn reply_to(state: State, caller: SignedIn<Text>, id: Str, get: Get) -> Response {
@@ -34,6 +44,7 @@ fn reply_to(state: State, caller: SignedIn<Text>, id: Str, get: Get) -> Response
     :estimates => http.json_of(200, science.estimates_for(state, viewer))
     :debrief => http.json_of(200, debrief.debrief_for(state, viewer))
     :ledger(year) => http.json_of(200, debrief.ledger_for(state, viewer, year))
+    :motions(year) => http.json_of(200, motions.motions_for(state, viewer, year))
   }
 }
 
@@ -50,6 +61,7 @@ spec fn look_alike(one: State, other: State, member: Str, id: Str) -> Bool {
   identical(one.games, other.games)
     and identical(one.seats, other.seats)
     and identical(one.reports, other.reports)
+    and identical(one.motions, other.motions)
     and identical(one.bulletins, other.bulletins)
     and (one.seats.row((id, member))?.role != :scientist or identical(one.surveys, other.surveys))
     and every year: Int {
@@ -76,8 +88,8 @@ pub proof fn hidden_rows_change_no_answer(
   }
 }
 
-// The proof above takes the games, seats, reports and shared surveys as known to the caller. This
-// one says that they're shown only to those in the game.
+// The proof above takes the games, seats, reports, motions and shared surveys as known to the
+// caller. This one says that they're shown only to those in the game.
 pub proof fn strangers_are_refused(state: State, caller: SignedIn<Text>, id: Str, get: Get) {
   require state.seats.row((id, caller.id)) is none
 

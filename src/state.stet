@@ -9,6 +9,7 @@ import ./bay { Bed, RingMm, Wind }
 import ./dredging { Tows }
 import ./larvae
 import ./logbook { Entry }
+import ./measures { Motion }
 import ./season { Orders, Sea }
 import ./stock { Ledger }
 import ./survey { Estimate, Stations, Survey }
@@ -28,6 +29,16 @@ pub data Terms is Json {
   tow_limit: Tows = 150,
   smallest_ring_mm: RingMm = 60,
   notice_seconds: NoticeSeconds = 300,
+}
+
+// A measure can tighten the terms, but never loosen them.
+pub fn Terms.have_room_for(self, motion: Motion) -> Bool {
+  value = motion.value else return true
+  match motion.subject {
+    :closure(_) | :catch_limit(_) => true
+    :smallest_ring => value >= @smallest_ring_mm
+    :tow_limit => value <= @tow_limit
+  }
 }
 
 pub type Phase = gathering | fishing(Year) | finished
@@ -144,6 +155,9 @@ pub type State {
 
   // By game and the survey's number.
   pub bulletins: store.Table<(Text, Int), Bulletin> = store.Table(),
+
+  // By game, year and the motion's number, which starts at 1 each year.
+  pub motions: store.Table<(Text, Int, Int), Motion> = store.Table(),
 }
 
 pub State is store.Tables
@@ -204,6 +218,11 @@ pub fn State.players_not_ready(self, game_id: Str, year: Int) -> List<Text> {
       and seat.role is not :observer
       and seat.ready_in != year
   })
+}
+
+// A motion's number is one more than its place in this list.
+pub fn State.motions_in(self, game_id: Str, year: Int) -> List<Motion> {
+  @motions.all().under((game_id, year)).values()
 }
 
 fn State.open_year(self, game_id: Str) -> Int? {
@@ -304,7 +323,8 @@ pub State is saved_state.Stored {
   // route.
   fn rules(before: State, after: State, edit tx: Tx) {
     // A new table won't compile until it's listed here.
-    State { games, seats, seas, orders, logbooks, ledgers, reports, surveys, bulletins } = after
+    State { games, seats, seas, orders, logbooks, ledgers, reports, surveys, bulletins, motions } =
+      after
 
     own_games = games.all_new_values(before.games, game => game.host, host => host == tx.user_id)
     kept_own_games = tx.keeps_rule("a game's host is the member who made it", own_games)
@@ -344,6 +364,27 @@ pub State is saved_state.Stored {
 
     kept_seated_in_time = tx.keeps_rule("nobody joins after the start", seated_in_time)
     proved require kept_seated_in_time
+
+    // Orders vote for a motion by its number, so that has to keep its meaning.
+    motions_stand = motions.all_changes(before.motions, ((id, year, number), was, _) => {
+      was is none and number == before.motions.count_under((id, year)) + 1
+    })
+
+    kept_motions_stand =
+      tx.keeps_rule("a motion takes the next number, and never changes", motions_stand)
+    proved require kept_motions_stand
+
+    own_motions = motions.all_changes(before.motions, ((id, year, _), _, now) => {
+      (game, motion) = (before.games.get(id) else return false, now else return false)
+      motion.mover == tx.user_id
+        and seats.get((id, tx.user_id))?.role is some(:skipper | :scientist)
+        and before.open_year(id) == year
+        and game.terms.have_room_for(motion)
+    })
+
+    kept_own_motions =
+      tx.keeps_rule("a player moves in the open year, and within the terms", own_motions)
+    proved require kept_own_motions
 
     own_orders = orders.all_changes(before.orders, ((id, member, year), _, now) => {
       member == tx.user_id

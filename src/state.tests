@@ -133,6 +133,37 @@ test "orders keep to the terms, and off closed beds" {
   expect refusal_of_orders(game => game.closed.add(:the_eddy)) == rule
 }
 
+fn put_motion(edit state: State, number: Int, motion: Motion, year: Int = 1) {
+  state.motions.put(("g", year, number), motion)
+}
+
+fn tow_motion(mover: Str, tows: Tows = 50) -> Motion {
+  Motion { mover, subject: :tow_limit, value: tows, years: 2 }
+}
+
+test "a motion takes the next number, and never changes" {
+  rule = "a motion takes the next number, and never changes"
+  var moved = started()
+  put_motion(edit moved, 1, tow_motion("bo"))
+  number = each(0..=3)
+  expect refusal(moved, "bo", state => put_motion(edit state, number, tow_motion("bo", 10)))
+    == if number == 2 { none } else { rule }
+  expect refusal(moved, "bo", state => state.motions.remove(("g", 1, 1))) == rule
+}
+
+test "a player moves in the open year, and within the terms" {
+  rule = "a player moves in the open year, and within the terms"
+  var before = started()
+  seat(edit before, "ann", :observer)
+  mover = each("bo", "sue", "ann", "cy")
+  expect refusal(before, mover, state => put_motion(edit state, 1, tow_motion(mover, 150)))
+    == if mover is "bo" | "sue" { none } else { rule }
+  expect refusal(before, "bo", state => put_motion(edit state, 1, tow_motion("sue"))) == rule
+  expect refusal(before, "bo", state => put_motion(edit state, 1, tow_motion("bo"), year: 2))
+    == rule
+  expect refusal(before, "bo", state => put_motion(edit state, 1, tow_motion("bo", 151))) == rule
+}
+
 // Both skippers have their orders in for the first year.
 fn at_sea() -> State {
   var state = started()

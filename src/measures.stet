@@ -1,0 +1,51 @@
+// The lasting measures that the fleet can vote in, and the motions that propose them.
+import json { Json }
+import ./bay { Bed, RingMm }
+import ./dredging { Tows }
+
+pub type Kind = closure | catch_limit | smallest_ring | tow_limit
+pub Kind is Json
+
+// What a measure is about. Each subject has at most one in force.
+pub type Subject = closure(Bed) | catch_limit(Bed) | smallest_ring | tow_limit
+
+pub fn subject_of(kind: Kind, bed: Bed?) -> Subject? {
+  match (kind, bed) {
+    (:closure, some(named)) => :closure(named)
+    (:catch_limit, some(named)) => :catch_limit(named)
+    (:smallest_ring, none) => :smallest_ring
+    (:tow_limit, none) => :tow_limit
+    else => none
+  }
+}
+
+pub fn Subject.parts(self) -> (Kind, Bed?) {
+  claim subject_of(result.0, result.1) == self
+
+  match self {
+    :closure(bed) => (:closure, bed)
+    :catch_limit(bed) => (:catch_limit, bed)
+    :smallest_ring => (:smallest_ring, none)
+    :tow_limit => (:tow_limit, none)
+  }
+}
+
+// In kilograms of meat, millimeters or tows, as the subject has it.
+pub type Value = Int where 0 <= it <= 10_000_000
+
+// How long a measure is to run. A motion for 0 years lifts its subject's measure.
+pub type Years = Int where 0 <= it <= 10
+
+pub fn value_suits(subject: Subject, value: Value?, years: Years) -> Bool {
+  number = value else return years == 0 or subject is :closure(_)
+  years > 0 and match subject {
+    :closure(_) => false
+    :catch_limit(_) => number >= 1
+    :smallest_ring => RingMm.of(number) is not none
+    :tow_limit => Tows.of(number) is not none
+  }
+}
+
+// `mover` is a member's id.
+pub data Motion { mover: Text, subject: Subject, value: Value?, years: Years }
+  where value_suits(subject, value, years)

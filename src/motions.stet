@@ -1,0 +1,84 @@
+// Moving a measure, and reading a year's motions.
+import error
+import json { Json }
+import server/http { Created, Reply, Request, Response, SignedIn }
+import server/verbs { Verbs }
+import ./access { Viewer }
+import ./allowance
+import ./bay { Bed }
+import ./measures { Kind, Motion, Value, Years }
+import ./state { database, State, Year }
+
+pub fn add_routes(edit router: http.Router<Text>) {
+  router.write("POST /games/:id/years/:year/motions", propose)
+  router.read("GET /games/:id/years/:year/motions", list)
+}
+
+// For each player in each year.
+const max_motions = 6
+
+data Form is Json { measure: Kind, bed: Bed?, value: Value?, years: Years }
+
+fn Form.motion(self, mover: Str) -> Motion {
+  subject = measures.subject_of(@measure, @bed)
+    else fail error.bad_request("A closure or a catch limit needs a bed, and the others take none.")
+  error.check(
+    measures.value_suits(subject, @value, @years),
+    "A closure or a lift takes no value, and the others need one in their range.",
+  )
+  Motion { mover, subject, value: @value, years: @years }
+}
+
+pub data MotionView is Json {
+  number: Int,
+  by: Text,
+  measure: Kind,
+  bed: Bed?,
+  value: Value?,
+  years: Years,
+}
+
+fn view(number: Int, by: Str, motion: Motion) -> MotionView {
+  (measure, bed) = motion.subject.parts()
+  MotionView { number, by, measure, bed, value: motion.value, years: motion.years }
+}
+
+fn propose(caller: SignedIn<Text>, request: Request, id: Str, year: Year, form: Form) -> Response {
+  allowance.spend(caller, request)
+  database.write(request, caller, (state, tx) => {
+    motion = form.motion(tx.user_id)
+    viewer = access.writer_for(state, tx, id)
+    viewer.permit(:play)
+    viewer.game.check_is_open(year)
+    if not viewer.game.terms.have_room_for(motion) {
+      fail error.conflict("That's looser than the game's terms.", code: "beyond_terms")
+    }
+
+    if state.motions_in(id, year).count(made => made.mover == motion.mover) >= max_motions {
+      fail error.conflict(
+        "A player may make {max_motions} motions a year.",
+        code: "too_many_motions",
+      )
+    }
+
+    number = state.motions.count_under((id, year)) + 1
+    state.motions.insert((id, year, number), motion)
+    Created(view(number, viewer.seat.name, motion)).respond()
+  })
+}
+
+pub data Motions is Json { motions: List<MotionView> }
+
+fn list(caller: SignedIn<Text>, request: Request, id: Str, year: Year) -> Motions {
+  database.read(request, state => motions_for(state, access.viewer_for(state, caller, id), year))
+}
+
+pub fn motions_for(state: State, viewer: Viewer, year: Year) -> Motions {
+  made = state.motions_in(viewer.game_id, year)
+  Motions {
+    motions: List.filled_by(made.size, at => {
+      seat = state.seats.get((viewer.game_id, made[at].mover)) else panic("a mover has a seat")
+      view(at + 1, seat.name, made[at])
+    }),
+  }
+}
