@@ -3,6 +3,7 @@
 import ./bay { Age, Bed, age_count, age_groups, bed_count }
 import ./dredging { Count, Effort, max_skippers }
 import ./logbook { Entry }
+import ./measures { Motion, Verdict }
 import ./season { Orders, Sea }
 import ./state { Report, Tally }
 import ./stock { ByAge, Ledger, Movement, Stock }
@@ -99,6 +100,41 @@ pub fn follows_vote(closed: Set<Bed>, fleet: [Orders]) -> Bool {
   Bed.all.all(
     bed => closed.has(bed) == (fleet.count(orders => orders.close.has(bed)) > fleet.size / 2)
   )
+}
+
+// Whether each verdict has its motion's votes, and adopts it just if more than half of all the
+// skippers voted for it and it comes before every other on its subject.
+pub fn judges_motions(
+  verdicts: [Verdict],
+  motions: [Motion],
+  fleet: [Orders],
+  skippers: Size,
+) -> Bool {
+  verdicts.size == motions.size and every at, verdict in verdicts {
+    verdict.votes_for == fleet.count(orders => orders.vote_for.has(at + 1))
+      and verdict.is_adopted
+        == (verdict.votes_for > skippers / 2 and every other, rival in motions {
+          rival.subject != motions[at].subject or not comes_before(verdicts, motions, other, at)
+        })
+  }
+}
+
+// Most votes, then strictest, then most years, then lowest number.
+fn comes_before(verdicts: [Verdict], motions: [Motion], one: Size, other: Size) -> Bool {
+  (mine, theirs) = (motions[one], motions[other])
+  if verdicts[one].votes_for != verdicts[other].votes_for {
+    verdicts[one].votes_for > verdicts[other].votes_for
+  } else if (mine.years == 0) != (theirs.years == 0) {
+    theirs.years == 0
+  } else if mine.value is some(my_value)
+      and theirs.value is some(their_value)
+      and my_value != their_value {
+    if mine.subject is :smallest_ring { my_value > their_value } else { my_value < their_value }
+  } else if mine.years != theirs.years {
+    mine.years > theirs.years
+  } else {
+    one < other
+  }
 }
 
 // Whether the report has the ledger's catch, the year's closures and the fleet's votes.

@@ -5,6 +5,7 @@ import ./bay { Age, Bed, Wind, age_count }
 import ./dredging { Count, max_skippers }
 import ./larvae
 import ./logbook { Entry }
+import ./measures { Motion }
 import ./season { Orders, Sea }
 import ./state { Report, Tally }
 import ./stock { Ledger, Stock }
@@ -12,13 +13,20 @@ import ./stock { Ledger, Stock }
 // `stock` is what the year leaves, and `entries` are in the order of the fleet.
 pub data Books { stock: Stock, ledger: Ledger, entries: List<Entry>, report: Report }
 
-pub fn write_up(sea: Sea, year: Int, closed: Set<Bed>, fleet: [Orders]) -> Books {
+pub fn write_up(
+  sea: Sea,
+  year: Int,
+  closed: Set<Bed>,
+  motions: [Motion],
+  fleet: [Orders],
+) -> Books {
   require fleet.size <= max_skippers
   claim result.entries.size == fleet.size
   claim audit.explains(result.ledger, sea.stock, result.stock)
   claim audit.matches_landings(result.ledger, result.entries, closed)
   claim audit.gives_each_their_share(sea, closed, fleet, result.entries)
   claim audit.reports_truly(result.report, result.ledger, closed, fleet)
+  claim audit.judges_motions(result.report.verdicts, motions, fleet, sea.fleet_size)
   claim result.report.wind == larvae.weather(sea.seed, year).wind
 
   outcome = season.play(sea, year, closed, fleet)
@@ -37,7 +45,11 @@ pub fn write_up(sea: Sea, year: Int, closed: Set<Bed>, fleet: [Orders]) -> Books
     fair_catch_passes(sea, closed, fleet, entries, outcome.takes[at][age].by_boat, bed, age)
   }
 
-  report = report_on(ledger, larvae.weather(sea.seed, year).wind, closed, fleet)
+  report = Report {
+    ..report_on(ledger, larvae.weather(sea.seed, year).wind, closed, fleet),
+    verdicts: ballot.verdicts(motions, fleet, sea.fleet_size),
+  }
+
   Books { stock: stock.closing_stock(ledger), ledger, entries, report }
 }
 

@@ -202,19 +202,22 @@ test "a member who has used up their writes can still read, and soon write again
 // This is meant to tell: it publishes the wind, the fleet's total landings and the count of votes.
 const end_of_year = "POST /games/:id/years/:year/end"
 
-test "nobody else can tell what a skipper has ordered, or whether they have" with scenarios {
+test "nobody else can tell a skipper's orders and votes, or whether there are any" with scenarios {
   set_time_limit(5m)
   two_worlds.run(
     with_server,
     worlds => {
       Party { ann, bo, sue, game } = set_sail()
+      _ = ann.post("{game}/years/1/motions", motion_json("closure", "south_gut"))
+      orders = `{"ring_mm":90,"tows":[{"bed":"the_eddy","count":50}],`
+        + `"vote_to_close":["south_gut"],"vote_for":[1]}`
       _ = worlds.secretly(
         owner: bo,
         outsiders: [ann, sue, anonymous()],
-        () => bo.put("{game}/years/1/orders", orders_json("the_eddy", 50, ["south_gut"])),
+        () => bo.put("{game}/years/1/orders", orders),
       )
       _ = sue.post("{game}/years/1/surveys", `{"bed":"the_eddy","stations":4}`)
-      worlds.also_get(["{game}/years/1/orders"])
+      worlds.also_get(["{game}/years/1/orders", "{game}/years/1/motions"])
     },
     except: [end_of_year],
   )
@@ -659,6 +662,67 @@ test "motions that are sent together get their own numbers, and nobody gets a se
     made = replies.filter(reply => reply.status() == 201)
     expect made.map(reply => reply.int_at("number")).sorted() == [6, 7, 8]
     expect made.count(reply => reply.text_at("by") == "ann") == 1
+  })
+}
+
+fn votes_json(numbers: [Int], close: [Text] = [], ring_mm: Int = 120) -> Text {
+  orders = json.object().put("ring_mm", ring_mm).put("tows", List<Text>())
+  orders.put("vote_to_close", close).put("vote_for", numbers).finish()
+}
+
+fn vote(skippers: [TestClient], game: Str, year: Int, votes: Str) {
+  for skipper in skippers {
+    expect skipper.put("{game}/years/{year}/orders", votes).status() == 200
+  }
+}
+
+fn Council.end(self, year: Int) {
+  expect @olga.post("{@game}/years/{year}/end", "").status() == 204
+}
+
+// Each of the year's motions has its votes, and whether it was adopted.
+fn Council.verdicts(self, year: Int) -> List<(Int, Bool)> {
+  list = @olga.get("{@game}/years/{year}/motions")
+  List.filled_by(list.int_at("motions.size"), at => {
+    (list.int_at("motions.{at}.votes_for"), list.json_at("motions.{at}.adopted") == "true")
+  })
+}
+
+test "a motion's votes are counted as the year ends, and moving isn't voting" with scenarios {
+  with_server(() => {
+    council = convene()
+    Council { skippers, game, .. } = council
+    path = "{game}/years/1/motions"
+    for bed in ["the_eddy", "south_gut"] { _ = skippers[3].post(path, motion_json("closure", bed)) }
+    vote(skippers[..2], game, 1, votes_json([1, 2, 2]))
+    vote(skippers[2..3], game, 1, votes_json([1]))
+    expect not skippers[0].get(path).contains("votes_for")
+    expect not skippers[0].get(path).contains("adopted")
+
+    council.end(1)
+    expect council.verdicts(1) == [(3, true), (2, false)]
+    expect skippers[0].get(path).json_at("motions.1.adopted") == "false"
+  })
+}
+
+test "orders that vote for an unknown motion are refused, and the earlier ones stand"
+    with scenarios {
+  with_server(() => {
+    council = convene()
+    Council { skippers, game, .. } = council
+    (ann, path) = (skippers[0], "{game}/years/1/orders")
+    for at in 0..7 {
+      _ = skippers[at / 6].post("{game}/years/1/motions", motion_json("tow_limit", value: 150))
+    }
+
+    expect ann.put(path, votes_json([7, 1, 7])).body == votes_json([7, 1])
+    for unknown in [8, 0, -1, Int.max_value()] {
+      expect_refusal(ann.put(path, votes_json([2, unknown])), 409, "no_such_motion")
+    }
+
+    expect ann.get(path).body == votes_json([7, 1])
+    council.end(1)
+    expect_refusal(ann.put("{game}/years/2/orders", votes_json([1])), 409, "no_such_motion")
   })
 }
 

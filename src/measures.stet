@@ -49,3 +49,6 @@ pub fn value_suits(subject: Subject, value: Value?, years: Years) -> Bool {
 // `mover` is a member's id.
 pub data Motion { mover: Text, subject: Subject, value: Value?, years: Years }
   where value_suits(subject, value, years)
+
+// How a motion fared at the year's end.
+pub data Verdict { votes_for: Int, is_adopted: Bool }

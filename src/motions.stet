@@ -6,7 +6,7 @@ import server/verbs { Verbs }
 import ./access { Viewer }
 import ./allowance
 import ./bay { Bed }
-import ./measures { Kind, Motion, Value, Years }
+import ./measures { Kind, Motion, Value, Verdict, Years }
 import ./state { database, State, Year }
 
 pub fn add_routes(edit router: http.Router<Text>) {
@@ -36,11 +36,23 @@ pub data MotionView is Json {
   bed: Bed?,
   value: Value?,
   years: Years,
+  votes_for: Int?,
+  adopted: Bool?,
 }
 
-fn view(number: Int, by: Str, motion: Motion) -> MotionView {
+// A motion has no verdict until its year has ended.
+fn view(number: Int, by: Str, motion: Motion, verdict: Verdict?) -> MotionView {
   (measure, bed) = motion.subject.parts()
-  MotionView { number, by, measure, bed, value: motion.value, years: motion.years }
+  MotionView {
+    number,
+    by,
+    measure,
+    bed,
+    value: motion.value,
+    years: motion.years,
+    votes_for: verdict?.votes_for,
+    adopted: verdict?.is_adopted,
+  }
 }
 
 fn propose(caller: SignedIn<Text>, request: Request, id: Str, year: Year, form: Form) -> Response {
@@ -63,7 +75,7 @@ fn propose(caller: SignedIn<Text>, request: Request, id: Str, year: Year, form: 
 
     number = state.motions.count_under((id, year)) + 1
     state.motions.insert((id, year, number), motion)
-    Created(view(number, viewer.seat.name, motion)).respond()
+    Created(view(number, viewer.seat.name, motion, none)).respond()
   })
 }
 
@@ -75,10 +87,11 @@ fn list(caller: SignedIn<Text>, request: Request, id: Str, year: Year) -> Motion
 
 pub fn motions_for(state: State, viewer: Viewer, year: Year) -> Motions {
   made = state.motions_in(viewer.game_id, year)
+  report = state.reports.get((viewer.game_id, year))
   Motions {
     motions: List.filled_by(made.size, at => {
       seat = state.seats.get((viewer.game_id, made[at].mover)) else panic("a mover has a seat")
-      view(at + 1, seat.name, made[at])
+      view(at + 1, seat.name, made[at], report.map(ended => ended.verdicts[at]))
     }),
   }
 }

@@ -18,12 +18,22 @@ pub fn add_routes(edit router: http.Router<Text>) {
 
 pub data Tow is Json { bed: Bed, count: Tows }
 
-pub data Form is Json { ring_mm: RingMm, tows: List<Tow> = [], vote_to_close: List<Bed> = [] }
+pub data Form is Json {
+  ring_mm: RingMm,
+  tows: List<Tow> = [],
+  vote_to_close: List<Bed> = [],
+  vote_for: List<Int>?,
+}
 
 fn Form.orders(self) -> Orders {
   tows = Map.of(@tows, tow => (tow.bed, tow.count))
   error.check(tows.size == @tows.size, "A bed is listed twice in tows.", code: "bed_repeated")
-  Orders { ring: @ring_mm, tows, close: Set.of(@vote_to_close) }
+  Orders {
+    ring: @ring_mm,
+    tows,
+    close: Set.of(@vote_to_close),
+    vote_for: Set.of(@vote_for else []),
+  }
 }
 
 fn form_of(orders: Orders) -> Form {
@@ -31,6 +41,7 @@ fn form_of(orders: Orders) -> Form {
     ring_mm: orders.ring,
     tows: orders.tows.map((bed, count) => Tow { bed, count }),
     vote_to_close: orders.close.keys(),
+    vote_for: if orders.vote_for.is_empty() { none } else { orders.vote_for.keys() },
   }
 }
 
@@ -60,6 +71,10 @@ fn hand_in(caller: SignedIn<Text>, request: Request, id: Str, year: Year, form: 
     viewer.permit(:fish)
     viewer.game.check_is_open(year)
     check_against(viewer.game, orders)
+    if not orders.vote_for.all(number => state.motions.has((id, year, number))) {
+      fail error.conflict("This year has no motion with that number.", code: "no_such_motion")
+    }
+
     state.orders.put(viewer.key(year), Private(tx.user_id, orders))
     http.json_of(200, form_of(orders))
   })

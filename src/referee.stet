@@ -56,7 +56,8 @@ pub fn end_year(edit state: State, game_id: Str, year: Year) {
   })
 
   sea = sea_of(state, private_rows.read_as(game_id))
-  Books { stock, ledger, entries, report } = books.write_up(sea, year, game.closed, fleet)
+  motions = state.motions_in(game_id, year)
+  Books { stock, ledger, entries, report } = books.write_up(sea, year, game.closed, motions, fleet)
   state.seas.put(game_id, Private(game_id, Sea { ..sea, stock }))
   state.ledgers.insert((game_id, year), Private(game_id, ledger))
   for boat, skipper in skippers {

@@ -14,8 +14,9 @@ pub fn Sea.new(seed: u64, fleet_size: FleetSize) -> Sea {
   Sea { seed, fleet_size, stock: larvae.first_stock(seed, fleet_size) }
 }
 
-// A skipper's choices for one year. `close` has the beds that they vote to close for the next.
-pub data Orders { ring: RingMm, tows: Map<Bed, Tows>, close: Set<Bed> }
+// A skipper's choices for one year. `close` has the beds that they vote to close for the next, and
+// `vote_for` the numbers of the year's motions that they vote for.
+pub data Orders { ring: RingMm, tows: Map<Bed, Tows>, close: Set<Bed>, vote_for: Set<Int> = Set() }
 
 pub fn Orders.tows_on(self, bed: Bed) -> Tows { @tows.get(bed) else 0 }
 

@@ -9,7 +9,7 @@ import ./bay { Bed, RingMm, Wind }
 import ./dredging { Tows }
 import ./larvae
 import ./logbook { Entry }
-import ./measures { Motion }
+import ./measures { Motion, Verdict }
 import ./season { Orders, Sea }
 import ./stock { Ledger }
 import ./survey { Estimate, Stations, Survey }
@@ -114,13 +114,17 @@ pub SeatIndexes is store.Indexes<(Text, Text), Seat> {
 pub data Tally is Json { bed: Bed, votes_to_close: Int }
 
 // What the whole fleet learns about a year. It has only totals, and names nobody.
-pub data Report is Json {
+pub data Report {
   wind: Wind,
   closed_beds: List<Bed>,
   fleet_meat_kg: Int,
   voters: Int,
   votes: List<Tally>,
+  verdicts: List<Verdict> = [],  // in the order of the year's motions, and shown with those
 }
+
+pub Report is Json { skip verdicts }
+pub Report is store.Row
 
 pub type Note = Text where it.char_count() <= 500, "must have at most 500 characters"
 
@@ -277,8 +281,10 @@ pub fn report_is_true(before: State, after: State, id: Str, year: Int) -> Bool {
   sea = opened(before.seas.get(id), id) else return false
   ledger = opened(after.ledgers.get((id, year)), id) else return false
   report = after.reports.get((id, year)) else return false
+  fleet = after.fleet_of(id, year)
   report.wind == larvae.weather(sea.seed, year).wind
-    and audit.reports_truly(report, ledger, game.closed, after.fleet_of(id, year))
+    and audit.reports_truly(report, ledger, game.closed, fleet)
+    and audit.judges_motions(report.verdicts, after.motions_in(id, year), fleet, sea.fleet_size)
 }
 
 pub fn keeps_its_bay(before: State, after: State, id: Str) -> Bool {
@@ -405,6 +411,15 @@ pub State is saved_state.Stored {
 
     kept_are_lawful = tx.keeps_rule("orders keep to the terms, and off closed beds", are_lawful)
     proved require kept_are_lawful
+
+    // Otherwise a vote would count for whatever was moved under that number later.
+    are_informed = orders.all_changes(before.orders, ((id, member, year), _, now) => {
+      opened(now, member) is some(given)
+        and given.vote_for.all(number => motions.has((id, year, number)))
+    })
+
+    kept_are_informed = tx.keeps_rule("orders vote only for motions that were made", are_informed)
+    proved require kept_are_informed
 
     records_stand = logbooks.all_old_rows(before.logbooks, _ => false)
       and ledgers.all_old_rows(before.ledgers, _ => false)

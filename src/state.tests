@@ -164,6 +164,19 @@ test "a player moves in the open year, and within the terms" {
   expect refusal(before, "bo", state => put_motion(edit state, 1, tow_motion("bo", 151))) == rule
 }
 
+fn give_votes(edit state: State, skipper: Str, numbers: [Int]) {
+  orders = Orders { ring: 90, tows: Map(), close: Set(), vote_for: Set.of(numbers) }
+  state.orders.put(("g", skipper, 1), Private(skipper, orders))
+}
+
+test "orders vote only for motions that were made" {
+  var moved = started()
+  put_motion(edit moved, 1, tow_motion("bo"))
+  number = each(0..=2)
+  expect refusal(moved, "bo", state => give_votes(edit state, "bo", [1, number]))
+    == if number == 1 { none } else { "orders vote only for motions that were made" }
+}
+
 // Both skippers have their orders in for the first year.
 fn at_sea() -> State {
   var state = started()
@@ -440,6 +453,31 @@ test "a year's report comes with its ledger, and matches it" {
     end_first_year(edit state)
     state.reports.put(("g", 1), report)
   }) == rule
+}
+
+// Motions 1 and 2 pass, and 1 is the stricter. Only Bo votes for motion 3.
+fn divided() -> State {
+  var state = started()
+  put_motion(edit state, 1, tow_motion("bo", 50))
+  put_motion(edit state, 2, tow_motion("bo", 60))
+  put_motion(edit state, 3, Motion { mover: "bo", subject: :smallest_ring, value: 100, years: 1 })
+  give_votes(edit state, "ann", [1, 2])
+  give_votes(edit state, "bo", [1, 2, 3])
+  state
+}
+
+test "a year's report has the true verdict on each motion" {
+  expect refusal(divided(), "ann", state => end_first_year(edit state)) is none
+  expect refusal(divided(), "ann", state => {
+    end_first_year(edit state)
+    _ = state.reports.update(("g", 1), report => match each(0..5) {
+      0 => report.verdicts[0].is_adopted = false
+      1 => report.verdicts[1].is_adopted = true
+      2 => report.verdicts[2].is_adopted = true
+      3 => report.verdicts[2].votes_for = 0
+      else => report.verdicts.truncate(2)
+    })
+  }) == "a year's report comes with its ledger, and matches it"
 }
 
 fn nothing_found() -> Estimate {
