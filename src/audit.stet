@@ -3,9 +3,9 @@
 import ./bay { Age, Bed, age_count, age_groups, bed_count }
 import ./dredging { Count, Effort, max_skippers }
 import ./logbook { Entry }
-import ./measures { Motion, Verdict }
+import ./measures { Measure, Measures, Motion, Verdict }
 import ./season { Orders, Sea }
-import ./state { Report, Tally }
+import ./state { Report, Tally, Year }
 import ./stock { ByAge, Ledger, Movement, Stock }
 
 // Whether the ledger accounts for every scallop by which the two stocks differ.
@@ -95,11 +95,13 @@ pub fn follows_orders(entry: Entry, orders: Orders) -> Bool {
   }
 }
 
-// Whether the closed beds are just those that more than half of the fleet voted to close.
-pub fn follows_vote(closed: Set<Bed>, fleet: [Orders]) -> Bool {
-  Bed.all.all(
-    bed => closed.has(bed) == (fleet.count(orders => orders.close.has(bed)) > fleet.size / 2)
-  )
+// Whether the closed beds are just those that more than half of the fleet voted to close, and
+// those that a measure closes.
+pub fn follows_vote(closed: Set<Bed>, fleet: [Orders], in_force: Measures) -> Bool {
+  Bed.all.all(bed => {
+    is_voted = fleet.count(orders => orders.close.has(bed)) > fleet.size / 2
+    closed.has(bed) == (is_voted or in_force.has(:closure(bed)))
+  })
 }
 
 // Whether each verdict has its motion's votes, and adopts it just if more than half of all the
@@ -135,6 +137,34 @@ fn comes_before(verdicts: [Verdict], motions: [Motion], one: Size, other: Size) 
   } else {
     one < other
   }
+}
+
+// Whether each subject's measure after this year is what its adopted motion says. If it has no such
+// motion, the old measure has to run on through its last year, and no longer.
+pub fn follows_motions(
+  before: Measures,
+  after: Measures,
+  year: Year,
+  motions: [Motion],
+  verdicts: [Verdict],
+) -> Bool {
+  verdicts.size == motions.size and measures.subjects().all(subject => {
+    (was, now) = (before.get(subject), after.get(subject))
+    if any at, motion in motions { verdicts[at].is_adopted and motion.subject == subject } {
+      any at, motion in motions {
+        verdicts[at].is_adopted and motion.subject == subject and is_as_moved(now, motion, year)
+      }
+    } else if was is some(running) and year < running.last_year {
+      now == was
+    } else {
+      now is none
+    }
+  })
+}
+
+pub fn is_as_moved(next: Measure?, motion: Motion, year: Year) -> Bool {
+  measure = next else return motion.years == 0
+  motion.years > 0 and measure.value == motion.value and measure.last_year == year + motion.years
 }
 
 // Whether the report has the ledger's catch, the year's closures and the fleet's votes.

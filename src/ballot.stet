@@ -1,8 +1,9 @@
 // The fleet's votes on which beds to close next year, and on the year's motions.
 import ./audit
 import ./bay { Bed }
-import ./measures { Motion, Verdict }
+import ./measures { Measure, Measures, Motion, Subject, Verdict }
 import ./season { Orders }
+import ./state { Year }
 
 pub fn votes_for(bed: Bed, fleet: [Orders]) -> Size { fleet.count(orders => orders.close.has(bed)) }
 
@@ -16,11 +17,15 @@ fn is_carried(bed: Bed, fleet: [Orders]) -> Bool {
   2 * votes_for(bed, fleet) > fleet.size
 }
 
-pub fn closures(fleet: [Orders]) -> Set<Bed> {
-  claim every bed: Bed { result.has(bed) == is_carried(bed, fleet) }
-  claim audit.follows_vote(result, fleet)
+// Next year's closed beds, given next year's measures.
+pub fn closures(fleet: [Orders], in_force: Measures) -> Set<Bed> {
+  claim every bed: Bed {
+    result.has(bed) == (is_carried(bed, fleet) or in_force.has(:closure(bed)))
+  }
 
-  Set.of(Bed.all.filter(bed => is_carried(bed, fleet)))
+  claim audit.follows_vote(result, fleet, in_force)
+
+  Set.of(Bed.all.filter(bed => is_carried(bed, fleet) or in_force.has(:closure(bed))))
 }
 
 // Of two motions on one subject, the stricter has the higher figure.
@@ -45,4 +50,42 @@ pub fn verdicts(motions: [Motion], fleet: [Orders], skippers: Size) -> List<Verd
 
     Verdict { votes_for: votes[at], is_adopted: 2 * votes[at] > skippers and not is_beaten }
   })
+}
+
+// Returns the measures for the year after this one.
+pub fn next_measures(
+  in_force: Measures,
+  year: Year,
+  motions: [Motion],
+  judged: [Verdict],
+) -> Measures {
+  require judged.size == motions.size
+  claim audit.follows_motions(in_force, result, year, motions, judged)
+
+  var next = Measures()
+  for subject in measures.subjects() {
+    if next_measure(subject, in_force, year, motions, judged) is some(measure) {
+      next[subject] = measure
+    }
+  }
+
+  next
+}
+
+fn next_measure(
+  subject: Subject,
+  in_force: Measures,
+  year: Year,
+  motions: [Motion],
+  judged: [Verdict],
+) -> Measure? {
+  for at, motion in motions {
+    if motion.subject == subject and judged[at].is_adopted {
+      if motion.years == 0 { return none }
+      return Measure { value: motion.value, last_year: year + motion.years }
+    }
+  }
+
+  running = try in_force.get(subject)
+  if running.last_year > year { running } else { none }
 }

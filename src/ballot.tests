@@ -2,15 +2,15 @@ fn voting(beds: [Bed]) -> Orders { Orders { ring: 90, tows: Map(), close: Set.of
 
 test "each bed needs its own majority" {
   fleet = [voting([:the_eddy, :south_gut]), voting([:the_eddy]), voting([:outer_bank])]
-  expect closures(fleet) == Set.of([Bed.the_eddy])
+  expect closures(fleet, Map()) == Set.of([Bed.the_eddy])
 }
 
 test "a tie leaves a bed open, and so does a year with no votes" {
-  expect closures([voting([:the_eddy]), voting([])]).is_empty()
-  expect closures([]).is_empty()
+  expect closures([voting([:the_eddy]), voting([])], Map()).is_empty()
+  expect closures([], Map()).is_empty()
 }
 
-test "the fleet may close the whole bay" { expect closures([voting(Bed.all)]).size == 6 }
+test "the fleet may close the whole bay" { expect closures([voting(Bed.all)], Map()).size == 6 }
 
 fn backing(numbers: [Int]) -> Orders { Orders { ..voting([]), vote_for: Set.of(numbers) } }
 

@@ -5,7 +5,7 @@ import ./bay { Age, Bed, Wind, age_count }
 import ./dredging { Count, max_skippers }
 import ./larvae
 import ./logbook { Entry }
-import ./measures { Motion }
+import ./measures { Measures, Motion }
 import ./season { Orders, Sea }
 import ./state { Report, Tally }
 import ./stock { Ledger, Stock }
@@ -17,6 +17,7 @@ pub fn write_up(
   sea: Sea,
   year: Int,
   closed: Set<Bed>,
+  in_force: Measures,
   motions: [Motion],
   fleet: [Orders],
 ) -> Books {
@@ -27,6 +28,7 @@ pub fn write_up(
   claim audit.gives_each_their_share(sea, closed, fleet, result.entries)
   claim audit.reports_truly(result.report, result.ledger, closed, fleet)
   claim audit.judges_motions(result.report.verdicts, motions, fleet, sea.fleet_size)
+  claim result.report.measures == in_force
   claim result.report.wind == larvae.weather(sea.seed, year).wind
 
   outcome = season.play(sea, year, closed, fleet)
@@ -47,6 +49,7 @@ pub fn write_up(
 
   report = Report {
     ..report_on(ledger, larvae.weather(sea.seed, year).wind, closed, fleet),
+    measures: in_force,
     verdicts: ballot.verdicts(motions, fleet, sea.fleet_size),
   }
 

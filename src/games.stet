@@ -9,6 +9,7 @@ import ./access { Viewer }
 import ./allowance
 import ./bay { Bed }
 import ./dredging { max_skippers }
+import ./measures { MeasureView }
 import ./state { database, Codes, Game, Name, Role, Seat, State, Terms }
 
 pub fn add_routes(edit router: http.Router<Text>) {
@@ -30,6 +31,7 @@ pub data GameView is Json {
   year: Int?,
   may_end_at: Moment?,
   closed_beds: List<Bed>,
+  measures: List<MeasureView>,
   players: List<Player>,
   codes: Codes?,
 }
@@ -62,6 +64,7 @@ pub fn view(state: State, viewer: Viewer) -> GameView {
     year: if game.phase is :fishing(year) { year } else { none },
     may_end_at: game.may_end_at,
     closed_beds: game.closed.keys(),
+    measures: measures.views(game.measures),
     players,
     codes: viewer.codes(),
   }

@@ -9,6 +9,15 @@ pub Kind is Json
 // What a measure is about. Each subject has at most one in force.
 pub type Subject = closure(Bed) | catch_limit(Bed) | smallest_ring | tow_limit
 
+// In the order that measures are listed.
+pub fn subjects() -> List<Subject> {
+  claim every subject: Subject { result.has(subject) }
+
+  Bed.all.map(bed => Subject.closure(bed))
+    + Bed.all.map(bed => Subject.catch_limit(bed))
+    + [Subject.smallest_ring, Subject.tow_limit]
+}
+
 pub fn subject_of(kind: Kind, bed: Bed?) -> Subject? {
   match (kind, bed) {
     (:closure, some(named)) => :closure(named)
@@ -52,3 +61,17 @@ pub data Motion { mover: Text, subject: Subject, value: Value?, years: Years }
 
 // How a motion fared at the year's end.
 pub data Verdict { votes_for: Int, is_adopted: Bool }
+
+pub data Measure { value: Value?, last_year: Int }
+
+// Those that are in force in one year.
+pub type Measures = Map<Subject, Measure>
+
+pub data MeasureView is Json { measure: Kind, bed: Bed?, value: Value?, last_year: Int }
+
+pub fn views(in_force: Measures) -> List<MeasureView> {
+  in_force.map((subject, rule) => {
+    (measure, bed) = subject.parts()
+    MeasureView { measure, bed, value: rule.value, last_year: rule.last_year }
+  })
+}

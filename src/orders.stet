@@ -46,16 +46,14 @@ fn form_of(orders: Orders) -> Form {
 }
 
 fn check_against(game: Game, orders: Orders) {
-  terms = game.terms
-  if orders.ring < terms.smallest_ring_mm {
-    fail error.conflict(
-      "Rings must be at least {terms.smallest_ring_mm} mm.",
-      code: "ring_too_small",
-    )
+  smallest_ring = game.smallest_ring()
+  if orders.ring < smallest_ring {
+    fail error.conflict("Rings must be at least {smallest_ring} mm.", code: "ring_too_small")
   }
 
-  if Bed.all.sum(bed => orders.tows_on(bed)) > terms.tow_limit {
-    fail error.conflict("A boat may make {terms.tow_limit} tows a year.", code: "too_many_tows")
+  tow_limit = game.tow_limit()
+  if Bed.all.sum(bed => orders.tows_on(bed)) > tow_limit {
+    fail error.conflict("A boat may make {tow_limit} tows a year.", code: "too_many_tows")
   }
 
   if game.closed.any(bed => orders.tows_on(bed) > 0) {

@@ -6,6 +6,7 @@ import server/private_rows { Private }
 import server/verbs { Verbs }
 import ./access { Viewer }
 import ./logbook { Entry, Trip }
+import ./measures { MeasureView }
 import ./state { database, Report, State }
 
 pub fn add_routes(edit router: http.Router<Text>) {
@@ -43,7 +44,7 @@ fn logbook_of(rows: [Private<Entry>?], viewer: Viewer) -> LogbookView {
   LogbookView { balance: entries.sum(entry => entry.profit), entries }
 }
 
-pub data ReportView is Json { year: Int, report: format.Flat<Report> }
+pub data ReportView is Json { year: Int, report: format.Flat<Report>, measures: List<MeasureView> }
 pub data Reports is Json { years: List<ReportView> }
 
 fn list_reports(caller: SignedIn<Text>, request: Request, id: Str) -> Reports {
@@ -53,6 +54,10 @@ fn list_reports(caller: SignedIn<Text>, request: Request, id: Str) -> Reports {
 pub fn reports_for(state: State, viewer: Viewer) -> Reports {
   rows = state.reports.all().under(viewer.game_id).to_list()
   Reports {
-    years: rows.map((((_, year), report)) => ReportView { year, report: format.Flat(report) }),
+    years: rows.map((((_, year), report)) => ReportView {
+      year,
+      report: format.Flat(report),
+      measures: measures.views(report.measures),
+    }),
   }
 }

@@ -57,7 +57,8 @@ pub fn end_year(edit state: State, game_id: Str, year: Year) {
 
   sea = sea_of(state, private_rows.read_as(game_id))
   motions = state.motions_in(game_id, year)
-  Books { stock, ledger, entries, report } = books.write_up(sea, year, game.closed, motions, fleet)
+  Books { stock, ledger, entries, report } =
+    books.write_up(sea, year, game.closed, game.measures, motions, fleet)
   state.seas.put(game_id, Private(game_id, Sea { ..sea, stock }))
   state.ledgers.insert((game_id, year), Private(game_id, ledger))
   for boat, skipper in skippers {
@@ -74,7 +75,13 @@ pub fn end_year(edit state: State, game_id: Str, year: Year) {
 
   is_last = year >= game.terms.years
   game.move_to(if is_last { :finished } else { :fishing(year + 1) })
-  game.closed = if is_last { Set() } else { ballot.closures(fleet) }
+  game.measures = if is_last {
+    Map()
+  } else {
+    ballot.next_measures(game.measures, year, motions, report.verdicts)
+  }
+
+  game.closed = if is_last { Set() } else { ballot.closures(fleet, game.measures) }
   state.games.put(game_id, game)
 
   // The rules read back the same lists that the books were written from.

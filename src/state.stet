@@ -9,7 +9,7 @@ import ./bay { Bed, RingMm, Wind }
 import ./dredging { Tows }
 import ./larvae
 import ./logbook { Entry }
-import ./measures { Motion, Verdict }
+import ./measures { Measures, Motion, Verdict }
 import ./season { Orders, Sea }
 import ./stock { Ledger }
 import ./survey { Estimate, Stations, Survey }
@@ -50,7 +50,8 @@ pub data Game {
   terms: Terms = Terms {},
   replay_of: Text? = none,  // a finished game, whose first stock and weather this one repeats
   phase: Phase = :gathering,
-  closed: Set<Bed> = Set(),    // for the year that's being fished
+  closed: Set<Bed> = Set(),    // for the year that's being fished, by its vote or by a measure
+  measures: Measures = Map(),  // for that year too
   may_end_at: Moment? = none,  // when the host's notice runs out, if that year has one
 }
 
@@ -81,10 +82,25 @@ pub fn Game.check_is_over(self) {
   }
 }
 
+// This and the next are the limits that apply this year, by the terms or by a measure.
+pub fn Game.smallest_ring(self) -> Int {
+  voted = @measures.get(:smallest_ring)?.value else return @terms.smallest_ring_mm
+  max(voted, @terms.smallest_ring_mm)
+}
+
+pub fn Game.tow_limit(self) -> Int {
+  voted = @measures.get(:tow_limit)?.value else return @terms.tow_limit
+  min(voted, @terms.tow_limit)
+}
+
 // For the rules. The route has its own tests of these, which tell the skipper what's wrong.
 fn Game.allows(self, orders: Orders) -> Bool {
+  tows = Bed.all.sum(bed => orders.tows_on(bed))
+  if @measures.get(:smallest_ring)?.value is some(least) and orders.ring < least { return false }
+  if @measures.get(:tow_limit)?.value is some(most) and tows > most { return false }
+
   orders.ring >= @terms.smallest_ring_mm
-    and Bed.all.sum(bed => orders.tows_on(bed)) <= @terms.tow_limit
+    and tows <= @terms.tow_limit
     and @closed.all(bed => orders.tows_on(bed) == 0)
 }
 
@@ -120,10 +136,16 @@ pub data Report {
   fleet_meat_kg: Int,
   voters: Int,
   votes: List<Tally>,
-  verdicts: List<Verdict> = [],  // in the order of the year's motions, and shown with those
+  measures: Measures = Map(),
+  verdicts: List<Verdict> = [],  // in the order of the year's motions
 }
 
-pub Report is Json { skip verdicts }
+// The routes show these fields in other forms.
+pub Report is Json {
+  skip measures
+  skip verdicts
+}
+
 pub Report is store.Row
 
 pub type Note = Text where it.char_count() <= 500, "must have at most 500 characters"
@@ -283,6 +305,7 @@ pub fn report_is_true(before: State, after: State, id: Str, year: Int) -> Bool {
   report = after.reports.get((id, year)) else return false
   fleet = after.fleet_of(id, year)
   report.wind == larvae.weather(sea.seed, year).wind
+    and report.measures == game.measures
     and audit.reports_truly(report, ledger, game.closed, fleet)
     and audit.judges_motions(report.verdicts, after.motions_in(id, year), fleet, sea.fleet_size)
 }
@@ -409,7 +432,8 @@ pub State is saved_state.Stored {
         and game.allows(given)
     })
 
-    kept_are_lawful = tx.keeps_rule("orders keep to the terms, and off closed beds", are_lawful)
+    kept_are_lawful =
+      tx.keeps_rule("orders keep to the terms and measures, and off closed beds", are_lawful)
     proved require kept_are_lawful
 
     // Otherwise a vote would count for whatever was moved under that number later.
@@ -491,7 +515,7 @@ pub State is saved_state.Stored {
       old_game = was else return game.closed.is_empty()
       match (old_game.phase, game.phase) {
         (:fishing(year), :fishing(next)) if next != year =>
-          audit.follows_vote(game.closed, after.fleet_of(id, year))
+          audit.follows_vote(game.closed, after.fleet_of(id, year), game.measures)
         (:fishing(_), :finished) => game.closed.is_empty()
         else => game.closed == old_game.closed
       }
@@ -554,6 +578,24 @@ pub State is saved_state.Stored {
     kept_is_reported =
       tx.keeps_rule("a year's report comes with its ledger, and matches it", is_reported)
     proved require kept_is_reported
+
+    // The rule above ties the report's verdicts to the votes.
+    by_motion = games.all_changes(before.games, (id, was, now) => {
+      game = now else return true
+      old_game = was else return game.measures.is_empty()
+      match (old_game.phase, game.phase) {
+        (:fishing(year), :fishing(next)) if next != year => {
+          report = reports.get((id, year)) else return false
+          moved = after.motions_in(id, year)
+          audit.follows_motions(old_game.measures, game.measures, year, moved, report.verdicts)
+        }
+        (:fishing(_), :finished) => game.measures.is_empty()
+        else => game.measures == old_game.measures
+      }
+    })
+
+    kept_by_motion = tx.keeps_rule("measures run just as their motions were adopted", by_motion)
+    proved require kept_by_motion
 
     is_priced = surveys.all_changes(before.surveys, ((id, member, _), _, now) => {
       bought = opened(now, member) else return false

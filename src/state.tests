@@ -114,6 +114,10 @@ test "only a skipper changes their orders, and only for the open year" {
   expect refusal(started(), "sue", state => give_orders(edit state, "sue", 1)) == rule
 }
 
+fn limit_of(value: measures.Value, last_year: Int = 5) -> measures.Measure {
+  measures.Measure { value, last_year }
+}
+
 // Bo orders 30 tows on the Eddy, with rings of 90 mm, in a game that's been set up this way.
 fn refusal_of_orders(set_up: fn(edit Game)) -> Text? {
   var before = started()
@@ -121,16 +125,20 @@ fn refusal_of_orders(set_up: fn(edit Game)) -> Text? {
   refusal(before, "bo", state => give_orders(edit state, "bo", 1))
 }
 
-test "orders keep to the terms, and off closed beds" {
+test "orders keep to the terms and measures, and off closed beds" {
   expect refusal_of_orders(game => {
     game.terms = Terms { tow_limit: 30, smallest_ring_mm: 90 }
     game.closed.add(:south_gut)
+    game.measures[:tow_limit] = limit_of(30)
+    game.measures[:smallest_ring] = limit_of(90)
   }) is none
 
-  rule = "orders keep to the terms, and off closed beds"
+  rule = "orders keep to the terms and measures, and off closed beds"
   expect refusal_of_orders(game => { game.terms.tow_limit = 29 }) == rule
   expect refusal_of_orders(game => { game.terms.smallest_ring_mm = 91 }) == rule
   expect refusal_of_orders(game => game.closed.add(:the_eddy)) == rule
+  expect refusal_of_orders(game => { game.measures[:tow_limit] = limit_of(29) }) == rule
+  expect refusal_of_orders(game => { game.measures[:smallest_ring] = limit_of(91) }) == rule
 }
 
 fn put_motion(edit state: State, number: Int, motion: Motion, year: Int = 1) {
@@ -440,12 +448,13 @@ test "a year's report comes with its ledger, and matches it" {
     state.reports.remove(("g", 1))
   }) == rule
 
-  match each(0..6) {
+  match each(0..7) {
     0 => report.fleet_meat_kg += 1
     1 => report.wind = if report.wind is :westerly { :easterly } else { :westerly }
     2 => report.closed_beds.push(:south_gut)
     3 => report.voters += 1
     4 => report.votes[5].votes_to_close += 1
+    5 => report.measures[:tow_limit] = limit_of(30)
     else => report.votes.truncate(5)
   }
 
@@ -478,6 +487,67 @@ test "a year's report has the true verdict on each motion" {
       else => report.verdicts.truncate(2)
     })
   }) == "a year's report comes with its ledger, and matches it"
+}
+
+const motion_rule = "measures run just as their motions were adopted"
+
+test "a year's end changes the measures only as its adopted motions say" {
+  var before = divided()
+  amend(edit before, game => {
+    game.measures[:tow_limit] = limit_of(20)
+    game.measures[:catch_limit(:the_eddy)] = limit_of(500, last_year: 2)
+    game.measures[:catch_limit(:south_gut)] = limit_of(500, last_year: 1)
+  })
+
+  expect refusal(before, "ann", state => end_first_year(edit state)) is none
+  expect refusal(before, "ann", state => {
+    end_first_year(edit state)
+    amend(edit state, game => match each(0..8) {
+      0 => game.measures[:tow_limit] = limit_of(20)
+      1 => game.measures[:tow_limit] = limit_of(60, last_year: 3)
+      2 => game.measures[:tow_limit] = limit_of(50, last_year: 2)
+      3 => _ = game.measures.swap_remove(:tow_limit)
+      4 => game.measures[:smallest_ring] = limit_of(100, last_year: 2)
+      5 => _ = game.measures.swap_remove(:catch_limit(:the_eddy))
+      6 => game.measures[:catch_limit(:the_eddy)] = limit_of(500, last_year: 3)
+      else => game.measures[:catch_limit(:south_gut)] = limit_of(500, last_year: 1)
+    })
+  }) == motion_rule
+}
+
+fn limit_tows(edit state: State) {
+  amend(edit state, game => { game.measures[:tow_limit] = limit_of(50) })
+}
+
+test "no measure starts or ends at any other time, or outlasts its game" {
+  var limited = at_sea()
+  limit_tows(edit limited)
+  expect refusal(each(gathered(), at_sea()), "ann", state => limit_tows(edit state)) == motion_rule
+  expect refusal(limited, "ann", state => amend(edit state, game => game.measures.clear()))
+    == motion_rule
+  expect refusal(State {}, "ann", state => {
+    add_game(edit state, "g")
+    limit_tows(edit state)
+  }) == motion_rule
+
+  amend(edit limited, game => { game.terms.years = 1 })
+  expect refusal(limited, "ann", state => {
+    end_first_year(edit state)
+    limit_tows(edit state)
+  }) == motion_rule
+}
+
+test "a bed that a measure closes stays closed" {
+  var before = started()
+  amend(edit before, game => {
+    game.measures[:closure(:south_gut)] = measures.Measure { value: none, last_year: 2 }
+  })
+
+  beds = each(List<Bed>(), [:south_gut])
+  expect refusal(before, "ann", state => {
+    end_first_year(edit state)
+    set_closed(edit state, beds)
+  }) == if beds.is_empty() { vote_rule } else { none }
 }
 
 fn nothing_found() -> Estimate {
