@@ -3,7 +3,7 @@
 import ./bay { Age, Bed, age_count, age_groups, bed_count }
 import ./dredging { Count, Effort, max_skippers }
 import ./logbook { Entry }
-import ./measures { Measure, Measures, Motion, Verdict }
+import ./measures { Measure, Measures, Motion, Seasons, Verdict }
 import ./season { Orders, Sea }
 import ./state { Report, Tally, Year }
 import ./stock { ByAge, Ledger, Movement, Stock }
@@ -92,6 +92,17 @@ pub fn follows_orders(entry: Entry, orders: Orders) -> Bool {
   worked = Bed.all.filter(bed => orders.tows_on(bed) > 0)
   entry.ring == orders.ring and entry.trips.size == worked.size and every at, trip in entry.trips {
     trip.bed == worked[at] and trip.tows == orders.tows_on(trip.bed)
+  }
+}
+
+// Whether each bed's catch is within its limit, and only the beds with a limit have a set season.
+pub fn keeps_catch_limits(ledger: Ledger, in_force: Measures, seasons: Seasons) -> Bool {
+  every at, bed in Bed.all {
+    if in_force.get(:catch_limit(bed))?.value is some(limit_kg) {
+      seasons.has(bed) and caught_grams(ledger[at]) <= 1_000 * limit_kg
+    } else {
+      not seasons.has(bed)
+    }
   }
 }
 

@@ -6,6 +6,7 @@ import ./dredging { Count, max_skippers }
 import ./larvae
 import ./logbook { Entry }
 import ./measures { Measures, Motion }
+import ./quota
 import ./season { Orders, Sea }
 import ./state { Report, Tally }
 import ./stock { Ledger, Stock }
@@ -25,31 +26,40 @@ pub fn write_up(
   claim result.entries.size == fleet.size
   claim audit.explains(result.ledger, sea.stock, result.stock)
   claim audit.matches_landings(result.ledger, result.entries, closed)
-  claim audit.gives_each_their_share(sea, closed, fleet, result.entries)
+  claim audit.gives_each_their_share(
+    sea,
+    closed,
+    quota.as_fished(fleet, result.report.seasons),
+    result.entries,
+  )
+  claim audit.keeps_catch_limits(result.ledger, in_force, result.report.seasons)
   claim audit.reports_truly(result.report, result.ledger, closed, fleet)
   claim audit.judges_motions(result.report.verdicts, motions, fleet, sea.fleet_size)
   claim result.report.measures == in_force
   claim result.report.wind == larvae.weather(sea.seed, year).wind
 
-  outcome = season.play(sea, year, closed, fleet)
+  seasons = quota.seasons(sea, closed, in_force, fleet)
+  fished = quota.as_fished(fleet, seasons)
+  outcome = season.play(sea, year, closed, fished)
   ledger = outcome.ledger
-  entries = List.filled_by(fleet.size, boat => logbook.entry(outcome, boat, fleet[boat]))
+  entries = List.filled_by(fleet.size, boat => logbook.entry(outcome, boat, fished[boat]))
   prove every at, bed in Bed.all {
     every age in 0..age_count {
       audit.total_landed(entries, bed, age) == ledger[at][age].caught
         and if closed.has(bed) {
           ledger[at][age].caught == 0
         } else {
-          audit.is_shared_by_effort(sea, fleet, entries, bed, age)
+          audit.is_shared_by_effort(sea, fished, entries, bed, age)
         }
     }
   } by {
-    fair_catch_passes(sea, closed, fleet, entries, outcome.takes[at][age].by_boat, bed, age)
+    fair_catch_passes(sea, closed, fished, entries, outcome.takes[at][age].by_boat, bed, age)
   }
 
   report = Report {
     ..report_on(ledger, larvae.weather(sea.seed, year).wind, closed, fleet),
     measures: in_force,
+    seasons,
     verdicts: ballot.verdicts(motions, fleet, sea.fleet_size),
   }
 

@@ -878,6 +878,36 @@ test "motions, votes and measures last through restarts, but not past the game o
   })
 }
 
+test "a catch limit cuts every boat's tows alike, and their orders read as handed in"
+    with scenarios {
+  with_server(() => {
+    council = convene()
+    Council { skippers, sue, game, .. } = council
+    council.propose(1, motion_json("catch_limit", "middle_ground", 5_000))
+    vote(skippers, game, 1, votes_json([1]))
+    council.end(1)
+    limit = `{"measure":"catch_limit","bed":"middle_ground","value":5000,"last_year":2`
+    expect council.shows("measures") == "[{limit}}]"
+
+    ordered = [100, 50, 1]
+    for boat, tows in ordered {
+      vote([skippers[boat]], game, 2, orders_json("middle_ground", tows))
+    }
+
+    council.end(2)
+    reports = sue.get("{game}/years")
+    percent = reports.int_at("years.1.measures.0.season_percent")
+    expect reports.json_at("years.1.measures") == "[{limit},\"season_percent\":{percent}}]"
+    expect 2 <= percent < 100 and reports.int_at("years.1.fleet_meat_kg") <= 5_000
+
+    logbooks = skippers.map(skipper => skipper.get("{game}/logbook"))
+    expect logbooks[0].int_at("entries.1.trips.0.tows") == percent
+    expect logbooks[1].int_at("entries.1.trips.0.tows") == percent / 2
+    expect logbooks[2].json_at("entries.1") == `{"year":2,"ring_mm":90,"trips":[],"profit":0}`
+    expect skippers[0].get("{game}/years/2/orders").body == orders_json("middle_ground", 100)
+  })
+}
+
 test "a vote that races the end of the year is either counted or refused" with scenarios {
   with_server(() => {
     council = convene()

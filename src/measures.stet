@@ -1,6 +1,6 @@
 // The lasting measures that the fleet can vote in, and the motions that propose them.
 import json { Json }
-import ./bay { Bed, RingMm }
+import ./bay { Bed, Percent, RingMm }
 import ./dredging { Tows }
 
 pub type Kind = closure | catch_limit | smallest_ring | tow_limit
@@ -67,11 +67,22 @@ pub data Measure { value: Value?, last_year: Int }
 // Those that are in force in one year.
 pub type Measures = Map<Subject, Measure>
 
-pub data MeasureView is Json { measure: Kind, bed: Bed?, value: Value?, last_year: Int }
+// For each bed with a catch limit, the percent of their ordered tows that the boats made.
+pub type Seasons = Map<Bed, Percent>
 
-pub fn views(in_force: Measures) -> List<MeasureView> {
+pub data MeasureView is Json {
+  measure: Kind,
+  bed: Bed?,
+  value: Value?,
+  last_year: Int,
+  season_percent: Percent?,
+}
+
+// A year has no `seasons` until it has ended.
+pub fn views(in_force: Measures, seasons: Seasons = Map()) -> List<MeasureView> {
   in_force.map((subject, rule) => {
     (measure, bed) = subject.parts()
-    MeasureView { measure, bed, value: rule.value, last_year: rule.last_year }
+    season_percent = if subject is :catch_limit(limited) { seasons.get(limited) } else { none }
+    MeasureView { measure, bed, value: rule.value, last_year: rule.last_year, season_percent }
   })
 }

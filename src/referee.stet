@@ -11,7 +11,9 @@ import ./books { Books }
 import ./larvae { FleetSize }
 import ./logbook
 import ./season { Orders, Sea }
-import ./state { State, Year, books_balance, keeps_its_bay, report_is_true, shares_are_due }
+import ./state {
+  State, Year, books_balance, is_within_limits, keeps_its_bay, report_is_true, shares_are_due,
+}
 import ./stock { Ledger }
 import ./survey { Stations, Survey }
 
@@ -44,6 +46,7 @@ pub fn end_year(edit state: State, game_id: Str, year: Year) {
   claim if succeeds and books_balance(old state, state, game_id, year) returns held { held }
   claim if succeeds and shares_are_due(old state, state, game_id, year) returns held { held }
   claim if succeeds and report_is_true(old state, state, game_id, year) returns held { held }
+  claim if succeeds and is_within_limits(old state, state, game_id, year) returns held { held }
   claim if succeeds { keeps_its_bay(old state, state, game_id) }
 
   var game = state.games.get(game_id) else panic("the game exists")

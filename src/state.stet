@@ -9,7 +9,8 @@ import ./bay { Bed, RingMm, Wind }
 import ./dredging { Tows }
 import ./larvae
 import ./logbook { Entry }
-import ./measures { Measures, Motion, Verdict }
+import ./measures { Measures, Motion, Seasons, Verdict }
+import ./quota
 import ./season { Orders, Sea }
 import ./stock { Ledger }
 import ./survey { Estimate, Stations, Survey }
@@ -137,12 +138,14 @@ pub data Report {
   voters: Int,
   votes: List<Tally>,
   measures: Measures = Map(),
+  seasons: Seasons = Map(),
   verdicts: List<Verdict> = [],  // in the order of the year's motions
 }
 
 // The routes show these fields in other forms.
 pub Report is Json {
   skip measures
+  skip seasons
   skip verdicts
 }
 
@@ -294,8 +297,16 @@ pub fn books_balance(before: State, after: State, id: Str, year: Int) -> Bool {
 pub fn shares_are_due(before: State, after: State, id: Str, year: Int) -> Bool {
   game = before.games.get(id) else return false
   sea = opened(before.seas.get(id), id) else return false
-  entries = after.entries_of(id, year)
-  audit.gives_each_their_share(sea, game.closed, after.fleet_of(id, year), entries)
+  report = after.reports.get((id, year)) else return false
+  fished = quota.as_fished(after.fleet_of(id, year), report.seasons)
+  audit.gives_each_their_share(sea, game.closed, fished, after.entries_of(id, year))
+}
+
+pub fn is_within_limits(before: State, after: State, id: Str, year: Int) -> Bool {
+  game = before.games.get(id) else return false
+  ledger = opened(after.ledgers.get((id, year)), id) else return false
+  report = after.reports.get((id, year)) else return false
+  audit.keeps_catch_limits(ledger, game.measures, report.seasons)
 }
 
 pub fn report_is_true(before: State, after: State, id: Str, year: Int) -> Bool {
@@ -549,13 +560,6 @@ pub State is saved_state.Stored {
     kept_is_sound = tx.keeps_rule("a ledger matches the stock and the logbooks", is_sound)
     proved require kept_is_sound
 
-    is_fair = ledgers.all_changes(
-      before.ledgers,
-      ((id, year), _, _) => shares_are_due(before, after, id, year),
-    )
-    kept_is_fair = tx.keeps_rule("each logbook has its own skipper's share", is_fair)
-    proved require kept_is_fair
-
     is_counted = logbooks.all_changes(before.logbooks, ((id, member, year), _, now) => {
       now?.owner == member
         and seats.get((id, member))?.role == :skipper
@@ -579,7 +583,21 @@ pub State is saved_state.Stored {
       tx.keeps_rule("a year's report comes with its ledger, and matches it", is_reported)
     proved require kept_is_reported
 
-    // The rule above ties the report's verdicts to the votes.
+    is_fair = ledgers.all_changes(
+      before.ledgers,
+      ((id, year), _, _) => shares_are_due(before, after, id, year),
+    )
+    kept_is_fair = tx.keeps_rule("each logbook has its own skipper's share", is_fair)
+    proved require kept_is_fair
+
+    is_limited = ledgers.all_changes(
+      before.ledgers,
+      ((id, year), _, _) => is_within_limits(before, after, id, year),
+    )
+    kept_is_limited = tx.keeps_rule("no bed yields more than its catch limit", is_limited)
+    proved require kept_is_limited
+
+    // An earlier rule ties the report's verdicts to the votes.
     by_motion = games.all_changes(before.games, (id, was, now) => {
       game = now else return true
       old_game = was else return game.measures.is_empty()

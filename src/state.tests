@@ -550,6 +550,37 @@ test "a bed that a measure closes stays closed" {
   }) == if beds.is_empty() { vote_rule } else { none }
 }
 
+fn limit_catch(edit state: State, limit_kg: measures.Value) {
+  amend(edit state, game => { game.measures[:catch_limit(:the_eddy)] = limit_of(limit_kg) })
+}
+
+test "no bed yields more than its catch limit" {
+  var before = at_sea()
+  limit_catch(edit before, 100)
+  expect refusal(before, "ann", state => end_first_year(edit state)) is none
+
+  // The year is fished under a looser limit, and then reported under the true one.
+  expect refusal(before, "ann", state => {
+    limit_catch(edit state, 1_000)
+    end_first_year(edit state)
+    limit_catch(edit state, 100)
+    _ = state.reports.update(("g", 1), report => {
+      report.measures[:catch_limit(:the_eddy)] = limit_of(100)
+    })
+  }) == "no bed yields more than its catch limit"
+}
+
+test "only a catch limit shortens a season, and the logbooks follow the one that's reported" {
+  (bed, rule) = each(
+    (Bed.south_gut, "no bed yields more than its catch limit"),
+    (Bed.the_eddy, "each logbook has its own skipper's share"),
+  )
+  expect refusal(at_sea(), "ann", state => {
+    end_first_year(edit state)
+    _ = state.reports.update(("g", 1), report => { report.seasons[bed] = 50 })
+  }) == rule
+}
+
 fn nothing_found() -> Estimate {
   Estimate { count_by_age: List.filled(10, 0), meat_kg: 0, margin_percent: 113 }
 }
