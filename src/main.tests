@@ -561,9 +561,10 @@ fn convene(terms: Str = "\{}") -> Council {
   Council { skippers, sue, olga, game }
 }
 
+data Proposal is json.Json { measure: Text, bed: Text?, value: Int?, years: Int }
+
 fn motion_json(measure: Str, bed: Text? = none, value: Int? = none, years: Int = 1) -> Text {
-  motion = json.object().put("measure", measure).put("bed", bed)
-  motion.put("value", value).put("years", years).finish()
+  json.encode(Proposal { measure, bed, value, years })
 }
 
 test "players' motions are numbered from 1 each year, and the whole game can read them"
@@ -1083,46 +1084,135 @@ const grounds = [(0, "outer_bank"), (3, "the_eddy"), (4, "harbor_flats")]
 
 type Tows = Int where 0 <= it <= 50
 type Ring = Int where 60 <= it <= 120
-data Plan { ring: Ring, tows: [Tows; 3], votes: [Bool; 3] }
+data Plan { ring: Ring, tows: [Tows; 3], votes: [Bool; 3], opposes: [Bool; 4] = [false; 4] }
 
-// Each year has the plans of three skippers. None stays in port.
-type Plans = List<[Plan?; 3]> where 1 <= it.size <= 3
+// Each measure and its bed.
+const topics: List<(Text, Text?)> = grounds.map(((_, bed)) => ("closure", some(Text(bed))))
+  + grounds.map(((_, bed)) => ("catch_limit", some(Text(bed))))
+  + [("smallest_ring", none), ("tow_limit", none)]
 
-fn plan_json(plan: Plan) -> Text {
+const first_catch_limit = 3
+const ring_topic = 6
+const tow_topic = 7
+
+// A motion, with a strictness from 0 to 50 in place of its value.
+type Topic = Int where 0 <= it <= tow_topic
+type Term = Int where 0 <= it <= 2
+data Idea { topic: Topic, strictness: Tows, years: Term }
+type Ideas = List<Idea> where it.size <= 4
+
+// A year's motions, and the plans of three skippers. None stays in port.
+data Round { fleet: [Plan?; 3], ideas: Ideas = [] }
+type Plans = List<Round> where 1 <= it.size <= 3
+
+fn Idea.value(self) -> Int? {
+  if @years == 0 { return none }
+  match topics[@topic].0 {
+    "closure" => none
+    "catch_limit" => 10_001 - 200 * @strictness
+    "smallest_ring" => 60 + @strictness
+    else => 150 - 3 * @strictness
+  }
+}
+
+// For each topic, the motion in force and the year that it was made in.
+type Laws = [(Idea, Int)?; 8]
+
+fn law_value(laws: Laws, topic: Int) -> Int? { (try laws[topic]).0.value() }
+
+fn plan_json(plan: Plan, motions: Size) -> Text {
   var tows = List<Text>(), close = List<Text>()
   for at, (_, bed) in grounds {
     tows.push(json.object().put("bed", bed).put("count", plan.tows[at]).finish())
     if plan.votes[at] { close.push(bed) }
   }
 
-  "\{\"ring_mm\":{plan.ring},\"tows\":[{tows.join(",")}],\"vote_to_close\":{json.encode(close)}}"
+  vote_for = [1, 2, 3, 4][..motions].filter(number => not plan.opposes[number - 1])
+  "\{\"ring_mm\":{plan.ring},\"tows\":[{tows.join(",")}],\"vote_to_close\":{json.encode(close)},"
+    + "\"vote_for\":{json.encode(vote_for)}}"
 }
 
-// Plays the plans, and returns them without the tows that a closure ruled out.
-fn play_out(host: TestClient, game: Str, boats: [TestClient], plans: Plans) -> List<[Plan?; 3]> {
-  var played = List<[Plan?; 3]>(), is_closed = [false; 3]
-  for at, planned in plans {
-    var fleet = planned
-    for boat, skipper in boats {
-      edit plan = fleet[boat] else continue
-      path = "{game}/years/{at + 1}/orders"
-      for ground in 0..3 {
-        if is_closed[ground] and plan.tows[ground] > 0 {
-          expect skipper.put(path, plan_json(plan)).contains("bed_closed")
-          plan.tows[ground] = 0
-        }
-      }
+// Sends the plan, and mends it after each refusal that's due.
+fn hand_in(edit plan: Plan, laws: Laws, is_closed: [Bool; 3], send: fn(Plan) -> Reply) {
+  if law_value(laws, ring_topic) is some(ring) and plan.ring < ring {
+    expect send(plan).contains("ring_too_small")
+    plan.ring = ring
+  }
 
-      expect skipper.put(path, plan_json(plan)).status() == 200
+  if law_value(laws, tow_topic) is some(limit) and plan.tows.sum() > limit {
+    expect send(plan).contains("too_many_tows")
+    plan.tows = [limit / 3; 3]
+  }
+
+  for ground in 0..3 {
+    if (is_closed[ground] or laws[ground] is not none) and plan.tows[ground] > 0 {
+      expect send(plan).contains("bed_closed")
+      plan.tows[ground] = 0
+    }
+  }
+
+  expect send(plan).status() == 200
+}
+
+// Checks the list of a past year's motions, and puts those that were adopted in force.
+fn count_votes(edit laws: Laws, round: Round, year: Int, list: Reply) {
+  votes =
+    List.filled_by(round.ideas.size, at => round.fleet.count(plan => plan?.opposes[at] == false))
+  best_first = List.filled_by(votes.size, at => at).sorted_by(at => {
+    idea = round.ideas[at]
+    strictness = if idea.value() is none { 0 } else { idea.strictness }
+    (-votes[at], idea.years == 0, -strictness, -idea.years)
+  })
+
+  var settled = Set<Int>()
+  for at in best_first {
+    idea = round.ideas[at]
+    is_adopted = votes[at] >= 2 and not settled.has(idea.topic)
+    settled.add(idea.topic)
+    expect list.int_at("motions.{at}.votes_for") == votes[at]
+    expect list.json_at("motions.{at}.adopted") == "{is_adopted}"
+    if is_adopted { laws[idea.topic] = (idea, year) }
+  }
+
+  for edit law in laws {
+    if law is some((idea, made)) and made + idea.years <= year { law = none }
+  }
+}
+
+// Plays the plans. Returns each year's orders as they were accepted, and the measures in force.
+fn play_out(
+  host: TestClient,
+  game: Str,
+  boats: [TestClient],
+  plans: Plans,
+) -> List<([Plan?; 3], Laws)> {
+  var played = List<([Plan?; 3], Laws)>(), is_closed = [false; 3], laws: Laws = [none; 8]
+  for at, round in plans {
+    path = "{game}/years/{at + 1}"
+    for idea in round.ideas {
+      (measure, bed) = topics[idea.topic]
+      motion = motion_json(measure, bed, idea.value(), idea.years)
+      expect boats[0].post("{path}/motions", motion).status() == 201
     }
 
-    expect host.post("{game}/years/{at + 1}/end", "").status() == 204
+    var fleet = round.fleet
+    for boat, skipper in boats {
+      edit plan = fleet[boat] else continue
+      hand_in(
+        edit plan,
+        laws,
+        is_closed,
+        sent => skipper.put("{path}/orders", plan_json(sent, round.ideas.size)),
+      )
+    }
+
+    expect host.post("{path}/end", "").status() == 204
+    played.push((fleet, laws))
+    count_votes(edit laws, round, at + 1, host.get("{path}/motions"))
     for ground in 0..3 {
       is_closed[ground] = fleet.count(plan => plan?.votes[ground] == true)
         > fleet.count(plan => plan?.votes[ground] == false)
     }
-
-    played.push(fleet)
   }
 
   played
@@ -1132,6 +1222,14 @@ data AgeFacts is json.Json { shell_mm: Int, meat_grams: Int, dollars_per_kg: Int
 data BedFacts is json.Json { size: Int, miles_out: Int }
 data Facts is json.Json { ages: List<AgeFacts>, beds: List<BedFacts> }
 data Line is json.Json { opening: Int, caught: Int, settled: Int, closing: Int }
+
+data Law is json.Json {
+  measure: Text,
+  bed: Text?,
+  value: Int?,
+  last_year: Int,
+  season_percent: Int?,
+}
 
 data Trip is json.Json {
   bed: Text,
@@ -1150,9 +1248,8 @@ fn lines_of(ledger: Reply, bed: Int) -> List<Line> {
   json.decode<List<Line>>(ledger.json_at("beds.{bed}.ages")) catch e { panic("{e}") }
 }
 
-fn expected_trip(facts: Facts, ledger: Reply, fleet: [Plan?], plan: Plan, ground: Int) -> Trip {
+fn expected_trip(facts: Facts, lines: [Line], fleet: [Plan?], plan: Plan, ground: Int) -> Trip {
   (at, bed) = grounds[ground]
-  lines = lines_of(ledger, at)
   var caught_by_age = List<Int>(), grams = 0, mills = 0
   for age, group in facts.ages {
     all_effort = fleet.sum(other => other.map(it => effort(it, ground, group)) else 0)
@@ -1166,6 +1263,63 @@ fn expected_trip(facts: Facts, ledger: Reply, fleet: [Plan?], plan: Plan, ground
   tows = plan.tows[ground]
   fuel = 300 * tows + 100 * facts.beds[at].miles_out
   Trip { bed, tows, caught_by_age, meat_kg: grams / 1_000, sales: mills / 1_000, fuel }
+}
+
+fn shorten(fleet: [Plan?; 3], ground: Int, percent: Int) -> [Plan?; 3] {
+  var made = fleet
+  for boat in 0..3 {
+    edit plan = made[boat] else continue
+    plan.tows[ground] = plan.tows[ground] * percent / 100
+  }
+
+  made
+}
+
+fn grams_landed(facts: Facts, lines: [Line], fleet: [Plan?], ground: Int) -> Int {
+  trips =
+    fleet.filter_map(plan => plan).map(plan => expected_trip(facts, lines, fleet, plan, ground))
+  trips.sum(
+    trip => List.filled_by(10, age => trip.caught_by_age[age] * facts.ages[age].meat_grams).sum()
+  )
+}
+
+// Checks the measures in a year's report, and returns the plans with the tows that were really
+// made.
+fn expect_measures(
+  facts: Facts,
+  ledger: Reply,
+  fleet: [Plan?; 3],
+  laws: Laws,
+  reported: Str,
+) -> [Plan?; 3] {
+  var made = fleet, expected = List<Law>()
+  for topic, law in laws {
+    (idea, year) = law else continue
+    (measure, bed) = topics[topic]
+    var season_percent: Int? = none
+    if measure == "catch_limit" and idea.value() is some(limit_kg) {
+      ground = topic - first_catch_limit
+      lines = lines_of(ledger, grounds[ground].0)
+      var percent = 100
+      while grams_landed(facts, lines, shorten(fleet, ground, percent), ground) > 1_000 * limit_kg {
+        percent -= 1
+      }
+
+      made = shorten(made, ground, percent)
+      season_percent = percent
+    }
+
+    expected.push(Law {
+      measure,
+      bed,
+      value: idea.value(),
+      last_year: year + idea.years,
+      season_percent,
+    })
+  }
+
+  expect reported == json.encode(expected)
+  made
 }
 
 fn weigh(facts: Facts, lines: [Line], count: fn(Line) -> Int) -> Int {
@@ -1196,13 +1350,27 @@ fn expect_plain_version(plans: Plans) {
   ledgers = List.filled_by(played.size, at => host.get("{game}/years/{at + 1}/ledger"))
   debrief = host.get("{game}/debrief")
   for bed in 0..facts.beds.size { expect_true_history(facts, ledgers, debrief, bed) }
+  reports = host.get("{game}/years")
+  fished = List.filled_by(played.size, at => {
+    (fleet, laws) = played[at]
+    expect_measures(facts, ledgers[at], fleet, laws, reports.json_at("years.{at}.measures"))
+  })
+
   for boat, skipper in boats {
     log = skipper.get("{game}/logbook")
     var entries = 0, balance = 0
-    for at, fleet in played {
+    for at, fleet in fished {
       plan = fleet[boat] else continue
       worked = [0, 1, 2].filter(ground => plan.tows[ground] > 0)
-      trips = worked.map(ground => expected_trip(facts, ledgers[at], fleet, plan, ground))
+      trips = worked.map(
+        ground => expected_trip(
+          facts,
+          lines_of(ledgers[at], grounds[ground].0),
+          fleet,
+          plan,
+          ground,
+        )
+      )
       expect log.int_at("entries.{entries}.year") == at + 1
       expect log.json_at("entries.{entries}.trips") == json.encode(trips)
       entries += 1
@@ -1224,7 +1392,40 @@ test "so does one with mixed rings, a skipper in port and a closure" with scenar
   narrow = Plan { ring: 60, tows: [50, 7, 0], votes: [true, true, false] }
   middling = Plan { ring: 93, tows: [13, 40, 1], votes: [false, true, true] }
   wide = Plan { ring: 120, tows: [29, 31, 50], votes: [false, false, false] }
-  plans: Plans = [[narrow, middling, wide], [none, narrow, middling], [wide, none, narrow]]
+  plans: Plans = [
+    Round { fleet: [narrow, middling, wide] },
+    Round { fleet: [none, narrow, middling] },
+    Round { fleet: [wide, none, narrow] },
+  ]
+  with_server(() => expect_plain_version(plans))
+}
+
+test "so does one with every kind of measure, a lift and a motion that fails" with scenarios {
+  narrow = Plan { ring: 60, tows: [50, 47, 30], votes: [false; 3] }
+  wide = Plan {
+    ring: 104,
+    tows: [29, 31, 50],
+    votes: [false; 3],
+    opposes: [false, false, false, true],
+  }
+
+  first: Ideas = [
+    Idea { topic: first_catch_limit, strictness: 40, years: 2 },
+    Idea { topic: first_catch_limit + 1, strictness: 45, years: 2 },
+    Idea { topic: ring_topic, strictness: 25, years: 1 },
+    Idea { topic: tow_topic, strictness: 10, years: 2 },
+  ]
+  second: Ideas = [
+    Idea { topic: first_catch_limit, strictness: 0, years: 0 },
+    Idea { topic: 1, strictness: 0, years: 1 },
+    Idea { topic: tow_topic, strictness: 20, years: 1 },
+    Idea { topic: 2, strictness: 0, years: 2 },
+  ]
+  plans: Plans = [
+    Round { fleet: [narrow, narrow, wide], ideas: first },
+    Round { fleet: [narrow, none, wide], ideas: second },
+    Round { fleet: [wide, narrow, narrow] },
+  ]
   with_server(() => expect_plain_version(plans))
 }
 
