@@ -1,17 +1,40 @@
 #!/usr/bin/env python3
-"""Plays a game to its end that was stored before the terms had `notice_seconds`.
+"""Plays games to their end that earlier servers stored. In each, Ann hosts as a skipper, and Bob is
+the other skipper.
 
-The server of that time wrote data/before_notice.zip. In it, Ann hosts a two-year game as a skipper.
-Year 1 is open, and Bob, the other skipper, has handed in 100 tows.
+data/before_notice.zip is from before the terms had `notice_seconds`. The game has two years. Year 1
+is open, and Bob has handed in 100 tows.
+
+data/before_motions.zip is from before motions. The game has three years. Year 2 is open, with the
+Eddy closed, and Bob has handed in 50 tows on the Middle Ground.
 """
 import http.client
 import json
 import os
+import shutil
 import subprocess
 import time
 import zipfile
+from contextlib import contextmanager
 from datetime import datetime
 from pathlib import Path
+
+
+def unpack(name):
+    shutil.rmtree("data", ignore_errors=True)
+    with zipfile.ZipFile(Path(__file__).parent / "data" / name) as stored:
+        stored.extractall()
+
+
+@contextmanager
+def running_server():
+    server = subprocess.Popen([os.environ["PROGRAM"]], stdout=subprocess.PIPE, stderr=subprocess.DEVNULL)
+    try:
+        assert server.stdout.readline(), "the server didn't start"
+        yield
+    finally:
+        server.kill()
+        server.wait()
 
 
 def call(token, method, path, status, body=None):
@@ -31,7 +54,8 @@ def log_in(name):
     return call(None, "POST", "/login", 200, {"name": name, "password": "a long password"})["token"]
 
 
-def play():
+@running_server()
+def play_with_notice():
     ann, bob = log_in("ann"), log_in("bob")
     game = "/games/" + call(bob, "GET", "/games", 200)["games"][0]["id"]
     terms = call(bob, "GET", game, 200)["terms"]
@@ -49,13 +73,49 @@ def play():
     assert call(bob, "GET", f"{game}/logbook", 200)["entries"][0]["trips"][0]["tows"] == 100
 
 
-with zipfile.ZipFile(Path(__file__).parent / "data" / "before_notice.zip") as stored:
-    stored.extractall()
+def play_with_motions():
+    limit = {"measure": "catch_limit", "bed": "middle_ground", "value": 500}
+    tows = [{"bed": "middle_ground", "count": 50}]
 
-server = subprocess.Popen([os.environ["PROGRAM"]], stdout=subprocess.PIPE, stderr=subprocess.DEVNULL)
-try:
-    assert server.stdout.readline(), "the server didn't start"
-    play()
-finally:
-    server.kill()
-    server.wait()
+    with running_server():
+        ann, bob = log_in("ann"), log_in("bob")
+        game = "/games/" + call(bob, "GET", "/games", 200)["games"][0]["id"]
+        shown = call(bob, "GET", game, 200)
+        assert (shown["year"], shown["measures"], shown["closed_beds"]) == (2, [], ["the_eddy"])
+        [report] = call(bob, "GET", f"{game}/years", 200)["years"]
+        assert (report["measures"], report["fleet_meat_kg"]) == ([], 2846)
+        assert call(bob, "GET", f"{game}/years/1/motions", 200) == {"motions": []}
+        orders = call(bob, "GET", f"{game}/years/2/orders", 200)
+        assert orders == {"ring_mm": 90, "tows": tows, "vote_to_close": []}
+
+        call(ann, "POST", f"{game}/years/2/motions", 201, {**limit, "years": 5})
+        for skipper in ann, bob:
+            call(skipper, "PUT", f"{game}/years/2/orders", 200, {**orders, "vote_for": [1]})
+
+    with running_server():
+        for skipper in ann, bob:
+            call(skipper, "POST", f"{game}/years/2/ready", 204)
+
+    with running_server():
+        [motion] = call(bob, "GET", f"{game}/years/2/motions", 200)["motions"]
+        assert (motion["votes_for"], motion["adopted"]) == (2, True)
+        assert call(bob, "GET", game, 200)["measures"] == [{**limit, "last_year": 7}]
+        call(bob, "PUT", f"{game}/years/3/orders", 200, orders)
+        for skipper in ann, bob:
+            call(skipper, "POST", f"{game}/years/3/ready", 204)
+
+    with running_server():
+        report = call(bob, "GET", f"{game}/years", 200)["years"][2]
+        assert 0 < report["fleet_meat_kg"] <= 500 and report["measures"][0]["season_percent"] < 100
+        shown = call(bob, "GET", game, 200)
+        assert (shown["status"], shown["measures"]) == ("finished", [])
+
+        replay = "/games/" + call(bob, "POST", "/games", 201, {"title": "Again", "replay_of": shown["id"]})["id"]
+        call(bob, "POST", f"{replay}/start", 204)
+        assert call(bob, "GET", replay, 200)["measures"] == []
+
+
+unpack("before_notice.zip")
+play_with_notice()
+unpack("before_motions.zip")
+play_with_motions()
