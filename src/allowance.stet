@@ -3,7 +3,7 @@ import server/http { Request, SignedIn }
 import server/rate { Rate }
 
 // Each is enough to play the largest game at one sitting: about 2,200 writes by a scientist who
-// hosts it, and 20,000 by its skippers, who may all be in one hall.
+// hosts it, and 20,000 by its skippers, who may all be in one hall. Motions come out of the rest.
 const per_member = Rate { name: "writes_by_member", n: 5_000, per: 24h, burst: 5_000 }
 const per_address = Rate { name: "writes_by_address", n: 30_000, per: 24h, burst: 30_000 }
 

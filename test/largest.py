@@ -1,8 +1,9 @@
 #!/usr/bin/env python3
 """Plays the largest game that the limits allow on the built server: 100 skippers for 100 years,
 with every bed worked and the whole grant spent. All its players share one address, and have to stay
-within their allowance of writes. Then it kills the server, and reads the game back. Last,
-a skipper hosts the same fleet, and gives it the longest notice.
+within their allowance of writes. Then it kills the server, and reads the game back. Next,
+a skipper hosts the same fleet, and gives it the longest notice. Last, the fleet makes all the motions
+that a year allows, votes for every one, and fishes under the tightest catch limit on every bed.
 """
 import http.client
 import json
@@ -82,21 +83,52 @@ def play():
     return game, scientist, skippers
 
 
-def give_notice(scientist, skippers):
+def set_sail(terms, scientist, skippers):
     host, *others = skippers
-    made = call(host, "POST", "/games", {"title": "Notice", "terms": {"notice_seconds": 604_800}})
+    made = call(host, "POST", "/games", {"title": "Another", "terms": terms})
     game = f"/games/{made['id']}"
     for skipper in others:
         call(skipper, "POST", "/seats", {"code": made["codes"]["skipper"]})
     call(scientist, "POST", "/seats", {"code": made["codes"]["scientist"]})
     call(host, "POST", f"{game}/start")
+    return game
 
+
+def give_notice(scientist, skippers):
+    host, *others = skippers
+    game = set_sail({"notice_seconds": 604_800}, scientist, skippers)
     notice = call(host, "POST", f"{game}/years/1/end", status=202)
     for player in [scientist, *others]:
         assert call(host, "POST", f"{game}/years/1/end", status=409)["error"] == "notice_running"
         assert call(player, "GET", game)["may_end_at"] == notice["may_end_at"]
         call(player, "POST", f"{game}/years/1/ready")
     call(host, "POST", f"{game}/years/1/end", status=204)
+
+
+def limit_catches(scientist, skippers):
+    game = set_sail({"tow_limit": 1000}, scientist, skippers)
+    beds = [bed["bed"] for bed in call(None, "GET", "/bay")["beds"]]
+    players = [scientist, *skippers]
+    numbers = list(range(1, 6 * len(players) + 1))
+    tows = [{"bed": bed, "count": 166} for bed in beds]
+    for year in 1, 2:
+        path = f"{game}/years/{year}"
+        for at, player in enumerate(players):
+            for bed in beds:
+                motion = {"measure": "catch_limit", "bed": bed, "value": len(players) - at, "years": 10}
+                call(player, "POST", f"{path}/motions", motion, 201)
+        for skipper in skippers:
+            call(skipper, "PUT", f"{path}/orders", {"ring_mm": 60, "tows": tows, "vote_for": numbers * 20})
+        for player in players:
+            call(player, "POST", f"{path}/ready")
+
+        motions = call(scientist, "GET", f"{path}/motions")["motions"]
+        assert [motion["votes_for"] for motion in motions] == [SKIPPERS] * len(numbers)
+        assert [motion["number"] for motion in motions if motion["adopted"]] == numbers[-6:]
+
+    report = call(scientist, "GET", f"{game}/years")["years"][1]
+    assert [(limit["value"], limit["season_percent"]) for limit in report["measures"]] == [(1, 0)] * 6
+    assert report["fleet_meat_kg"] == 0
 
 
 def check(game, scientist, skippers):
@@ -125,6 +157,7 @@ try:
     server = start()
     check(*players)
     give_notice(*players[1:])
+    limit_catches(*players[1:])
     print("slowest, in ms:", {route: round(1000 * s) for route, s in slowest.items()})
 finally:
     server.kill()
