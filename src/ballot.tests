@@ -12,7 +12,7 @@ test "a tie leaves a bed open, and so does a year with no votes" {
 
 test "the fleet may close the whole bay" { expect closures([voting(Bed.all)], Map()).size == 6 }
 
-fn backing(numbers: [Int]) -> Orders { Orders { ..voting([]), vote_for: Set.of(numbers) } }
+fn backing(numbers: [Int]) -> Orders { Orders { ..voting([]), vote_for: numbers } }
 
 fn motion(subject: measures.Subject, value: measures.Value?, years: measures.Years) -> Motion {
   Motion { mover: "ann", subject, value, years }

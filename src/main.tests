@@ -1438,9 +1438,11 @@ fn set_up_customer(name: Str) -> Customer {
   _ = join(scientist, made.text_at("codes.scientist"))
   game = "/games/{made.text_at("id")}"
   _ = host.post("{game}/start", "")
-  _ = scientist.post("{game}/years/1/motions", motion_json("tow_limit", value: 100, years: 3))
+  _ = scientist.post("{game}/years/1/motions", motion_json("catch_limit", "the_eddy", 100, 3))
   for boat in [host, skipper] {
-    _ = boat.put("{game}/years/1/orders", orders_json("the_eddy", 20))
+    orders =
+      `{"ring_mm":90,"tows":[{"bed":"the_eddy","count":20}],"vote_to_close":[],"vote_for":[1]}`
+    _ = boat.put("{game}/years/1/orders", orders)
   }
 
   _ = scientist.post("{game}/years/1/surveys", `{"bed":"the_eddy","stations":4}`)

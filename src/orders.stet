@@ -32,7 +32,7 @@ fn Form.orders(self) -> Orders {
     ring: @ring_mm,
     tows,
     close: Set.of(@vote_to_close),
-    vote_for: Set.of(@vote_for else []),
+    vote_for: Set.of(@vote_for else []).keys(),
   }
 }
 
@@ -41,7 +41,7 @@ fn form_of(orders: Orders) -> Form {
     ring_mm: orders.ring,
     tows: orders.tows.map((bed, count) => Tow { bed, count }),
     vote_to_close: orders.close.keys(),
-    vote_for: if orders.vote_for.is_empty() { none } else { orders.vote_for.keys() },
+    vote_for: if orders.vote_for.is_empty() { none } else { orders.vote_for },
   }
 }
 

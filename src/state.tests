@@ -173,7 +173,7 @@ test "a player moves in the open year, and within the terms" {
 }
 
 fn give_votes(edit state: State, skipper: Str, numbers: [Int]) {
-  orders = Orders { ring: 90, tows: Map(), close: Set(), vote_for: Set.of(numbers) }
+  orders = Orders { ring: 90, tows: Map(), close: Set(), vote_for: numbers }
   state.orders.put(("g", skipper, 1), Private(skipper, orders))
 }
 

@@ -1,7 +1,7 @@
 #!/usr/bin/env python3
 """Floods a server that has 128 MB with years that nobody fishes, each of which stores a ledger for
-good. The flood comes first from one account, and then from many at one address. Other people's
-games have to go on.
+good. The flood comes first from one account, and then from many at one address. A second such
+server is flooded with orders that vote for every motion. Other people's games have to go on.
 """
 import http.client
 import json
@@ -58,21 +58,46 @@ def play(member):
         member.post(f"{game}/years/{year}/ready")
 
 
-server = subprocess.Popen(
-    [os.environ["PROGRAM"]],
-    stdout=subprocess.PIPE,
-    stderr=subprocess.DEVNULL,
-    env={**os.environ, "STET_MEMORY": "128M", "STET_BEHIND_PROXY": "http"},
-)
-try:
-    assert server.stdout.readline(), "the server didn't start"
+def flood_with_years():
     flood(Member("vandal", HALL))
     play(Member("neighbor", HALL))
 
     gang = [Member(f"vandal{n}", HALL) for n in range(16)]
     with ThreadPoolExecutor(len(gang)) as pool:
         list(pool.map(flood, gang))
-    play(Member("stranger", HARBOR))
-finally:
-    server.kill()
-    server.wait()
+
+
+def flood_with_votes():
+    gang = [Member(f"vandal{n}", HALL) for n in range(100)]
+    made = gang[0].post("/games", {"title": "Spring", "terms": {"years": 100}})
+    game = f"/games/{made['id']}"
+    for member in gang[1:]:
+        member.post("/seats", {"code": made["codes"]["skipper"]})
+    gang[0].post(f"{game}/start")
+
+    orders = {"ring_mm": 90, "vote_for": list(range(1, 6 * len(gang) + 1))}
+    try:
+        for year in range(1, 101):
+            for member in gang * 6:
+                member.post(f"{game}/years/{year}/motions", {"measure": "tow_limit", "years": 0})
+            for member in gang:
+                member.send("PUT", f"{game}/years/{year}/orders", orders)
+                member.post(f"{game}/years/{year}/ready")
+    except Refused as refusal:
+        assert refusal.args[0] == 429, refusal
+
+
+for attack in flood_with_years, flood_with_votes:
+    server = subprocess.Popen(
+        [os.environ["PROGRAM"]],
+        stdout=subprocess.PIPE,
+        stderr=subprocess.DEVNULL,
+        env={**os.environ, "DATA": attack.__name__, "STET_MEMORY": "128M", "STET_BEHIND_PROXY": "http"},
+    )
+    try:
+        assert server.stdout.readline(), "the server didn't start"
+        attack()
+        play(Member("stranger", HARBOR))
+    finally:
+        server.kill()
+        server.wait()
