@@ -3,7 +3,7 @@
 import ./bay { Age, Bed, age_count, age_groups, bed_count }
 import ./dredging { Count, Effort, max_skippers }
 import ./logbook { Entry }
-import ./measures { Measure, Measures, Motion, Seasons, Verdict }
+import ./measures { Measure, Measures, Motion, Seasons, Subject, Verdict }
 import ./season { Orders, Sea }
 import ./state { Report, Tally, Year }
 import ./stock { ByAge, Ledger, Movement, Stock }
@@ -126,14 +126,21 @@ pub fn judges_motions(
   verdicts.size == motions.size and every at, verdict in verdicts {
     verdict.votes_for == fleet.count(orders => orders.vote_for.has(at + 1))
       and verdict.is_adopted
-        == (verdict.votes_for > skippers / 2 and every other, rival in motions {
-          rival.subject != motions[at].subject or not comes_before(verdicts, motions, other, at)
-        })
+        == (verdict.votes_for > skippers / 2 and comes_first(verdicts, motions, at))
+  }
+}
+
+pub fn comes_first(verdicts: [Verdict], motions: [Motion], at: Size) -> Bool {
+  require verdicts.size == motions.size, at < motions.size
+  claim never panics
+
+  every other, rival in motions {
+    rival.subject != motions[at].subject or not comes_before(verdicts, motions, other, at)
   }
 }
 
 // Most votes, then strictest, then most years, then lowest number.
-fn comes_before(verdicts: [Verdict], motions: [Motion], one: Size, other: Size) -> Bool {
+pub fn comes_before(verdicts: [Verdict], motions: [Motion], one: Size, other: Size) -> Bool {
   (mine, theirs) = (motions[one], motions[other])
   if verdicts[one].votes_for != verdicts[other].votes_for {
     verdicts[one].votes_for > verdicts[other].votes_for
@@ -160,17 +167,30 @@ pub fn follows_motions(
   verdicts: [Verdict],
 ) -> Bool {
   verdicts.size == motions.size and measures.subjects().all(subject => {
-    (was, now) = (before.get(subject), after.get(subject))
-    if any at, motion in motions { verdicts[at].is_adopted and motion.subject == subject } {
-      any at, motion in motions {
-        verdicts[at].is_adopted and motion.subject == subject and is_as_moved(now, motion, year)
-      }
-    } else if was is some(running) and year < running.last_year {
-      now == was
-    } else {
-      now is none
-    }
+    may_follow(before.get(subject), after.get(subject), subject, year, motions, verdicts)
   })
+}
+
+pub fn may_follow(
+  was: Measure?,
+  now: Measure?,
+  subject: Subject,
+  year: Year,
+  motions: [Motion],
+  verdicts: [Verdict],
+) -> Bool {
+  require verdicts.size == motions.size
+  claim never panics
+
+  if any at, motion in motions { verdicts[at].is_adopted and motion.subject == subject } {
+    any at, motion in motions {
+      verdicts[at].is_adopted and motion.subject == subject and is_as_moved(now, motion, year)
+    }
+  } else if was is some(running) and year < running.last_year {
+    now == was
+  } else {
+    now is none
+  }
 }
 
 pub fn is_as_moved(next: Measure?, motion: Motion, year: Year) -> Bool {
@@ -196,4 +216,32 @@ pub fn caught_grams(lines: ByAge<Movement>) -> Int {
   claim 0 <= result <= 1 << 52
 
   List.filled_by(age_count, age => lines[age].caught * Int(age_groups[age].meat_grams)).sum()
+}
+
+// Whatever the ranking of motions, books that pass never let a few bind the fleet. A measure runs
+// on or runs out, unless it's set just as more skippers voted for than didn't.
+pub proof fn only_a_majority_changes_a_measure(
+  before: Measures,
+  after: Measures,
+  year: Year,
+  motions: [Motion],
+  verdicts: [Verdict],
+  fleet: [Orders],
+  skippers: Size,
+  subject: Subject,
+) {
+  require judges_motions(verdicts, motions, fleet, skippers)
+  require follows_motions(before, after, year, motions, verdicts)
+
+  spec was = before.get(subject)
+  spec left = if was is some(running) and running.last_year >= year + 1 { was } else { none }
+  claim after.get(subject) == left or any at, motion in motions {
+    backers = fleet.count(orders => orders.vote_for.has(at + 1))
+    backers > skippers - backers
+      and motion.subject == subject
+      and is_as_moved(after.get(subject), motion, year)
+  }
+
+  prove measures.subjects().has(subject)
+  prove may_follow(was, after.get(subject), subject, year, motions, verdicts)
 }

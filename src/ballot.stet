@@ -40,16 +40,50 @@ fn strictness(motion: Motion) -> Int {
 pub fn verdicts(motions: [Motion], fleet: [Orders], skippers: Size) -> List<Verdict> {
   claim audit.judges_motions(result, motions, fleet, skippers)
 
-  votes = List.filled_by(motions.size, at => fleet.count(orders => orders.vote_for.has(at + 1)))
-  ranks =
-    List.filled_by(motions.size, at => (votes[at], strictness(motions[at]), motions[at].years, -at))
-  List.filled_by(motions.size, at => {
-    is_beaten = any other, rival in motions {
-      rival.subject == motions[at].subject and ranks[other] > ranks[at]
-    }
-
-    Verdict { votes_for: votes[at], is_adopted: 2 * votes[at] > skippers and not is_beaten }
+  votes: List<Size> =
+    List.filled_by(motions.size, at => fleet.count(orders => orders.vote_for.has(at + 1)))
+  judged = List.filled_by(motions.size, at => Verdict {
+    votes_for: votes[at],
+    is_adopted: 2 * votes[at] > skippers and not is_beaten(motions, votes, at),
   })
+
+  prove every at, verdict in judged {
+    verdict.votes_for == fleet.count(orders => orders.vote_for.has(at + 1))
+  }
+
+  prove every at in 0..motions.size {
+    audit.comes_first(judged, motions, at) == not is_beaten(motions, votes, at)
+  } by {
+    ranks_agree(motions, votes, judged, at)
+  }
+
+  judged
+}
+
+fn is_beaten(motions: [Motion], votes: [Size], at: Size) -> Bool {
+  require votes.size == motions.size, at < motions.size
+
+  any other, rival in motions {
+    rival.subject == motions[at].subject
+      and rank(rival, votes[other], other) > rank(motions[at], votes[at], at)
+  }
+}
+
+fn rank(motion: Motion, votes: Size, at: Size) -> (Int, Int, Int, Int) {
+  (votes, strictness(motion), motion.years, -at)
+}
+
+proof fn ranks_agree(motions: [Motion], votes: [Size], judged: [Verdict], at: Size) {
+  require votes.size == motions.size, judged.size == motions.size, at < motions.size
+  require every other, verdict in judged { verdict.votes_for == votes[other] }
+
+  claim audit.comes_first(judged, motions, at) == not is_beaten(motions, votes, at)
+
+  prove every other, rival in motions {
+    rival.subject != motions[at].subject
+      or audit.comes_before(judged, motions, other, at)
+        == (rank(rival, votes[other], other) > rank(motions[at], votes[at], at))
+  }
 }
 
 // Returns the measures for the year after this one.
@@ -63,7 +97,16 @@ pub fn next_measures(
   claim audit.follows_motions(in_force, result, year, motions, judged)
 
   var next = Measures()
-  for subject in measures.subjects() {
+  subjects = measures.subjects()
+  for at, subject in subjects {
+    invariant every other: Subject {
+      if subjects[..at].has(other) {
+        audit.may_follow(in_force.get(other), next.get(other), other, year, motions, judged)
+      } else {
+        not next.has(other)
+      }
+    }
+
     if next_measure(subject, in_force, year, motions, judged) is some(measure) {
       next[subject] = measure
     }
@@ -79,6 +122,9 @@ fn next_measure(
   motions: [Motion],
   judged: [Verdict],
 ) -> Measure? {
+  require judged.size == motions.size
+  claim audit.may_follow(in_force.get(subject), result, subject, year, motions, judged)
+
   for at, motion in motions {
     if motion.subject == subject and judged[at].is_adopted {
       if motion.years == 0 { return none }

@@ -56,6 +56,30 @@ pub fn write_up(
     fair_catch_passes(sea, closed, fished, entries, outcome.takes[at][age].by_boat, bed, age)
   }
 
+  prove every at, bed in Bed.all {
+    closed.has(bed)
+      or audit.caught_grams(ledger[at])
+        == quota.grams_at(sea, fleet, bed, seasons.get(bed) else 100)
+  } by {
+    prove every age in 0..age_count {
+      closed.has(bed)
+        or ledger[at][age].caught == quota.count_at(sea, fleet, bed, age, seasons.get(bed) else 100)
+    } by {
+      quota.catch_is_as_foreseen(
+        sea,
+        closed,
+        fleet,
+        fished,
+        outcome.takes[at][age].by_boat,
+        bed,
+        age,
+        seasons.get(bed) else 100,
+      )
+    }
+  }
+
+  prove every at, bed in Bed.all { not closed.has(bed) or audit.caught_grams(ledger[at]) == 0 }
+
   report = Report {
     ..report_on(ledger, larvae.weather(sea.seed, year).wind, closed, fleet),
     measures: in_force,

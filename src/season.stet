@@ -26,7 +26,7 @@ pub data Take { by_boat: List<Count>, toll: Toll }
 
 pub data Outcome { takes: ByBed<ByAge<Take>>, ledger: Ledger }
 
-spec fn effort(orders: Orders, bed: Bed, age: Age) -> Int {
+pub spec fn effort(orders: Orders, bed: Bed, age: Age) -> Int {
   (orders.tows.get(bed) else 0) * bay.percent_kept(orders.ring, age)
 }
 

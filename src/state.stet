@@ -196,8 +196,26 @@ pub fn State.seats_in(self, game_id: Str) -> List<(Text, Seat)> {
   @seats.all().under(game_id).to_list().map((((_, member), seat)) => (member, seat))
 }
 
+// A bay's size, and so the majority that a motion needs, come from the size of this list.
 pub fn State.members_with(self, game_id: Str, role: Role) -> List<Text> {
-  @seats_in(game_id).filter(((_, seat)) => seat.role == role).map(((member, _)) => member)
+  claim every member: Text {
+    result.has(member) == (@seats.row((game_id, member))?.role == role)
+  }
+
+  claim every i in 0..result.size {
+    every j in 0..i { result[i] != result[j] }
+  }
+
+  members = @seats.keys_in(:under(game_id)).map(key => key.1)
+  prove every i in 0..members.size {
+    every j in 0..i { members[i] != members[j] }
+  }
+
+  prove every member: Text {
+    if @seats.row((game_id, member)) is not none { members.has(member) }
+  }
+
+  members.filter(member => @seats.get((game_id, member))?.role == role)
 }
 
 // The skippers who have handed in orders for this year. The referee and the rules both start from
