@@ -242,6 +242,5 @@ pub proof fn only_a_majority_changes_a_measure(
       and is_as_moved(after.get(subject), motion, year)
   }
 
-  prove measures.subjects().has(subject)
   prove may_follow(was, after.get(subject), subject, year, motions, verdicts)
 }

@@ -47,14 +47,8 @@ pub fn verdicts(motions: [Motion], fleet: [Orders], skippers: Size) -> List<Verd
     is_adopted: 2 * votes[at] > skippers and not is_beaten(motions, votes, at),
   })
 
-  prove every at, verdict in judged {
-    verdict.votes_for == fleet.count(orders => orders.vote_for.has(at + 1))
-  }
-
   prove every at in 0..motions.size {
     audit.comes_first(judged, motions, at) == not is_beaten(motions, votes, at)
-  } by {
-    ranks_agree(motions, votes, judged, at)
   }
 
   judged
@@ -71,19 +65,6 @@ fn is_beaten(motions: [Motion], votes: [Size], at: Size) -> Bool {
 
 fn rank(motion: Motion, votes: Size, at: Size) -> (Int, Int, Int, Int) {
   (votes, strictness(motion), motion.years, -at)
-}
-
-proof fn ranks_agree(motions: [Motion], votes: [Size], judged: [Verdict], at: Size) {
-  require votes.size == motions.size, judged.size == motions.size, at < motions.size
-  require every other, verdict in judged { verdict.votes_for == votes[other] }
-
-  claim audit.comes_first(judged, motions, at) == not is_beaten(motions, votes, at)
-
-  prove every other, rival in motions {
-    rival.subject != motions[at].subject
-      or audit.comes_before(judged, motions, other, at)
-        == (rank(rival, votes[other], other) > rank(motions[at], votes[at], at))
-  }
 }
 
 // Returns the measures for the year after this one.

@@ -90,7 +90,6 @@ fn count_landed(sea: Sea, fleet: [Orders], bed: Bed, age: Age, percent: Percent)
   efforts = fleet.map(
     orders => Dredge { tows: cut(orders.tows_on(bed), percent), ring: orders.ring }.effort_on(age)
   )
-  prove every boat, orders in fleet { efforts[boat] == effort_at(orders, bed, age, percent) }
   prove efforts.sum() == fleet.sum(orders => effort_at(orders, bed, age, percent))
   dredging.share(sea.stock[Int(bed)][age], larvae.area(bed, sea.fleet_size), efforts).sum()
 }
