@@ -2,8 +2,9 @@
 
 A shared fishery game, served as a JSON API. Each turn is a year. Skippers choose where to dredge,
 what rings to use and which beds to vote closed, while young scallops that they can't see drift,
-settle and grow. A scientist buys surveys and decides which to share. When the game is over,
-everyone sees what really happened on the seabed, and can replay the same bay under other terms.
+settle and grow. A scientist buys surveys and decides which to share, and the fleet can vote in lasting
+measures, such as a catch limit. When the game is over, everyone sees what really happened on the
+seabed, and can replay the same bay under other terms.
 
 ## Running it
 
@@ -39,16 +40,38 @@ ann $game/logbook
 ann $game/debrief
 ```
 
+## Voting in a catch limit
+
+In a second game, Ann moves to limit the Middle Ground to 500 kg a year, for three years. Moving isn't
+voting, so her orders vote for it too. She's the only skipper, so that's a majority.
+
+```sh
+game=/games/$(ann /games --json '{"title": "Quota trial"}' | field id)
+ann $game/start -X POST
+ann $game/years/1/motions --json '{"measure": "catch_limit", "bed": "middle_ground", "value": 500, "years": 3}'
+ann $game/years/1/orders -X PUT --json '{"ring_mm": 95, "vote_for": [1]}'
+ann $game/years/1/ready -X POST
+ann $game/years/1/motions  # "votes_for": 1, "adopted": true
+ann $game                  # `measures` has the limit, with "last_year": 4
+
+ann $game/years/2/orders -X PUT --json '{"ring_mm": 95, "tows": [{"bed": "middle_ground", "count": 100}]}'
+ann $game/years/2/ready -X POST
+ann $game/years            # Year 2 landed at most 500 kg, and its limit has a `season_percent`
+ann $game/logbook          # She made that many of her 100 tows
+```
+
 ## How a year goes
 
-1. Skippers hand in sealed orders, which they can replace. The scientist surveys and shares.
+1. Skippers hand in sealed orders, which they can replace. The scientist surveys and shares. Any of
+   them may make motions.
 2. The year ends when every player is ready, or when the host ends it, which may take notice (below).
-3. The boats fish. A boat's effort on an age group is its tows times the part of that group that its
-   rings keep. It lands `stock × its effort ÷ (the fleet's effort + the bed's area)`, rounded down.
+3. The boats fish, for as long as any catch limit lets them. A boat's effort on an age group is the
+   tows that it makes times the part of that group that its rings keep. It lands
+   `stock × its effort ÷ (the fleet's effort + the bed's area)`, rounded down.
 4. Scallops die, naturally or crushed by dredges. The grown survivors spawn, and their larvae drift
    with the year's wind. Then every group ages, and the spat settle.
 5. Each skipper's logbook gets their catch, sales and fuel. Beds that won a majority close for the
-   next year.
+   next year, and the motions that are adopted come into force.
 
 Narrow rings and hard towing pay this year and cost the whole fleet later. Big scallops sell for
 more by the kilogram, and a bed's future depends on the beds upstream of it.
@@ -60,6 +83,36 @@ that's `notice_seconds` away. Everyone sees that time in the game. Before it, an
 play goes on until the host does. It's for one year only, and lasts through a restart. Once all the
 other players are ready, `end` works at once, as it always does for a host who is an observer or the
 scientist.
+
+## Motions and measures
+
+A skipper or the scientist may make six motions a year, and can't change or withdraw them. Each is
+`{measure, bed?, value?, years}`, and its subject is its `measure` and `bed`.
+
+| `measure` | `bed` | `value` |
+|-|-|-|
+| `closure` | needed | none |
+| `catch_limit` | needed | kilograms of meat a year for the whole fleet, 1 to 10,000,000 |
+| `smallest_ring` | none | millimeters, 60 to 120 |
+| `tow_limit` | none | tows for each boat and year, 0 to 1,000 |
+
+`years` is 1 to 10, or 0, with no value, to lift the subject's measure. A value that's looser than the
+game's terms gets 409 `beyond_terms`, and a seventh motion gets 409 `too_many_motions`.
+
+Skippers vote in secret, by listing motions' numbers in their orders' `vote_for`. An unknown number
+gets 409 `no_such_motion`. A motion passes if more than half of all the game's skippers vote for it,
+counting those in port. Of those that pass on one subject, one is adopted: most votes, then strictest
+(a lift is least strict), then most years, then lowest number. From the next year it replaces its
+subject's measure, even a stricter or longer one, and runs for its `years`.
+
+The game's `measures` are those in force, each `{measure, bed?, value?, last_year}`. Orders that break
+one get `ring_too_small`, `too_many_tows` or `bed_closed`. A bed is in `closed_beds` whether a measure
+or `vote_to_close` closed it, and a lift doesn't undo that vote.
+
+A catch limit refuses no orders, but shortens the season on its bed. Each boat makes its ordered tows
+there times the `season_percent`, rounded down. That's the largest whole percent at which the fleet's
+catch is within the limit, counted in grams. Catch, fuel, crushing and the logbook go by the tows that
+were made, and a boat that's left with none makes no trip there.
 
 ## Routes
 
@@ -85,13 +138,15 @@ These are under `/games/:id`, and only for those in that game.
 
 | Route | Who | What |
 |-|-|-|
-| `GET` | all | The year, its `may_end_at` if it has notice, the closed beds and who is ready. The host also sees the codes |
+| `GET` | all | The year, its `may_end_at` if it has notice, the closed beds, the measures and who is ready. The host also sees the codes |
 | `POST /start` | host | Stocks the bay and opens year 1 |
-| `PUT`, `GET /years/:year/orders` | skipper | `{ring_mm, tows: [{bed, count}], vote_to_close: [bed]}` |
+| `PUT`, `GET /years/:year/orders` | skipper | `{ring_mm, tows: [{bed, count}], vote_to_close: [bed], vote_for?: [number]}` |
+| `POST /years/:year/motions` | skipper, scientist | Makes a motion, and gives its `number` and who it's `by` |
+| `GET /years/:year/motions` | all | That year's `motions`, with `votes_for` and `adopted` once it has ended |
 | `POST /years/:year/ready` | skipper, scientist | Done with this year |
 | `POST /years/:year/end` | host | Ends the year (204), or gives notice (202) |
 | `GET /logbook` | skipper | Their own catches, fuel and balance |
-| `GET /years` | all | Each past year's wind, total landings and votes |
+| `GET /years` | all | Each past year's wind, total landings, votes and measures, with each catch limit's `season_percent` |
 | `POST /years/:year/surveys` | scientist | `{bed, stations}` buys an estimate of each age group |
 | `GET /surveys` | scientist | Their surveys and budget |
 | `POST /surveys/:number/share` | scientist | `{note?}` shows a survey to the fleet |
@@ -106,17 +161,26 @@ These are under `/games/:id`, and only for those in that game.
   and it never lands fewer of an age group than a boat that put less effort on it.
 - The fleet takes no more of an age group than the bed holds, and nothing from a closed bed.
 - Each age group's count changes by exactly its recorded settlement, aging, death and catch.
-- A bed is voted closed just when more of the orders are for it than against.
+- A bed is closed just when more of the orders are for that than against, or a measure closes it.
+- A catch limit's season is the longest whole percent that keeps within it.
 - Wider rings never keep a larger part of an age group, and none keep the two youngest.
 
 **Proved** of every change that any route saves, and checked again as it's saved (`State.rules`):
 - Each skipper who handed in orders gets a logbook entry for the year, with their own ring and tows
   and just the catch that the formula gives them. Nobody else gets one, and a closed bed yields nothing.
+- The fleet never lands more from a bed than its catch limit, to the gram. Only a catch limit cuts
+  tows, and it cuts every boat's by the percent that the year's report stores.
+- A motion's votes are counted truly, and it's adopted just as the rules above say. A measure starts,
+  changes or ends early only by a motion that more than half of all the skippers voted for. It has that
+  motion's value, and runs from the next year for its years, unless it's replaced or the game ends.
+- Only a skipper or the scientist makes a motion, in the open year and within the terms. It takes the
+  next number and never changes, and nobody votes for it before it's made.
 - The stock changes only along with a ledger, which matches the stock before and after, adds up, and
   has the catch that the logbooks have. The year's report has that ledger's total, the seed's wind
-  for that year, and the true closures and votes.
+  for that year, and the true closures, measures and votes.
 - Logbook entries, ledgers, yearly reports and surveys are never edited or removed.
-- A bed opens or closes only as a year ends. Next year's closed beds are just those that won the vote.
+- A bed opens or closes only as a year ends. Next year's closed beds are just those that won the vote
+  or that a measure closes.
 - A game keeps its host and terms, takes no players after the start, moves on one recorded year at a
   time, and finishes with its last. Its bay keeps its seed and size.
 - Only the host ends a year while a player isn't ready. A host who is a skipper does that to another
@@ -124,7 +188,8 @@ These are under `/games/:id`, and only for those in that game.
 - Only the host gives notice, and its `may_end_at` is `notice_seconds` from then. It's never moved or
   withdrawn, and goes when its year ends.
 - A replay is of a finished game that its host was in, and has that game's seed.
-- Only a skipper changes their orders, only for the open year, and within the terms and closures.
+- Only a skipper changes their orders, only for the open year, and within the terms, measures
+  and closures.
 - Only the scientist buys a survey, at its listed price. Once shared it shows what was found, and
   only its note can change.
 
@@ -141,11 +206,11 @@ limits themselves are only tested.
 **Where the proofs stop:**
 - They trust the store and sign-in, and say nothing of a request that panics, which saves nothing.
 - Notice is timed by the server's clock, so setting that forward would cut it short.
-- They don't show that a good request is accepted, or that the orders saved are the ones sent.
+- They don't show that a good request is accepted, or that the orders or the motion saved are the
+  ones sent.
 - The audit takes the part of an age group that a ring keeps, the wind and a survey's price from the
-  same functions as the game does. Those figures are only tested, as is the count of skippers that
-  sets a bay's size.
-- The proofs about `GET`s cover the eight routes listed in src/privacy.stet. A new route that only
+  same functions as the game does. Those figures are only tested.
+- The proofs about `GET`s cover the nine routes listed in src/privacy.stet. A new route that only
   reads fails the proof until it's named there. They trust each handler to send what its function
   there returns, and don't cover timing, the replies to writes, or a write that copies a secret into
   a public table or tests an exact guess at one.
@@ -155,7 +220,9 @@ games.
 
 **Only tested:**
 - Sales, fuel, balances and standings. Generated games of three boats are compared with a plain
-  version of the rules, which also covers their catches and closures from request to reply.
+  version of the rules, which also covers their catches, closures, motions and measures from request
+  to reply.
+- The limit of six motions, and how replies show motions, measures and seasons.
 - That no route, read or write, gives away orders, logbooks, unshared surveys or the true stock. Each
   is played in two worlds that differ only in that secret. Ending a year is left out for orders and
   the stock, since it's meant to publish the totals and the wind.
