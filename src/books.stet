@@ -34,6 +34,10 @@ pub fn write_up(
   )
   claim audit.keeps_catch_limits(result.ledger, in_force, result.report.seasons)
   claim audit.reports_truly(result.report, result.ledger, closed, fleet)
+  claim every bed: Bed {
+    quota.is_set_right(result.report.seasons.get(bed), sea, closed, in_force, fleet, bed)
+  }
+
   claim audit.judges_motions(result.report.verdicts, motions, fleet, sea.fleet_size)
   claim result.report.measures == in_force
   claim result.report.wind == larvae.weather(sea.seed, year).wind

@@ -27,6 +27,7 @@ pub spec fn is_longest(percent: Int, sea: Sea, fleet: [Orders], bed: Bed, limit_
     and every longer in percent + 1..101 { grams_at(sea, fleet, bed, longer) > 1_000 * limit_kg }
 }
 
+// A bed has a set season just if it has a catch limit.
 pub spec fn is_set_right(
   set: Percent?,
   sea: Sea,

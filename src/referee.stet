@@ -13,6 +13,7 @@ import ./logbook
 import ./season { Orders, Sea }
 import ./state {
   State, Year, books_balance, is_within_limits, keeps_its_bay, report_is_true, shares_are_due,
+  verdicts_are_true,
 }
 import ./stock { Ledger }
 import ./survey { Stations, Survey }
@@ -46,6 +47,7 @@ pub fn end_year(edit state: State, game_id: Str, year: Year) {
   claim if succeeds and books_balance(old state, state, game_id, year) returns held { held }
   claim if succeeds and shares_are_due(old state, state, game_id, year) returns held { held }
   claim if succeeds and report_is_true(old state, state, game_id, year) returns held { held }
+  claim if succeeds and verdicts_are_true(old state, state, game_id, year) returns held { held }
   claim if succeeds and is_within_limits(old state, state, game_id, year) returns held { held }
   claim if succeeds { keeps_its_bay(old state, state, game_id) }
 

@@ -332,11 +332,17 @@ pub fn report_is_true(before: State, after: State, id: Str, year: Int) -> Bool {
   sea = opened(before.seas.get(id), id) else return false
   ledger = opened(after.ledgers.get((id, year)), id) else return false
   report = after.reports.get((id, year)) else return false
-  fleet = after.fleet_of(id, year)
   report.wind == larvae.weather(sea.seed, year).wind
     and report.measures == game.measures
-    and audit.reports_truly(report, ledger, game.closed, fleet)
-    and audit.judges_motions(report.verdicts, after.motions_in(id, year), fleet, sea.fleet_size)
+    and audit.reports_truly(report, ledger, game.closed, after.fleet_of(id, year))
+}
+
+// The bay was sized for all the skippers, and none has joined or left since.
+pub fn verdicts_are_true(before: State, after: State, id: Str, year: Int) -> Bool {
+  sea = opened(before.seas.get(id), id) else return false
+  report = after.reports.get((id, year)) else return false
+  fleet = after.fleet_of(id, year)
+  audit.judges_motions(report.verdicts, after.motions_in(id, year), fleet, sea.fleet_size)
 }
 
 pub fn keeps_its_bay(before: State, after: State, id: Str) -> Bool {
@@ -591,7 +597,8 @@ pub State is saved_state.Stored {
 
     is_reported = ledgers.all_changes(
       before.ledgers,
-      ((id, year), _, _) => report_is_true(before, after, id, year),
+      ((id, year), _, _) => report_is_true(before, after, id, year)
+        and verdicts_are_true(before, after, id, year),
     )
       and reports.all_changes(
         before.reports,
