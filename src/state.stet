@@ -187,6 +187,10 @@ pub type State {
 
   // By game, year and the motion's number, which starts at 1 each year.
   pub motions: store.Table<(Text, Int, Int), Motion> = store.Table(),
+
+  // What each correction replaced. By the motion's key, and then the correction's place among all
+  // of that year's, which starts at 1.
+  pub old_forms: store.Table<(Text, Int, Int, Int), Motion> = store.Table(),
 }
 
 pub State is store.Tables
@@ -270,6 +274,16 @@ pub fn State.players_not_ready(self, game_id: Str, year: Int) -> List<Text> {
 // A motion's number is one more than its place in this list.
 pub fn State.motions_in(self, game_id: Str, year: Int) -> List<Motion> {
   @motions.all().under((game_id, year)).values()
+}
+
+// Gives a motion this form, and keeps the one that it had. The same form again isn't a correction.
+pub fn State.correct_motion(edit self, game_id: Str, year: Int, number: Int, motion: Motion) {
+  was = @motions.get((game_id, year, number)) else panic("the motion exists")
+  if motion == was { return }
+
+  place = @old_forms.count_under((game_id, year)) + 1
+  @old_forms.insert((game_id, year, number, place), was)
+  @motions.put((game_id, year, number), motion)
 }
 
 fn State.open_year(self, game_id: Str) -> Int? {
@@ -376,6 +390,21 @@ fn is_within_grant(state: State, id: Str, member: Str) -> Bool {
   state.seats.get((id, member))?.role == :scientist and spent <= year * survey.yearly_grant
 }
 
+// Whether each motion that changed left its old form in the next place, and nothing else was done
+// to the old forms.
+fn keeps_old_forms(before: State, after: State) -> Bool {
+  after.motions.all_changes(before.motions, ((id, year, number), was, _) => {
+    place = before.old_forms.count_under((id, year)) + 1
+    was is none or after.old_forms.get((id, year, number, place)) == was
+  })
+    and after.old_forms.all_changes(before.old_forms, ((id, year, number, place), was, now) => {
+      was is none
+        and place == before.old_forms.count_under((id, year)) + 1
+        and now == before.motions.get((id, year, number))
+        and now != after.motions.get((id, year, number))
+    })
+}
+
 pub const database = saved_state.Database<State>.new()
 
 const max_games_hosted = 1_000
@@ -387,8 +416,19 @@ pub State is saved_state.Stored {
   // route.
   fn rules(before: State, after: State, edit tx: Tx) {
     // A new table won't compile until it's listed here.
-    State { games, seats, seas, orders, logbooks, ledgers, reports, surveys, bulletins, motions } =
-      after
+    State {
+      games,
+      seats,
+      seas,
+      orders,
+      logbooks,
+      ledgers,
+      reports,
+      surveys,
+      bulletins,
+      motions,
+      old_forms: _,
+    } = after
 
     own_games = games.all_new_values(before.games, game => game.host, host => host == tx.user_id)
     kept_own_games = tx.keeps_rule("a game's host is the member who made it", own_games)
@@ -429,13 +469,14 @@ pub State is saved_state.Stored {
     kept_seated_in_time = tx.keeps_rule("nobody joins after the start", seated_in_time)
     proved require kept_seated_in_time
 
-    // Orders vote for a motion by its number, so that has to keep its meaning.
-    motions_stand = motions.all_changes(before.motions, ((id, year, number), was, _) => {
-      was is none and number == before.motions.count_under((id, year)) + 1
+    // Orders vote for a motion by its number.
+    motions_stand = motions.all_changes(before.motions, ((id, year, number), was, now) => {
+      made = was else return number == before.motions.count_under((id, year)) + 1
+      now?.mover == made.mover
     })
 
     kept_motions_stand =
-      tx.keeps_rule("a motion takes the next number, and never changes", motions_stand)
+      tx.keeps_rule("a motion takes the next number, and keeps it and its mover", motions_stand)
     proved require kept_motions_stand
 
     own_motions = motions.all_changes(before.motions, ((id, year, _), _, now) => {
@@ -449,6 +490,10 @@ pub State is saved_state.Stored {
     kept_own_motions =
       tx.keeps_rule("a player moves in the open year, and within the terms", own_motions)
     proved require kept_own_motions
+
+    is_traced = keeps_old_forms(before, after)
+    kept_is_traced = tx.keeps_rule("a correction keeps the form that it replaced", is_traced)
+    proved require kept_is_traced
 
     own_orders = orders.all_changes(before.orders, ((id, member, year), _, now) => {
       member == tx.user_id

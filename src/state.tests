@@ -149,14 +149,23 @@ fn tow_motion(mover: Str, tows: Tows = 50) -> Motion {
   Motion { mover, subject: :tow_limit, value: tows, years: 2 }
 }
 
-test "a motion takes the next number, and never changes" {
-  rule = "a motion takes the next number, and never changes"
-  var moved = started()
-  put_motion(edit moved, 1, tow_motion("bo"))
-  number = each(0..=3)
-  expect refusal(moved, "bo", state => put_motion(edit state, number, tow_motion("bo", 10)))
+// Bo has moved a limit of 50 tows.
+fn moved() -> State {
+  var state = started()
+  put_motion(edit state, 1, tow_motion("bo"))
+  state
+}
+
+fn correct(edit state: State, motion: Motion) { state.correct_motion("g", 1, 1, motion) }
+
+test "a motion takes the next number, and keeps it and its mover" {
+  rule = "a motion takes the next number, and keeps it and its mover"
+  number = each(0, 2, 3)
+  expect refusal(moved(), "bo", state => put_motion(edit state, number, tow_motion("bo", 10)))
     == if number == 2 { none } else { rule }
-  expect refusal(moved, "bo", state => state.motions.remove(("g", 1, 1))) == rule
+  expect refusal(moved(), "bo", state => state.motions.remove(("g", 1, 1))) == rule
+  expect refusal(moved(), each("bo", "sue"), state => correct(edit state, tow_motion("sue")))
+    == rule
 }
 
 test "a player moves in the open year, and within the terms" {
@@ -172,16 +181,46 @@ test "a player moves in the open year, and within the terms" {
   expect refusal(before, "bo", state => put_motion(edit state, 1, tow_motion("bo", 151))) == rule
 }
 
+test "only its mover corrects a motion, in the open year and within the terms" {
+  rule = "a player moves in the open year, and within the terms"
+  good = tow_motion("bo", 150)
+  expect refusal(moved(), "bo", state => correct(edit state, good)) is none
+  expect refusal(moved(), each("ann", "sue"), state => correct(edit state, good)) == rule
+  expect refusal(moved(), "bo", state => correct(edit state, tow_motion("bo", 151))) == rule
+
+  var ended = moved()
+  end_first_year(edit ended)
+  expect refusal(ended, "bo", state => correct(edit state, good)) == rule
+}
+
+test "a correction keeps the form that it replaced" {
+  var before = moved()
+  correct(edit before, tow_motion("bo", 60))
+  (was, now) = (tow_motion("bo", 60), tow_motion("bo", 70))
+  expect refusal(before, "bo", state => correct(edit state, now)) is none
+
+  rule = "a correction keeps the form that it replaced"
+  expect refusal(before, "bo", state => put_motion(edit state, 1, now)) == rule
+  expect refusal(before, "bo", state => state.old_forms.put(("g", 1, 1, 2), was)) == rule
+  expect refusal(before, "bo", state => {
+    correct(edit state, now)
+    match each(0..4) {
+      0 => state.old_forms.remove(("g", 1, 1, 1))
+      1 => state.old_forms.put(("g", 1, 1, 1), was)
+      2 => state.old_forms.put(("g", 1, 1, 2), now)
+      else => state.old_forms.put(("g", 1, 1, 3), was)
+    }
+  }) == rule
+}
+
 fn give_votes(edit state: State, skipper: Str, numbers: [Int]) {
   orders = Orders { ring: 90, tows: Map(), close: Set(), vote_for: numbers }
   state.orders.put(("g", skipper, 1), Private(skipper, orders))
 }
 
 test "orders vote only for motions that were made" {
-  var moved = started()
-  put_motion(edit moved, 1, tow_motion("bo"))
   number = each(0..=2)
-  expect refusal(moved, "bo", state => give_votes(edit state, "bo", [1, number]))
+  expect refusal(moved(), "bo", state => give_votes(edit state, "bo", [1, number]))
     == if number == 1 { none } else { "orders vote only for motions that were made" }
 }
 
