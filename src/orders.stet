@@ -73,7 +73,8 @@ fn hand_in(caller: SignedIn<Text>, request: Request, id: Str, year: Year, form: 
       fail error.conflict("This year has no motion with that number.", code: "no_such_motion")
     }
 
-    state.orders.put(viewer.key(year), Private(tx.user_id, orders))
+    corrections_seen = state.old_forms.count_under((id, year))
+    state.orders.put(viewer.key(year), Private(tx.user_id, Orders { ..orders, corrections_seen }))
     http.json_of(200, form_of(orders))
   })
 }
@@ -82,7 +83,10 @@ fn show(caller: SignedIn<Text>, request: Request, id: Str, year: Year) -> Form {
   database.read(request, state => orders_for(state, access.viewer_for(state, caller, id), year))
 }
 
+// A vote that wouldn't count is left out, so that orders that are read, edited and sent back don't
+// vote for a form that their skipper hasn't seen.
 pub fn orders_for(state: State, viewer: Viewer, year: Year) -> Form {
   viewer.permit(:fish)
-  form_of(viewer.own(error.found(state.orders.get(viewer.key(year)))))
+  orders = viewer.own(error.found(state.orders.get(viewer.key(year))))
+  form_of(state.as_counted(viewer.game_id, year, orders))
 }

@@ -62,6 +62,7 @@ spec fn look_alike(one: State, other: State, member: Str, id: Str) -> Bool {
     and identical(one.seats, other.seats)
     and identical(one.reports, other.reports)
     and identical(one.motions, other.motions)
+    and identical(one.old_forms, other.old_forms)
     and identical(one.bulletins, other.bulletins)
     and (one.seats.row((id, member))?.role != :scientist or identical(one.surveys, other.surveys))
     and every year: Int {

@@ -57,7 +57,8 @@ pub fn end_year(edit state: State, game_id: Str, year: Year) {
   skippers = state.skippers_at_sea(game_id, year)
   fleet: List<Orders> = skippers.map(skipper => {
     sealed = state.orders.get((game_id, skipper, year)) else panic("a skipper at sea has orders")
-    sealed.read(private_rows.read_as(skipper)) else panic("orders are their skipper's")
+    orders = sealed.read(private_rows.read_as(skipper)) else panic("orders are their skipper's")
+    state.as_counted(game_id, year, orders)
   })
 
   sea = sea_of(state, private_rows.read_as(game_id))

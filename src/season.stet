@@ -17,7 +17,13 @@ pub fn Sea.new(seed: u64, fleet_size: FleetSize) -> Sea {
 // A skipper's choices for one year. `close` has the beds that they vote to close for the next, and
 // `vote_for` the numbers of the year's motions that they vote for. That's a list because orders are
 // kept for good, and a Set of hundreds takes over five times the memory.
-pub data Orders { ring: RingMm, tows: Map<Bed, Tows>, close: Set<Bed>, vote_for: List<Int> = [] }
+pub data Orders {
+  ring: RingMm,
+  tows: Map<Bed, Tows>,
+  close: Set<Bed>,
+  vote_for: List<Int> = [],
+  corrections_seen: Int = 0,  // how many the year's motions had had when these were handed in
+}
 
 pub fn Orders.tows_on(self, bed: Bed) -> Tows { @tows.get(bed) else 0 }
 

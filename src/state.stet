@@ -286,6 +286,26 @@ pub fn State.correct_motion(edit self, game_id: Str, year: Int, number: Int, mot
   @motions.put((game_id, year, number), motion)
 }
 
+// The form that a motion had when its year had had this many corrections.
+fn State.motion_as_of(self, game_id: Str, year: Int, number: Int, corrections: Int) -> Motion? {
+  replaced = @old_forms.all().under((game_id, year, number))
+  for row in replaced.after((game_id, year, number, corrections)) { return row.value() }
+  @motions.get((game_id, year, number))
+}
+
+// Returns the orders without their votes for motions that have had their form changed since. A
+// correction can't strike those out itself, since orders are sealed.
+pub fn State.as_counted(self, game_id: Str, year: Int, orders: Orders) -> Orders {
+  if orders.corrections_seen == @old_forms.count_under((game_id, year)) { return orders }
+
+  standing = orders.vote_for.filter(number => {
+    @motion_as_of(game_id, year, number, orders.corrections_seen)
+      == @motions.get((game_id, year, number))
+  })
+
+  Orders { ..orders, vote_for: standing }
+}
+
 fn State.open_year(self, game_id: Str) -> Int? {
   if @games.get(game_id)?.phase is some(:fishing(year)) { year } else { none }
 }
@@ -301,6 +321,7 @@ fn opened<T: Copy>(stored: Private<T>?, owner: Str) -> T? {
 pub fn State.fleet_of(self, id: Str, year: Int) -> List<Orders> {
   @skippers_at_sea(id, year)
     .filter_map(skipper => opened(@orders.get((id, skipper, year)), skipper))
+    .map(orders => @as_counted(id, year, orders))
 }
 
 pub fn State.entries_of(self, id: Str, year: Int) -> List<Entry> {
@@ -427,7 +448,7 @@ pub State is saved_state.Stored {
       surveys,
       bulletins,
       motions,
-      old_forms: _,
+      old_forms,
     } = after
 
     own_games = games.all_new_values(before.games, game => game.host, host => host == tx.user_id)
@@ -524,6 +545,13 @@ pub State is saved_state.Stored {
 
     kept_are_informed = tx.keeps_rule("orders vote only for motions that were made", are_informed)
     proved require kept_are_informed
+
+    are_dated = orders.all_changes(before.orders, ((id, member, year), _, now) => {
+      opened(now, member)?.corrections_seen == old_forms.count_under((id, year))
+    })
+
+    kept_are_dated = tx.keeps_rule("orders vote for motions as they stand", are_dated)
+    proved require kept_are_dated
 
     records_stand = logbooks.all_old_rows(before.logbooks, _ => false)
       and ledgers.all_old_rows(before.ledgers, _ => false)

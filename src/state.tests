@@ -213,8 +213,8 @@ test "a correction keeps the form that it replaced" {
   }) == rule
 }
 
-fn give_votes(edit state: State, skipper: Str, numbers: [Int]) {
-  orders = Orders { ring: 90, tows: Map(), close: Set(), vote_for: numbers }
+fn give_votes(edit state: State, skipper: Str, numbers: [Int], corrections_seen: Int = 0) {
+  orders = Orders { ring: 90, tows: Map(), close: Set(), vote_for: numbers, corrections_seen }
   state.orders.put(("g", skipper, 1), Private(skipper, orders))
 }
 
@@ -222,6 +222,14 @@ test "orders vote only for motions that were made" {
   number = each(0..=2)
   expect refusal(moved(), "bo", state => give_votes(edit state, "bo", [1, number]))
     == if number == 1 { none } else { "orders vote only for motions that were made" }
+}
+
+test "orders vote for motions as they stand" {
+  var before = moved()
+  correct(edit before, tow_motion("bo", 60))
+  seen = each(0..=2)
+  expect refusal(before, "bo", state => give_votes(edit state, "bo", [1], seen))
+    == if seen == 1 { none } else { "orders vote for motions as they stand" }
 }
 
 // Both skippers have their orders in for the first year.
@@ -525,6 +533,24 @@ test "a year's report has the true verdict on each motion" {
       3 => report.verdicts[2].votes_for = 0
       else => report.verdicts.truncate(2)
     })
+  }) == "a year's report comes with its ledger, and matches it"
+}
+
+test "a vote isn't counted for a form that its motion was given later" {
+  var before = divided()
+  correct(edit before, tow_motion("bo", 5))
+  expect refusal(before, "ann", state => end_first_year(edit state)) is none
+
+  var ended = copy before
+  end_first_year(edit ended)
+  expect ended.reports.get(("g", 1))?.verdicts.map(it => it.votes_for) == [0, 2, 1]
+  expect ended.games.get("g")?.tow_limit() == 60
+
+  // The year ends as if the motion had always had its new form.
+  expect refusal(before, "ann", state => {
+    state.old_forms.remove(("g", 1, 1, 1))
+    end_first_year(edit state)
+    state.old_forms.put(("g", 1, 1, 1), tow_motion("bo", 50))
   }) == "a year's report comes with its ledger, and matches it"
 }
 
