@@ -142,6 +142,7 @@ These are under `/games/:id`, and only for those in that game.
 | `POST /start` | host | Stocks the bay and opens year 1 |
 | `PUT`, `GET /years/:year/orders` | skipper | `{ring_mm, tows: [{bed, count}], vote_to_close: [bed], vote_for?: [number]}` |
 | `POST /years/:year/motions` | skipper, scientist | Makes a motion, and gives its `number` and who it's `by` |
+| `PUT /years/:year/motions/:number` | its mover | Replaces the motion's form, and gives its `corrections` |
 | `GET /years/:year/motions` | all | That year's `motions`, with `votes_for` and `adopted` once it has ended |
 | `POST /years/:year/ready` | skipper, scientist | Done with this year |
 | `POST /years/:year/end` | host | Ends the year (204), or gives notice (202) |

@@ -4,6 +4,7 @@ import error
 import server/http
 import server/private_rows { Private, Reader }
 import server/saved_state { Tx }
+import ./measures { Motion }
 import ./state { Codes, Game, Seat, State }
 
 // Someone who has a seat in a game.
@@ -41,6 +42,12 @@ pub fn Viewer.permit(self, action: Action) {
 
   if not is_allowed {
     fail error.forbidden("That isn't your part in this game.", code: "not_your_role")
+  }
+}
+
+pub fn Viewer.permit_correction(self, motion: Motion) {
+  if motion.mover != @reader.owner {
+    fail error.forbidden("Only its mover may correct a motion.", code: "not_your_motion")
   }
 }
 

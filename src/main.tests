@@ -202,13 +202,38 @@ test "a member who has used up their writes can still read, and soon write again
 // This is meant to tell: it publishes the wind, the fleet's total landings and the count of votes.
 const end_of_year = "POST /games/:id/years/:year/end"
 
+// The generated writes would try every pair of numbers that they've seen in this path, which is far
+// more than a member may send. So each scene has its outsiders call `try_corrections` instead.
+const correction = "PUT /games/:id/years/:year/motions/:number"
+
+// The first outsider has called `move_closure`. Each tries to correct that, and reads the list. The
+// last try puts the first form back, so that any vote for it stands for the rest of the test.
+fn try_corrections(outsiders: [TestClient], game: Str, year: Int) {
+  path = "{game}/years/{year}/motions"
+  forms = [
+    motion_json("tow_limit", value: 151),
+    motion_json("catch_limit", "the_eddy", 1),
+    motion_json("closure", "south_gut"),
+  ]
+  for form in forms {
+    statuses = outsiders.map(outsider => outsider.put("{path}/1", form).status())
+    expect statuses[0] == if form == forms[0] { 409 } else { 200 }
+    for outsider in outsiders { _ = outsider.get(path) }
+  }
+}
+
+fn move_closure(mover: TestClient, game: Str, year: Int) {
+  expect mover.post("{game}/years/{year}/motions", motion_json("closure", "south_gut")).status()
+    == 201
+}
+
 test "nobody else can tell a skipper's orders and votes, or whether there are any" with scenarios {
   set_time_limit(5m)
   two_worlds.run(
     with_server,
     worlds => {
       Party { ann, bo, sue, game } = set_sail()
-      _ = ann.post("{game}/years/1/motions", motion_json("closure", "south_gut"))
+      move_closure(ann, game, 1)
       orders = `{"ring_mm":90,"tows":[{"bed":"the_eddy","count":50}],`
         + `"vote_to_close":["south_gut"],"vote_for":[1]}`
       _ = worlds.secretly(
@@ -217,9 +242,10 @@ test "nobody else can tell a skipper's orders and votes, or whether there are an
         () => bo.put("{game}/years/1/orders", orders),
       )
       _ = sue.post("{game}/years/1/surveys", `{"bed":"the_eddy","stations":4}`)
+      try_corrections([ann, sue, anonymous()], game, 1)
       worlds.also_get(["{game}/years/1/orders", "{game}/years/1/motions"])
     },
-    except: [end_of_year],
+    except: [end_of_year, correction],
   )
 }
 
@@ -251,31 +277,37 @@ test "boats on one bed share its catch by their tows, whoever was first" with sc
 // Bo and Cy trade orders between the two worlds, so the fleet's totals are the same in both.
 test "nobody else can tell what's in a skipper's logbook" with scenarios {
   set_time_limit(5m)
-  two_worlds.run(with_server, worlds => {
-    Party { ann, bo, sue, game } = gather()
-    (cy, path) = (sign_up("cy"), "{game}/years/1/orders")
-    _ = join(cy, ann.get(game).text_at("codes.skipper"))
-    _ = ann.post("{game}/start", "")
-    _ = ann.put(path, orders_json("the_eddy", 20))
+  two_worlds.run(
+    with_server,
+    worlds => {
+      Party { ann, bo, sue, game } = gather()
+      (cy, path) = (sign_up("cy"), "{game}/years/1/orders")
+      _ = join(cy, ann.get(game).text_at("codes.skipper"))
+      _ = ann.post("{game}/start", "")
+      _ = ann.put(path, orders_json("the_eddy", 20))
 
-    (hard, light) =
-      (orders_json("the_eddy", 90, ["south_gut"], ring_mm: 60), orders_json("outer_bank", 5))
-    _ = worlds.secretly_either(
-      owner: bo,
-      outsiders: [ann, sue],
-      () => {
-        _ = bo.put(path, hard)
-        cy.put(path, light)
-      },
-      () => {
-        _ = bo.put(path, light)
-        cy.put(path, hard)
-      },
-    )
+      (hard, light) =
+        (orders_json("the_eddy", 90, ["south_gut"], ring_mm: 60), orders_json("outer_bank", 5))
+      _ = worlds.secretly_either(
+        owner: bo,
+        outsiders: [ann, sue],
+        () => {
+          _ = bo.put(path, hard)
+          cy.put(path, light)
+        },
+        () => {
+          _ = bo.put(path, light)
+          cy.put(path, hard)
+        },
+      )
 
-    say_ready([ann, bo, cy, sue], game)
-    worlds.also_get([path, "{game}/years/1/ledger"])
-  })
+      say_ready([ann, bo, cy, sue], game)
+      move_closure(ann, game, 2)
+      try_corrections([ann, sue], game, 2)
+      worlds.also_get([path, "{game}/years/1/ledger"])
+    },
+    except: [correction],
+  )
 }
 
 test "a vote closes a bed for the next year only" with scenarios {
@@ -614,7 +646,11 @@ test "a motion needs the bed and the value that its measure takes, and no others
       motion_json("quota", value: 10),
       `{"measure":"tow_limit","value":10}`,
     ]
-    for motion in malformed { expect skippers[0].post(path, motion).status() == 400 }
+    _ = skippers[1].post(path, motion_json("closure", "the_eddy"))
+    for motion in malformed {
+      expect skippers[0].post(path, motion).status() == 400
+      expect skippers[1].put("{path}/1", motion).status() == 400
+    }
 
     ranges: List<(Str, Text?, Int, Int)> = [
       ("catch_limit", "the_eddy", 1, 10_000_000),
@@ -925,6 +961,131 @@ test "a vote that races the end of the year is either counted or refused" with s
   })
 }
 
+test "a corrected motion keeps its number, its mover and its place, and is adopted in its new form"
+    with scenarios {
+  with_server(() => {
+    council = convene()
+    Council { skippers, sue, olga, game } = council
+    path = "{game}/years/1/motions"
+    _ = sue.post(path, motion_json("catch_limit", "middle_ground", 50, 3))
+    anns = skippers[0].post(path, motion_json("closure", "the_eddy"))
+    corrected = sue.put("{path}/1", motion_json("catch_limit", "middle_ground", 500, 3))
+    limit = `"measure":"catch_limit","bed":"middle_ground","value":500`
+    shown = `{"number":1,"by":"sue",` + limit + `,"years":3,"corrections":1`
+    expect corrected.status() == 200 and corrected.body == shown + "}"
+    expect olga.get(path).json_at("motions") == "[{corrected.body},{anns.body}]"
+    expect not olga.get(path).json_at("motions.1").contains("corrections")
+
+    vote(skippers[..3], game, 1, votes_json([1]))
+    council.end(1)
+    expect olga.get(path).json_at("motions.0") == shown + `,"votes_for":3,"adopted":true}`
+    expect council.shows("measures") == "[\{" + limit + `,"last_year":4}]`
+  })
+}
+
+test "a correction replaces the whole form, and is counted only if it changes it" with scenarios {
+  with_server(() => {
+    council = convene()
+    (ann, path) = (council.skippers[0], "{council.game}/years/1/motions")
+    form = motion_json("closure", "the_eddy", years: 5)
+    made = ann.post(path, form)
+    expect ann.put("{path}/1", form).body == made.body
+
+    for _ in 0..2 {
+      reply = ann.put("{path}/1", `{"measure":"tow_limit","value":80,"years":2}`)
+      expect reply.status() == 200
+      expect reply.body
+        == `{"number":1,"by":"ann","measure":"tow_limit","value":80,"years":2,"corrections":1}`
+    }
+
+    expect ann.put("{path}/1", `{"measure":"tow_limit","years":0}`).body
+      == `{"number":1,"by":"ann","measure":"tow_limit","years":0,"corrections":2}`
+    expect ann.put("{path}/1", form).int_at("corrections") == 3
+  })
+}
+
+test "a correction isn't one of the six motions, and works after saying ready" with scenarios {
+  with_server(() => {
+    Council { skippers, game, .. } = convene()
+    (ann, path, motion) =
+      (skippers[0], "{game}/years/1/motions", motion_json("tow_limit", value: 150))
+    for _ in 0..5 { _ = ann.post(path, motion) }
+    for tows in 1..=3 {
+      expect ann.put("{path}/1", motion_json("tow_limit", value: tows)).int_at("corrections")
+        == tows
+    }
+
+    sixth = ann.post(path, motion)
+    expect sixth.status() == 201 and sixth.int_at("number") == 6
+    expect_refusal(ann.post(path, motion), 409, "too_many_motions")
+    say_ready([ann], game)
+    expect ann.put("{path}/6", motion_json("tow_limit", value: 9)).int_at("corrections") == 1
+    expect skippers[1].post(path, motion).int_at("number") == 7
+  })
+}
+
+test "a correction is checked as a new motion is, and a refused one changes nothing"
+    with scenarios {
+  with_server(() => {
+    council = convene(each("\{}", `{"smallest_ring_mm":90}`))
+    (ann, path) = (council.skippers[0], "{council.game}/years/1/motions")
+    made = ann.post(path, motion_json("tow_limit", value: 100, years: 2))
+    send = "{path}/1"
+    expect_refusal(
+      ann.put(send, motion_json("tow_limit", value: 151, years: 2)),
+      409,
+      "beyond_terms",
+    )
+    expect ann.put(send, motion_json("tow_limit", "the_eddy", 100, 2)).status() == 400
+    expect ann.put(send, motion_json("tow_limit", value: 100, years: 11)).status() == 400
+    if council.shows("terms.smallest_ring_mm") == "90" {
+      expect_refusal(ann.put(send, motion_json("smallest_ring", value: 89)), 409, "beyond_terms")
+    }
+
+    expect ann.get(path).json_at("motions") == "[{made.body}]"
+    expect ann.put(send, motion_json("tow_limit", value: 150, years: 2)).status() == 200
+  })
+}
+
+test "only its mover corrects a motion, and only while its year is open" with scenarios {
+  with_server(() => {
+    council = convene()
+    Council { skippers, sue, olga, game } = council
+    (ann, path, good) = (skippers[0], "{game}/years/1/motions", motion_json("tow_limit", value: 80))
+    made = ann.post(path, motion_json("tow_limit", value: 100))
+    for other in [skippers[1], sue] {
+      expect_refusal(other.put("{path}/1", good), 403, "not_your_motion")
+    }
+
+    expect_refusal(olga.put("{path}/1", good), 403, "not_your_role")
+    expect sign_up("eve").put("{path}/1", good).status() == 404
+    for number in [0, 2, -1, Int.max_value()] {
+      expect ann.put("{path}/{number}", good).status() == 404
+    }
+
+    expect_refusal(ann.put("{game}/years/2/motions/1", good), 409, "wrong_year")
+    expect ann.get(path).json_at("motions") == "[{made.body}]"
+
+    council.end(1)
+    list = ann.get(path)
+    expect_refusal(ann.put("{path}/1", good), 409, "wrong_year")
+    expect ann.put("{game}/years/2/motions/1", good).status() == 404
+    expect ann.get(path).body == list.body
+  })
+}
+
+test "a mover can correct while notice runs, and the host can't do it for them" with scenarios {
+  with_server(() => {
+    Fleet { ann, bob, game, .. } = launch_fleet()
+    (path, good) = ("{game}/years/1/motions", motion_json("tow_limit", value: 80))
+    _ = bob.post(path, motion_json("tow_limit", value: 8))
+    may_end_at = ann.post("{game}/years/1/end", "").text_at("may_end_at")
+    expect_refusal(ann.put("{path}/1", good), 403, "not_your_motion")
+    expect bob.put("{path}/1", good).int_at("corrections") == 1
+    expect bob.get(game).text_at("may_end_at") == may_end_at
+  })
+}
+
 test "the scientist buys surveys from a grant that carries over" with scenarios {
   with_server(() => {
     Party { ann, sue, game, .. } = set_sail()
@@ -970,14 +1131,20 @@ test "a survey finds its own bed's stock this year, with errors of its own" with
 
 test "the fleet can't tell that a survey was made" with scenarios {
   set_time_limit(5m)
-  two_worlds.run(with_server, worlds => {
-    Party { ann, bo, sue, game } = set_sail()
-    _ = worlds.secretly(
-      owner: sue,
-      outsiders: [ann, bo],
-      () => sue.post("{game}/years/1/surveys", `{"bed":"the_eddy","stations":4}`),
-    )
-  })
+  two_worlds.run(
+    with_server,
+    worlds => {
+      Party { ann, bo, sue, game } = set_sail()
+      _ = worlds.secretly(
+        owner: sue,
+        outsiders: [ann, bo],
+        () => sue.post("{game}/years/1/surveys", `{"bed":"the_eddy","stations":4}`),
+      )
+      move_closure(ann, game, 1)
+      try_corrections([ann, bo], game, 1)
+    },
+    except: [correction],
+  )
 }
 
 test "the fleet sees just the surveys that are shared" with scenarios {
@@ -1012,7 +1179,7 @@ test "the fleet can't tell the true stock, or last year's ledger" with scenarios
         outsiders: [ann, bo],
         () => ann.post("{game}/start", ""),
         () => {
-          _ = bo.post("{game}/start", "")
+          _ = sue.post("{game}/start", "")
           ann.post("{game}/start", "")
         },
       )
@@ -1022,9 +1189,11 @@ test "the fleet can't tell the true stock, or last year's ledger" with scenarios
       expect sue.get("{game}/years").text_at("years.0.wind") == "westerly"
 
       _ = sue.post("{game}/years/2/surveys", `{"bed":"the_eddy","stations":4}`)
+      move_closure(ann, game, 2)
+      try_corrections([ann, bo], game, 2)
       worlds.also_get(["{game}/years/1/ledger"])
     },
-    except: [end_of_year],
+    except: [end_of_year, correction],
   )
 }
 
@@ -1439,6 +1608,7 @@ fn set_up_customer(name: Str) -> Customer {
   game = "/games/{made.text_at("id")}"
   _ = host.post("{game}/start", "")
   _ = scientist.post("{game}/years/1/motions", motion_json("catch_limit", "the_eddy", 100, 3))
+  _ = scientist.put("{game}/years/1/motions/1", motion_json("catch_limit", "the_eddy", 200, 3))
   for boat in [host, skipper] {
     orders =
       `{"ring_mm":90,"tows":[{"bed":"the_eddy","count":20}],"vote_to_close":[],"vote_for":[1]}`
@@ -1451,6 +1621,19 @@ fn set_up_customer(name: Str) -> Customer {
     json.object().put("note", "{name}'s advice").finish(),
   )
   end_after_notice(host, game, 1)
+  for at, bed in Bed.all {
+    _ = skipper.post("{game}/years/2/motions", motion_json("closure", "{bed.name}"))
+    _ = skipper.put(
+      "{game}/years/2/motions/{at + 1}",
+      motion_json("closure", "{bed.name}", years: 2),
+    )
+  }
+
+  for measure in ["smallest_ring", "tow_limit"] {
+    _ = scientist.post("{game}/years/2/motions", motion_json(measure, value: 100))
+    _ = scientist.put("{game}/years/2/motions/7", motion_json(measure, value: 90))
+  }
+
   run_out_notice(host, game, 2)  // so that a generated request can end this year
 
   // A second game is played to its end, so that it has a debrief.

@@ -1,4 +1,4 @@
-// Moving a measure, and reading a year's motions.
+// Moving a measure, correcting the motion, and reading a year's motions.
 import error
 import json { Json }
 import server/http { Created, Reply, Request, Response, SignedIn }
@@ -7,10 +7,11 @@ import ./access { Viewer }
 import ./allowance
 import ./bay { Bed }
 import ./measures { Kind, Motion, Value, Verdict, Years }
-import ./state { database, State, Year }
+import ./state { database, State, Terms, Year }
 
 pub fn add_routes(edit router: http.Router<Text>) {
   router.write("POST /games/:id/years/:year/motions", propose)
+  router.write("PUT /games/:id/years/:year/motions/:number", correct)
   router.read("GET /games/:id/years/:year/motions", list)
 }
 
@@ -29,6 +30,12 @@ fn Form.motion(self, mover: Str) -> Motion {
   Motion { mover, subject, value: @value, years: @years }
 }
 
+fn check_against(terms: Terms, motion: Motion) {
+  if not terms.have_room_for(motion) {
+    fail error.conflict("That's looser than the game's terms.", code: "beyond_terms")
+  }
+}
+
 pub data MotionView is Json {
   number: Int,
   by: Text,
@@ -36,12 +43,13 @@ pub data MotionView is Json {
   bed: Bed?,
   value: Value?,
   years: Years,
+  corrections: Int?,
   votes_for: Int?,
   adopted: Bool?,
 }
 
 // A motion has no verdict until its year has ended.
-fn view(number: Int, by: Str, motion: Motion, verdict: Verdict?) -> MotionView {
+fn view(number: Int, by: Str, motion: Motion, corrections: Int, verdict: Verdict?) -> MotionView {
   (measure, bed) = motion.subject.parts()
   MotionView {
     number,
@@ -50,6 +58,7 @@ fn view(number: Int, by: Str, motion: Motion, verdict: Verdict?) -> MotionView {
     bed,
     value: motion.value,
     years: motion.years,
+    corrections: if corrections == 0 { none } else { corrections },
     votes_for: verdict?.votes_for,
     adopted: verdict?.is_adopted,
   }
@@ -62,10 +71,7 @@ fn propose(caller: SignedIn<Text>, request: Request, id: Str, year: Year, form: 
     viewer = access.writer_for(state, tx, id)
     viewer.permit(:play)
     viewer.game.check_is_open(year)
-    if not viewer.game.terms.have_room_for(motion) {
-      fail error.conflict("That's looser than the game's terms.", code: "beyond_terms")
-    }
-
+    check_against(viewer.game.terms, motion)
     if state.motions_in(id, year).count(made => made.mover == motion.mover) >= max_motions {
       fail error.conflict(
         "A player may make {max_motions} motions a year.",
@@ -75,7 +81,31 @@ fn propose(caller: SignedIn<Text>, request: Request, id: Str, year: Year, form: 
 
     number = state.motions.count_under((id, year)) + 1
     state.motions.insert((id, year, number), motion)
-    Created(view(number, viewer.seat.name, motion, none)).respond()
+    Created(view(number, viewer.seat.name, motion, 0, none)).respond()
+  })
+}
+
+// This mustn't depend on the orders that are in, or it would tell the mover about them.
+fn correct(
+  caller: SignedIn<Text>,
+  request: Request,
+  id: Str,
+  year: Year,
+  number: Int,
+  form: Form,
+) -> Response {
+  allowance.spend(caller, request)
+  database.write(request, caller, (state, tx) => {
+    motion = form.motion(tx.user_id)
+    viewer = access.writer_for(state, tx, id)
+    viewer.permit(:play)
+    viewer.game.check_is_open(year)
+    viewer.permit_correction(error.found(state.motions.get((id, year, number))))
+    check_against(viewer.game.terms, motion)
+
+    state.correct_motion(id, year, number, motion)
+    corrections = state.old_forms.count_under((id, year, number))
+    http.json_of(200, view(number, viewer.seat.name, motion, corrections, none))
   })
 }
 
@@ -91,7 +121,8 @@ pub fn motions_for(state: State, viewer: Viewer, year: Year) -> Motions {
   Motions {
     motions: List.filled_by(made.size, at => {
       seat = state.seats.get((viewer.game_id, made[at].mover)) else panic("a mover has a seat")
-      view(at + 1, seat.name, made[at], report.map(ended => ended.verdicts[at]))
+      corrections = state.old_forms.count_under((viewer.game_id, year, at + 1))
+      view(at + 1, seat.name, made[at], corrections, report.map(ended => ended.verdicts[at]))
     }),
   }
 }
