@@ -1086,6 +1086,104 @@ test "a mover can correct while notice runs, and the host can't do it for them" 
   })
 }
 
+// Sue corrects her first motion of year 1 to a catch limit of this many kilograms.
+fn Council.correct_limit(self, limit_kg: Int) -> Reply {
+  @sue.put("{@game}/years/1/motions/1", motion_json("catch_limit", "middle_ground", limit_kg, 3))
+}
+
+// Sue has moved a catch limit of 500 kg and a tow limit, and three skippers have voted for both.
+fn convene_and_vote() -> Council {
+  council = convene()
+  path = "{council.game}/years/1/motions"
+  _ = council.sue.post(path, motion_json("catch_limit", "middle_ground", 500, 3))
+  _ = council.sue.post(path, motion_json("tow_limit", value: 100))
+  vote(council.skippers[..3], council.game, 1, votes_json([1, 2], ["south_gut"]))
+  council
+}
+
+test "a mover can't bind the fleet to a form that it didn't vote for" with scenarios {
+  with_server(() => {
+    council = convene_and_vote()
+    Council { skippers, sue, game, .. } = council
+    say_ready(skippers, game)
+    swapped = each(
+      motion_json("catch_limit", "middle_ground", 50, 3),
+      motion_json("catch_limit", "middle_ground", 500, 10),
+      motion_json("catch_limit", "the_eddy", 500, 3),
+      motion_json("closure", "middle_ground", years: 3),
+    )
+    expect sue.put("{game}/years/1/motions/1", swapped).status() == 200
+    power_loss()
+    start([])
+    expect skippers[0].get("{game}/years/1/orders").body == votes_json([2], ["south_gut"])
+
+    say_ready([sue], game)
+    expect council.verdicts(1) == [(0, false), (3, true)]
+    expect council.shows("measures") == `[{"measure":"tow_limit","value":100,"last_year":2}]`
+    expect council.shows("closed_beds") == `["south_gut"]`
+  })
+}
+
+test "a vote counts just if its motion ends in the form that it was cast for" with scenarios {
+  with_server(() => {
+    council = convene_and_vote()
+    Council { skippers, game, .. } = council
+    _ = council.correct_limit(500)
+    _ = council.correct_limit(50)
+    vote(skippers[2..], game, 1, votes_json([1]))
+
+    // Ann and Bob are for 500 kg, and Cara and Dan for 50.
+    (last_kg, backers) = each((500, [0, 1]), (50, [2, 3]), (5, List<Int>()))
+    _ = council.correct_limit(7)
+    _ = council.correct_limit(last_kg)
+    for boat, skipper in skippers {
+      shown = skipper.get("{game}/years/1/orders")
+      expect shown.contains(`"vote_for":[1`) == backers.has(boat)
+    }
+
+    council.end(1)
+    expect council.verdicts(1) == [(backers.size, false), (2, false)]
+  })
+}
+
+test "votes that race a correction are counted just as their skippers are shown them"
+    with scenarios {
+  with_server(() => {
+    council = convene_and_vote()
+    Council { skippers, game, .. } = council
+    path = "{game}/years/1/orders"
+    statuses = simulate(only: [], () => tasks.map_index(3, i => match i {
+      0 => council.correct_limit(50).status()
+      else => skippers[i].put(path, votes_json([1])).status()
+    }))
+
+    expect statuses == [200, 200, 200]
+    standing = skippers[1..3].count(skipper => skipper.get(path).contains("vote_for"))
+    expect skippers[0].get(path).json_at("vote_for") == "[2]"
+    council.end(1)
+    expect council.verdicts(1)[0] == (standing, false)
+  })
+}
+
+test "corrections that race the end of the year either are refused or set the earlier votes aside"
+    with scenarios {
+  with_server(() => {
+    council = convene_and_vote()
+    Council { olga, game, .. } = council
+    replies = simulate(only: [], () => tasks.map_index(3, i => match i {
+      2 => olga.post("{game}/years/1/end", "")
+      else => council.correct_limit(50 + i)
+    }))
+
+    made = replies[..2].filter(reply => reply.status() != 409)
+    expect made.map(reply => reply.int_at("corrections")).sorted() == [1, 2][..made.size]
+    shown = olga.get("{game}/years/1/motions")
+    expect shown.int_at("motions.0.value")
+      == (made.max_by(reply => reply.int_at("corrections"))?.int_at("value") else 500)
+    expect council.verdicts(1)[0] == if made.is_empty() { (3, true) } else { (0, false) }
+  })
+}
+
 test "the scientist buys surveys from a grant that carries over" with scenarios {
   with_server(() => {
     Party { ann, sue, game, .. } = set_sail()
@@ -1270,8 +1368,14 @@ type Term = Int where 0 <= it <= 2
 data Idea { topic: Topic, strictness: Tows, years: Term }
 type Ideas = List<Idea> where it.size <= 4
 
+// A correction of one of the year's motions, if it has that many. It's sent once the first `turn`
+// skippers have had their turn to hand in orders. With no `idea`, it has the motion's first form.
+type Slot = Int where 0 <= it <= 3
+data Correction { turn: Slot, motion: Slot, idea: Idea? }
+type Corrections = List<Correction> where it.size <= 4
+
 // A year's motions, and the plans of three skippers. None stays in port.
-data Round { fleet: [Plan?; 3], ideas: Ideas = [] }
+data Round { fleet: [Plan?; 3], ideas: Ideas = [], corrections: Corrections = [] }
 type Plans = List<Round> where 1 <= it.size <= 3
 
 fn Idea.value(self) -> Int? {
@@ -1282,6 +1386,11 @@ fn Idea.value(self) -> Int? {
     "smallest_ring" => 60 + @strictness
     else => 150 - 3 * @strictness
   }
+}
+
+fn Idea.form(self) -> Text {
+  (measure, bed) = topics[@topic]
+  motion_json(measure, bed, @value(), @years)
 }
 
 // For each topic, the motion in force and the year that it was made in.
@@ -1323,23 +1432,43 @@ fn hand_in(edit plan: Plan, laws: Laws, is_closed: [Bool; 3], send: fn(Plan) -> 
   expect send(plan).status() == 200
 }
 
+// A year's motions as they stand, how often each has changed, and each vote that's been cast, with
+// the form that its skipper saw.
+data Agenda { ideas: List<Idea>, changes: [Int; 4] = [0; 4], votes: List<(Int, Text)> = [] }
+
+fn send_corrections(edit agenda: Agenda, round: Round, turn: Int, mover: TestClient, path: Str) {
+  for due in round.corrections {
+    if due.turn != turn { continue }
+    first = round.ideas.get(due.motion) else continue
+    idea = due.idea else first
+    expect mover.put("{path}/motions/{due.motion + 1}", idea.form()).status() == 200
+    if idea.form() != agenda.ideas[due.motion].form() { agenda.changes[due.motion] += 1 }
+    agenda.ideas[due.motion] = idea
+  }
+}
+
 // Checks the list of a past year's motions, and puts those that were adopted in force.
-fn count_votes(edit laws: Laws, round: Round, year: Int, list: Reply) {
-  votes =
-    List.filled_by(round.ideas.size, at => round.fleet.count(plan => plan?.opposes[at] == false))
+fn count_votes(edit laws: Laws, agenda: Agenda, year: Int, list: Reply) {
+  votes = List.filled_by(agenda.ideas.size, at => {
+    agenda.votes.count(cast => cast == (at, agenda.ideas[at].form()))
+  })
+
   best_first = List.filled_by(votes.size, at => at).sorted_by(at => {
-    idea = round.ideas[at]
+    idea = agenda.ideas[at]
     strictness = if idea.value() is none { 0 } else { idea.strictness }
     (-votes[at], idea.years == 0, -strictness, -idea.years)
   })
 
   var settled = Set<Int>()
   for at in best_first {
-    idea = round.ideas[at]
+    idea = agenda.ideas[at]
     is_adopted = votes[at] >= 2 and not settled.has(idea.topic)
     settled.add(idea.topic)
-    expect list.int_at("motions.{at}.votes_for") == votes[at]
-    expect list.json_at("motions.{at}.adopted") == "{is_adopted}"
+    form = idea.form().trim_prefix("\{").trim_suffix("}")
+    changes = if agenda.changes[at] == 0 { "" } else { ",\"corrections\":{agenda.changes[at]}" }
+    expect list.json_at("motions.{at}")
+      == "\{\"number\":{at + 1},\"by\":\"ann\",{form}{changes},"
+        + "\"votes_for\":{votes[at]},\"adopted\":{is_adopted}}"
     if is_adopted { laws[idea.topic] = (idea, year) }
   }
 
@@ -1359,13 +1488,12 @@ fn play_out(
   for at, round in plans {
     path = "{game}/years/{at + 1}"
     for idea in round.ideas {
-      (measure, bed) = topics[idea.topic]
-      motion = motion_json(measure, bed, idea.value(), idea.years)
-      expect boats[0].post("{path}/motions", motion).status() == 201
+      expect boats[0].post("{path}/motions", idea.form()).status() == 201
     }
 
-    var fleet = round.fleet
+    var fleet = round.fleet, agenda = Agenda { ideas: round.ideas }
     for boat, skipper in boats {
+      send_corrections(edit agenda, round, boat, boats[0], path)
       edit plan = fleet[boat] else continue
       hand_in(
         edit plan,
@@ -1373,11 +1501,15 @@ fn play_out(
         is_closed,
         sent => skipper.put("{path}/orders", plan_json(sent, round.ideas.size)),
       )
+      for motion, idea in agenda.ideas {
+        if not plan.opposes[motion] { agenda.votes.push((motion, idea.form())) }
+      }
     }
 
+    send_corrections(edit agenda, round, boats.size, boats[0], path)
     expect host.post("{path}/end", "").status() == 204
     played.push((fleet, laws))
-    count_votes(edit laws, round, at + 1, host.get("{path}/motions"))
+    count_votes(edit laws, agenda, at + 1, host.get("{path}/motions"))
     for ground in 0..3 {
       is_closed[ground] = fleet.count(plan => plan?.votes[ground] == true)
         > fleet.count(plan => plan?.votes[ground] == false)
@@ -1594,6 +1726,27 @@ test "so does one with every kind of measure, a lift and a motion that fails" wi
     Round { fleet: [narrow, narrow, wide], ideas: first },
     Round { fleet: [narrow, none, wide], ideas: second },
     Round { fleet: [wide, narrow, narrow] },
+  ]
+  with_server(() => expect_plain_version(plans))
+}
+
+test "so does one with corrections before, between and after the votes" with scenarios {
+  plan = Plan { ring: 60, tows: [50, 47, 30], votes: [false; 3] }
+  ideas: Ideas = [
+    Idea { topic: first_catch_limit, strictness: 40, years: 2 },
+    Idea { topic: ring_topic, strictness: 25, years: 1 },
+    Idea { topic: tow_topic, strictness: 10, years: 2 },
+  ]
+  closure = Idea { topic: 1, strictness: 0, years: 1 }
+  corrections: Corrections = [
+    Correction { turn: each(0..=3), motion: 0, idea: closure },
+    Correction { turn: 1, motion: 1, idea: closure },
+    Correction { turn: 2, motion: 1, idea: none },
+    Correction { turn: 3, motion: 2, idea: none },
+  ]
+  plans: Plans = [
+    Round { fleet: [plan, plan, plan], ideas, corrections },
+    Round { fleet: [plan, none, plan], ideas },
   ]
   with_server(() => expect_plain_version(plans))
 }
