@@ -7,6 +7,10 @@ is open, and Bob has handed in 100 tows.
 
 data/before_motions.zip is from before motions. The game has three years. Year 2 is open, with the
 Eddy closed, and Bob has handed in 50 tows on the Middle Ground.
+
+data/before_corrections.zip is from before a motion could be corrected. It has two games in year 1,
+and in each Ann has moved a catch limit of 50 kg. "Moved" has no orders. In "Voted" she has moved a
+tow limit too, and both skippers have voted for both.
 """
 import http.client
 import json
@@ -115,7 +119,32 @@ def play_with_motions():
         assert call(bob, "GET", replay, 200)["measures"] == []
 
 
+def play_with_corrections():
+    form = {"measure": "catch_limit", "bed": "middle_ground", "value": 500, "years": 3}
+    motion = {"number": 1, "by": "ann", **form}
+
+    with running_server():
+        ann, bob = log_in("ann"), log_in("bob")
+        games = {game["title"]: "/games/" + game["id"] for game in call(bob, "GET", "/games", 200)["games"]}
+        moved, voted = f"{games['Moved']}/years/1", f"{games['Voted']}/years/1"
+        assert call(bob, "GET", f"{moved}/motions", 200)["motions"] == [{**motion, "value": 50}]
+        assert call(bob, "GET", f"{voted}/orders", 200)["vote_for"] == [1, 2]
+        for year in moved, voted:
+            call(ann, "PUT", f"{year}/motions/1", 200, form)
+
+    with running_server():
+        assert call(bob, "GET", f"{moved}/motions", 200)["motions"] == [{**motion, "corrections": 1}]
+        assert call(bob, "GET", f"{voted}/orders", 200)["vote_for"] == [2]
+        call(ann, "PUT", f"{voted}/orders", 200, {"ring_mm": 90, "vote_for": [1, 2]})
+        for skipper in ann, bob:
+            call(skipper, "POST", f"{voted}/ready", 204)
+        motions = call(bob, "GET", f"{voted}/motions", 200)["motions"]
+        assert [(motion["votes_for"], motion["adopted"]) for motion in motions] == [(1, False), (2, True)]
+
+
 unpack("before_notice.zip")
 play_with_notice()
 unpack("before_motions.zip")
 play_with_motions()
+unpack("before_corrections.zip")
+play_with_corrections()
