@@ -14,6 +14,7 @@ import ./stock { Ledger, Stock }
 // `stock` is what the year leaves, and `entries` are in the order of the fleet.
 pub data Books { stock: Stock, ledger: Ledger, entries: List<Entry>, report: Report }
 
+// `voters` are the fleet's orders with just the votes that count.
 pub fn write_up(
   sea: Sea,
   year: Int,
@@ -21,6 +22,7 @@ pub fn write_up(
   in_force: Measures,
   motions: [Motion],
   fleet: [Orders],
+  voters: [Orders],
 ) -> Books {
   require fleet.size <= max_skippers
   claim result.entries.size == fleet.size
@@ -38,7 +40,7 @@ pub fn write_up(
     quota.is_set_right(result.report.seasons.get(bed), sea, closed, in_force, fleet, bed)
   }
 
-  claim audit.judges_motions(result.report.verdicts, motions, fleet, sea.fleet_size)
+  claim audit.judges_motions(result.report.verdicts, motions, voters, sea.fleet_size)
   claim result.report.measures == in_force
   claim result.report.wind == larvae.weather(sea.seed, year).wind
 
@@ -88,7 +90,7 @@ pub fn write_up(
     ..report_on(ledger, larvae.weather(sea.seed, year).wind, closed, fleet),
     measures: in_force,
     seasons,
-    verdicts: ballot.verdicts(motions, fleet, sea.fleet_size),
+    verdicts: ballot.verdicts(motions, voters, sea.fleet_size),
   }
 
   Books { stock: stock.closing_stock(ledger), ledger, entries, report }

@@ -22,7 +22,7 @@ fn limited_to(limit_kg: Value) -> Measures {
 test "catch, fuel and crushing go by the tows that the season leaves" {
   fleet = [towing(100), towing(50), towing(2)]
   Books { ledger, entries, report, .. } =
-    books.write_up(sea_with(100_000), 2, Set(), limited_to(500), [], fleet)
+    books.write_up(sea_with(100_000), 2, Set(), limited_to(500), [], fleet, fleet)
   expect report.seasons.get(:middle_ground) == 33
   expect grams_landed(sea_with(100_000), fleet, :middle_ground, 34) == 508_113
 
@@ -42,7 +42,7 @@ test "a limit is counted in grams, and leaves other beds alone" {
     (1_103, 99, [(99, 26_829), (49, 13_279), (1, 271)]),
   )
   Books { entries, report, .. } =
-    books.write_up(sea_with(100_000), 2, Set(), limited_to(limit_kg), [], fleet)
+    books.write_up(sea_with(100_000), 2, Set(), limited_to(limit_kg), [], fleet, fleet)
   expect report.seasons.get(:middle_ground) == percent and report.seasons.size == 1
   for boat, entry in entries {
     expect (entry.trips[0].tows, entry.trips[0].caught_by_age[5]) == landed[boat]

@@ -57,14 +57,14 @@ pub fn end_year(edit state: State, game_id: Str, year: Year) {
   skippers = state.skippers_at_sea(game_id, year)
   fleet: List<Orders> = skippers.map(skipper => {
     sealed = state.orders.get((game_id, skipper, year)) else panic("a skipper at sea has orders")
-    orders = sealed.read(private_rows.read_as(skipper)) else panic("orders are their skipper's")
-    state.as_counted(game_id, year, orders)
+    sealed.read(private_rows.read_as(skipper)) else panic("orders are their skipper's")
   })
 
   sea = sea_of(state, private_rows.read_as(game_id))
   motions = state.motions_in(game_id, year)
+  voters = fleet.map(orders => state.as_counted(game_id, year, orders))
   Books { stock, ledger, entries, report } =
-    books.write_up(sea, year, game.closed, game.measures, motions, fleet)
+    books.write_up(sea, year, game.closed, game.measures, motions, fleet, voters)
   state.seas.put(game_id, Private(game_id, Sea { ..sea, stock }))
   state.ledgers.insert((game_id, year), Private(game_id, ledger))
   for boat, skipper in skippers {

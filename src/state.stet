@@ -321,7 +321,6 @@ fn opened<T: Copy>(stored: Private<T>?, owner: Str) -> T? {
 pub fn State.fleet_of(self, id: Str, year: Int) -> List<Orders> {
   @skippers_at_sea(id, year)
     .filter_map(skipper => opened(@orders.get((id, skipper, year)), skipper))
-    .map(orders => @as_counted(id, year, orders))
 }
 
 pub fn State.entries_of(self, id: Str, year: Int) -> List<Entry> {
@@ -376,8 +375,8 @@ pub fn report_is_true(before: State, after: State, id: Str, year: Int) -> Bool {
 pub fn verdicts_are_true(before: State, after: State, id: Str, year: Int) -> Bool {
   sea = opened(before.seas.get(id), id) else return false
   report = after.reports.get((id, year)) else return false
-  fleet = after.fleet_of(id, year)
-  audit.judges_motions(report.verdicts, after.motions_in(id, year), fleet, sea.fleet_size)
+  voters = after.fleet_of(id, year).map(orders => after.as_counted(id, year, orders))
+  audit.judges_motions(report.verdicts, after.motions_in(id, year), voters, sea.fleet_size)
 }
 
 pub fn keeps_its_bay(before: State, after: State, id: Str) -> Bool {
