@@ -3,7 +3,8 @@
 with every bed worked and the whole grant spent. All its players share one address, and have to stay
 within their allowance of writes. Then it kills the server, and reads the game back. Next,
 a skipper hosts the same fleet, and gives it the longest notice. Last, the fleet makes all the motions
-that a year allows, votes for every one, and fishes under the tightest catch limit on every bed.
+that a year allows, votes for every one, and fishes under the tightest catch limit on every bed. In a third
+year, every motion is corrected many times after the votes are in.
 """
 import http.client
 import json
@@ -14,6 +15,7 @@ import time
 from concurrent.futures import ThreadPoolExecutor
 
 SKIPPERS, YEARS = 100, 100
+CORRECTIONS = 40  # of each motion, which is most of what the address may still write
 connections = threading.local()
 slowest = {}
 
@@ -37,7 +39,7 @@ def call(token, method, path, body=None, status=None):
     connections.open.request(method, path, None if body is None else json.dumps(body), headers)
     reply = connections.open.getresponse()
     text = reply.read()
-    route = path.rsplit("/", 1)[1]
+    route = path.rstrip("/0123456789").rsplit("/", 1)[1]
     slowest[route] = max(slowest.get(route, 0), time.monotonic() - began)
 
     assert reply.status == status if status else reply.status < 300, (path, reply.status, text)
@@ -129,6 +131,32 @@ def limit_catches(scientist, skippers):
     report = call(scientist, "GET", f"{game}/years")["years"][1]
     assert [(limit["value"], limit["season_percent"]) for limit in report["measures"]] == [(1, 0)] * 6
     assert report["fleet_meat_kg"] == 0
+    return game
+
+
+def correct_motions(game, scientist, skippers):
+    path, movers = f"{game}/years/3", [scientist, *skippers] * 6
+    for mover in movers:
+        call(mover, "POST", f"{path}/motions", {"measure": "tow_limit", "value": 0, "years": 1}, 201)
+    numbers = list(range(1, len(movers) + 1))
+    for skipper in skippers:
+        call(skipper, "PUT", f"{path}/orders", {"ring_mm": 60, "vote_for": numbers})
+
+    def correct(number):
+        # The even ones end in the form that was voted for.
+        for tows in [*range(2, CORRECTIONS + 1), number % 2]:
+            form = {"measure": "tow_limit", "value": tows, "years": 1}
+            call(movers[number - 1], "PUT", f"{path}/motions/{number}", form, 200)
+
+    with ThreadPoolExecutor(16) as pool:
+        list(pool.map(correct, numbers))
+
+    assert call(skippers[0], "GET", f"{path}/orders")["vote_for"] == numbers[1::2]
+    for player in [scientist, *skippers]:
+        call(player, "POST", f"{path}/ready")
+    motions = call(scientist, "GET", f"{path}/motions")["motions"]
+    assert [motion["corrections"] for motion in motions] == [CORRECTIONS] * len(numbers)
+    assert [motion["votes_for"] for motion in motions] == [0, SKIPPERS] * (len(numbers) // 2)
 
 
 def check(game, scientist, skippers):
@@ -157,7 +185,7 @@ try:
     server = start()
     check(*players)
     give_notice(*players[1:])
-    limit_catches(*players[1:])
+    correct_motions(limit_catches(*players[1:]), *players[1:])
     print("slowest, in ms:", {route: round(1000 * s) for route, s in slowest.items()})
 finally:
     server.kill()
