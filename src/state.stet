@@ -286,16 +286,36 @@ pub fn State.correct_motion(edit self, game_id: Str, year: Int, number: Int, mot
   @motions.put((game_id, year, number), motion)
 }
 
-// The form that a motion had when its year had had this many corrections.
+spec fn State.is_as_first_moved(self, game_id: Str, year: Int, number: Int) -> Bool {
+  every place: Int { @old_forms.row((game_id, year, number, place)) is none }
+}
+
+// The form that a motion had when its year had had this many corrections. That's the one that was
+// replaced next, or else the one that it still has.
 fn State.motion_as_of(self, game_id: Str, year: Int, number: Int, corrections: Int) -> Motion? {
+  claim if @is_as_first_moved(game_id, year, number) {
+    result == @motions.row((game_id, year, number))
+  }
+
   replaced = @old_forms.all().under((game_id, year, number))
-  for row in replaced.after((game_id, year, number, corrections)) { return row.value() }
+  for row in replaced.after((game_id, year, number, corrections)) {
+    prove @old_forms.row((game_id, year, number, row.key().3)) is not none
+    return row.value()
+  }
+
   @motions.get((game_id, year, number))
 }
 
 // Returns the orders without their votes for motions that have had their form changed since. A
 // correction can't strike those out itself, since orders are sealed.
 pub fn State.as_counted(self, game_id: Str, year: Int, orders: Orders) -> Orders {
+  // The referee and the rules both go by this, so they wouldn't notice a vote that it made up, or
+  // one that it took from a motion that was never corrected.
+  claim every number in result.vote_for { orders.vote_for.has(number) }
+  claim every number in orders.vote_for {
+    if @is_as_first_moved(game_id, year, number) { result.vote_for.has(number) }
+  }
+
   if orders.corrections_seen == @old_forms.count_under((game_id, year)) { return orders }
 
   standing = orders.vote_for.filter(number => {
