@@ -63,7 +63,7 @@ ann $game/logbook          # She made that many of her 100 tows
 ## How a year goes
 
 1. Skippers hand in sealed orders, which they can replace. The scientist surveys and shares. Any of
-   them may make motions.
+   them may make motions, and correct their own.
 2. The year ends when every player is ready, or when the host ends it, which may take notice (below).
 3. The boats fish, for as long as any catch limit lets them. A boat's effort on an age group is the
    tows that it makes times the part of that group that its rings keep. It lands
@@ -86,7 +86,7 @@ scientist.
 
 ## Motions and measures
 
-A skipper or the scientist may make six motions a year, and can't change or withdraw them. Each is
+A skipper or the scientist may make six motions a year, and can't withdraw them. Each is
 `{measure, bed?, value?, years}`, and its subject is its `measure` and `bed`.
 
 | `measure` | `bed` | `value` |
@@ -104,6 +104,14 @@ gets 409 `no_such_motion`. A motion passes if more than half of all the game's s
 counting those in port. Of those that pass on one subject, one is adopted: most votes, then strictest
 (a lift is least strict), then most years, then lowest number. From the next year it replaces its
 subject's measure, even a stricter or longer one, and runs for its `years`.
+
+While its year is open, a motion's mover may correct it by sending a whole new form, which is checked
+as a new motion's is. Other players get 403 `not_your_motion`. The motion keeps its number, and gains
+`corrections`, the number of times that it has changed. That isn't one of the mover's six.
+
+A vote counts only if the motion ends the year in the form that it had when the orders were handed in.
+So after a correction, the skippers who had voted for it no longer see that vote in their orders, and
+have to hand them in again if they want the new form. The mover isn't told whether there were any.
 
 The game's `measures` are those in force, each `{measure, bed?, value?, last_year}`. Orders that break
 one get `ring_too_small`, `too_many_tows` or `bed_closed`. A bed is in `closed_beds` whether a measure
@@ -171,11 +179,14 @@ These are under `/games/:id`, and only for those in that game.
   and just the catch that the formula gives them. Nobody else gets one, and a closed bed yields nothing.
 - The fleet never lands more from a bed than its catch limit, to the gram. Only a catch limit cuts
   tows, and it cuts every boat's by the percent that the year's report stores.
-- A motion's votes are counted truly, and it's adopted just as the rules above say. A measure starts,
-  changes or ends early only by a motion that more than half of all the skippers voted for. It has that
-  motion's value, and runs from the next year for its years, unless it's replaced or the game ends.
-- Only a skipper or the scientist makes a motion, in the open year and within the terms. It takes the
-  next number and never changes, and nobody votes for it before it's made.
+- A motion gets no vote that wasn't cast for its number, and all of those if it was never corrected.
+  It's adopted on its votes just as the rules above say. A measure starts, changes or ends early only
+  by a motion that more than half of all the skippers voted for. It has that motion's last value, and
+  runs from the next year for its years, unless it's replaced or the game ends.
+- Only a skipper or the scientist makes a motion, and only its mover changes it, both in the open year
+  and within the terms. It takes the next number and keeps it, and nobody votes for it before it's made.
+- Each correction stores the form that it replaced, for good, and orders record how many corrections
+  came before them. Working out from those which votes still count is only tested.
 - The stock changes only along with a ledger, which matches the stock before and after, adds up, and
   has the catch that the logbooks have. The year's report has that ledger's total, the seed's wind
   for that year, and the true closures, measures and votes.
@@ -221,12 +232,14 @@ games.
 
 **Only tested:**
 - Sales, fuel, balances and standings. Generated games of three boats are compared with a plain
-  version of the rules, which also covers their catches, closures, motions and measures from request
-  to reply.
-- The limit of six motions, and how replies show motions, measures and seasons.
+  version of the rules, which also covers their catches, closures, motions, corrections and measures
+  from request to reply.
+- That a corrected motion gets just the votes that were cast for its last form.
+- The limit of six motions, and how replies show motions, corrections, measures and seasons.
 - That no route, read or write, gives away orders, logbooks, unshared surveys or the true stock. Each
   is played in two worlds that differ only in that secret. Ending a year is left out for orders and
-  the stock, since it's meant to publish the totals and the wind.
+  the stock, since it's meant to publish the totals and the wind. Corrections are tried with a few
+  chosen forms, and other writes with generated ones.
 - The first stock, and how many scallops die, age and settle. The proofs accept any numbers that add
   up, and don't tie the larvae's drift to the reported wind.
 - That a survey measures its own bed, its accuracy, and the debrief's histories.
