@@ -179,22 +179,24 @@ These are under `/games/:id`, and only for those in that game.
   and just the catch that the formula gives them. Nobody else gets one, and a closed bed yields nothing.
 - The fleet never lands more from a bed than its catch limit, to the gram. Only a catch limit cuts
   tows, and it cuts every boat's by the percent that the year's report stores.
-- A motion gets no vote that wasn't cast for its number, and all of those if it was never corrected.
-  It's adopted on its votes just as the rules above say. A measure starts, changes or ends early only
-  by a motion that more than half of all the skippers voted for. It has that motion's last value, and
-  runs from the next year for its years, unless it's replaced or the game ends.
-- Only a skipper or the scientist makes a motion, and only its mover changes it, both in the open year
-  and within the terms. It takes the next number and keeps it, and nobody votes for it before it's made.
-- Each correction stores the form that it replaced, for good, and orders record how many corrections
-  came before them. Working out from those which votes still count is only tested.
+- Only a skipper or the scientist makes a motion, and only its mover changes it, both in the open year.
+  It keeps its number, its earlier forms are kept, and nobody votes for it before it's made.
+- Each new or corrected motion is checked against the game's terms, so that it's never looser. That
+  the check itself is right is only tested. Orders keep to the terms whatever a measure says.
+- A motion gets only the votes that were cast for its number, and all of them if it was never
+  corrected. Which votes still count after a correction is only tested.
+- Motions are adopted on their votes as "Motions and measures" says. A measure starts, changes or ends
+  early only by a motion whose number more than half of all the skippers voted for. It follows that
+  motion's last form, and runs from the next year for its years, unless it's replaced or the game ends.
 - The stock changes only along with a ledger, which matches the stock before and after, adds up, and
-  has the catch that the logbooks have. The year's report has that ledger's total, the seed's wind
-  for that year, and the true closures, measures and votes.
+  has the catch that the logbooks have. The year's report has that ledger's total, and the year's true
+  wind, closures, measures and votes.
 - Logbook entries, ledgers, yearly reports and surveys are never edited or removed.
 - A bed opens or closes only as a year ends. Next year's closed beds are just those that won the vote
   or that a measure closes.
 - A game keeps its host and terms, takes no players after the start, moves on one recorded year at a
-  time, and finishes with its last. Its bay keeps its seed and size.
+  time, and finishes with its last. Its bay keeps its size, and the random seed that sets its first
+  stock and its weather.
 - Only the host ends a year while a player isn't ready. A host who is a skipper does that to another
   player only at or after the year's `may_end_at`.
 - Only the host gives notice, and its `may_end_at` is `notice_seconds` from then. It's never moved or
@@ -206,11 +208,12 @@ These are under `/games/:id`, and only for those in that game.
   only its note can change.
 
 **Proved** of what's hidden:
-- The answer to a `GET` under `/games/:id`, even a refusal, doesn't depend on the true stock, the
-  ledgers, or anyone else's orders or logbook. For all but the scientist, it doesn't depend on
-  unshared surveys either. The debrief and the ledgers are left out of this once the game is over.
+- Beyond the published totals and shared surveys, a `GET` under `/games/:id` tells nothing of the true
+  stock, the ledgers, or anyone else's orders or logbook, even when it refuses. Only the scientist
+  learns of unshared surveys. The debrief and the ledgers are left out of this once the game is over.
 - Someone who isn't in the game gets a refusal from each of those `GET`s.
-- Hidden rows can be read only for their owner, by the referee (src/referee.stet) or by the rules.
+- Hidden data is read only for its owner, by the code that runs the game (src/referee.stet), or by
+  the checks on each save.
 
 **Proved** of every route but sign-up, login and logout: it passes a rate limit before it saves. The
 limits themselves are only tested.
@@ -220,8 +223,12 @@ limits themselves are only tested.
 - Notice is timed by the server's clock, so setting that forward would cut it short.
 - They don't show that a good request is accepted, or that the orders or the motion saved are the
   ones sent.
-- The audit takes the part of an age group that a ring keeps, the wind and a survey's price from the
-  same functions as the game does. Those figures are only tested.
+- A vote names only a motion's number. Orders that arrive after a correction vote for the new form,
+  even if their skipper never saw it.
+- Finding a year's motions by their numbers is only tested. So are the wind, a survey's price and the
+  part of an age group that a ring keeps. The proofs take all of those from the game's own code.
+- A secret may still be worked out. If only one or two boats sail, the totals give away their landings
+  and votes. A finished game's ledgers give away the first stock of any replay of it.
 - The proofs about `GET`s cover the nine routes listed in src/privacy.stet. A new route that only
   reads fails the proof until it's named there. They trust each handler to send what its function
   there returns, and don't cover timing, the replies to writes, or a write that copies a secret into
@@ -234,7 +241,6 @@ games.
 - Sales, fuel, balances and standings. Generated games of three boats are compared with a plain
   version of the rules, which also covers their catches, closures, motions, corrections and measures
   from request to reply.
-- That a corrected motion gets just the votes that were cast for its last form.
 - The limit of six motions, and how replies show motions, corrections, measures and seasons.
 - That no route, read or write, gives away orders, logbooks, unshared surveys or the true stock. Each
   is played in two worlds that differ only in that secret. Ending a year is left out for orders and
@@ -243,7 +249,8 @@ games.
 - The first stock, and how many scallops die, age and settle. The proofs accept any numbers that add
   up, and don't tie the larvae's drift to the reported wind.
 - That a survey measures its own bed, its accuracy, and the debrief's histories.
-- That only the host sees the codes, and that `GET /games` lists only the caller's games.
+- That only the host sees the codes, and that no reply, even to `GET /games`, shows a game that the
+  caller isn't in.
 - That a year does end when it may, the replies about notice, and that a player is marked ready only
   by saying so.
 - Who may start a game, the limits on seats, races, and surviving crashes.
