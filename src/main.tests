@@ -1184,6 +1184,33 @@ test "corrections that race the end of the year either are refused or set the ea
   })
 }
 
+const the_limit = `{"measure":"catch_limit","bed":"middle_ground","value":500,"years":3}`
+
+// Orders for this many tows, which vote for motion 1 and name no edition.
+fn backing_json(tows: Int) -> Text {
+  orders_json("middle_ground", tows).trim_suffix("}") + `,"vote_for":[1]}`
+}
+
+test "orders that vote for a form that has since been corrected are refused" with scenarios {
+  with_server(() => {
+    council = convene()
+    Council { skippers, game, .. } = council
+    (list, orders) = ("{game}/years/1/motions", "{game}/years/1/orders")
+    council.propose(1, the_limit)
+    vote([skippers[1]], game, 1, backing_json(10))
+    expect skippers[0].put("{list}/1", motion_json("tow_limit", value: 0, years: 10)).status()
+      == 200
+    for skipper in skippers[1..] {
+      expect_refusal(skipper.put(orders, backing_json(20)), 409, "motion_changed")
+    }
+
+    expect skippers[1].get(orders).body == orders_json("middle_ground", 10)
+    for skipper in skippers[2..] { expect skipper.get(orders).status() == 404 }
+    council.end(1)
+    expect council.verdicts(1) == [(0, false)] and council.shows("measures") == "[]"
+  })
+}
+
 test "the scientist buys surveys from a grant that carries over" with scenarios {
   with_server(() => {
     Party { ann, sue, game, .. } = set_sail()
