@@ -702,9 +702,10 @@ test "motions that are sent together get their own numbers, and nobody gets a se
   })
 }
 
-fn votes_json(numbers: [Int], close: [Text] = [], ring_mm: Int = 120) -> Text {
+fn votes_json(numbers: [Int], close: [Text] = [], ring_mm: Int = 120, edition: Int = 0) -> Text {
   orders = json.object().put("ring_mm", ring_mm).put("tows", List<Text>())
-  orders.put("vote_to_close", close).put("vote_for", numbers).finish()
+  votes = orders.put("vote_to_close", close).put("vote_for", numbers)
+  (if edition == 0 { votes } else { votes.put("motions_edition", edition) }).finish()
 }
 
 fn vote(skippers: [TestClient], game: Str, year: Int, votes: Str) {
@@ -1211,6 +1212,34 @@ test "orders that vote for a form that has since been corrected are refused" wit
   })
 }
 
+// Each list that Ann reads is kept. After each of three corrections, to either motion and to either
+// of two values, she votes by every list that she has.
+test "a vote is taken just if its motion is as the skipper read it, whenever that was"
+    with scenarios {
+  with_server(() => {
+    Party { ann, sue, game, .. } = set_sail()
+    (path, orders) = ("{game}/years/1/motions", "{game}/years/1/orders")
+    for _ in 0..2 { _ = sue.post(path, motion_json("tow_limit", value: 10)) }
+    var lists: List<Reply> = [ann.get(path)]
+    for _ in 0..3 {
+      _ = sue.put("{path}/{each(1, 2)}", motion_json("tow_limit", value: each(10, 20)))
+      now = ann.get(path)
+      if now.body != lists[lists.size - 1].body { lists.push(now) }
+      for edition, list in lists {
+        for at in 0..2 {
+          sent = votes_json([at + 1], edition: edition)
+          reply = ann.put(orders, sent)
+          if list.int_at("motions.{at}.value") == now.int_at("motions.{at}.value") {
+            expect reply.body == sent and ann.get(orders).body == sent
+          } else {
+            expect_refusal(reply, 409, "motion_changed")
+          }
+        }
+      }
+    }
+  })
+}
+
 test "the scientist buys surveys from a grant that carries over" with scenarios {
   with_server(() => {
     Party { ann, sue, game, .. } = set_sail()
@@ -1378,7 +1407,18 @@ const grounds = [(0, "outer_bank"), (3, "the_eddy"), (4, "harbor_flats")]
 
 type Tows = Int where 0 <= it <= 50
 type Ring = Int where 60 <= it <= 120
-data Plan { ring: Ring, tows: [Tows; 3], votes: [Bool; 3], opposes: [Bool; 4] = [false; 4] }
+
+const max_corrections = 4
+type Edition = Int where 0 <= it <= max_corrections
+
+// `edition` is the list of motions that the skipper read, or the latest if it hasn't been reached.
+data Plan {
+  ring: Ring,
+  tows: [Tows; 3],
+  votes: [Bool; 3],
+  opposes: [Bool; 4] = [false; 4],
+  edition: Edition = max_corrections,
+}
 
 // Each measure and its bed.
 const topics: List<(Text, Text?)> = grounds.map(((_, bed)) => ("closure", some(Text(bed))))
@@ -1399,7 +1439,7 @@ type Ideas = List<Idea> where it.size <= 4
 // skippers have had their turn to hand in orders. With no `idea`, it has the motion's first form.
 type Slot = Int where 0 <= it <= 3
 data Correction { turn: Slot, motion: Slot, idea: Idea? }
-type Corrections = List<Correction> where it.size <= 4
+type Corrections = List<Correction> where it.size <= max_corrections
 
 // A year's motions, and the plans of three skippers. None stays in port.
 data Round { fleet: [Plan?; 3], ideas: Ideas = [], corrections: Corrections = [] }
@@ -1433,12 +1473,20 @@ fn plan_json(plan: Plan, motions: Size) -> Text {
   }
 
   vote_for = [1, 2, 3, 4][..motions].filter(number => not plan.opposes[number - 1])
+  edition = if plan.edition == 0 { "" } else { ",\"motions_edition\":{plan.edition}" }
   "\{\"ring_mm\":{plan.ring},\"tows\":[{tows.join(",")}],\"vote_to_close\":{json.encode(close)},"
-    + "\"vote_for\":{json.encode(vote_for)}}"
+    + "\"vote_for\":{json.encode(vote_for)}{edition}}"
 }
 
 // Sends the plan, and mends it after each refusal that's due.
-fn hand_in(edit plan: Plan, laws: Laws, is_closed: [Bool; 3], send: fn(Plan) -> Reply) {
+fn hand_in(
+  edit plan: Plan,
+  laws: Laws,
+  is_closed: [Bool; 3],
+  agenda: Agenda,
+  send: fn(Plan) -> Reply,
+) {
+  plan.edition = min(plan.edition, agenda.earlier.size)
   if law_value(laws, ring_topic) is some(ring) and plan.ring < ring {
     expect send(plan).contains("ring_too_small")
     plan.ring = ring
@@ -1456,20 +1504,48 @@ fn hand_in(edit plan: Plan, laws: Laws, is_closed: [Bool; 3], send: fn(Plan) -> 
     }
   }
 
+  seen = agenda.as_of(plan.edition)
+  if any at, idea in agenda.ideas { not plan.opposes[at] and idea.form() != seen[at].form() } {
+    expect_refusal(send(plan), 409, "motion_changed")
+    plan.edition = agenda.earlier.size
+  }
+
   expect send(plan).status() == 200
 }
 
-// A year's motions as they stand, how often each has changed, and each vote that's been cast, with
-// the form that its skipper saw.
-data Agenda { ideas: List<Idea>, changes: [Int; 4] = [0; 4], votes: List<(Int, Text)> = [] }
+// A year's motions as they stand and in each earlier edition, how often each has changed, and each
+// vote that's been cast, with the form that its skipper read. Only the first `moved` have been
+// made, and the rest have their first form.
+data Agenda {
+  ideas: List<Idea>,
+  earlier: List<List<Idea>> = [],
+  moved: Int = 0,
+  changes: [Int; 4] = [0; 4],
+  votes: List<(Int, Text)> = [],
+}
+
+fn Agenda.as_of(self, edition: Int) -> List<Idea> { @earlier.get(edition) else @ideas }
+
+// A motion isn't made until it's needed, so that some come after a correction.
+fn move_through(edit agenda: Agenda, number: Int, mover: TestClient, path: Str) {
+  while agenda.moved < number {
+    expect mover.post("{path}/motions", agenda.ideas[agenda.moved].form()).status() == 201
+    agenda.moved += 1
+  }
+}
 
 fn send_corrections(edit agenda: Agenda, round: Round, turn: Int, mover: TestClient, path: Str) {
   for due in round.corrections {
     if due.turn != turn { continue }
     first = round.ideas.get(due.motion) else continue
     idea = due.idea else first
+    move_through(edit agenda, due.motion + 1, mover, path)
     expect mover.put("{path}/motions/{due.motion + 1}", idea.form()).status() == 200
-    if idea.form() != agenda.ideas[due.motion].form() { agenda.changes[due.motion] += 1 }
+    if idea.form() != agenda.ideas[due.motion].form() {
+      agenda.changes[due.motion] += 1
+      agenda.earlier.push(agenda.ideas)
+    }
+
     agenda.ideas[due.motion] = idea
   }
 }
@@ -1514,21 +1590,19 @@ fn play_out(
   var played = List<([Plan?; 3], Laws)>(), is_closed = [false; 3], laws: Laws = [none; 8]
   for at, round in plans {
     path = "{game}/years/{at + 1}"
-    for idea in round.ideas {
-      expect boats[0].post("{path}/motions", idea.form()).status() == 201
-    }
-
     var fleet = round.fleet, agenda = Agenda { ideas: round.ideas }
     for boat, skipper in boats {
       send_corrections(edit agenda, round, boat, boats[0], path)
+      move_through(edit agenda, round.ideas.size, boats[0], path)
       edit plan = fleet[boat] else continue
       hand_in(
         edit plan,
         laws,
         is_closed,
+        agenda,
         sent => skipper.put("{path}/orders", plan_json(sent, round.ideas.size)),
       )
-      for motion, idea in agenda.ideas {
+      for motion, idea in agenda.as_of(plan.edition) {
         if not plan.opposes[motion] { agenda.votes.push((motion, idea.form())) }
       }
     }
@@ -1758,7 +1832,13 @@ test "so does one with every kind of measure, a lift and a motion that fails" wi
 }
 
 test "so does one with corrections before, between and after the votes" with scenarios {
-  plan = Plan { ring: 60, tows: [50, 47, 30], votes: [false; 3] }
+  plan = Plan {
+    ring: 60,
+    tows: [50, 47, 30],
+    votes: [false; 3],
+    edition: each(0, 1, max_corrections),
+  }
+
   ideas: Ideas = [
     Idea { topic: first_catch_limit, strictness: 40, years: 2 },
     Idea { topic: ring_topic, strictness: 25, years: 1 },
