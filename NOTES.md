@@ -1,13 +1,7 @@
 # Notes
 
 ## Open questions
-- **What should a correction do to the votes that are already in?** The ticket doesn't say. Carrying
-  them over would break rule 12, since a mover could gather votes for 500 kg and then make it 50.
-  Refusing the correction would tell the mover of sealed orders, against rule 5. So it goes through,
-  and a vote counts only for the form that it was cast for. The price is that a mover can sink their
-  own motion by a late correction. Should a correction also make the skippers say ready again?
-- **Should a vote name the form that its skipper read?** `vote_for` has only numbers, so orders vote
-  for a motion as it stands when they arrive, even if it was corrected a moment before.
+None.
 
 ## Rules that must always hold
 1. Boats on one bed share its catch by effort. Handing in my orders first, or last, gains me nothing.
@@ -29,6 +23,7 @@
     voted for, and runs just as they voted it.
 13. Only its mover changes a motion, and only while its year is open.
 14. A motion is never looser than the game's terms.
+15. A vote counts only for the form that its skipper's orders named.
 
 ## Other rules
 - A game has up to 100 skippers and one scientist, and needs one skipper to start. Nobody joins
@@ -50,9 +45,9 @@
   six. A year that hasn't begun has an empty list of motions.
 - A skipper can vote only for motions that have already been made. Orders that vote for none are
   shown without `vote_for`.
-- A vote counts only if its motion ends the year in the form that it had when the orders were handed
-  in. That goes for the mover's own vote too. While the form differs, the skipper's orders are shown
-  without that vote, and the rest of them stand. Handing them in again with it votes for the new form.
+- The mover's own vote is lost to a correction too. Orders are shown without a vote that's lost, and
+  the rest of them stand.
+- Orders that name an edition that hasn't been reached are refused even if they vote for nothing.
 - A correction that puts an earlier form back is counted, and brings back the votes for that form in
   any orders that haven't been replaced.
 - A correction with several faults gets the first of: 400 for its form, 404 for an outsider,

@@ -109,9 +109,15 @@ While its year is open, a motion's mover may correct it by sending a whole new f
 as a new motion's is. Other players get 403 `not_your_motion`. The motion keeps its number, and gains
 `corrections`, the number of times that it has changed. That isn't one of the mover's six.
 
-A vote counts only if the motion ends the year in the form that it had when the orders were handed in.
-So after a correction, the skippers who had voted for it no longer see that vote in their orders, and
-have to hand them in again if they want the new form. The mover isn't told whether there were any.
+A year's list of motions has an `edition`, which is the number of corrections made in that year. Orders
+name the one that their skipper read as `motions_edition`, by default 0, and are shown with it unless
+it's 0. A vote is for the form that its motion had in that edition, or for its first form if it was
+moved later. If that isn't its form now, or the edition hasn't been reached, the orders get 409
+`motion_changed`, and any earlier ones stand.
+
+A vote counts only if the motion ends the year in that form. So after a correction, the skippers who
+had voted for it no longer see that vote in their orders, and have to hand them in again with the new
+edition if they want the new form. The mover isn't told whether there were any.
 
 The game's `measures` are those in force, each `{measure, bed?, value?, last_year}`. Orders that break
 one get `ring_too_small`, `too_many_tows` or `bed_closed`. A bed is in `closed_beds` whether a measure
@@ -148,10 +154,10 @@ These are under `/games/:id`, and only for those in that game.
 |-|-|-|
 | `GET` | all | The year, its `may_end_at` if it has notice, the closed beds, the measures and who is ready. The host also sees the codes |
 | `POST /start` | host | Stocks the bay and opens year 1 |
-| `PUT`, `GET /years/:year/orders` | skipper | `{ring_mm, tows: [{bed, count}], vote_to_close: [bed], vote_for?: [number]}` |
+| `PUT`, `GET /years/:year/orders` | skipper | `{ring_mm, tows: [{bed, count}], vote_to_close: [bed], vote_for?: [number], motions_edition?}` |
 | `POST /years/:year/motions` | skipper, scientist | Makes a motion, and gives its `number` and who it's `by` |
 | `PUT /years/:year/motions/:number` | its mover | Replaces the motion's form, and gives its `corrections` |
-| `GET /years/:year/motions` | all | That year's `motions`, with `votes_for` and `adopted` once it has ended |
+| `GET /years/:year/motions` | all | That year's `edition` and `motions`, with `votes_for` and `adopted` once it has ended |
 | `POST /years/:year/ready` | skipper, scientist | Done with this year |
 | `POST /years/:year/end` | host | Ends the year (204), or gives notice (202) |
 | `GET /logbook` | skipper | Their own catches, fuel and balance |
@@ -223,8 +229,6 @@ limits themselves are only tested.
 - Notice is timed by the server's clock, so setting that forward would cut it short.
 - They don't show that a good request is accepted, or that the orders or the motion saved are the
   ones sent.
-- A vote names only a motion's number. Orders that arrive after a correction vote for the new form,
-  even if their skipper never saw it.
 - Finding a year's motions by their numbers is only tested. So are the wind, a survey's price and the
   part of an age group that a ring keeps. The proofs take all of those from the game's own code.
 - A secret may still be worked out. If only one or two boats sail, the totals give away their landings

@@ -977,7 +977,7 @@ test "a corrected motion keeps its number, its mover and its place, and is adopt
     expect olga.get(path).json_at("motions") == "[{corrected.body},{anns.body}]"
     expect not olga.get(path).json_at("motions.1").contains("corrections")
 
-    vote(skippers[..3], game, 1, votes_json([1]))
+    vote(skippers[..3], game, 1, votes_json([1], edition: 1))
     council.end(1)
     expect olga.get(path).json_at("motions.0") == shown + `,"votes_for":3,"adopted":true}`
     expect council.shows("measures") == "[\{" + limit + `,"last_year":4}]`
@@ -1131,7 +1131,7 @@ test "a vote counts just if its motion ends in the form that it was cast for" wi
     Council { skippers, game, .. } = council
     _ = council.correct_limit(500)
     _ = council.correct_limit(50)
-    vote(skippers[2..], game, 1, votes_json([1]))
+    vote(skippers[2..], game, 1, votes_json([1], edition: 1))
 
     // Ann and Bob are for 500 kg, and Cara and Dan for 50.
     (last_kg, backers) = each((500, [0, 1]), (50, [2, 3]), (5, List<Int>()))
@@ -1147,22 +1147,30 @@ test "a vote counts just if its motion ends in the form that it was cast for" wi
   })
 }
 
-test "votes that race a correction are counted just as their skippers are shown them"
+test "votes that race a correction are refused or set aside, and never count for its form"
     with scenarios {
   with_server(() => {
     council = convene_and_vote()
     Council { skippers, game, .. } = council
     path = "{game}/years/1/orders"
-    statuses = simulate(only: [], () => tasks.map_index(3, i => match i {
-      0 => council.correct_limit(50).status()
-      else => skippers[i].put(path, votes_json([1])).status()
+    replies = simulate(only: [], () => tasks.map_index(3, i => match i {
+      0 => council.correct_limit(50)
+      else => skippers[i].put(path, votes_json([1]))
     }))
 
-    expect statuses == [200, 200, 200]
-    standing = skippers[1..3].count(skipper => skipper.get(path).contains("vote_for"))
+    expect replies[0].status() == 200
+    for boat in 1..3 {
+      if replies[boat].status() == 200 {
+        expect not skippers[boat].get(path).contains("vote_for")
+      } else {
+        expect_refusal(replies[boat], 409, "motion_changed")
+        expect skippers[boat].get(path).json_at("vote_for") == "[2]"
+      }
+    }
+
     expect skippers[0].get(path).json_at("vote_for") == "[2]"
     council.end(1)
-    expect council.verdicts(1)[0] == (standing, false)
+    expect council.verdicts(1)[0] == (0, false)
   })
 }
 
@@ -1198,9 +1206,11 @@ test "orders that vote for a form that has since been corrected are refused" wit
     Council { skippers, game, .. } = council
     (list, orders) = ("{game}/years/1/motions", "{game}/years/1/orders")
     council.propose(1, the_limit)
+    expect skippers[1].get(list).int_at("edition") == 0
     vote([skippers[1]], game, 1, backing_json(10))
     expect skippers[0].put("{list}/1", motion_json("tow_limit", value: 0, years: 10)).status()
       == 200
+    expect skippers[1].get(list).int_at("edition") == 1
     for skipper in skippers[1..] {
       expect_refusal(skipper.put(orders, backing_json(20)), 409, "motion_changed")
     }
@@ -1209,6 +1219,41 @@ test "orders that vote for a form that has since been corrected are refused" wit
     for skipper in skippers[2..] { expect skipper.get(orders).status() == 404 }
     council.end(1)
     expect council.verdicts(1) == [(0, false)] and council.shows("measures") == "[]"
+    expect skippers[1].get(list).int_at("edition") == 1
+    expect skippers[1].get("{game}/years/2/motions").int_at("edition") == 0
+  })
+}
+
+test "orders name the edition that was read, and a later motion is voted for in its first form"
+    with scenarios {
+  with_server(() => {
+    council = convene()
+    Council { skippers, sue, game, .. } = council
+    (bob, list, orders) = (skippers[1], "{game}/years/1/motions", "{game}/years/1/orders")
+    council.propose(1, motion_json("closure", "the_eddy"))
+    _ = sue.post(list, the_limit)
+    _ = sue.put("{list}/2", motion_json("tow_limit", value: 80))
+    _ = skippers[3].post(list, motion_json("closure", "south_gut"))
+
+    expect bob.put(orders, votes_json([1, 3])).status() == 200
+    expect_refusal(bob.put(orders, votes_json([1, 2])), 409, "motion_changed")
+    informed = votes_json([1, 2], edition: 1)
+    expect bob.put(orders, informed).body == informed
+    for (numbers, edition) in [([1, 2][..], 2), ([1, 2][..0], 2), ([1, 2][..1], Int.max_value())] {
+      expect_refusal(bob.put(orders, votes_json(numbers, edition: edition)), 409, "motion_changed")
+    }
+
+    expect bob.put(orders, votes_json([1, 2], edition: -1)).status() == 400
+    expect_refusal(bob.put(orders, votes_json([2, 4])), 409, "no_such_motion")
+    expect bob.get(orders).body == informed
+
+    _ = sue.put("{list}/2", the_limit)
+    expect bob.get(list).int_at("edition") == 2
+    for edition in [0, 2] { vote([bob], game, 1, votes_json([2], edition: edition)) }
+    expect_refusal(bob.put(orders, votes_json([2], edition: 1)), 409, "motion_changed")
+
+    _ = skippers[3].put("{list}/3", the_limit)
+    expect_refusal(bob.put(orders, votes_json([3])), 409, "motion_changed")
   })
 }
 
@@ -1225,6 +1270,7 @@ test "a vote is taken just if its motion is as the skipper read it, whenever tha
       _ = sue.put("{path}/{each(1, 2)}", motion_json("tow_limit", value: each(10, 20)))
       now = ann.get(path)
       if now.body != lists[lists.size - 1].body { lists.push(now) }
+      expect now.int_at("edition") == lists.size - 1
       for edition, list in lists {
         for at in 0..2 {
           sent = votes_json([at + 1], edition: edition)
@@ -1562,6 +1608,7 @@ fn count_votes(edit laws: Laws, agenda: Agenda, year: Int, list: Reply) {
     (-votes[at], idea.years == 0, -strictness, -idea.years)
   })
 
+  expect list.int_at("edition") == agenda.earlier.size
   var settled = Set<Int>()
   for at in best_first {
     idea = agenda.ideas[at]
@@ -1870,8 +1917,8 @@ fn set_up_customer(name: Str) -> Customer {
   _ = scientist.post("{game}/years/1/motions", motion_json("catch_limit", "the_eddy", 100, 3))
   _ = scientist.put("{game}/years/1/motions/1", motion_json("catch_limit", "the_eddy", 200, 3))
   for boat in [host, skipper] {
-    orders =
-      `{"ring_mm":90,"tows":[{"bed":"the_eddy","count":20}],"vote_to_close":[],"vote_for":[1]}`
+    orders = `{"ring_mm":90,"tows":[{"bed":"the_eddy","count":20}],"vote_to_close":[],`
+      + `"vote_for":[1],"motions_edition":1}`
     _ = boat.put("{game}/years/1/orders", orders)
   }
 

@@ -109,7 +109,7 @@ fn correct(
   })
 }
 
-pub data Motions is Json { motions: List<MotionView> }
+pub data Motions is Json { motions: List<MotionView>, edition: Int }
 
 fn list(caller: SignedIn<Text>, request: Request, id: Str, year: Year) -> Motions {
   database.read(request, state => motions_for(state, access.viewer_for(state, caller, id), year))
@@ -124,5 +124,6 @@ pub fn motions_for(state: State, viewer: Viewer, year: Year) -> Motions {
       corrections = state.old_forms.count_under((viewer.game_id, year, at + 1))
       view(at + 1, seat.name, made[at], corrections, report.map(ended => ended.verdicts[at]))
     }),
+    edition: state.edition(viewer.game_id, year),
   }
 }

@@ -18,11 +18,14 @@ pub fn add_routes(edit router: http.Router<Text>) {
 
 pub data Tow is Json { bed: Bed, count: Tows }
 
+pub type Edition = Int where it >= 0
+
 pub data Form is Json {
   ring_mm: RingMm,
   tows: List<Tow> = [],
   vote_to_close: List<Bed> = [],
   vote_for: List<Int>?,
+  motions_edition: Edition?,
 }
 
 fn Form.orders(self) -> Orders {
@@ -33,6 +36,7 @@ fn Form.orders(self) -> Orders {
     tows,
     close: Set.of(@vote_to_close),
     vote_for: Set.of(@vote_for else []).keys(),
+    corrections_seen: @motions_edition else 0,
   }
 }
 
@@ -42,6 +46,7 @@ fn form_of(orders: Orders) -> Form {
     tows: orders.tows.map((bed, count) => Tow { bed, count }),
     vote_to_close: orders.close.keys(),
     vote_for: if orders.vote_for.is_empty() { none } else { orders.vote_for },
+    motions_edition: if orders.corrections_seen == 0 { none } else { orders.corrections_seen },
   }
 }
 
@@ -73,8 +78,11 @@ fn hand_in(caller: SignedIn<Text>, request: Request, id: Str, year: Year, form: 
       fail error.conflict("This year has no motion with that number.", code: "no_such_motion")
     }
 
-    corrections_seen = state.old_forms.count_under((id, year))
-    state.orders.put(viewer.key(year), Private(tx.user_id, Orders { ..orders, corrections_seen }))
+    if not state.is_up_to_date(id, year, orders) {
+      fail error.conflict("Read the motions again, and name their edition.", code: "motion_changed")
+    }
+
+    state.orders.put(viewer.key(year), Private(tx.user_id, orders))
     http.json_of(200, form_of(orders))
   })
 }
@@ -83,8 +91,7 @@ fn show(caller: SignedIn<Text>, request: Request, id: Str, year: Year) -> Form {
   database.read(request, state => orders_for(state, access.viewer_for(state, caller, id), year))
 }
 
-// A vote that wouldn't count is left out, so that orders that are read, edited and sent back don't
-// vote for a form that their skipper hasn't seen.
+// A vote that wouldn't count is left out, so that its skipper can see that it's lost.
 pub fn orders_for(state: State, viewer: Viewer, year: Year) -> Form {
   viewer.permit(:fish)
   orders = viewer.own(error.found(state.orders.get(viewer.key(year))))

@@ -22,7 +22,7 @@ pub data Orders {
   tows: Map<Bed, Tows>,
   close: Set<Bed>,
   vote_for: List<Int> = [],
-  corrections_seen: Int = 0,  // how many the year's motions had had when these were handed in
+  corrections_seen: Int = 0,  // the edition of the year's motions that the skipper read
 }
 
 pub fn Orders.tows_on(self, bed: Bed) -> Tows { @tows.get(bed) else 0 }

@@ -276,12 +276,17 @@ pub fn State.motions_in(self, game_id: Str, year: Int) -> List<Motion> {
   @motions.all().under((game_id, year)).values()
 }
 
+// The number of corrections that have been made in this year.
+pub fn State.edition(self, game_id: Str, year: Int) -> Int {
+  @old_forms.count_under((game_id, year))
+}
+
 // Gives a motion this form, and keeps the one that it had. The same form again isn't a correction.
 pub fn State.correct_motion(edit self, game_id: Str, year: Int, number: Int, motion: Motion) {
   was = @motions.get((game_id, year, number)) else panic("the motion exists")
   if motion == was { return }
 
-  place = @old_forms.count_under((game_id, year)) + 1
+  place = @edition(game_id, year) + 1
   @old_forms.insert((game_id, year, number, place), was)
   @motions.put((game_id, year, number), motion)
 }
@@ -290,20 +295,33 @@ spec fn State.is_as_first_moved(self, game_id: Str, year: Int, number: Int) -> B
   every place: Int { @old_forms.row((game_id, year, number, place)) is none }
 }
 
-// The form that a motion had when its year had had this many corrections. That's the one that was
-// replaced next, or else the one that it still has.
-fn State.motion_as_of(self, game_id: Str, year: Int, number: Int, corrections: Int) -> Motion? {
+// The form that a motion had in this edition, or its first if it was moved later. That's the one
+// that was replaced next, or else the one that it still has.
+fn State.motion_as_of(self, game_id: Str, year: Int, number: Int, edition: Int) -> Motion? {
   claim if @is_as_first_moved(game_id, year, number) {
     result == @motions.row((game_id, year, number))
   }
 
   replaced = @old_forms.all().under((game_id, year, number))
-  for row in replaced.after((game_id, year, number, corrections)) {
+  for row in replaced.after((game_id, year, number, edition)) {
     prove @old_forms.row((game_id, year, number, row.key().3)) is not none
     return row.value()
   }
 
   @motions.get((game_id, year, number))
+}
+
+// Whether a motion's form now is the one that a vote in this edition is for.
+fn State.stands_as_of(self, game_id: Str, year: Int, number: Int, edition: Int) -> Bool {
+  @motion_as_of(game_id, year, number, edition) == @motions.get((game_id, year, number))
+}
+
+// Whether each of the orders' votes is for a form that stands. An edition that hasn't been reached
+// would vote for whatever a motion was corrected to later.
+pub fn State.is_up_to_date(self, game_id: Str, year: Int, orders: Orders) -> Bool {
+  edition = orders.corrections_seen
+  edition <= @edition(game_id, year)
+    and orders.vote_for.all(number => @stands_as_of(game_id, year, number, edition))
 }
 
 // Returns the orders without their votes for motions that have had their form changed since. A
@@ -316,12 +334,10 @@ pub fn State.as_counted(self, game_id: Str, year: Int, orders: Orders) -> Orders
     if @is_as_first_moved(game_id, year, number) { result.vote_for.has(number) }
   }
 
-  if orders.corrections_seen == @old_forms.count_under((game_id, year)) { return orders }
+  if orders.corrections_seen == @edition(game_id, year) { return orders }
 
-  standing = orders.vote_for.filter(number => {
-    @motion_as_of(game_id, year, number, orders.corrections_seen)
-      == @motions.get((game_id, year, number))
-  })
+  standing =
+    orders.vote_for.filter(number => @stands_as_of(game_id, year, number, orders.corrections_seen))
 
   Orders { ..orders, vote_for: standing }
 }
@@ -467,7 +483,7 @@ pub State is saved_state.Stored {
       surveys,
       bulletins,
       motions,
-      old_forms,
+      old_forms: _,
     } = after
 
     own_games = games.all_new_values(before.games, game => game.host, host => host == tx.user_id)
@@ -566,7 +582,7 @@ pub State is saved_state.Stored {
     proved require kept_are_informed
 
     are_dated = orders.all_changes(before.orders, ((id, member, year), _, now) => {
-      opened(now, member)?.corrections_seen == old_forms.count_under((id, year))
+      opened(now, member) is some(given) and before.is_up_to_date(id, year, given)
     })
 
     kept_are_dated = tx.keeps_rule("orders vote for motions as they stand", are_dated)

@@ -226,10 +226,15 @@ test "orders vote only for motions that were made" {
 
 test "orders vote for motions as they stand" {
   var before = moved()
+  put_motion(edit before, 2, tow_motion("bo"))
   correct(edit before, tow_motion("bo", 60))
-  seen = each(0..=2)
-  expect refusal(before, "bo", state => give_votes(edit state, "bo", [1], seen))
-    == if seen == 1 { none } else { "orders vote for motions as they stand" }
+  (number, seen) = (each(1, 2), each(0..=2))
+  expect refusal(before, "bo", state => give_votes(edit state, "bo", [number], seen))
+    == if (number, seen) is (_, 1) | (2, 0) {
+      none
+    } else {
+      "orders vote for motions as they stand"
+    }
 }
 
 // Both skippers have their orders in for the first year.

@@ -88,7 +88,7 @@ def play_with_motions():
         assert (shown["year"], shown["measures"], shown["closed_beds"]) == (2, [], ["the_eddy"])
         [report] = call(bob, "GET", f"{game}/years", 200)["years"]
         assert (report["measures"], report["fleet_meat_kg"]) == ([], 2846)
-        assert call(bob, "GET", f"{game}/years/1/motions", 200) == {"motions": []}
+        assert call(bob, "GET", f"{game}/years/1/motions", 200) == {"motions": [], "edition": 0}
         orders = call(bob, "GET", f"{game}/years/2/orders", 200)
         assert orders == {"ring_mm": 90, "tows": tows, "vote_to_close": []}
 
@@ -135,7 +135,7 @@ def play_with_corrections():
     with running_server():
         assert call(bob, "GET", f"{moved}/motions", 200)["motions"] == [{**motion, "corrections": 1}]
         assert call(bob, "GET", f"{voted}/orders", 200)["vote_for"] == [2]
-        call(ann, "PUT", f"{voted}/orders", 200, {"ring_mm": 90, "vote_for": [1, 2]})
+        call(ann, "PUT", f"{voted}/orders", 200, {"ring_mm": 90, "vote_for": [1, 2], "motions_edition": 1})
         for skipper in ann, bob:
             call(skipper, "POST", f"{voted}/ready", 204)
         motions = call(bob, "GET", f"{voted}/motions", 200)["motions"]
