@@ -1286,6 +1286,59 @@ test "a vote is taken just if its motion is as the skipper read it, whenever tha
   })
 }
 
+fn ready_players(viewer: TestClient, game: Str) -> List<Text> {
+  shown = viewer.get(game)
+  List
+    .filled_by(shown.int_at("players.size"), at => "players.{at}")
+    .filter(player => shown.json_at("{player}.is_ready") == "true")
+    .map(player => shown.text_at("{player}.name"))
+}
+
+test "after a late correction, the skippers have time to vote again" with scenarios {
+  with_server(() => {
+    council = convene()
+    Council { skippers, sue, game, .. } = council
+    _ = sue.post("{game}/years/1/motions", the_limit)
+    if each(true, false) { vote(skippers, game, 1, votes_json([1])) }
+    say_ready(skippers, game)
+    expect council.correct_limit(500).status() == 200
+    expect ready_players(sue, game) == ["ann", "bob", "cara", "dan"]
+
+    expect council.correct_limit(520).status() == 200
+    say_ready([sue], game)
+    expect council.shows("year") == "1" and ready_players(sue, game) == ["sue"]
+
+    vote(skippers[..3], game, 1, votes_json([1], edition: 1))
+    say_ready(skippers, game)
+    expect council.verdicts(1) == [(3, true)] and council.shows("measures.0.value") == "520"
+  })
+}
+
+test "a year that has notice takes new motions, but no corrections" with scenarios {
+  with_server(() => {
+    Fleet { ann, bob, game, .. } = launch_fleet()
+    (path, other) = ("{game}/years/1/motions", motion_json("tow_limit", value: 80))
+    _ = ann.post(path, the_limit)
+    say_ready([bob], game)
+    expect ann.post("{game}/years/1/end", "").status() == 202
+    (list, shown) = (bob.get(path), bob.get(game))
+
+    wait(each(0s, 30s))
+    expect_refusal(ann.put("{path}/1", other), 409, "notice_given")
+    expect_refusal(ann.put("{path}/1", the_limit), 409, "notice_given")
+    expect_refusal(ann.put("{path}/1", motion_json("tow_limit", value: 151)), 409, "beyond_terms")
+    expect_refusal(bob.put("{path}/1", other), 403, "not_your_motion")
+    expect ann.put("{path}/2", other).status() == 404
+    expect bob.get(path).body == list.body and bob.get(game).body == shown.body
+    expect ann.post(path, other).status() == 201 and bob.get(game).body == shown.body
+
+    wait(30s)
+    expect ann.post("{game}/years/1/end", "").status() == 204
+    _ = ann.post("{game}/years/2/motions", the_limit)
+    expect ann.put("{game}/years/2/motions/1", other).int_at("corrections") == 1
+  })
+}
+
 test "the scientist buys surveys from a grant that carries over" with scenarios {
   with_server(() => {
     Party { ann, sue, game, .. } = set_sail()
