@@ -551,6 +551,22 @@ pub State is saved_state.Stored {
     kept_is_traced = tx.keeps_rule("a correction keeps the form that it replaced", is_traced)
     proved require kept_is_traced
 
+    // A correction sets votes aside. A skipper who still counted as ready, or a notice that had
+    // already begun to run, would let the year end before they could be cast again.
+    leaves_time = motions.all_changes(before.motions, ((id, year, _), was, _) => {
+      if was is none { return true }
+
+      game = games.get(id) else return false
+      game.phase == :fishing(year)
+        and game.may_end_at is none
+        and after.members_with(id, :skipper)
+          .all(skipper => seats.get((id, skipper))?.ready_in != year)
+    })
+
+    kept_leaves_time =
+      tx.keeps_rule("a correction leaves every skipper time to vote again", leaves_time)
+    proved require kept_leaves_time
+
     own_orders = orders.all_changes(before.orders, ((id, member, year), _, now) => {
       member == tx.user_id
         and now?.owner == member

@@ -213,6 +213,21 @@ test "a correction keeps the form that it replaced" {
   }) == rule
 }
 
+test "a correction leaves every skipper time to vote again" {
+  var before = moved()
+  amend(edit before, game => { game.terms.years = each(1, 2) })
+  set_ready_in(edit before, "bo", none)
+  expect refusal(before, "bo", state => correct(edit state, tow_motion("bo", 60))) is none
+  expect refusal(before, "bo", state => {
+    correct(edit state, tow_motion("bo", 60))
+    match each(0..3) {
+      0 => set_ready_in(edit state, "bo", 1)
+      1 => set_notice(edit state, from_now(300s))
+      else => end_first_year(edit state)
+    }
+  }) == "a correction leaves every skipper time to vote again"
+}
+
 fn give_votes(edit state: State, skipper: Str, numbers: [Int], corrections_seen: Int = 0) {
   orders = Orders { ring: 90, tows: Map(), close: Set(), vote_for: numbers, corrections_seen }
   state.orders.put(("g", skipper, 1), Private(skipper, orders))
