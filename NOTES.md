@@ -24,6 +24,7 @@ None.
 13. Only its mover changes a motion, and only while its year is open.
 14. A motion is never looser than the game's terms.
 15. A vote counts only for the form that its skipper's orders named.
+16. A correction leaves its year open, with no notice and no skipper ready.
 
 ## Other rules
 - A game has up to 100 skippers and one scientist, and needs one skipper to start. Nobody joins
@@ -51,7 +52,8 @@ None.
 - A correction that puts an earlier form back is counted, and brings back the votes for that form in
   any orders that haven't been replaced.
 - A correction with several faults gets the first of: 400 for its form, 404 for an outsider,
-  `not_your_role`, `wrong_year`, 404 for its number, `not_your_motion` and `beyond_terms`.
+  `not_your_role`, `wrong_year`, 404 for its number, `not_your_motion`, `beyond_terms` and
+  `notice_given`. The last refuses even the same form, and lasts after the notice has run.
 - Motions in the last year are counted and adopted as usual, but never come into force.
 - Measures are listed as closures, catch limits, the smallest ring and the tow limit, with beds in
   the chart's order.

@@ -119,6 +119,11 @@ A vote counts only if the motion ends the year in that form. So after a correcti
 had voted for it no longer see that vote in their orders, and have to hand them in again with the new
 edition if they want the new form. The mover isn't told whether there were any.
 
+To give them time, a correction that changes a motion makes every skipper not ready, including the
+mover, whoever has voted. Their orders stay in, and the scientist stays as she was. Once a year has
+notice, every correction gets 409 `notice_given`, though new motions are still allowed. **A skipper who
+says ready again without looking at the motions still loses that vote.**
+
 The game's `measures` are those in force, each `{measure, bed?, value?, last_year}`. Orders that break
 one get `ring_too_small`, `too_many_tows` or `bed_closed`. A bed is in `closed_beds` whether a measure
 or `vote_to_close` closed it, and a lift doesn't undo that vote.

@@ -1075,14 +1075,17 @@ test "only its mover corrects a motion, and only while its year is open" with sc
   })
 }
 
-test "a mover can correct while notice runs, and the host can't do it for them" with scenarios {
+test "a mover can correct only until notice is given, and the host can't do it for them"
+    with scenarios {
   with_server(() => {
     Fleet { ann, bob, game, .. } = launch_fleet()
     (path, good) = ("{game}/years/1/motions", motion_json("tow_limit", value: 80))
     _ = bob.post(path, motion_json("tow_limit", value: 8))
-    may_end_at = ann.post("{game}/years/1/end", "").text_at("may_end_at")
     expect_refusal(ann.put("{path}/1", good), 403, "not_your_motion")
     expect bob.put("{path}/1", good).int_at("corrections") == 1
+    may_end_at = ann.post("{game}/years/1/end", "").text_at("may_end_at")
+    expect_refusal(ann.put("{path}/1", good), 403, "not_your_motion")
+    expect_refusal(bob.put("{path}/1", motion_json("tow_limit", value: 8)), 409, "notice_given")
     expect bob.get(game).text_at("may_end_at") == may_end_at
   })
 }
@@ -1118,7 +1121,7 @@ test "a mover can't bind the fleet to a form that it didn't vote for" with scena
     start([])
     expect skippers[0].get("{game}/years/1/orders").body == votes_json([2], ["south_gut"])
 
-    say_ready([sue], game)
+    say_ready(skippers + [sue], game)
     expect council.verdicts(1) == [(0, false), (3, true)]
     expect council.shows("measures") == `[{"measure":"tow_limit","value":100,"last_year":2}]`
     expect council.shows("closed_beds") == `["south_gut"]`
@@ -1311,6 +1314,43 @@ test "after a late correction, the skippers have time to vote again" with scenar
     vote(skippers[..3], game, 1, votes_json([1], edition: 1))
     say_ready(skippers, game)
     expect council.verdicts(1) == [(3, true)] and council.shows("measures.0.value") == "520"
+  })
+}
+
+test "a correction leaves the scientist and the orders alone, and a host owes notice again"
+    with scenarios {
+  with_server(() => {
+    Party { ann, bo, sue, game } = set_sail()
+    (mover, orders) = (each(ann, bo, sue), orders_json("the_eddy", 10))
+    _ = mover.post("{game}/years/1/motions", the_limit)
+    vote([bo], game, 1, orders)
+    say_ready([bo, sue], game)
+    expect mover.put("{game}/years/1/motions/1", motion_json("closure", "the_eddy")).status() == 200
+    power_loss()
+    start([])
+    expect ready_players(ann, game) == ["sue"] and bo.get("{game}/years/1/orders").body == orders
+    expect ann.post("{game}/years/1/end", "").status() == 202
+  })
+}
+
+test "a correction that races the last ready either is refused or keeps the year open"
+    with scenarios {
+  with_server(() => {
+    council = convene_and_vote()
+    Council { skippers, sue, game, .. } = council
+    say_ready(skippers[1..] + [sue], game)
+    replies = simulate(only: [], () => tasks.map_index(2, i => match i {
+      0 => council.correct_limit(520)
+      else => skippers[0].post("{game}/years/1/ready", "")
+    }))
+
+    if replies[0].status() == 200 {
+      expect council.shows("year") == "1"
+      expect ready_players(sue, game).filter(name => name != "ann") == ["sue"]
+    } else {
+      expect_refusal(replies[0], 409, "wrong_year")
+      expect council.verdicts(1)[0] == (3, true)
+    }
   })
 }
 

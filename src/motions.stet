@@ -102,6 +102,9 @@ fn correct(
     viewer.game.check_is_open(year)
     viewer.permit_correction(error.found(state.motions.get((id, year, number))))
     check_against(viewer.game.terms, motion)
+    if viewer.game.may_end_at is not none {
+      fail error.conflict("This year has notice, so its motions stand.", code: "notice_given")
+    }
 
     state.correct_motion(id, year, number, motion)
     corrections = state.old_forms.count_under((id, year, number))

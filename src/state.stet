@@ -119,7 +119,8 @@ pub GameIndexes is store.Indexes<Text, Game> {
 pub type Role = skipper | scientist | observer
 pub Role is Json
 
-// `ready_in` is the last year that the player said they were done with.
+// `ready_in` is the last year that the player said they were done with, unless a correction undid
+// it.
 pub data Seat { name: Text, role: Role, joined: Moment, ready_in: Year? = none }
 
 pub data SeatIndexes { joined: store.Index<(Text, Moment)> }
@@ -281,7 +282,8 @@ pub fn State.edition(self, game_id: Str, year: Int) -> Int {
   @old_forms.count_under((game_id, year))
 }
 
-// Gives a motion this form, and keeps the one that it had. The same form again isn't a correction.
+// Gives a motion this form, keeps the one that it had, and has the skippers say ready again. The
+// same form again isn't a correction.
 pub fn State.correct_motion(edit self, game_id: Str, year: Int, number: Int, motion: Motion) {
   was = @motions.get((game_id, year, number)) else panic("the motion exists")
   if motion == was { return }
@@ -289,6 +291,11 @@ pub fn State.correct_motion(edit self, game_id: Str, year: Int, number: Int, mot
   place = @edition(game_id, year) + 1
   @old_forms.insert((game_id, year, number, place), was)
   @motions.put((game_id, year, number), motion)
+  for key in @seats.keys_in(:under(game_id)) {
+    if @seats.get(key) is some(seat) and seat.role is :skipper and seat.ready_in == year {
+      @seats.put(key, Seat { ..seat, ready_in: none })
+    }
+  }
 }
 
 spec fn State.is_as_first_moved(self, game_id: Str, year: Int, number: Int) -> Bool {
@@ -483,7 +490,7 @@ pub State is saved_state.Stored {
       surveys,
       bulletins,
       motions,
-      old_forms: _,
+      old_forms,
     } = after
 
     own_games = games.all_new_values(before.games, game => game.host, host => host == tx.user_id)
@@ -511,8 +518,15 @@ pub State is saved_state.Stored {
       tx.keeps_rule("a replay is of a finished game that its host was in", replays_the_past)
     proved require kept_replays_the_past
 
-    own_seats = seats.all_changes(before.seats, ((_, member), was, now) => {
-      member == tx.user_id and now is some(seat) and (was?.role else seat.role) == seat.role
+    own_seats = seats.all_changes(before.seats, ((id, member), was, now) => {
+      seat = now else return false
+      if member == tx.user_id { return (was?.role else seat.role) == seat.role }
+
+      // All that's done to someone else's is that a correction makes a skipper not ready.
+      (taken, year) = (was else return false, before.open_year(id) else return false)
+      taken.role is :skipper
+        and seat == Seat { ..taken, ready_in: none }
+        and old_forms.count_under((id, year)) > before.edition(id, year)
     })
 
     kept_own_seats = tx.keeps_rule("a member takes their own seat, and keeps its role", own_seats)

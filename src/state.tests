@@ -216,16 +216,29 @@ test "a correction keeps the form that it replaced" {
 test "a correction leaves every skipper time to vote again" {
   var before = moved()
   amend(edit before, game => { game.terms.years = each(1, 2) })
-  set_ready_in(edit before, "bo", none)
+  set_ready_in(edit before, "ann", 1)
   expect refusal(before, "bo", state => correct(edit state, tow_motion("bo", 60))) is none
   expect refusal(before, "bo", state => {
     correct(edit state, tow_motion("bo", 60))
     match each(0..3) {
-      0 => set_ready_in(edit state, "bo", 1)
+      0 => set_ready_in(edit state, each("ann", "bo"), 1)
       1 => set_notice(edit state, from_now(300s))
       else => end_first_year(edit state)
     }
   }) == "a correction leaves every skipper time to vote again"
+}
+
+test "only a correction touches someone else's seat, and only to make a skipper not ready" {
+  rule = "a member takes their own seat, and keeps its role"
+  expect refusal(moved(), "ann", state => set_ready_in(edit state, "bo", none)) == rule
+  expect refusal(moved(), "bo", state => {
+    correct(edit state, tow_motion("bo", 60))
+    match each(0..3) {
+      0 => set_ready_in(edit state, "sue", none)
+      1 => set_ready_in(edit state, "ann", 2)
+      else => seat(edit state, "ann", :observer)
+    }
+  }) == rule
 }
 
 fn give_votes(edit state: State, skipper: Str, numbers: [Int], corrections_seen: Int = 0) {
@@ -559,6 +572,7 @@ test "a year's report has the true verdict on each motion" {
 test "a vote isn't counted for a form that its motion was given later" {
   var before = divided()
   correct(edit before, tow_motion("bo", 5))
+  set_ready_in(edit before, "bo", 1)
   expect refusal(before, "ann", state => end_first_year(edit state)) is none
 
   var ended = copy before
