@@ -946,6 +946,33 @@ test "a catch limit cuts every boat's tows alike, and their orders read as hande
   })
 }
 
+// Ends year 1 with a catch limit adopted on each of these beds.
+fn Council.limit_catches(self, limits: [(Str, Int)]) {
+  for (bed, limit_kg) in limits { @propose(1, motion_json("catch_limit", Text(bed), limit_kg)) }
+  vote(@skippers, @game, 1, votes_json(List.filled_by(limits.size, at => at + 1)))
+  @end(1)
+}
+
+// The tows of each trip that a skipper made in year 2.
+fn Council.tows_made(self, boat: Size) -> List<Int> {
+  log = @skippers[boat].get("{@game}/logbook")
+  List.filled_by(log.int_at("entries.1.trips.size"), at => log.int_at("entries.1.trips.{at}.tows"))
+}
+
+test "the biggest order doesn't take the whole catch limit" with scenarios {
+  with_server(() => {
+    council = convene()
+    council.limit_catches([("middle_ground", 500)])
+    for boat, tows in [150, 20, 20] {
+      vote([council.skippers[boat]], council.game, 2, orders_json("middle_ground", tows))
+    }
+
+    council.end(2)
+    expect council.tows_made(0).size == 1
+    for boat in 1..3 { expect council.tows_made(boat) == council.tows_made(0) }
+  })
+}
+
 test "a vote that races the end of the year is either counted or refused" with scenarios {
   with_server(() => {
     council = convene()
