@@ -107,6 +107,15 @@ pub fn as_fished(fleet: [Orders], percents: Seasons) -> List<Orders> {
     }
   }
 
+  // No boat is left fewer tows than it ordered while another makes more than it on that bed.
+  claim every boat, orders in fleet {
+    every bed: Bed {
+      if result[boat].tows_on(bed) < orders.tows_on(bed) {
+        every other in result { other.tows_on(bed) <= result[boat].tows_on(bed) }
+      }
+    }
+  }
+
   fleet.map(orders => Orders {
     ..orders,
     tows: Map.of(Bed.all, bed => (bed, cut(orders.tows_on(bed), percents.get(bed) else 100))),
