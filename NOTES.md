@@ -25,6 +25,8 @@ None.
 14. A motion is never looser than the game's terms.
 15. A vote counts only for the form that its skipper's orders named.
 16. A correction leaves its year open, with no notice and no skipper ready.
+17. A catch limit never leaves a boat fewer tows than it ordered while another boat makes more than it
+    on that bed.
 
 ## Other rules
 - A game has up to 100 skippers and one scientist, and needs one skipper to start. Nobody joins
@@ -57,8 +59,10 @@ None.
 - Motions in the last year are counted and adopted as usual, but never come into force.
 - Measures are listed as closures, catch limits, the smallest ring and the tow limit, with beds in
   the chart's order.
-- A catch limit on a bed that's closed, or that nobody works, has a `season_percent` of 100. Tows that
-  a short season takes away aren't made elsewhere, and still count toward the tow limit.
+- A catch limit on a bed that's closed, or that nobody works, has no `season_tows`. Tows that a short
+  season takes away aren't made elsewhere, and still count toward the tow limit.
+- Shares are rounded down, so on a nearly bare bed a longer season can land less. `season_tows` is the
+  largest that's within the limit even if a shorter one, or one tow each, would be over it.
 - A skipper with no orders stays in port and doesn't vote. Orders don't carry over to the next year.
 - Orders can be replaced until the year ends, even after saying ready. There's no deadline.
 - A host who doesn't fish is trusted, and gives no notice.

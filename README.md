@@ -56,7 +56,7 @@ ann $game                  # `measures` has the limit, with "last_year": 4
 
 ann $game/years/2/orders -X PUT --json '{"ring_mm": 95, "tows": [{"bed": "middle_ground", "count": 100}]}'
 ann $game/years/2/ready -X POST
-ann $game/years            # Year 2 landed at most 500 kg, and its limit has a `season_percent`
+ann $game/years            # Year 2 landed at most 500 kg, and its limit has `season_tows`
 ann $game/logbook          # She made that many of her 100 tows
 ```
 
@@ -128,10 +128,14 @@ The game's `measures` are those in force, each `{measure, bed?, value?, last_yea
 one get `ring_too_small`, `too_many_tows` or `bed_closed`. A bed is in `closed_beds` whether a measure
 or `vote_to_close` closed it, and a lift doesn't undo that vote.
 
-A catch limit refuses no orders, but shortens the season on its bed. Each boat makes its ordered tows
-there times the `season_percent`, rounded down. That's the largest whole percent at which the fleet's
-catch is within the limit, counted in grams. Catch, fuel, crushing and the logbook go by the tows that
-were made, and a boat that's left with none makes no trip there.
+A catch limit refuses no orders, but may shorten the season on its bed. If the tows as ordered keep
+within it, nobody is cut. Otherwise each boat makes its ordered tows there or `season_tows`, whichever
+is fewer. That's the largest whole number at which the fleet's catch is within the limit, counted in
+grams. If even one tow each is too much, it's 0, and nobody fishes that bed. Catch, fuel, crushing and
+the logbook go by the tows that were made, and a boat that's left with none makes no trip there.
+
+The year's report shows `season_tows` with each limit that cut a boat. Years that an earlier version
+ended show `season_percent` instead, which is the part of its ordered tows that each boat made.
 
 ## Routes
 
@@ -166,7 +170,7 @@ These are under `/games/:id`, and only for those in that game.
 | `POST /years/:year/ready` | skipper, scientist | Done with this year |
 | `POST /years/:year/end` | host | Ends the year (204), or gives notice (202) |
 | `GET /logbook` | skipper | Their own catches, fuel and balance |
-| `GET /years` | all | Each past year's wind, total landings, votes and measures, with each catch limit's `season_percent` |
+| `GET /years` | all | Each past year's wind, total landings, votes and measures, with any `season_tows` |
 | `POST /years/:year/surveys` | scientist | `{bed, stations}` buys an estimate of each age group |
 | `GET /surveys` | scientist | Their surveys and budget |
 | `POST /surveys/:number/share` | scientist | `{note?}` shows a survey to the fleet |

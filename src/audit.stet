@@ -95,11 +95,11 @@ pub fn follows_orders(entry: Entry, orders: Orders) -> Bool {
   }
 }
 
-// Whether each bed's catch is within its limit, and only the beds with a limit have a set season.
+// Whether each bed's catch is within its limit, and only a bed with a limit has a set season.
 pub fn keeps_catch_limits(ledger: Ledger, in_force: Measures, seasons: Seasons) -> Bool {
   every at, bed in Bed.all {
     if in_force.get(:catch_limit(bed))?.value is some(limit_kg) {
-      seasons.has(bed) and caught_grams(ledger[at]) <= 1_000 * limit_kg
+      caught_grams(ledger[at]) <= 1_000 * limit_kg
     } else {
       not seasons.has(bed)
     }

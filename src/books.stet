@@ -2,7 +2,7 @@
 import ./audit
 import ./ballot
 import ./bay { Age, Bed, Wind, age_count }
-import ./dredging { Count, max_skippers }
+import ./dredging { Count, max_skippers, max_tows }
 import ./larvae
 import ./logbook { Entry }
 import ./measures { Measures, Motion }
@@ -31,13 +31,13 @@ pub fn write_up(
   claim audit.gives_each_their_share(
     sea,
     closed,
-    quota.as_fished(fleet, result.report.seasons),
+    quota.as_fished(fleet, result.report.season_tows),
     result.entries,
   )
-  claim audit.keeps_catch_limits(result.ledger, in_force, result.report.seasons)
+  claim audit.keeps_catch_limits(result.ledger, in_force, result.report.season_tows)
   claim audit.reports_truly(result.report, result.ledger, closed, fleet)
   claim every bed: Bed {
-    quota.is_set_right(result.report.seasons.get(bed), sea, closed, in_force, fleet, bed)
+    quota.is_set_right(result.report.season_tows.get(bed), sea, closed, in_force, fleet, bed)
   }
 
   claim audit.judges_motions(result.report.verdicts, motions, voters, sea.fleet_size)
@@ -65,11 +65,12 @@ pub fn write_up(
   prove every at, bed in Bed.all {
     closed.has(bed)
       or audit.caught_grams(ledger[at])
-        == quota.grams_at(sea, fleet, bed, seasons.get(bed) else 100)
+        == quota.grams_at(sea, fleet, bed, seasons.get(bed) else max_tows)
   } by {
     prove every age in 0..age_count {
       closed.has(bed)
-        or ledger[at][age].caught == quota.count_at(sea, fleet, bed, age, seasons.get(bed) else 100)
+        or ledger[at][age].caught
+          == quota.count_at(sea, fleet, bed, age, seasons.get(bed) else max_tows)
     } by {
       quota.catch_is_as_foreseen(
         sea,
@@ -79,7 +80,7 @@ pub fn write_up(
         outcome.takes[at][age].by_boat,
         bed,
         age,
-        seasons.get(bed) else 100,
+        seasons.get(bed) else max_tows,
       )
     }
   }
@@ -89,7 +90,7 @@ pub fn write_up(
   report = Report {
     ..report_on(ledger, larvae.weather(sea.seed, year).wind, closed, fleet),
     measures: in_force,
-    seasons,
+    season_tows: seasons,
     verdicts: ballot.verdicts(motions, voters, sea.fleet_size),
   }
 

@@ -585,7 +585,16 @@ data Council { skippers: List<TestClient>, sue: TestClient, olga: TestClient, ga
 fn convene(terms: Str = "\{}") -> Council {
   (olga, sue) = (sign_up("olga"), sign_up("sue"))
   skippers = ["ann", "bob", "cara", "dan"].map(name => sign_up(name))
-  made = olga.post("/games", `{"title":"Spring","role":"observer","terms":` + terms + "}")
+  start_council(skippers, sue, olga, `"terms":` + terms)
+}
+
+fn start_council(
+  skippers: [TestClient],
+  sue: TestClient,
+  olga: TestClient,
+  settings: Str,
+) -> Council {
+  made = olga.post("/games", `{"title":"Spring","role":"observer",` + settings + "}")
   for skipper in skippers { _ = join(skipper, made.text_at("codes.skipper")) }
   _ = join(sue, made.text_at("codes.scientist"))
   game = "/games/{made.text_at("id")}"
@@ -916,7 +925,7 @@ test "motions, votes and measures last through restarts, but not past the game o
   })
 }
 
-test "a catch limit cuts every boat's tows alike, and their orders read as handed in"
+test "a catch limit cuts the bigger orders to one season, and they read as handed in"
     with scenarios {
   with_server(() => {
     council = convene()
@@ -934,14 +943,11 @@ test "a catch limit cuts every boat's tows alike, and their orders read as hande
 
     council.end(2)
     reports = sue.get("{game}/years")
-    percent = reports.int_at("years.1.measures.0.season_percent")
-    expect reports.json_at("years.1.measures") == "[{limit},\"season_percent\":{percent}}]"
-    expect 2 <= percent < 100 and reports.int_at("years.1.fleet_meat_kg") <= 5_000
+    length = reports.int_at("years.1.measures.0.season_tows")
+    expect reports.json_at("years.1.measures") == "[{limit},\"season_tows\":{length}}]"
+    expect 2 <= length < 50 and reports.int_at("years.1.fleet_meat_kg") <= 5_000
 
-    logbooks = skippers.map(skipper => skipper.get("{game}/logbook"))
-    expect logbooks[0].int_at("entries.1.trips.0.tows") == percent
-    expect logbooks[1].int_at("entries.1.trips.0.tows") == percent / 2
-    expect logbooks[2].json_at("entries.1") == `{"year":2,"ring_mm":90,"trips":[],"profit":0}`
+    for boat, tows in [length, length, 1] { expect council.tows_made(boat) == [tows] }
     expect skippers[0].get("{game}/years/2/orders").body == orders_json("middle_ground", 100)
   })
 }
@@ -970,6 +976,71 @@ test "the biggest order doesn't take the whole catch limit" with scenarios {
     council.end(2)
     expect council.tows_made(0).size == 1
     for boat in 1..3 { expect council.tows_made(boat) == council.tows_made(0) }
+  })
+}
+
+test "each limited bed has a season of its own, which may be whole or nothing" with scenarios {
+  with_server(() => {
+    council = convene(`{"years":2}`)
+    Council { skippers, sue, game, .. } = council
+    council.limit_catches([("middle_ground", 1_000), ("outer_bank", 1), ("the_eddy", 10_000_000)])
+    both =
+      `{"ring_mm":95,"tows":[{"bed":"middle_ground","count":20},{"bed":"the_eddy","count":30}]}`
+    vote(skippers[..1], game, 2, orders_json("middle_ground", 150, ring_mm: 95))
+    vote(skippers[1..3], game, 2, both)
+    vote(skippers[3..], game, 2, orders_json("outer_bank", 40, ring_mm: 95))
+    council.end(2)
+
+    reports = sue.get("{game}/years")
+    length = reports.int_at("years.1.measures.1.season_tows")
+    expect 0 < length < 20 and council.tows_made(0) == [length]
+    for boat in 1..3 { expect council.tows_made(boat) == [length, 30] }
+    expect reports.int_at("years.1.measures.0.season_tows") == 0
+    expect skippers[3].get("{game}/logbook").json_at("entries.1")
+      == `{"year":2,"ring_mm":95,"trips":[],"profit":0}`
+    expect reports.json_at("years.1.measures.2")
+      == `{"measure":"catch_limit","bed":"the_eddy","value":10000000,"last_year":2}`
+    expect not reports.contains("season_percent")
+
+    facts = json.decode<Facts>(sue.get("/bay").body) catch e { panic("{e}") }
+    lines = lines_of(sue.get("{game}/years/2/ledger"), 2)
+    for tows in [length, length + 1] {
+      var grams = 0
+      for age, group in facts.ages {
+        work = tows * percent_kept(95, group)
+        caught = lines[age].opening * work / (3 * work + 100 * 4 * facts.beds[2].size)
+        grams += 3 * caught * group.meat_grams
+      }
+
+      expect (grams <= 1_000_000) == (tows == length)
+    }
+  })
+}
+
+// Plays two years, the second with these orders under a limit of 3,000 kg, and returns the
+// logbooks.
+fn Council.fish_under_limit(self, ordered: [Int]) -> List<Text> {
+  @limit_catches([("middle_ground", 3_000)])
+  for boat, tows in ordered {
+    vote([@skippers[boat]], @game, 2, orders_json("middle_ground", tows, ring_mm: 95))
+  }
+
+  @end(2)
+  @skippers.map(skipper => skipper.get("{@game}/logbook").body)
+}
+
+test "ordering far more than the season lands no more than ordering just that" with scenarios {
+  with_server(() => {
+    first = convene(`{"years":2}`)
+    Council { skippers, sue, olga, game } = first
+    logbooks = first.fish_under_limit([150, 149, 1])
+    length = sue.get("{game}/years").int_at("years.1.measures.0.season_tows")
+    for boat, tows in [length, length, 1] { expect first.tows_made(boat) == [tows] }
+
+    settings = `"terms":{"years":2},"replay_of":` + first.shows("id")
+    replay = start_council(skippers, sue, olga, settings)
+    expect replay.fish_under_limit([length, length, 1]) == logbooks
+    expect not sue.get("{replay.game}/years").contains("season")
   })
 }
 
@@ -1792,13 +1863,7 @@ data BedFacts is json.Json { size: Int, miles_out: Int }
 data Facts is json.Json { ages: List<AgeFacts>, beds: List<BedFacts> }
 data Line is json.Json { opening: Int, caught: Int, settled: Int, closing: Int }
 
-data Law is json.Json {
-  measure: Text,
-  bed: Text?,
-  value: Int?,
-  last_year: Int,
-  season_percent: Int?,
-}
+data Law is json.Json { measure: Text, bed: Text?, value: Int?, last_year: Int, season_tows: Int? }
 
 data Trip is json.Json {
   bed: Text,
@@ -1809,8 +1874,12 @@ data Trip is json.Json {
   fuel: Int,
 }
 
+fn percent_kept(ring: Int, age: AgeFacts) -> Int {
+  ((age.shell_mm - ring + 20) * 5 / 2).clamp(0, 100)
+}
+
 fn effort(plan: Plan, ground: Int, age: AgeFacts) -> Int {
-  plan.tows[ground] * ((age.shell_mm - plan.ring + 20) * 5 / 2).clamp(0, 100)
+  plan.tows[ground] * percent_kept(plan.ring, age)
 }
 
 fn lines_of(ledger: Reply, bed: Int) -> List<Line> {
@@ -1834,11 +1903,11 @@ fn expected_trip(facts: Facts, lines: [Line], fleet: [Plan?], plan: Plan, ground
   Trip { bed, tows, caught_by_age, meat_kg: grams / 1_000, sales: mills / 1_000, fuel }
 }
 
-fn shorten(fleet: [Plan?; 3], ground: Int, percent: Int) -> [Plan?; 3] {
+fn shorten(fleet: [Plan?; 3], ground: Int, length: Int) -> [Plan?; 3] {
   var made = fleet
   for boat in 0..3 {
     edit plan = made[boat] else continue
-    plan.tows[ground] = plan.tows[ground] * percent / 100
+    plan.tows[ground] = plan.tows[ground].clamp(0, length)
   }
 
   made
@@ -1865,17 +1934,20 @@ fn expect_measures(
   for topic, law in laws {
     (idea, year) = law else continue
     (measure, bed) = topics[topic]
-    var season_percent: Int? = none
+    var season_tows: Int? = none
     if measure == "catch_limit" and idea.value() is some(limit_kg) {
       ground = topic - first_catch_limit
       lines = lines_of(ledger, grounds[ground].0)
-      var percent = 100
-      while grams_landed(facts, lines, shorten(fleet, ground, percent), ground) > 1_000 * limit_kg {
-        percent -= 1
-      }
+      if grams_landed(facts, lines, fleet, ground) > 1_000 * limit_kg {
+        var length = 50
+        while grams_landed(facts, lines, shorten(fleet, ground, length), ground)
+            > 1_000 * limit_kg {
+          length -= 1
+        }
 
-      made = shorten(made, ground, percent)
-      season_percent = percent
+        made = shorten(made, ground, length)
+        season_tows = length
+      }
     }
 
     expected.push(Law {
@@ -1883,7 +1955,7 @@ fn expect_measures(
       bed,
       value: idea.value(),
       last_year: year + idea.years,
-      season_percent,
+      season_tows,
     })
   }
 

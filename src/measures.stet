@@ -67,22 +67,42 @@ pub data Measure { value: Value?, last_year: Int }
 // Those that are in force in one year.
 pub type Measures = Map<Subject, Measure>
 
-// For each bed with a catch limit, the percent of their ordered tows that the boats made.
-pub type Seasons = Map<Bed, Percent>
+// For each bed whose catch limit cut a boat, the most tows that any made there.
+pub type Seasons = Map<Bed, Tows>
+
+// Years that ended before seasons were set in tows have these instead. For each bed with a catch
+// limit, it's the percent of their ordered tows that the boats made.
+pub type SeasonPercents = Map<Bed, Percent>
 
 pub data MeasureView is Json {
   measure: Kind,
   bed: Bed?,
   value: Value?,
   last_year: Int,
+  season_tows: Tows?,
   season_percent: Percent?,
 }
 
-// A year has no `seasons` until it has ended.
-pub fn views(in_force: Measures, seasons: Seasons = Map()) -> List<MeasureView> {
+// A year has no seasons until it has ended.
+pub fn views(
+  in_force: Measures,
+  seasons: Seasons = Map(),
+  percents: SeasonPercents = Map(),
+) -> List<MeasureView> {
   in_force.map((subject, rule) => {
     (measure, bed) = subject.parts()
-    season_percent = if subject is :catch_limit(limited) { seasons.get(limited) } else { none }
-    MeasureView { measure, bed, value: rule.value, last_year: rule.last_year, season_percent }
+    (season_tows, season_percent) = match subject {
+      :catch_limit(limited) => (seasons.get(limited), percents.get(limited))
+      else => (none, none)
+    }
+
+    MeasureView {
+      measure,
+      bed,
+      value: rule.value,
+      last_year: rule.last_year,
+      season_tows,
+      season_percent,
+    }
   })
 }

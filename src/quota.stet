@@ -1,35 +1,38 @@
-// A catch limit shortens the season on its bed, for all boats alike.
-import ./bay { Age, Bed, Percent, age_count, age_groups }
-import ./dredging { Count, Dredge, Tows, max_skippers }
+// A catch limit shortens the season on its bed: no boat makes more than so many tows there.
+import ./bay { Age, Bed, age_count, age_groups }
+import ./dredging { Count, Dredge, Tows, max_skippers, max_tows }
 import ./larvae
 import ./measures { Measures, Seasons, Value }
 import ./season { Orders, Sea }
 import ./stock
 
-pub spec fn effort_at(orders: Orders, bed: Bed, age: Age, percent: Int) -> Int {
-  orders.tows_on(bed) * percent / 100 * bay.percent_kept(orders.ring, age)
+pub spec fn effort_at(orders: Orders, bed: Bed, age: Age, length: Int) -> Int {
+  min(orders.tows_on(bed), length) * bay.percent_kept(orders.ring, age)
 }
 
-// This and the next are what the fleet would land from an open bed in a season of this percent.
-pub spec fn count_at(sea: Sea, fleet: [Orders], bed: Bed, age: Age, percent: Int) -> Int {
+// This and the next are what the fleet would land from an open bed in a season of this many tows.
+// One of `max_tows` cuts nobody.
+pub spec fn count_at(sea: Sea, fleet: [Orders], bed: Bed, age: Age, length: Int) -> Int {
   (held, area) = (sea.stock[Int(bed)][age], bed.size * sea.fleet_size)
-  fleet_effort = fleet.sum(orders => effort_at(orders, bed, age, percent))
-  fleet.sum(orders => dredging.due(held, area, effort_at(orders, bed, age, percent), fleet_effort))
+  fleet_effort = fleet.sum(orders => effort_at(orders, bed, age, length))
+  fleet.sum(orders => dredging.due(held, area, effort_at(orders, bed, age, length), fleet_effort))
 }
 
-pub spec fn grams_at(sea: Sea, fleet: [Orders], bed: Bed, percent: Int) -> Int {
+pub spec fn grams_at(sea: Sea, fleet: [Orders], bed: Bed, length: Int) -> Int {
   range_list(0, age_count)
-    .sum(age => count_at(sea, fleet, bed, age, percent) * age_groups[age].meat_grams)
+    .sum(age => count_at(sea, fleet, bed, age, length) * age_groups[age].meat_grams)
 }
 
-pub spec fn is_longest(percent: Int, sea: Sea, fleet: [Orders], bed: Bed, limit_kg: Int) -> Bool {
-  grams_at(sea, fleet, bed, percent) <= 1_000 * limit_kg
-    and every longer in percent + 1..101 { grams_at(sea, fleet, bed, longer) > 1_000 * limit_kg }
+pub spec fn is_longest(length: Int, sea: Sea, fleet: [Orders], bed: Bed, limit_kg: Int) -> Bool {
+  grams_at(sea, fleet, bed, length) <= 1_000 * limit_kg
+    and every longer in length + 1..max_tows + 1 {
+      grams_at(sea, fleet, bed, longer) > 1_000 * limit_kg
+    }
 }
 
-// A bed has a set season just if it has a catch limit.
+// A bed has a set season just if the tows as ordered would go over its catch limit.
 pub spec fn is_set_right(
-  set: Percent?,
+  set: Tows?,
   sea: Sea,
   closed: Set<Bed>,
   in_force: Measures,
@@ -37,8 +40,11 @@ pub spec fn is_set_right(
   bed: Bed,
 ) -> Bool {
   limit_kg = in_force.get(:catch_limit(bed))?.value else return set is none
-  percent = set else return false
-  if closed.has(bed) { percent == 100 } else { is_longest(percent, sea, fleet, bed, limit_kg) }
+  if closed.has(bed) or grams_at(sea, fleet, bed, max_tows) <= 1_000 * limit_kg {
+    return set is none
+  }
+
+  set is some(length) and is_longest(length, sea, fleet, bed, limit_kg)
 }
 
 pub fn seasons(sea: Sea, closed: Set<Bed>, in_force: Measures, fleet: [Orders]) -> Seasons {
@@ -47,63 +53,87 @@ pub fn seasons(sea: Sea, closed: Set<Bed>, in_force: Measures, fleet: [Orders]) 
     is_set_right(result.get(bed), sea, closed, in_force, fleet, bed)
   }
 
-  var percents = Seasons()
+  var lengths = Seasons()
   for at, bed in Bed.all {
     invariant every other: Bed {
       if Int(other) < at {
-        is_set_right(percents.get(other), sea, closed, in_force, fleet, other)
+        is_set_right(lengths.get(other), sea, closed, in_force, fleet, other)
       } else {
-        not percents.has(other)
+        not lengths.has(other)
       }
     }
 
     limit_kg = in_force.get(:catch_limit(bed))?.value else continue
-    percents[bed] = if closed.has(bed) { 100 } else { longest_season(sea, fleet, bed, limit_kg) }
+    if not closed.has(bed) and grams_landed(sea, fleet, bed, max_tows) > 1_000 * limit_kg {
+      lengths[bed] = longest_season(sea, fleet, bed, limit_kg)
+    }
   }
 
-  percents
+  lengths
 }
 
-// This tries every percent, since a longer season can land less: one boat's extra tow can round
-// down the others' shares by more than it gains.
-fn longest_season(sea: Sea, fleet: [Orders], bed: Bed, limit_kg: Value) -> Percent {
+// This tries every length that cuts a boat, since a longer season can land less: one boat's extra
+// tow can round down the others' shares by more than it gains.
+fn longest_season(sea: Sea, fleet: [Orders], bed: Bed, limit_kg: Value) -> Tows {
   require fleet.size <= max_skippers
-  claim is_longest(result, sea, fleet, bed, limit_kg)
+  claim if grams_at(sea, fleet, bed, max_tows) > 1_000 * limit_kg {
+    is_longest(result, sea, fleet, bed, limit_kg)
+  }
 
-  for percent in reverse 1..101 {
-    if grams_landed(sea, fleet, bed, percent) <= 1_000 * limit_kg { return percent }
+  biggest_order = fleet.map(orders => orders.tows_on(bed)).max() else 0
+  prove every length in biggest_order..max_tows + 1 {
+    grams_at(sea, fleet, bed, length) == grams_at(sea, fleet, bed, max_tows)
+  } by {
+    long_season_cuts_nobody(sea, fleet, bed, length)
+  }
+
+  for length in reverse 1..biggest_order {
+    if grams_landed(sea, fleet, bed, length) <= 1_000 * limit_kg { return length }
   }
 
   0
 }
 
-fn grams_landed(sea: Sea, fleet: [Orders], bed: Bed, percent: Percent) -> Int {
-  require fleet.size <= max_skippers
-  claim result == grams_at(sea, fleet, bed, percent)
+proof fn long_season_cuts_nobody(sea: Sea, fleet: [Orders], bed: Bed, length: Tows) {
+  require every orders in fleet { orders.tows_on(bed) <= length }
 
-  stock.meat_grams(List.filled_by(age_count, age => count_landed(sea, fleet, bed, age, percent)))
+  claim grams_at(sea, fleet, bed, length) == grams_at(sea, fleet, bed, max_tows)
+
+  prove every age in 0..age_count {
+    count_at(sea, fleet, bed, age, length) == count_at(sea, fleet, bed, age, max_tows)
+  } by {
+    prove every orders in fleet {
+      effort_at(orders, bed, age, length) == effort_at(orders, bed, age, max_tows)
+    }
+
+    prove fleet.sum(orders => effort_at(orders, bed, age, length))
+      == fleet.sum(orders => effort_at(orders, bed, age, max_tows))
+  }
 }
 
-fn count_landed(sea: Sea, fleet: [Orders], bed: Bed, age: Age, percent: Percent) -> Count {
+fn grams_landed(sea: Sea, fleet: [Orders], bed: Bed, length: Tows) -> Int {
   require fleet.size <= max_skippers
-  claim result == count_at(sea, fleet, bed, age, percent)
+  claim result == grams_at(sea, fleet, bed, length)
 
-  efforts = fleet.map(
-    orders => Dredge { tows: cut(orders.tows_on(bed), percent), ring: orders.ring }.effort_on(age)
-  )
-  prove efforts.sum() == fleet.sum(orders => effort_at(orders, bed, age, percent))
-  dredging.share(sea.stock[Int(bed)][age], larvae.area(bed, sea.fleet_size), efforts).sum()
+  area = larvae.area(bed, sea.fleet_size)
+  dredges =
+    fleet.map(orders => Dredge { tows: min(orders.tows_on(bed), length), ring: orders.ring })
+  stock.meat_grams(List.filled_by(age_count, age => {
+    efforts = dredges.map(dredge => dredge.effort_on(age))
+    prove efforts.sum() == fleet.sum(orders => effort_at(orders, bed, age, length))
+    landed = Count(dredging.share(sea.stock[Int(bed)][age], area, efforts).sum())
+    prove landed == count_at(sea, fleet, bed, age, length)
+    landed
+  }))
 }
-
-fn cut(tows: Tows, percent: Percent) -> Tows { tows * percent / 100 }
 
 // Returns the fleet's orders with the tows that are really made. The referee and the rules both
 // start from this list, so only its claims would notice a boat that was cut more than another.
-pub fn as_fished(fleet: [Orders], percents: Seasons) -> List<Orders> {
+pub fn as_fished(fleet: [Orders], lengths: Seasons) -> List<Orders> {
   claim result.size == fleet.size
   claim every boat, orders in fleet {
     result[boat].ring == orders.ring and every bed: Bed {
-      result[boat].tows_on(bed) == orders.tows_on(bed) * (percents.get(bed) else 100) / 100
+      result[boat].tows_on(bed) == min(orders.tows_on(bed), lengths.get(bed) else max_tows)
     }
   }
 
@@ -118,7 +148,7 @@ pub fn as_fished(fleet: [Orders], percents: Seasons) -> List<Orders> {
 
   fleet.map(orders => Orders {
     ..orders,
-    tows: Map.of(Bed.all, bed => (bed, cut(orders.tows_on(bed), percents.get(bed) else 100))),
+    tows: Map.of(Bed.all, bed => (bed, min(orders.tows_on(bed), lengths.get(bed) else max_tows))),
   })
 }
 
@@ -131,20 +161,20 @@ pub proof fn catch_is_as_foreseen(
   by_boat: [Count],
   bed: Bed,
   age: Age,
-  percent: Percent,
+  length: Tows,
 ) {
   require fished.size == fleet.size, season.is_fair(by_boat, sea, closed, fished, bed, age)
   require every boat, orders in fleet {
     fished[boat].ring == orders.ring
-      and fished[boat].tows_on(bed) == orders.tows_on(bed) * percent / 100
+      and fished[boat].tows_on(bed) == min(orders.tows_on(bed), length)
   }
 
-  claim closed.has(bed) or by_boat.sum() == count_at(sea, fleet, bed, age, percent)
+  claim closed.has(bed) or by_boat.sum() == count_at(sea, fleet, bed, age, length)
 
   prove every boat, orders in fleet {
-    season.effort(fished[boat], bed, age) == effort_at(orders, bed, age, percent)
+    season.effort(fished[boat], bed, age) == effort_at(orders, bed, age, length)
   }
 
   prove fished.sum(orders => season.effort(orders, bed, age))
-    == fleet.sum(orders => effort_at(orders, bed, age, percent))
+    == fleet.sum(orders => effort_at(orders, bed, age, length))
 }

@@ -23,49 +23,53 @@ test "catch, fuel and crushing go by the tows that the season leaves" {
   fleet = [towing(100), towing(50), towing(2)]
   Books { ledger, entries, report, .. } =
     books.write_up(sea_with(100_000), 2, Set(), limited_to(500), [], fleet, fleet)
-  expect report.seasons.get(:middle_ground) == 33
-  expect grams_landed(sea_with(100_000), fleet, :middle_ground, 34) == 508_113
+  expect report.season_tows.get(:middle_ground) == 24
+  expect grams_landed(sea_with(100_000), fleet, :middle_ground, 25) == 516_159
 
   trips =
     entries.map(entry => entry.trips.map(trip => (trip.tows, trip.caught_by_age[5], trip.fuel)))
-  expect trips == [[(33, 12_267, 12_400)], [(16, 5_947, 7_300)], []]
-  expect entries[2].profit() == 0
+  expect trips == [[(24, 8_888, 9_700)], [(24, 8_888, 9_700)], [(2, 740, 3_100)]]
   line = ledger[Int(Bed.middle_ground)][5]
-  expect line.caught == 18_214 and line.died == 13_541
+  expect line.caught == 18_516 and line.died == 13_580
 }
 
 test "a limit is counted in grams, and leaves other beds alone" {
   var fleet = [towing(100), towing(50), towing(2)]
-  for edit orders in fleet { orders.tows[:south_gut] = 7 }
-  (limit_kg, percent, landed) = each(
-    (1_104, 100, [(100, 26_881), (50, 13_440), (2, 537)]),
-    (1_103, 99, [(99, 26_829), (49, 13_279), (1, 271)]),
+  for edit orders in fleet { orders.tows[:south_gut] = 107 }
+  (limit_kg, length, landed) = each(
+    (1_104, none, [(100, 26_881), (50, 13_440), (2, 537)]),
+    (1_103, some(99), [(99, 26_684), (50, 13_477), (2, 539)]),
   )
   Books { entries, report, .. } =
     books.write_up(sea_with(100_000), 2, Set(), limited_to(limit_kg), [], fleet, fleet)
-  expect report.seasons.get(:middle_ground) == percent and report.seasons.size == 1
+  expect report.season_tows.get(:middle_ground) == length and not report.season_tows.has(:south_gut)
   for boat, entry in entries {
     expect (entry.trips[0].tows, entry.trips[0].caught_by_age[5]) == landed[boat]
-    expect entry.trips[1].tows == 7
+    expect entry.trips[1].tows == 107
   }
+}
+
+fn season_for(count: dredging.Count, fleet: [Orders], limit_kg: Value) -> Tows? {
+  seasons(sea_with(count), Set(), limited_to(limit_kg), fleet).get(:middle_ground)
 }
 
 // 220 tows land half of the bed, which is 27 kg.
 test "a catch of exactly the limit is within it" {
-  expect longest_season(sea_with(2_000), [towing(220)], :middle_ground, 27) == 100
-  expect longest_season(sea_with(2_002), [towing(220)], :middle_ground, 27) == 99
+  expect season_for(2_000, [towing(220)], 27) is none
+  expect season_for(2_000, [towing(1_000)], 27) == 220
+  expect season_for(2_002, [towing(220)], 27) == 219
 }
 
-test "a season can shrink to nothing, and is whole where nobody fishes" {
-  (sea, tight) = (sea_with(100_000), limited_to(1))
-  expect seasons(sea, Set(), tight, [towing(100)]).get(:middle_ground) == 0
-  expect seasons(sea, Set(), tight, []).get(:middle_ground) == 100
-  expect seasons(sea, Set.of([Bed.middle_ground]), tight, [towing(100)]).get(:middle_ground) == 100
+test "a season can shrink to nothing, and isn't set where nobody fishes" {
+  expect season_for(100_000, [towing(100)], 1) == 0
+  expect season_for(100_000, [], 1) is none
+  expect seasons(sea_with(100_000), Set.of([Bed.middle_ground]), limited_to(1), [towing(100)])
+    .is_empty()
 }
 
-// The first boat's 87th tow lowers the fleet's catch by one scallop.
+// The first boat's 79th tow lowers the fleet's catch by one scallop.
 test "the longest season within the limit is found, even if a shorter one is over it" {
-  (sea, fleet) = (sea_with(700), [towing(100), towing(50), towing(2)])
-  expect grams_landed(sea, fleet, :middle_ground, 86) == 7_020
-  expect longest_season(sea, fleet, :middle_ground, 7) == 87
+  fleet = [towing(100), towing(50), towing(2)]
+  expect grams_landed(sea_with(700), fleet, :middle_ground, 78) == 7_020
+  expect season_for(700, fleet, 7) == 79
 }

@@ -57,7 +57,7 @@ pub fn reports_for(state: State, viewer: Viewer) -> Reports {
     years: rows.map((((_, year), report)) => ReportView {
       year,
       report: format.Flat(report),
-      measures: measures.views(report.measures, report.seasons),
+      measures: measures.views(report.measures, report.season_tows, report.season_percents),
     }),
   }
 }

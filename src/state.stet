@@ -9,7 +9,7 @@ import ./bay { Bed, RingMm, Wind }
 import ./dredging { Tows }
 import ./larvae
 import ./logbook { Entry }
-import ./measures { Measures, Motion, Seasons, Verdict }
+import ./measures { Measures, Motion, SeasonPercents, Seasons, Verdict }
 import ./quota
 import ./season { Orders, Sea }
 import ./stock { Ledger }
@@ -139,18 +139,20 @@ pub data Report {
   voters: Int,
   votes: List<Tally>,
   measures: Measures = Map(),
-  seasons: Seasons = Map(),
+  season_percents: SeasonPercents = Map(),
   verdicts: List<Verdict> = [],  // in the order of the year's motions
+  season_tows: Seasons = Map(),
 }
 
 // The routes show these fields in other forms.
 pub Report is Json {
   skip measures
-  skip seasons
+  skip season_percents
   skip verdicts
+  skip season_tows
 }
 
-pub Report is store.Row
+pub Report is store.Row { season_percents as "seasons" }
 
 pub type Note = Text where it.char_count() <= 500, "must have at most 500 characters"
 
@@ -393,7 +395,7 @@ pub fn shares_are_due(before: State, after: State, id: Str, year: Int) -> Bool {
   game = before.games.get(id) else return false
   sea = opened(before.seas.get(id), id) else return false
   report = after.reports.get((id, year)) else return false
-  fished = quota.as_fished(after.fleet_of(id, year), report.seasons)
+  fished = quota.as_fished(after.fleet_of(id, year), report.season_tows)
   audit.gives_each_their_share(sea, game.closed, fished, after.entries_of(id, year))
 }
 
@@ -401,7 +403,7 @@ pub fn is_within_limits(before: State, after: State, id: Str, year: Int) -> Bool
   game = before.games.get(id) else return false
   ledger = opened(after.ledgers.get((id, year)), id) else return false
   report = after.reports.get((id, year)) else return false
-  audit.keeps_catch_limits(ledger, game.measures, report.seasons)
+  audit.keeps_catch_limits(ledger, game.measures, report.season_tows)
 }
 
 pub fn report_is_true(before: State, after: State, id: Str, year: Int) -> Bool {

@@ -676,7 +676,7 @@ test "only a catch limit shortens a season, and the logbooks follow the one that
   )
   expect refusal(at_sea(), "ann", state => {
     end_first_year(edit state)
-    _ = state.reports.update(("g", 1), report => { report.seasons[bed] = 50 })
+    _ = state.reports.update(("g", 1), report => { report.season_tows[bed] = 15 })
   }) == rule
 }
 

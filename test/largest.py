@@ -112,14 +112,16 @@ def limit_catches(scientist, skippers):
     beds = [bed["bed"] for bed in call(None, "GET", "/bay")["beds"]]
     players = [scientist, *skippers]
     numbers = list(range(1, 6 * len(players) + 1))
-    tows = [{"bed": bed, "count": 166} for bed in beds]
+    # Each bed has a boat that orders all that it can there, so that every length of season is tried.
+    counts = [[1000 * (bed == own) for bed in beds] for own in beds] + [[166] * 6] * (SKIPPERS - 6)
     for year in 1, 2:
         path = f"{game}/years/{year}"
         for at, player in enumerate(players):
             for bed in beds:
                 motion = {"measure": "catch_limit", "bed": bed, "value": len(players) - at, "years": 10}
                 call(player, "POST", f"{path}/motions", motion, 201)
-        for skipper in skippers:
+        for skipper, ordered in zip(skippers, counts):
+            tows = [{"bed": bed, "count": count} for bed, count in zip(beds, ordered)]
             call(skipper, "PUT", f"{path}/orders", {"ring_mm": 60, "tows": tows, "vote_for": numbers * 20})
         for player in players:
             call(player, "POST", f"{path}/ready")
@@ -129,7 +131,7 @@ def limit_catches(scientist, skippers):
         assert [motion["number"] for motion in motions if motion["adopted"]] == numbers[-6:]
 
     report = call(scientist, "GET", f"{game}/years")["years"][1]
-    assert [(limit["value"], limit["season_percent"]) for limit in report["measures"]] == [(1, 0)] * 6
+    assert [(limit["value"], limit["season_tows"]) for limit in report["measures"]] == [(1, 0)] * 6
     assert report["fleet_meat_kg"] == 0
     return game
 

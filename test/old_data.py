@@ -110,7 +110,7 @@ def play_with_motions():
 
     with running_server():
         report = call(bob, "GET", f"{game}/years", 200)["years"][2]
-        assert 0 < report["fleet_meat_kg"] <= 500 and report["measures"][0]["season_percent"] < 100
+        assert 0 < report["fleet_meat_kg"] <= 500 and report["measures"][0]["season_tows"] < 50
         shown = call(bob, "GET", game, 200)
         assert (shown["status"], shown["measures"]) == ("finished", [])
 
