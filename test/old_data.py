@@ -1,6 +1,6 @@
 #!/usr/bin/env python3
-"""Plays games to their end that earlier servers stored. In each, Ann hosts as a skipper, and Bob is
-the other skipper.
+"""Plays on in games that earlier servers stored. In all but the last, Ann hosts as a skipper, and Bob
+is the other skipper.
 
 data/before_notice.zip is from before the terms had `notice_seconds`. The game has two years. Year 1
 is open, and Bob has handed in 100 tows.
@@ -11,6 +11,10 @@ Eddy closed, and Bob has handed in 50 tows on the Middle Ground.
 data/before_corrections.zip is from before a motion could be corrected. It has two games in year 1,
 and in each Ann has moved a catch limit of 50 kg. "Moved" has no orders. In "Voted" she has moved a
 tow limit too, and both skippers have voted for both.
+
+data/before_editions.zip is from before orders named an edition, when a season was a percent. Hal hosts
+as an observer, and year 3 is open. A limit of 1,000 kg on the Middle Ground cut year 2's season. Sue
+has corrected a motion, and then Ann, Bob and Cara have voted for it, with 150, 20 and 20 tows there.
 """
 import http.client
 import json
@@ -142,9 +146,42 @@ def play_with_corrections():
         assert [(motion["votes_for"], motion["adopted"]) for motion in motions] == [(1, False), (2, True)]
 
 
+def play_with_editions():
+    limit = {"measure": "catch_limit", "bed": "middle_ground", "value": 1000, "last_year": 4}
+    unworked = {**limit, "bed": "the_eddy", "last_year": 2}
+
+    def check_second_year():
+        report = call(bob, "GET", f"{game}/years", 200)["years"][1]
+        assert report["measures"] == [{**limit, "season_percent": 5}, {**unworked, "season_percent": 100}]
+        assert report["fleet_meat_kg"] == 895
+        trips = [call(skipper, "GET", f"{game}/logbook", 200)["entries"][1]["trips"] for skipper in (ann, bob)]
+        assert [(trip["tows"], trip["meat_kg"], trip["fuel"]) for [trip] in trips] == [(7, 696, 4600), (1, 99, 2800)]
+
+    with running_server():
+        hal, ann, bob, cara = map(log_in, ["hal", "ann", "bob", "cara"])
+        game = "/games/" + call(bob, "GET", "/games", 200)["games"][0]["id"]
+        check_second_year()
+        assert call(bob, "GET", f"{game}/years/3/motions", 200)["edition"] == 1
+        orders = call(bob, "GET", f"{game}/years/3/orders", 200)
+        assert (orders["vote_for"], orders["motions_edition"]) == ([1], 1)
+        assert call(bob, "PUT", f"{game}/years/3/orders", 200, orders) == orders
+        call(hal, "POST", f"{game}/years/3/end", 204)
+
+    with running_server():
+        check_second_year()
+        [motion] = call(bob, "GET", f"{game}/years/3/motions", 200)["motions"]
+        assert (motion["votes_for"], motion["adopted"]) == (3, True)
+        report = call(bob, "GET", f"{game}/years", 200)["years"][2]
+        assert (report["measures"], report["fleet_meat_kg"]) == ([{**limit, "season_tows": 2}], 721)
+        for skipper in ann, bob, cara:
+            assert call(skipper, "GET", f"{game}/logbook", 200)["entries"][2]["trips"][0]["tows"] == 2
+
+
 unpack("before_notice.zip")
 play_with_notice()
 unpack("before_motions.zip")
 play_with_motions()
 unpack("before_corrections.zip")
 play_with_corrections()
+unpack("before_editions.zip")
+play_with_editions()
