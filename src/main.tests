@@ -578,6 +578,46 @@ test "an end that's sent again with its idempotency key only repeats the notice"
   })
 }
 
+// Ann hosts one year in this role, with 30 seconds' notice. The others are Bob, Cara and Dan, who
+// are skippers, and Sue, who is the scientist unless Ann is. Ann is the first of the players.
+fn hosted_as(role: Str) -> (List<TestClient>, Text) {
+  players: List<TestClient> = ["ann", "bob", "cara", "dan", "sue"].map(name => sign_up(name))
+  terms = json.object().put("years", 1).put("notice_seconds", 30)
+  settings = json.object().put("title", "Spring").put("role", role).object("terms", terms)
+  made = players[0].post("/games", settings.finish())
+  for skipper in players[1..4] { _ = join(skipper, made.text_at("codes.skipper")) }
+  _ = join(
+    players[4],
+    made.text_at(if role == "scientist" { "codes.skipper" } else { "codes.scientist" }),
+  )
+  game = "/games/{made.text_at("id")}"
+  expect players[0].post("{game}/start", "").status() == 204
+  (players, game)
+}
+
+test "the other players can finish a game whose host has gone" with scenarios {
+  with_server(() => {
+    (players, game) = hosted_as(each("skipper", "scientist"))
+    [_, bob, cara, dan, sue] = players else panic("there are five")
+    end = "{game}/years/1/end"
+    say_ready([bob, cara, sue], game)
+    expect_refusal(bob.post(end, ""), 403, "not_your_role")
+
+    say_ready([dan], game)
+    notice = bob.post(end, "")
+    expect notice.status() == 202 and notice.is_time_near("may_end_at", 30s)
+    expect dan.get(game).text_at("may_end_at") == notice.text_at("may_end_at")
+    expect_refusal(sue.post(end, ""), 409, "notice_running")
+
+    power_loss()
+    start([])
+    expect_refusal(cara.post(end, ""), 409, "notice_running")
+    wait(30s)
+    expect cara.post(end, "").status() == 204
+    expect bob.get("{game}/debrief").status() == 200
+  })
+}
+
 // Ann, Bob, Cara and Dan are the skippers, and Sue is the scientist. Olga hosts as an observer, so
 // she can end a year at once.
 data Council { skippers: List<TestClient>, sue: TestClient, olga: TestClient, game: Text }
