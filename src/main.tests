@@ -618,6 +618,62 @@ test "the other players can finish a game whose host has gone" with scenarios {
   })
 }
 
+test "whichever one member has gone, the rest can finish the game" with scenarios {
+  with_server(() => {
+    (players, game) = hosted_as(each("skipper", "scientist", "observer"))
+    var rest = players
+    _ = rest.remove(each(0..5))
+    for player in rest { _ = player.post("{game}/years/1/ready", "") }
+    for _ in 0..2 {
+      for player in rest { _ = player.post("{game}/years/1/end", "") }
+      wait(30s)
+    }
+
+    for player in rest { expect player.get("{game}/debrief").status() == 200 }
+  })
+}
+
+// Any two of the host, a skipper and Sue send `end`, and then the second does after 30 seconds.
+test "each end is answered as a plain version of the rules on notice says" with scenarios {
+  with_server(() => {
+    role = each("skipper", "scientist", "observer")
+    (players, game) = hosted_as(role)
+    waiting = each(List<Int>(), [1], [4])
+    is_host_waiting = role != "observer" and each(true, false)
+    if waiting.is_empty() and not is_host_waiting { return }
+
+    for at in 1..5 {
+      if not waiting.has(at) { say_ready([players[at]], game) }
+    }
+
+    if role != "observer" and not is_host_waiting { say_ready([players[0]], game) }
+
+    var notice: Text? = none
+    (first, second) = (each(0, 1, 4), each(0, 1, 4))
+    for (sender, pause) in [(first, 0s), (second, 0s), (second, 30s)] {
+      wait(pause)
+      has_run = notice is not none and pause > 0s
+      reply = players[sender].post("{game}/years/1/end", "")
+      owes_notice = sender != 0 or (role == "skipper" and not waiting.is_empty())
+      if sender != 0 and not waiting.is_empty() {
+        expect_refusal(reply, 403, "not_your_role")
+      } else if not owes_notice or has_run {
+        expect reply.status() == 204 and players[2].get(game).text_at("status") == "finished"
+        return
+      } else if notice is none {
+        expect reply.status() == 202 and reply.is_time_near("may_end_at", 30s)
+        notice = reply.text_at("may_end_at")
+      } else {
+        expect_refusal(reply, 409, "notice_running")
+      }
+
+      shown = players[2].get(game)
+      expect shown.text_at("status") == "fishing"
+      expect notice == if shown.contains("may_end_at") { shown.text_at("may_end_at") } else { none }
+    }
+  })
+}
+
 // Ann, Bob, Cara and Dan are the skippers, and Sue is the scientist. Olga hosts as an observer, so
 // she can end a year at once.
 data Council { skippers: List<TestClient>, sue: TestClient, olga: TestClient, game: Text }
