@@ -15,7 +15,7 @@ None.
 6. A year is fished once, and its records never change afterward.
 7. The scientist never spends more than the grant.
 8. A game keeps its host, its terms and its bay, and doesn't finish before its last year.
-9. A host who is a skipper never ends a year on another player who isn't ready, unless that year's
+9. Only a host who doesn't fish ends a year on another player who isn't ready, unless that year's
    notice has run in full.
 10. Notice, once given, is never shortened or moved.
 11. The fleet never lands more from a bed in a year than its catch limit.
@@ -66,6 +66,8 @@ None.
 - A skipper with no orders stays in port and doesn't vote. Orders don't carry over to the next year.
 - Orders can be replaced until the year ends, even after saying ready. There's no deadline.
 - A host who doesn't fish is trusted, and gives no notice.
+- Whether another player may send `end` goes by who is ready in the open year, whichever year it names.
+  If they may, another year gets `wrong_year`. Otherwise, or once the game is over, it's `not_your_role`.
 - Notice is timed by the server's date, so it runs on while the server is down, and lasts longer if
   the date is set back.
 - Orders with tows on a closed bed are refused whole. The fleet may close every bed.

@@ -64,7 +64,7 @@ ann $game/logbook          # She made that many of her 100 tows
 
 1. Skippers hand in sealed orders, which they can replace. The scientist surveys and shares. Any of
    them may make motions, and correct their own.
-2. The year ends when every player is ready, or when the host ends it, which may take notice (below).
+2. The year ends when every player is ready, or when it's ended early, which may take notice (below).
 3. The boats fish, for as long as any catch limit lets them. A boat's effort on an age group is the
    tows that it makes times the part of that group that its rings keep. It lands
    `stock × its effort ÷ (the fleet's effort + the bed's area)`, rounded down.
@@ -80,9 +80,14 @@ A host who is a skipper has to give notice before ending a year on another playe
 Their first `end` of that year only gives it, and answers 202 with `{"may_end_at": …}`, the UTC time
 that's `notice_seconds` away. Everyone sees that time in the game. Before it, another `end` gets 409
 `notice_running`, and from then on it ends the year, with 204. Notice never ends a year by itself, so
-play goes on until the host does. It's for one year only, and lasts through a restart. Once all the
+play goes on until someone does. It's for one year only, and lasts through a restart. Once all the
 other players are ready, `end` works at once, as it always does for a host who is an observer or the
 scientist.
+
+While the host is the only player who isn't ready, any other skipper or the scientist may send `end`.
+Otherwise they get 403 `not_your_role`. They always owe notice, and get the same replies as a host. A
+year has one notice, whoever gave it. So a game can go on without its host, at one notice a year, but
+this doesn't help if another player is missing too.
 
 ## Motions and measures
 
@@ -168,7 +173,7 @@ These are under `/games/:id`, and only for those in that game.
 | `PUT /years/:year/motions/:number` | its mover | Replaces the motion's form, and gives its `corrections` |
 | `GET /years/:year/motions` | all | That year's `edition` and `motions`, with `votes_for` and `adopted` once it has ended |
 | `POST /years/:year/ready` | skipper, scientist | Done with this year |
-| `POST /years/:year/end` | host | Ends the year (204), or gives notice (202) |
+| `POST /years/:year/end` | host, or a player who waits only for the host | Ends the year (204), or gives notice (202) |
 | `GET /logbook` | skipper | Their own catches, fuel and balance |
 | `GET /years` | all | Each past year's wind, total landings, votes and measures, with any `season_tows` |
 | `POST /years/:year/surveys` | scientist | `{bed, stations}` buys an estimate of each age group |

@@ -53,9 +53,18 @@ pub fn Viewer.permit_correction(self, motion: Motion) {
 
 fn Viewer.is_host(self) -> Bool { @game.host == @reader.owner }
 
-// A skipper would gain by ending a year before the other players have had their turn.
+// The other players may stand in for a host who is the only one that the open year is waiting for.
+pub fn Viewer.permit_ending(self, state: State) {
+  waits_for_host =
+    @game.phase is :fishing(year) and state.players_not_ready(@game_id, year) == [@game.host]
+  @permit(if waits_for_host { :play } else { :run_game })
+}
+
+// Only a host who doesn't fish is trusted to end a year before the other players have had their
+// turn.
 pub fn Viewer.owes_notice(self, not_ready: [Text]) -> Bool {
-  @seat.role is :skipper and not_ready.any(player => player != @reader.owner)
+  is_trusted = @is_host() and @seat.role is not :skipper
+  not is_trusted and not_ready.any(player => player != @reader.owner)
 }
 
 // The host decides who gets to join, and in which role.

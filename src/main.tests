@@ -539,7 +539,8 @@ test "a host who has no boat, or plays alone, ends a year at once" with scenario
   })
 }
 
-test "only the host gives notice or acts on it, and only for the open year" with scenarios {
+test "while others aren't ready, only the host gives notice or acts on it, for the open year"
+    with scenarios {
   with_server(() => {
     Fleet { ann, bob, game, .. } = launch_fleet()
     end = "{game}/years/1/end"
@@ -615,6 +616,59 @@ test "the other players can finish a game whose host has gone" with scenarios {
     wait(30s)
     expect cara.post(end, "").status() == 204
     expect bob.get("{game}/debrief").status() == 200
+  })
+}
+
+test "players stand in for the host one year at a time, and their notice stops corrections"
+    with scenarios {
+  with_server(() => {
+    Fleet { bob, cara, dan, game, .. } = launch_fleet()
+    (end, motions) = ("{game}/years/1/end", "{game}/years/1/motions")
+    _ = bob.post(motions, the_limit)
+    say_ready([bob, cara, dan], game)
+    _ = bob.put("{motions}/1", motion_json("tow_limit", value: 80))
+    expect_refusal(bob.post(end, ""), 403, "not_your_role")
+
+    say_ready([bob, cara, dan], game)
+    expect sign_up("eve").post(end, "").status() == 404
+    expect_refusal(bob.post("{game}/years/2/end", ""), 409, "wrong_year")
+    expect cara.post(end, "").status() == 202
+    expect_refusal(bob.put("{motions}/1", the_limit), 409, "notice_given")
+    wait(30s)
+    expect bob.post(end, "").status() == 204
+
+    for year in 1..=2 {
+      expect_refusal(bob.post("{game}/years/{year}/end", ""), 403, "not_your_role")
+    }
+
+    for skipper in [bob, cara, dan] { _ = skipper.post("{game}/years/2/ready", "") }
+    expect bob.post("{game}/years/2/end", "").status() == 202
+  })
+}
+
+test "players can act on a notice that the host gave before going" with scenarios {
+  with_server(() => {
+    Fleet { ann, bob, cara, dan, game } = launch_fleet()
+    expect ann.post("{game}/years/1/end", "").status() == 202
+    wait(30s)
+    say_ready([bob, cara, dan], game)
+    expect bob.post("{game}/years/1/end", "").status() == 204
+  })
+}
+
+test "of players who stand in together, one gives notice and one ends the year" with scenarios {
+  with_server(() => {
+    Fleet { bob, cara, dan, game, .. } = launch_fleet()
+    rest = [bob, cara, dan]
+    say_ready(rest, game)
+    is_due = each(false, true)
+    if is_due { run_out_notice(bob, game, 1) }
+    statuses = simulate(
+      only: [],
+      () => tasks.map_index(3, i => rest[i].post("{game}/years/1/end", "").status()),
+    )
+    expect statuses.sorted() == if is_due { [204, 403, 403] } else { [202, 409, 409] }
+    expect bob.get(game).int_at("year") == if is_due { 2 } else { 1 }
   })
 }
 

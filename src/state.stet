@@ -53,7 +53,7 @@ pub data Game {
   phase: Phase = :gathering,
   closed: Set<Bed> = Set(),    // for the year that's being fished, by its vote or by a measure
   measures: Measures = Map(),  // for that year too
-  may_end_at: Moment? = none,  // when the host's notice runs out, if that year has one
+  may_end_at: Moment? = none,  // when the notice runs out, if that year has one
 }
 
 pub fn Game.years_begun(self) -> Int {
@@ -455,6 +455,13 @@ fn is_within_grant(state: State, id: Str, member: Str) -> Bool {
   state.seats.get((id, member))?.role == :scientist and spent <= year * survey.yearly_grant
 }
 
+// Whether the member is the host, or a player in a year that's waiting for nobody but the host.
+fn may_run_year(state: State, id: Str, year: Int, host: Str, member: Str) -> Bool {
+  member == host
+    or (state.seats.get((id, member))?.role is some(:skipper | :scientist)
+      and state.players_not_ready(id, year).all(player => player == host))
+}
+
 // Whether each motion that changed left its old form in the next place, and nothing else was done
 // to the old forms.
 fn keeps_old_forms(before: State, after: State) -> Bool {
@@ -655,32 +662,32 @@ pub State is saved_state.Stored {
       if now?.phase == game.phase { return true }
 
       has_had_notice = game.may_end_at is some(time) and time <= tx.now
-      is_skipper = seats.get((id, game.host))?.role == :skipper
-      after.players_not_ready(id, year).all(player => {
-        tx.user_id == game.host and (player == game.host or has_had_notice or not is_skipper)
-      })
+      is_trusted = tx.user_id == game.host and seats.get((id, game.host))?.role != :skipper
+      may_run_year(after, id, year, game.host, tx.user_id)
+        and after.players_not_ready(id, year)
+          .all(player => player == tx.user_id or has_had_notice or is_trusted)
     })
 
     kept_cuts_nobody_off = tx.keeps_rule(
-      "only the host ends a year early, and a skipper only after notice",
+      "a year ends early only by or on its host, and after any notice that's owed",
       cuts_nobody_off,
     )
     proved require kept_cuts_nobody_off
 
-    notice_stands = games.all_changes(before.games, (_, was, now) => {
+    notice_stands = games.all_changes(before.games, (id, was, now) => {
       game = now else return true
       old_game = was else return game.may_end_at is none
       if game.phase != old_game.phase { return game.may_end_at is none }
 
       game.may_end_at == old_game.may_end_at
         or (old_game.may_end_at is none
-          and game.phase is :fishing(_)
-          and tx.user_id == game.host
+          and game.phase is :fishing(year)
+          and may_run_year(after, id, year, game.host, tx.user_id)
           and game.may_end_at == tx.now + Duration.from_seconds(game.terms.notice_seconds))
     })
 
     kept_notice_stands = tx.keeps_rule(
-      "the host's notice is given in full, and stands for just its year",
+      "notice is given in full, by or to the host, and stands for just its year",
       notice_stands,
     )
     proved require kept_notice_stands

@@ -310,7 +310,7 @@ test "a game finishes with its last year" {
   }) == "a game finishes with its last year"
 }
 
-const early_rule = "only the host ends a year early, and a skipper only after notice"
+const early_rule = "a year ends early only by or on its host, and after any notice that's owed"
 
 // The time that's this long after the change that `refusal` makes.
 fn from_now(time: Duration) -> Moment { Moment.epoch() + time }
@@ -331,7 +331,7 @@ test "a skipper ends a year on a player who isn't ready only after notice" {
     == if left > 0s { early_rule } else { none }
 }
 
-test "a host with no boat needs no notice, and nobody else ends a year early" {
+test "a host with no boat needs no notice, and nobody else cuts off a player but the host" {
   var before = started()
   role = each(Role.all)
   seat(edit before, "ann", role)
@@ -346,19 +346,41 @@ test "a host with no boat needs no notice, and nobody else ends a year early" {
   expect refusal(before, "bo", state => end_first_year(edit state)) is none
 }
 
-const notice_rule = "the host's notice is given in full, and stands for just its year"
+test "another player ends a year on the host only after notice" {
+  var before = started()
+  seat(edit before, "ann", each(Role.skipper, Role.scientist))
+  ender = each("bo", "sue", "cy")
+  expect refusal(before, ender, state => end_first_year(edit state)) == early_rule
 
-test "only the host gives notice, in full, and in an open year" {
+  left = each(1ms, 0s)
+  set_notice(edit before, from_now(left))
+  expect refusal(before, ender, state => end_first_year(edit state))
+    == if left > 0s or ender == "cy" { early_rule } else { none }
+}
+
+const notice_rule = "notice is given in full, by or to the host, and stands for just its year"
+
+test "the host gives notice in full, and in an open year" {
   seconds = each(299, 300, 301)
   may_end_at = from_now(Duration.from_seconds(seconds))
   expect refusal(started(), "ann", state => set_notice(edit state, may_end_at))
     == if seconds == 300 { none } else { notice_rule }
-  expect refusal(started(), "bo", state => set_notice(edit state, may_end_at)) == notice_rule
   expect refusal(gathered(), "ann", state => set_notice(edit state, may_end_at)) == notice_rule
   expect refusal(State {}, "ann", state => {
     add_game(edit state, "g")
     set_notice(edit state, may_end_at)
   }) == notice_rule
+}
+
+test "another player gives notice in full, and only while nobody but the host is waited for" {
+  (giver, waiting, seconds) = (each("bo", "sue", "cy"), each("ann", "bo", "sue"), each(299, 300))
+  var before = started()
+  set_ready_in(edit before, waiting, none)
+  expect refusal(
+    before,
+    giver,
+    state => set_notice(edit state, from_now(Duration.from_seconds(seconds))),
+  ) == if giver != "cy" and waiting == "ann" and seconds == 300 { none } else { notice_rule }
 }
 
 test "notice is never moved, withdrawn or carried into the next year" {

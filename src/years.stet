@@ -39,16 +39,16 @@ fn declare_ready(caller: SignedIn<Text>, request: Request, id: Str, year: Year) 
   })
 }
 
-// The host needn't wait for a player who has gone missing. If they owe notice, their first call
-// gives it, and they call again once it has run.
+// The host needn't wait for a player who has gone missing, nor the players for the host. If the
+// caller owes notice, the year's first call gives it, and they call again once it has run.
 fn end(caller: SignedIn<Text>, request: Request, id: Str, year: Year) -> Response {
   allowance.spend(caller, request)
   database.write(request, caller, (state, tx) => {
-    host = access.writer_for(state, tx, id)
-    host.permit(:run_game)
-    host.game.check_is_open(year)
-    if host.owes_notice(state.players_not_ready(id, year)) {
-      may_end_at = host.game.may_end_at else return give_notice(edit state, host, tx.now)
+    viewer = access.writer_for(state, tx, id)
+    viewer.permit_ending(state)
+    viewer.game.check_is_open(year)
+    if viewer.owes_notice(state.players_not_ready(id, year)) {
+      may_end_at = viewer.game.may_end_at else return give_notice(edit state, viewer, tx.now)
       check_has_run(may_end_at, tx.now)
     }
 
@@ -59,9 +59,9 @@ fn end(caller: SignedIn<Text>, request: Request, id: Str, year: Year) -> Respons
 
 data Notice is Json { may_end_at: Moment }
 
-fn give_notice(edit state: State, host: Viewer, now: Moment) -> Response {
-  may_end_at = now + Duration.from_seconds(host.game.terms.notice_seconds)
-  _ = state.games.update(host.game_id, game => { game.may_end_at = may_end_at })
+fn give_notice(edit state: State, viewer: Viewer, now: Moment) -> Response {
+  may_end_at = now + Duration.from_seconds(viewer.game.terms.notice_seconds)
+  _ = state.games.update(viewer.game_id, game => { game.may_end_at = may_end_at })
   http.json_of(202, Notice { may_end_at })
 }
 

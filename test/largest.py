@@ -2,9 +2,10 @@
 """Plays the largest game that the limits allow on the built server: 100 skippers for 100 years,
 with every bed worked and the whole grant spent. All its players share one address, and have to stay
 within their allowance of writes. Then it kills the server, and reads the game back. Next,
-a skipper hosts the same fleet, and gives it the longest notice. Last, the fleet makes all the motions
-that a year allows, votes for every one, and fishes under the tightest catch limit on every bed. In a third
-year, every motion is corrected many times after the votes are in.
+a skipper hosts the same fleet, and gives it the longest notice, and is then given the same. Last, the
+fleet makes all the motions that a year allows, votes for every one, and fishes under the tightest catch
+limit on every bed. In a third year, every motion is corrected many times after the skippers have voted
+and said ready.
 """
 import http.client
 import json
@@ -106,6 +107,13 @@ def give_notice(scientist, skippers):
         call(player, "POST", f"{game}/years/1/ready")
     call(host, "POST", f"{game}/years/1/end", status=204)
 
+    for player in [scientist, *others]:
+        call(player, "POST", f"{game}/years/2/end", status=403)
+        call(player, "POST", f"{game}/years/2/ready")
+    call(scientist, "POST", f"{game}/years/2/end", status=202)
+    for player in others:
+        assert call(player, "POST", f"{game}/years/2/end", status=409)["error"] == "notice_running"
+
 
 def limit_catches(scientist, skippers):
     game = set_sail({"tow_limit": 1000}, scientist, skippers)
@@ -143,6 +151,7 @@ def correct_motions(game, scientist, skippers):
     numbers = list(range(1, len(movers) + 1))
     for skipper in skippers:
         call(skipper, "PUT", f"{path}/orders", {"ring_mm": 60, "vote_for": numbers})
+        call(skipper, "POST", f"{path}/ready")
 
     def correct(number):
         # The even ones end in the form that was voted for.
@@ -154,6 +163,11 @@ def correct_motions(game, scientist, skippers):
         list(pool.map(correct, numbers))
 
     assert call(skippers[0], "GET", f"{path}/orders")["vote_for"] == numbers[1::2]
+    assert not any(player["is_ready"] for player in call(scientist, "GET", game)["players"])
+    stale = {"ring_mm": 60, "vote_for": numbers[1::2], "motions_edition": 0}
+    call(skippers[0], "PUT", f"{path}/orders", stale, 200)
+    refusal = call(skippers[0], "PUT", f"{path}/orders", {**stale, "vote_for": numbers[1::2] + [1]}, 409)
+    assert refusal["error"] == "motion_changed"
     for player in [scientist, *skippers]:
         call(player, "POST", f"{path}/ready")
     motions = call(scientist, "GET", f"{path}/motions")["motions"]
