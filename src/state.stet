@@ -287,15 +287,26 @@ pub fn State.edition(self, game_id: Str, year: Int) -> Int {
 // Gives a motion this form, keeps the one that it had, and has the skippers say ready again. The
 // same form again isn't a correction.
 pub fn State.correct_motion(edit self, game_id: Str, year: Int, number: Int, motion: Motion) {
+  claim every member: Text {
+    if (old self).motions.row((game_id, year, number)) != motion
+        and @seats.row((game_id, member)) is some(seat)
+        and seat.role is :skipper {
+      seat.ready_in != year
+    }
+  }
+
   was = @motions.get((game_id, year, number)) else panic("the motion exists")
   if motion == was { return }
 
   place = @edition(game_id, year) + 1
   @old_forms.insert((game_id, year, number, place), was)
   @motions.put((game_id, year, number), motion)
-  for key in @seats.keys_in(:under(game_id)) {
-    if @seats.get(key) is some(seat) and seat.role is :skipper and seat.ready_in == year {
-      @seats.put(key, Seat { ..seat, ready_in: none })
+  skippers = @members_with(game_id, :skipper)
+  for done, skipper in skippers {
+    invariant every i in 0..done { @seats.row((game_id, skippers[i]))?.ready_in != year }
+
+    if @seats.get((game_id, skipper)) is some(seat) and seat.ready_in == year {
+      @seats.put((game_id, skipper), Seat { ..seat, ready_in: none })
     }
   }
 }
