@@ -105,9 +105,6 @@ proof fn long_season_cuts_nobody(sea: Sea, fleet: [Orders], bed: Bed, length: To
     prove every orders in fleet {
       effort_at(orders, bed, age, length) == effort_at(orders, bed, age, max_tows)
     }
-
-    prove fleet.sum(orders => effort_at(orders, bed, age, length))
-      == fleet.sum(orders => effort_at(orders, bed, age, max_tows))
   }
 }
 
