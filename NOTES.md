@@ -1,7 +1,9 @@
 # Notes
 
 ## Open questions
-None.
+- **Is a season 0 if one tow each is too much, but a longer one isn't?** Shares are rounded down, so on
+  a nearly bare bed a longer season can land less. For now, `season_tows` is always the largest number
+  that's within the limit, and 0 only if there's none.
 
 ## Rules that must always hold
 1. Boats on one bed share its catch by effort. Handing in my orders first, or last, gains me nothing.
@@ -61,8 +63,6 @@ None.
   the chart's order.
 - A catch limit on a bed that's closed, or that nobody works, has no `season_tows`. Tows that a short
   season takes away aren't made elsewhere, and still count toward the tow limit.
-- Shares are rounded down, so on a nearly bare bed a longer season can land less. `season_tows` is the
-  largest that's within the limit even if a shorter one, or one tow each, would be over it.
 - A skipper with no orders stays in port and doesn't vote. Orders don't carry over to the next year.
 - Orders can be replaced until the year ends, even after saying ready. There's no deadline.
 - A host who doesn't fish is trusted, and gives no notice.

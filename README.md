@@ -191,20 +191,25 @@ These are under `/games/:id`, and only for those in that game.
 - The fleet takes no more of an age group than the bed holds, and nothing from a closed bed.
 - Each age group's count changes by exactly its recorded settlement, aging, death and catch.
 - A bed is closed just when more of the orders are for that than against, or a measure closes it.
-- A catch limit's season is the longest whole percent that keeps within it.
+- A catch limit sets a season only if the tows as ordered would go over it, and then the most tows
+  that keep within it.
 - Wider rings never keep a larger part of an age group, and none keep the two youngest.
 
 **Proved** of every change that any route saves, and checked again as it's saved (`State.rules`):
 - Each skipper who handed in orders gets a logbook entry for the year, with their own ring and tows
   and just the catch that the formula gives them. Nobody else gets one, and a closed bed yields nothing.
 - The fleet never lands more from a bed than its catch limit, to the gram. Only a catch limit cuts
-  tows, and it cuts every boat's by the percent that the year's report stores.
+  tows, and only down to the `season_tows` that the year's report stores. So no boat is left fewer tows
+  than it ordered while another makes more than it on that bed.
 - Only a skipper or the scientist makes a motion, and only its mover changes it, both in the open year.
   It keeps its number, its earlier forms are kept, and nobody votes for it before it's made.
 - Each new or corrected motion is checked against the game's terms, so that it's never looser. That
   the check itself is right is only tested. Orders keep to the terms whatever a measure says.
 - A motion gets only the votes that were cast for its number, and all of them if it was never
-  corrected. Which votes still count after a correction is only tested.
+  corrected. Orders that are saved name no edition that hasn't been reached. Finding the form that a
+  motion had in an edition is only tested, and so is which votes are taken or count after a correction.
+- A correction leaves its year open, with no notice and no skipper ready. Nothing else changes another
+  player's seat, and a correction only makes a skipper not ready.
 - Motions are adopted on their votes as "Motions and measures" says. A measure starts, changes or ends
   early only by a motion whose number more than half of all the skippers voted for. It follows that
   motion's last form, and runs from the next year for its years, unless it's replaced or the game ends.
@@ -217,10 +222,10 @@ These are under `/games/:id`, and only for those in that game.
 - A game keeps its host and terms, takes no players after the start, moves on one recorded year at a
   time, and finishes with its last. Its bay keeps its size, and the random seed that sets its first
   stock and its weather.
-- Only the host ends a year while a player isn't ready. A host who is a skipper does that to another
-  player only at or after the year's `may_end_at`.
-- Only the host gives notice, and its `may_end_at` is `notice_seconds` from then. It's never moved or
-  withdrawn, and goes when its year ends.
+- Only a host who doesn't fish ends a year on another player who isn't ready, except at or after the
+  year's `may_end_at`. Nobody but the host ends one on any player other than the host.
+- Notice is given only by the host, or by a player while nobody but the host isn't ready. Its
+  `may_end_at` is `notice_seconds` from then. It's never moved or withdrawn, and goes when its year ends.
 - A replay is of a finished game that its host was in, and has that game's seed.
 - Only a skipper changes their orders, only for the open year, and within the terms, measures
   and closures.
@@ -242,7 +247,7 @@ limits themselves are only tested.
 - They trust the store and sign-in, and say nothing of a request that panics, which saves nothing.
 - Notice is timed by the server's clock, so setting that forward would cut it short.
 - They don't show that a good request is accepted, or that the orders or the motion saved are the
-  ones sent.
+  ones sent. That includes the edition that orders name.
 - Finding a year's motions by their numbers is only tested. So are the wind, a survey's price and the
   part of an age group that a ring keeps. The proofs take all of those from the game's own code.
 - A secret may still be worked out. If only one or two boats sail, the totals give away their landings
@@ -269,6 +274,6 @@ games.
 - That a survey measures its own bed, its accuracy, and the debrief's histories.
 - That only the host sees the codes, and that no reply, even to `GET /games`, shows a game that the
   caller isn't in.
-- That a year does end when it may, the replies about notice, and that a player is marked ready only
-  by saying so.
+- That a year does end when it may, even with one member missing, the replies about notice, and that a
+  player is marked ready only by saying so.
 - Who may start a game, the limits on seats, races, and surviving crashes.
