@@ -115,21 +115,25 @@ def give_notice(scientist, skippers):
         assert call(player, "POST", f"{game}/years/2/end", status=409)["error"] == "notice_running"
 
 
+def longest_tows():
+    """Each bed has a boat that orders all that it can there, so every length of season is tried."""
+    beds = [bed["bed"] for bed in call(None, "GET", "/bay")["beds"]]
+    spread = [{"bed": bed, "count": 166} for bed in beds]
+    return [[{"bed": bed, "count": 1000}] for bed in beds] + [spread] * (SKIPPERS - len(beds))
+
+
 def limit_catches(scientist, skippers):
     game = set_sail({"tow_limit": 1000}, scientist, skippers)
     beds = [bed["bed"] for bed in call(None, "GET", "/bay")["beds"]]
     players = [scientist, *skippers]
     numbers = list(range(1, 6 * len(players) + 1))
-    # Each bed has a boat that orders all that it can there, so that every length of season is tried.
-    counts = [[1000 * (bed == own) for bed in beds] for own in beds] + [[166] * 6] * (SKIPPERS - 6)
     for year in 1, 2:
         path = f"{game}/years/{year}"
         for at, player in enumerate(players):
             for bed in beds:
                 motion = {"measure": "catch_limit", "bed": bed, "value": len(players) - at, "years": 10}
                 call(player, "POST", f"{path}/motions", motion, 201)
-        for skipper, ordered in zip(skippers, counts):
-            tows = [{"bed": bed, "count": count} for bed, count in zip(beds, ordered)]
+        for skipper, tows in zip(skippers, longest_tows()):
             call(skipper, "PUT", f"{path}/orders", {"ring_mm": 60, "tows": tows, "vote_for": numbers * 20})
         for player in players:
             call(player, "POST", f"{path}/ready")
@@ -149,8 +153,8 @@ def correct_motions(game, scientist, skippers):
     for mover in movers:
         call(mover, "POST", f"{path}/motions", {"measure": "tow_limit", "value": 0, "years": 1}, 201)
     numbers = list(range(1, len(movers) + 1))
-    for skipper in skippers:
-        call(skipper, "PUT", f"{path}/orders", {"ring_mm": 60, "vote_for": numbers})
+    for skipper, tows in zip(skippers, longest_tows()):
+        call(skipper, "PUT", f"{path}/orders", {"ring_mm": 60, "tows": tows, "vote_for": numbers})
         call(skipper, "POST", f"{path}/ready")
 
     def correct(number):
@@ -164,7 +168,7 @@ def correct_motions(game, scientist, skippers):
 
     assert call(skippers[0], "GET", f"{path}/orders")["vote_for"] == numbers[1::2]
     assert not any(player["is_ready"] for player in call(scientist, "GET", game)["players"])
-    stale = {"ring_mm": 60, "vote_for": numbers[1::2], "motions_edition": 0}
+    stale = call(skippers[0], "GET", f"{path}/orders")
     call(skippers[0], "PUT", f"{path}/orders", stale, 200)
     refusal = call(skippers[0], "PUT", f"{path}/orders", {**stale, "vote_for": numbers[1::2] + [1]}, 409)
     assert refusal["error"] == "motion_changed"
