@@ -16,7 +16,7 @@ those, and `HOSTS` to the names that it's reached by. Behind a proxy, set `STET_
 or every player will count as one address, and share its limits on sign-ups and writes.
 
 The service is meant for an association's own network, or to sit behind something that admits only
-its members. Anyone who can reach it may sign up, and nothing is deleted, so strangers could fill it.
+its members. "Known gaps", below, says why.
 
 ## A first game
 
@@ -135,9 +135,9 @@ or `vote_to_close` closed it, and a lift doesn't undo that vote.
 
 A catch limit refuses no orders, but may shorten the season on its bed. If the tows as ordered keep
 within it, nobody is cut. Otherwise each boat makes its ordered tows there or `season_tows`, whichever
-is fewer. That's the largest whole number at which the fleet's catch is within the limit, counted in
-grams. If even one tow each is too much, it's 0, and nobody fishes that bed. Catch, fuel, crushing and
-the logbook go by the tows that were made, and a boat that's left with none makes no trip there.
+is fewer. That's the largest whole number at which the fleet's catch, counted in grams, is within the
+limit, and it's 0 only if no other number is. Catch, fuel, crushing and the logbook go by the tows that
+were made, and a boat that's left with none makes no trip there.
 
 The year's report shows `season_tows` with each limit that cut a boat. Years that an earlier version
 ended show `season_percent` instead, which is the part of its ordered tows that each boat made.
@@ -182,6 +182,29 @@ These are under `/games/:id`, and only for those in that game.
 | `GET /estimates` | all | The shared surveys |
 | `GET /debrief` | all, once it's over | The standings, and each bed's true history |
 | `GET /years/:year/ledger` | all, once it's over | Each age group's settlement, aging, death and catch |
+
+## Known gaps
+
+The game relies on its players' good faith in these ways.
+
+- **Anyone who can reach the server can crowd others out.** Anyone may sign up, and neither games nor
+  accounts are ever deleted. Writes are limited for each member and each address, but a few accounts at
+  two addresses can still fill a small server's memory. So can one address if the server restarts, since
+  that gives every allowance back. A few accounts can also use up the writes of an address that they
+  share with others.
+- **One person can hold several seats.** Each account that uses the skippers' code gets a boat and a
+  vote, and its name may look just like another's. The host can't withdraw a code or remove a seat, so
+  the only remedy is a new game.
+- **A host who doesn't fish is trusted.** They can end a year at once, even to favor an ally or to keep
+  skippers from voting again after a correction.
+- **A mover can hold up a year.** Until someone gives notice, each of their corrections makes the
+  skippers say ready again.
+- **A game stalls if its host and another player both go missing.** No route resets a forgotten password.
+- **A replay's stock is no secret.** Anyone who was in a finished game can read its first stock in its
+  ledgers, and may replay it alone, even while playing in another replay of it. A replay's players are
+  warned by `is_replay`.
+- **A small fleet's report gives its orders away.** If only one or two boats sail, the totals show their
+  landings and votes.
 
 ## What's proved, and what isn't
 
