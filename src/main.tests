@@ -10,7 +10,7 @@ import server/scenarios {
 import server/two_worlds
 import ./bay { Bed }
 
-fn with_server(scenario: fn()) { scenarios.run(main, scenario) }
+pub fn with_server(scenario: fn()) { scenarios.run(main, scenario) }
 
 fn sign_up(name: Str) -> TestClient {
   as_user(name).with_login(anonymous().post("/join", "name={name}&password={name}+password", :form))
@@ -66,139 +66,6 @@ fn orders_json(bed: Str, tows: Int, close: [Text] = [], ring_mm: Int = 90) -> Te
   "\{\"ring_mm\":{ring_mm},\"tows\":[{tow}],\"vote_to_close\":{json.encode(close)}}"
 }
 
-test "a game is made once for each idempotency key, even across a crash" with scenarios {
-  with_server(() => {
-    ann = sign_up("ann").with_header("idempotency-key", "k")
-    id = ann.post("/games", `{"title":"Spring"}`).text_at("id")
-    kill()
-    start([])
-    expect ann.post("/games", `{"title":"Spring"}`).text_at("id") == id
-    expect anonymous().post("/games", `{"title":"Spring"}`).status() == 401
-  })
-}
-
-test "anyone can read the chart" with scenarios {
-  with_server(() => {
-    chart = anonymous().get("/bay")
-    expect chart.int_at("beds.size") == 6
-    expect chart.text_at("beds.0.bed") == "outer_bank"
-    expect chart.int_at("beds.0.westerly_drift_percent.gull_ledge") == 25
-    expect chart.int_at("ages.4.shell_mm") == 102
-    expect chart.int_at("dollars.fuel_per_tow") == 300
-  })
-}
-
-test "a code seats a member in its role, and only the host sees the codes" with scenarios {
-  with_server(() => {
-    Party { ann, bo, sue, game } = gather()
-    expect bo.get(game).text_at("your_role") == "skipper"
-    expect sue.get(game).text_at("your_role") == "scientist"
-    expect bo.get(game).text_at("players.2.name") == "sue"
-    expect not bo.get(game).contains("codes")
-
-    cy = sign_up("cy")
-    expect cy.get(game).status() == 404
-    expect join(cy, each("", "guess", "x".repeat(40_000))).status() == 404
-    expect join(cy, ann.get(game).text_at("codes.scientist")).contains("role_full")
-    expect join(sue, ann.get(game).text_at("codes.skipper")).contains("already_seated")
-  })
-}
-
-test "when two members ask for the scientist's seat, one gets it" with scenarios {
-  with_server(() => {
-    code = sign_up("ann").post("/games", `{"title":"Spring"}`).text_at("codes.scientist")
-    rivals = [sign_up("bo"), sign_up("cy")]
-    statuses = simulate(only: [], () => tasks.map_index(2, i => join(rivals[i], code).status()))
-    expect statuses.sorted() == [201, 409]
-  })
-}
-
-test "a member's games are listed in pages, newest first" with scenarios {
-  with_server(() => {
-    Party { bo, .. } = gather()
-    wait(1s)
-    _ = bo.post("/games", `{"title":"Fall","role":"observer"}`)
-    first = bo.get("/games?limit=1")
-    expect first.text_at("games.0.title") == "Fall"
-      and first.text_at("games.0.your_role") == "observer"
-    expect bo.get("/games?from={first.text_at("next")}").text_at("games.0.title") == "Spring"
-  })
-}
-
-test "a game's notice is from 30 seconds to a week, and by default 300" with scenarios {
-  with_server(() => {
-    ann = sign_up("ann")
-    expect ann.post("/games", `{"title":"Spring"}`).int_at("terms.notice_seconds") == 300
-    for (seconds, status) in [(29, 400), (30, 201), (604_800, 201), (604_801, 400)] {
-      terms = json.object().put("notice_seconds", seconds)
-      made = ann.post("/games", json.object().put("title", "Fall").object("terms", terms).finish())
-      expect made.status() == status
-      if status == 201 {
-        expect ann.get("/games/{made.text_at("id")}").int_at("terms.notice_seconds") == seconds
-      }
-    }
-  })
-}
-
-test "the host starts a game once, and then nobody can join" with scenarios {
-  with_server(() => {
-    Party { ann, bo, game, .. } = gather()
-    expect bo.put("{game}/years/1/orders", orders_json("the_eddy", 10)).contains("wrong_year")
-    expect bo.post("{game}/start", "").status() == 403
-    expect ann.post("{game}/start", "").status() == 204
-    expect bo.get(game).text_at("status") == "fishing" and bo.get(game).int_at("year") == 1
-    expect ann.post("{game}/start", "").status() == 409
-    expect join(sign_up("cy"), ann.get(game).text_at("codes.skipper")).contains("started")
-
-    empty = ann.post("/games", `{"title":"Fall","role":"observer"}`).text_at("id")
-    expect ann.post("/games/{empty}/start", "").contains("no_skippers")
-  })
-}
-
-test "orders have to keep to the game's terms, and the last good ones stand" with scenarios {
-  with_server(() => {
-    Party { ann, bo, sue, game } = set_sail(`{"tow_limit":50,"smallest_ring_mm":90}`)
-    path = "{game}/years/1/orders"
-    expect bo.put(path, orders_json("outer_bank", 1)).status() == 200
-    expect bo.put(path, orders_json("the_eddy", 50, ["south_gut"])).status() == 200
-
-    expect bo.put(path, orders_json("the_eddy", 50, ring_mm: 89)).contains("ring_too_small")
-    expect bo.put(
-      path,
-      `{"ring_mm":90,"tows":[{"bed":"the_eddy","count":50},{"bed":"south_gut","count":1}]}`,
-    ).contains("too_many_tows")
-    expect bo.put(
-      path,
-      `{"ring_mm":90,"tows":[{"bed":"the_eddy","count":1},{"bed":"the_eddy","count":1}]}`,
-    ).contains("bed_repeated")
-    expect bo.put(path, orders_json("the_eddy", -1)).status() == 400
-    expect bo.put(path, orders_json("atlantis", 1)).status() == 400
-    expect bo.put("{game}/years/2/orders", orders_json("the_eddy", 1)).contains("wrong_year")
-    expect sue.put(path, orders_json("the_eddy", 1)).status() == 403
-
-    expect bo.get(path).body == orders_json("the_eddy", 50, ["south_gut"])
-    expect ann.get(path).status() == 404
-  })
-}
-
-test "a member who has used up their writes can still read, and soon write again" with scenarios {
-  set_time_limit(120s)
-  with_server(() => {
-    Party { ann, bo, game, .. } = set_sail()
-    (path, orders) = ("{game}/years/1/orders", orders_json("the_eddy", 10))
-
-    // Bo has made one write, to take his seat. A few more come back while the loop runs.
-    var made = 1
-    while made < 6_000 and bo.put(path, orders).status() == 200 { made += 1 }
-    expect 5_000 <= made <= 5_005
-
-    expect bo.post("{game}/years/1/ready", "").status() == 429
-    expect bo.get(path).body == orders and ann.put(path, orders).status() == 200
-    wait(18s)
-    expect bo.post("{game}/years/1/ready", "").status() == 204
-  })
-}
-
 // This is meant to tell: it publishes the wind, the fleet's total landings and the count of votes.
 const end_of_year = "POST /games/:id/years/:year/end"
 
@@ -249,31 +116,6 @@ test "nobody else can tell a skipper's orders and votes, or whether there are an
   )
 }
 
-test "boats on one bed share its catch by their tows, whoever was first" with scenarios {
-  with_server(() => {
-    Party { ann, bo, sue, game } = set_sail()
-    boats = [(ann, 10), (bo, 30)]
-    for (boat, tows) in each(boats[..].sorted_by(it => it.1), boats.reversed()) {
-      _ = boat.put("{game}/years/1/orders", orders_json("the_eddy", tows))
-    }
-
-    expect bo.post("{game}/years/1/end", "").status() == 403
-    end_after_notice(ann, game, 1)
-
-    (anns, bos) = (ann.get("{game}/logbook"), bo.get("{game}/logbook"))
-    for age in 0..10 {
-      caught = "entries.0.trips.0.caught_by_age.{age}"
-      expect bos.int_at(caught) / 3 == anns.int_at(caught)
-    }
-
-    expect bos.int_at("entries.0.trips.0.sales") > 0
-    expect bos.int_at("balance") == bos.int_at("entries.0.trips.0.sales") - 11_000
-    landed = anns.int_at("entries.0.trips.0.meat_kg") + bos.int_at("entries.0.trips.0.meat_kg")
-    expect landed <= sue.get("{game}/years").int_at("years.0.fleet_meat_kg") <= landed + 1
-    expect sue.get("{game}/logbook").status() == 403
-  })
-}
-
 // Bo and Cy trade orders between the two worlds, so the fleet's totals are the same in both.
 test "nobody else can tell what's in a skipper's logbook" with scenarios {
   set_time_limit(5m)
@@ -308,28 +150,6 @@ test "nobody else can tell what's in a skipper's logbook" with scenarios {
     },
     except: [correction],
   )
-}
-
-test "a vote closes a bed for the next year only" with scenarios {
-  with_server(() => {
-    Party { ann, bo, game, .. } = set_sail(`{"years":3}`)
-    _ = ann.put("{game}/years/1/orders", orders_json("the_eddy", 10, ["the_eddy", "south_gut"]))
-    _ = bo.put("{game}/years/1/orders", orders_json("the_eddy", 10, ["the_eddy"]))
-    end_after_notice(ann, game, 1)
-    expect bo.get(game).json_at("closed_beds") == `["the_eddy"]`
-    expect bo.get("{game}/years").json_at("years.0.votes.5")
-      == `{"bed":"south_gut","votes_to_close":1}`
-    expect bo.put("{game}/years/2/orders", orders_json("the_eddy", 1)).contains("bed_closed")
-
-    // Nobody sails or votes in the second year.
-    end_after_notice(ann, game, 2)
-    expect bo.get("{game}/logbook").int_at("entries.size") == 1
-    expect bo.put("{game}/years/3/orders", orders_json("the_eddy", 1)).status() == 200
-
-    end_after_notice(ann, game, 3)
-    expect bo.get(game).text_at("status") == "finished"
-    expect ann.post("{game}/years/{each(3, 4)}/end", "").contains("wrong_year")
-  })
 }
 
 test "whatever fails, a year is fished once, with the orders that were acknowledged"
