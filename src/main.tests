@@ -1,7 +1,6 @@
 // These tests run the real server on a simulated network, disk and clock.
 import json
 import tasks
-import time
 import server/access_test { Customer }
 import server/request_search
 import server/scenarios {
@@ -152,74 +151,6 @@ test "nobody else can tell what's in a skipper's logbook" with scenarios {
   )
 }
 
-test "whatever fails, a year is fished once, with the orders that were acknowledged"
-    with scenarios {
-  with_server(() => {
-    Party { ann, bo, game, .. } = set_sail()
-    run_out_notice(ann, game, 1)
-    date = checkpoint().at
-    sent = simulate(() => {
-      reply = bo.put("{game}/years/1/orders", orders_json("the_eddy", 10))
-      _ = tasks.map_index(2, _ => ann.post("{game}/years/1/end", ""))
-      reply
-    })
-
-    // A fault may have set the date back, to when the notice was still running.
-    if checkpoint().at < date { move_clock(Duration.from_ms(date - checkpoint().at)) }
-    _ = ann.post("{game}/years/1/end", "")
-    expect ann.get(game).int_at("year") == 2 and ann.get("{game}/years").int_at("years.size") == 1
-    if sent.end is :status(200) { expect bo.get("{game}/logbook").int_at("entries.size") == 1 }
-  })
-}
-
-test "the year ends once, when the last of the players is ready" with scenarios {
-  with_server(() => {
-    Party { ann, bo, sue, game } = set_sail()
-    _ = simulate(
-      only: [],
-      () => tasks.map_index(4, i => [ann, bo][i % 2].post("{game}/years/1/ready", "")),
-    )
-    waiting = ann.get(game)
-    expect waiting.int_at("year") == 1
-    expect waiting.json_at("players.1.is_ready") == "true"
-      and waiting.json_at("players.2.is_ready") == "false"
-
-    expect sue.post("{game}/years/1/ready", "").status() == 204
-    expect ann.get(game).int_at("year") == 2
-      and ann.get(game).json_at("players.1.is_ready") == "false"
-    expect sue.post("{game}/years/1/ready", "").contains("wrong_year")
-  })
-}
-
-test "orders that race the end of the year are either fished or refused" with scenarios {
-  with_server(() => {
-    Party { ann, bo, sue, game } = set_sail()
-    _ = bo.post("{game}/years/1/ready", "")
-    replies = simulate(only: [], () => tasks.map_index(3, i => match i {
-      0 => ann.post("{game}/years/1/ready", "")
-      1 => sue.post("{game}/years/1/ready", "")
-      else => bo.put("{game}/years/1/orders", orders_json("the_eddy", 10))
-    }))
-
-    expect ann.get(game).int_at("year") == 2
-    expect (replies[2].status(), bo.get("{game}/logbook").int_at("entries.size")) is (200, 1)
-      | (409, 0)
-  })
-}
-
-test "nobody waits for an observer" with scenarios {
-  with_server(() => {
-    (ann, bo) = (sign_up("ann"), sign_up("bo"))
-    made = ann.post("/games", `{"title":"Spring","role":"observer"}`)
-    game = "/games/{made.text_at("id")}"
-    _ = join(bo, made.text_at("codes.skipper"))
-    _ = ann.post("{game}/start", "")
-    expect ann.post("{game}/years/1/ready", "").status() == 403
-    _ = bo.post("{game}/years/1/ready", "")
-    expect ann.get(game).int_at("year") == 2
-  })
-}
-
 // Ann hosts three years, with 30 seconds' notice. She, Bob, Cara and Dan are the skippers.
 data Fleet { ann: TestClient, bob: TestClient, cara: TestClient, dan: TestClient, game: Text }
 
@@ -234,318 +165,6 @@ fn launch_fleet() -> Fleet {
 
 fn expect_refusal(reply: Reply, status: Int, code: Str) {
   expect reply.status() == status and reply.text_at("error") == code
-}
-
-test "a host who is a skipper can't end a year before the others can fish and vote" with scenarios {
-  with_server(() => {
-    Fleet { ann, bob, game, .. } = launch_fleet()
-    (orders, end) = ("{game}/years/1/orders", "{game}/years/1/end")
-    _ = ann.put(orders, orders_json("middle_ground", 100, Bed.all.map(bed => "{bed.name}")))
-    notice = ann.post(end, "")
-    expect bob.get(game).int_at("year") == 1
-    expect notice.status() == 202 and notice.is_time_near("may_end_at", 30s)
-    may_end_at = notice.text_at("may_end_at")
-    expect bob.get(game).text_at("may_end_at") == may_end_at
-    expect ann.get("{game}/logbook").int_at("entries.size") == 0
-    expect ann.get("{game}/years").int_at("years.size") == 0
-
-    wait(10s)
-    expect_refusal(ann.post(end, ""), 409, "notice_running")
-    expect bob.get(game).text_at("may_end_at") == may_end_at
-    expect bob.put(orders, orders_json("middle_ground", 100)).status() == 200
-
-    wait(20s)
-    expect ann.post(end, "").status() == 204
-    expect ann.get("{game}/logbook").int_at("balance") > 0
-    expect ann.get("{game}/logbook").body == bob.get("{game}/logbook").body
-    expect bob.get("{game}/years").int_at("years.0.voters") == 2
-
-    // Each vote was a tie, and the notice was for one year only.
-    next = bob.get(game)
-    expect next.int_at("year") == 2 and next.json_at("closed_beds") == "[]"
-    expect not next.contains("may_end_at")
-    expect ann.post("{game}/years/2/end", "").status() == 202
-  })
-}
-
-test "notice lasts through a restart, and ends no year by itself" with scenarios {
-  with_server(() => {
-    Fleet { ann, cara, game, .. } = launch_fleet()
-    may_end_at = ann.post("{game}/years/1/end", "").text_at("may_end_at")
-    power_loss()
-    start([])
-    expect cara.get(game).text_at("may_end_at") == may_end_at
-    expect ann.post("{game}/years/1/end", "").contains("notice_running")
-
-    wait(90s)
-    expect cara.get(game).int_at("year") == 1 and cara.get(game).text_at("may_end_at") == may_end_at
-    expect cara.put("{game}/years/1/orders", orders_json("the_eddy", 10)).status() == 200
-    expect ann.post("{game}/years/1/end", "").status() == 204
-    expect cara.get("{game}/logbook").int_at("entries.0.trips.0.meat_kg") > 0
-  })
-}
-
-// A request arrives up to 1 ms after it's sent, so years.tests has the exact moment.
-test "notice runs out at the time that it gave" with scenarios {
-  with_server(() => {
-    seconds = each(30, 604_800)
-    Party { ann, game, .. } = set_sail(`{"years":1,"notice_seconds":` + "{seconds}}")
-    due = Moment.from_ms(checkpoint().at) + Duration.from_seconds(seconds)
-    notice = ann.post("{game}/years/1/end", "")
-    may_end_at = time.parse(notice.text_at("may_end_at")) else panic("it isn't a time")
-    expect due <= may_end_at <= due + 1ms
-
-    early = each(2ms, 0s)
-    move_clock(may_end_at - Moment.from_ms(checkpoint().at) - early)
-    expect ann.post("{game}/years/1/end", "").status() == if early > 0s { 409 } else { 204 }
-    expect ann.get(game).contains("may_end_at") == (early > 0s)
-  })
-}
-
-test "if the date is set back, notice keeps its time and runs until then" with scenarios {
-  with_server(() => {
-    Fleet { ann, game, .. } = launch_fleet()
-    may_end_at = ann.post("{game}/years/1/end", "").text_at("may_end_at")
-    wait(30s)
-    move_clock(-1h)
-    expect_refusal(ann.post("{game}/years/1/end", ""), 409, "notice_running")
-    expect ann.get(game).text_at("may_end_at") == may_end_at
-    move_clock(1h)
-    expect ann.post("{game}/years/1/end", "").status() == 204
-  })
-}
-
-test "the host needs no notice once the other skippers are ready" with scenarios {
-  with_server(() => {
-    Fleet { ann, bob, cara, dan, game } = launch_fleet()
-    say_ready([bob, cara, dan], game)
-    expect ann.post("{game}/years/1/end", "").status() == 204
-
-    // They were ready for that year only.
-    expect ann.post("{game}/years/2/end", "").status() == 202
-  })
-}
-
-test "the scientist gets notice too, and can survey until they're ready" with scenarios {
-  with_server(() => {
-    Party { ann, bo, sue, game } = set_sail(`{"notice_seconds":30}`)
-    say_ready([bo], game)
-    may_end_at = ann.post("{game}/years/1/end", "").text_at("may_end_at")
-    expect sue.get(game).text_at("may_end_at") == may_end_at
-    expect sue.post("{game}/years/1/surveys", `{"bed":"the_eddy","stations":4}`).status() == 201
-
-    say_ready([sue], game)
-    expect ann.post("{game}/years/1/end", "").status() == 204
-  })
-}
-
-test "a year with notice still ends as soon as every player is ready" with scenarios {
-  with_server(() => {
-    Fleet { ann, bob, cara, dan, game } = launch_fleet()
-    expect ann.post("{game}/years/1/end", "").status() == 202
-    say_ready([ann, bob, cara, dan], game)
-    expect bob.get(game).int_at("year") == 2 and not bob.get(game).contains("may_end_at")
-  })
-}
-
-test "a host who has no boat, or plays alone, ends a year at once" with scenarios {
-  with_server(() => {
-    (ann, role) = (sign_up("ann"), each("observer", "scientist", "skipper"))
-    made = ann.post("/games", json.object().put("title", "Spring").put("role", role).finish())
-    if role != "skipper" { _ = join(sign_up("bob"), made.text_at("codes.skipper")) }
-    game = "/games/{made.text_at("id")}"
-    _ = ann.post("{game}/start", "")
-    expect ann.post("{game}/years/1/end", "").status() == 204 and ann.get(game).int_at("year") == 2
-  })
-}
-
-test "while others aren't ready, only the host gives notice or acts on it, for the open year"
-    with scenarios {
-  with_server(() => {
-    Fleet { ann, bob, game, .. } = launch_fleet()
-    end = "{game}/years/1/end"
-    expect_refusal(bob.post(end, ""), 403, "not_your_role")
-    expect_refusal(ann.post("{game}/years/2/end", ""), 409, "wrong_year")
-    expect not ann.get(game).contains("may_end_at")
-
-    expect ann.post(end, "").status() == 202
-    expect_refusal(bob.post(end, ""), 403, "not_your_role")
-    wait(30s)
-    expect_refusal(bob.post(end, ""), 403, "not_your_role")
-  })
-}
-
-test "of several ends that are sent together, one gives notice and none ends the year"
-    with scenarios {
-  with_server(() => {
-    Fleet { ann, bob, game, .. } = launch_fleet()
-    statuses = simulate(only: [], () => tasks.map_index(4, i => match i {
-      0 => bob.put("{game}/years/1/orders", orders_json("the_eddy", 10)).status()
-      else => ann.post("{game}/years/1/end", "").status()
-    }))
-
-    expect statuses.sorted() == [200, 202, 409, 409] and bob.get(game).int_at("year") == 1
-  })
-}
-
-test "an end that's sent again with its idempotency key only repeats the notice" with scenarios {
-  with_server(() => {
-    Fleet { ann, game, .. } = launch_fleet()
-    keyed = ann.with_header("idempotency-key", "k")
-    notice = keyed.post("{game}/years/1/end", "")
-    wait(30s)
-    again = keyed.post("{game}/years/1/end", "")
-    expect again.status() == 202 and again.body == notice.body and ann.get(game).int_at("year") == 1
-  })
-}
-
-// Ann hosts one year in this role, with 30 seconds' notice. The others are Bob, Cara and Dan, who
-// are skippers, and Sue, who is the scientist unless Ann is. Ann is the first of the players.
-fn hosted_as(role: Str) -> (List<TestClient>, Text) {
-  players: List<TestClient> = ["ann", "bob", "cara", "dan", "sue"].map(name => sign_up(name))
-  terms = json.object().put("years", 1).put("notice_seconds", 30)
-  settings = json.object().put("title", "Spring").put("role", role).object("terms", terms)
-  made = players[0].post("/games", settings.finish())
-  for skipper in players[1..4] { _ = join(skipper, made.text_at("codes.skipper")) }
-  _ = join(
-    players[4],
-    made.text_at(if role == "scientist" { "codes.skipper" } else { "codes.scientist" }),
-  )
-  game = "/games/{made.text_at("id")}"
-  expect players[0].post("{game}/start", "").status() == 204
-  (players, game)
-}
-
-test "the other players can finish a game whose host has gone" with scenarios {
-  with_server(() => {
-    (players, game) = hosted_as(each("skipper", "scientist"))
-    [_, bob, cara, dan, sue] = players else panic("there are five")
-    end = "{game}/years/1/end"
-    say_ready([bob, cara, sue], game)
-    expect_refusal(bob.post(end, ""), 403, "not_your_role")
-
-    say_ready([dan], game)
-    notice = bob.post(end, "")
-    expect notice.status() == 202 and notice.is_time_near("may_end_at", 30s)
-    expect dan.get(game).text_at("may_end_at") == notice.text_at("may_end_at")
-    expect_refusal(sue.post(end, ""), 409, "notice_running")
-
-    power_loss()
-    start([])
-    expect_refusal(cara.post(end, ""), 409, "notice_running")
-    wait(30s)
-    expect cara.post(end, "").status() == 204
-    expect bob.get("{game}/debrief").status() == 200
-  })
-}
-
-test "players stand in for the host one year at a time, and their notice stops corrections"
-    with scenarios {
-  with_server(() => {
-    Fleet { bob, cara, dan, game, .. } = launch_fleet()
-    (end, motions) = ("{game}/years/1/end", "{game}/years/1/motions")
-    _ = bob.post(motions, the_limit)
-    say_ready([bob, cara, dan], game)
-    _ = bob.put("{motions}/1", motion_json("tow_limit", value: 80))
-    expect_refusal(bob.post(end, ""), 403, "not_your_role")
-
-    say_ready([bob, cara, dan], game)
-    expect sign_up("eve").post(end, "").status() == 404
-    expect_refusal(bob.post("{game}/years/2/end", ""), 409, "wrong_year")
-    expect cara.post(end, "").status() == 202
-    expect_refusal(bob.put("{motions}/1", the_limit), 409, "notice_given")
-    wait(30s)
-    expect bob.post(end, "").status() == 204
-
-    for year in 1..=2 {
-      expect_refusal(bob.post("{game}/years/{year}/end", ""), 403, "not_your_role")
-    }
-
-    for skipper in [bob, cara, dan] { _ = skipper.post("{game}/years/2/ready", "") }
-    expect bob.post("{game}/years/2/end", "").status() == 202
-  })
-}
-
-test "players can act on a notice that the host gave before going" with scenarios {
-  with_server(() => {
-    Fleet { ann, bob, cara, dan, game } = launch_fleet()
-    expect ann.post("{game}/years/1/end", "").status() == 202
-    wait(30s)
-    say_ready([bob, cara, dan], game)
-    expect bob.post("{game}/years/1/end", "").status() == 204
-  })
-}
-
-test "of players who stand in together, one gives notice and one ends the year" with scenarios {
-  with_server(() => {
-    Fleet { bob, cara, dan, game, .. } = launch_fleet()
-    rest = [bob, cara, dan]
-    say_ready(rest, game)
-    is_due = each(false, true)
-    if is_due { run_out_notice(bob, game, 1) }
-    statuses = simulate(
-      only: [],
-      () => tasks.map_index(3, i => rest[i].post("{game}/years/1/end", "").status()),
-    )
-    expect statuses.sorted() == if is_due { [204, 403, 403] } else { [202, 409, 409] }
-    expect bob.get(game).int_at("year") == if is_due { 2 } else { 1 }
-  })
-}
-
-test "whichever one member has gone, the rest can finish the game" with scenarios {
-  with_server(() => {
-    (players, game) = hosted_as(each("skipper", "scientist", "observer"))
-    var rest = players
-    _ = rest.remove(each(0..5))
-    for player in rest { _ = player.post("{game}/years/1/ready", "") }
-    for _ in 0..2 {
-      for player in rest { _ = player.post("{game}/years/1/end", "") }
-      wait(30s)
-    }
-
-    for player in rest { expect player.get("{game}/debrief").status() == 200 }
-  })
-}
-
-// Any two of the host, a skipper and Sue send `end`, and then the second does after 30 seconds.
-test "each end is answered as a plain version of the rules on notice says" with scenarios {
-  with_server(() => {
-    role = each("skipper", "scientist", "observer")
-    (players, game) = hosted_as(role)
-    waiting = each(List<Int>(), [1], [4])
-    is_host_waiting = role != "observer" and each(true, false)
-    if waiting.is_empty() and not is_host_waiting { return }
-
-    for at in 1..5 {
-      if not waiting.has(at) { say_ready([players[at]], game) }
-    }
-
-    if role != "observer" and not is_host_waiting { say_ready([players[0]], game) }
-
-    var notice: Text? = none
-    (first, second) = (each(0, 1, 4), each(0, 1, 4))
-    for (sender, pause) in [(first, 0s), (second, 0s), (second, 30s)] {
-      wait(pause)
-      has_run = notice is not none and pause > 0s
-      reply = players[sender].post("{game}/years/1/end", "")
-      owes_notice = sender != 0 or (role == "skipper" and not waiting.is_empty())
-      if sender != 0 and not waiting.is_empty() {
-        expect_refusal(reply, 403, "not_your_role")
-      } else if not owes_notice or has_run {
-        expect reply.status() == 204 and players[2].get(game).text_at("status") == "finished"
-        return
-      } else if notice is none {
-        expect reply.status() == 202 and reply.is_time_near("may_end_at", 30s)
-        notice = reply.text_at("may_end_at")
-      } else {
-        expect_refusal(reply, 409, "notice_running")
-      }
-
-      shown = players[2].get(game)
-      expect shown.text_at("status") == "fishing"
-      expect notice == if shown.contains("may_end_at") { shown.text_at("may_end_at") } else { none }
-    }
-  })
 }
 
 // Ann, Bob, Cara and Dan are the skippers, and Sue is the scientist. Olga hosts as an observer, so

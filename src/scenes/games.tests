@@ -48,15 +48,16 @@ test "the host is a skipper unless they ask for another role" with scenarios {
 
 test "a code seats a member in its role, and only the host sees the codes" with scenarios {
   with_server(() => {
-    Party { ann, bob, cara, sue, game, .. } = gather(host: :ann, skippers: 2)
+    Party { ann, bob, sue, game, .. } = gather(host: :ann, skippers: 2)
     expect bob.get(game.path).text_at("your_role") == "skipper"
     expect sue.get(game.path).text_at("your_role") == "scientist"
     expect bob.get(game.path).text_at("players.2.name") == "sue"
     expect not bob.get(game.path).contains("codes")
 
-    expect cara.get(game.path).status() == 404
-    expect join(cara, each("", "guess", "x".repeat(40_000))).status() == 404
-    expect join(cara, ann.get(game.path).text_at("codes.scientist")).contains("role_full")
+    eve = sign_up("eve")
+    expect eve.get(game.path).status() == 404
+    expect join(eve, each("", "guess", "x".repeat(40_000))).status() == 404
+    expect join(eve, ann.get(game.path).text_at("codes.scientist")).contains("role_full")
     expect join(sue, ann.get(game.path).text_at("codes.skipper")).contains("already_seated")
   })
 }
@@ -84,14 +85,14 @@ test "a member's games are listed in pages, newest first" with scenarios {
 
 test "the host starts a game once, and then nobody can join" with scenarios {
   with_server(() => {
-    Party { ann, bob, cara, game, .. } = gather(host: :ann, skippers: 2)
+    Party { ann, bob, game, .. } = gather(host: :ann, skippers: 2)
     expect bob.put("{game}/years/1/orders", orders_json([("the_eddy", 10)])).contains("wrong_year")
     expect bob.post("{game}/start", "").status() == 403
     expect ann.post("{game}/start", "").status() == 204
     expect bob.get(game.path).text_at("status") == "fishing"
       and bob.get(game.path).int_at("year") == 1
     expect ann.post("{game}/start", "").status() == 409
-    expect join(cara, ann.get(game.path).text_at("codes.skipper")).contains("started")
+    expect join(sign_up("eve"), ann.get(game.path).text_at("codes.skipper")).contains("started")
 
     empty = open_game(ann, skippers: [])
     expect ann.post("{empty}/start", "").contains("no_skippers")

@@ -107,7 +107,7 @@ pub fn open_game(
 }
 
 // Ann, Bob, Cara and Dan are the skippers, and Sue is the scientist. Hal only ever hosts, as an
-// observer, so he can end a year at once. All six have signed up, even if the game leaves them out.
+// observer, so he can end a year at once. Anyone whom the game leaves out isn't signed in.
 pub data Party {
   ann: TestClient,
   bob: TestClient,
@@ -127,19 +127,23 @@ pub fn gather(
   has_scientist: Bool = true,
   terms: Terms? = none,
 ) -> Party {
-  (ann, bob, cara, dan) = (sign_up("ann"), sign_up("bob"), sign_up("cara"), sign_up("dan"))
-  (sue, hal) = (sign_up("sue"), sign_up("hal"))
-  game = open_game(
-    match host {
-      :ann => ann
-      :sue => sue
-      :hal => hal
-    },
-    [ann, bob, cara, dan][..skippers],
-    if has_scientist { sue } else { none },
-    terms: terms,
-  )
+  (ann, bob) = (cast("ann", skippers >= 1), cast("bob", skippers >= 2))
+  (cara, dan) = (cast("cara", skippers >= 3), cast("dan", skippers >= 4))
+  (sue, hal) = (cast("sue", has_scientist), cast("hal", host is :hal))
+  hosting = match host {
+    :ann => ann
+    :sue => sue
+    :hal => hal
+  }
+
+  scientist = if has_scientist { sue } else { none }
+  game = open_game(hosting, [ann, bob, cara, dan][..skippers], scientist, terms: terms)
   Party { ann, bob, cara, dan, sue, hal, game }
+}
+
+// Signing up is slow, and a longer scene has its races tried in fewer orders.
+fn cast(name: Str, takes_part: Bool) -> TestClient {
+  if takes_part { sign_up(name) } else { as_user(name) }
 }
 
 // The same, with year 1 open.

@@ -49,7 +49,7 @@ test "boats on one bed share its catch by their tows, whoever was first" with sc
     Party { ann, bob, sue, game, .. } = set_sail(host: :ann, skippers: 2)
     boats = [(ann, 10), (bob, 30)]
     for (boat, tows) in each(boats[..].sorted_by(it => it.1), boats.reversed()) {
-      _ = boat.put("{game}/years/1/orders", orders_json([("the_eddy", tows)]))
+      game.hand_in([boat], 1, orders_json([("the_eddy", tows)]))
     }
 
     expect bob.post("{game}/years/1/end", "").status() == 403
@@ -72,10 +72,8 @@ test "boats on one bed share its catch by their tows, whoever was first" with sc
 test "a vote closes a bed for the next year only" with scenarios {
   with_server(() => {
     Party { ann, bob, game, .. } = set_sail(host: :ann, skippers: 2, terms: Terms { years: 3 })
-    _ = ann.put("{game}/years/1/orders", orders_json([("the_eddy", 10)], close: [
-      "the_eddy", "south_gut",
-    ]))
-    _ = bob.put("{game}/years/1/orders", orders_json([("the_eddy", 10)], close: ["the_eddy"]))
+    game.hand_in([ann], 1, orders_json([("the_eddy", 10)], close: ["the_eddy", "south_gut"]))
+    game.hand_in([bob], 1, orders_json([("the_eddy", 10)], close: ["the_eddy"]))
     game.end_after_notice(1)
     expect bob.get(game.path).json_at("closed_beds") == `["the_eddy"]`
     expect bob.get("{game}/years").json_at("years.0.votes.5")
