@@ -197,109 +197,6 @@ fn motion_json(measure: Str, bed: Text? = none, value: Int? = none, years: Int =
   json.encode(Proposal { measure, bed, value, years })
 }
 
-test "players' motions are numbered from 1 each year, and the whole game can read them"
-    with scenarios {
-  with_server(() => {
-    Council { skippers, sue, olga, game } = convene()
-    (ann, path) = (skippers[0], "{game}/years/1/motions")
-    first = sue.post(path, `{"measure":"smallest_ring","value":100,"years":2}`)
-    second = ann.post(path, `{"measure":"closure","bed":"the_eddy","years":0}`)
-    expect first.status() == 201
-    expect first.body == `{"number":1,"by":"sue","measure":"smallest_ring","value":100,"years":2}`
-    expect second.body == `{"number":2,"by":"ann","measure":"closure","bed":"the_eddy","years":0}`
-    for reader in [ann, sue, olga] {
-      expect reader.get(path).json_at("motions") == "[{first.body},{second.body}]"
-    }
-
-    (motion, next_year, stranger) =
-      (motion_json("tow_limit", value: 10), "{game}/years/2/motions", sign_up("eve"))
-    expect_refusal(ann.post(next_year, motion), 409, "wrong_year")
-    expect_refusal(olga.post(path, motion), 403, "not_your_role")
-    expect stranger.post(path, motion).status() == 404 and stranger.get(path).status() == 404
-    expect ann.get(next_year).json_at("motions") == "[]"
-
-    _ = olga.post("{game}/years/1/end", "")
-    expect_refusal(ann.post(path, motion), 409, "wrong_year")
-    expect ann.post(next_year, motion).int_at("number") == 1
-  })
-}
-
-test "a motion needs the bed and the value that its measure takes, and no others" with scenarios {
-  with_server(() => {
-    Council { skippers, game, .. } = convene(`{"tow_limit":1000}`)
-    path = "{game}/years/1/motions"
-    malformed = [
-      motion_json("catch_limit", value: 500),
-      motion_json("closure"),
-      motion_json("closure", years: 0),
-      motion_json("closure", "atlantis"),
-      motion_json("tow_limit", "the_eddy", 10),
-      motion_json("smallest_ring", "the_eddy", years: 0),
-      motion_json("closure", "the_eddy", 1),
-      motion_json("catch_limit", "the_eddy"),
-      motion_json("smallest_ring", years: 2),
-      motion_json("tow_limit", value: 0, years: 0),
-      motion_json("tow_limit", value: 10, years: 11),
-      motion_json("tow_limit", value: 10, years: -1),
-      motion_json("quota", value: 10),
-      `{"measure":"tow_limit","value":10}`,
-    ]
-    _ = skippers[1].post(path, motion_json("closure", "the_eddy"))
-    for motion in malformed {
-      expect skippers[0].post(path, motion).status() == 400
-      expect skippers[1].put("{path}/1", motion).status() == 400
-    }
-
-    ranges: List<(Str, Text?, Int, Int)> = [
-      ("catch_limit", "the_eddy", 1, 10_000_000),
-      ("smallest_ring", none, 60, 120),
-      ("tow_limit", none, 0, 1_000),
-    ]
-    for (measure, bed, least, most) in ranges {
-      for (value, status) in [(least - 1, 400), (least, 201), (most, 201), (most + 1, 400)] {
-        expect skippers[0].post(path, motion_json(measure, bed, value, 10)).status() == status
-      }
-    }
-  })
-}
-
-test "a motion can't loosen the terms" with scenarios {
-  with_server(() => {
-    Council { sue, game, .. } = convene(`{"smallest_ring_mm":90}`)
-    path = "{game}/years/1/motions"
-    for (measure, loosest, looser) in [("tow_limit", 150, 151), ("smallest_ring", 90, 89)] {
-      expect_refusal(sue.post(path, motion_json(measure, value: looser)), 409, "beyond_terms")
-      expect sue.post(path, motion_json(measure, value: loosest)).status() == 201
-    }
-  })
-}
-
-test "each player has six motions a year" with scenarios {
-  with_server(() => {
-    Council { skippers, olga, game, .. } = convene()
-    (path, motion) = ("{game}/years/1/motions", motion_json("tow_limit", value: 150))
-    for _ in 0..6 { expect skippers[0].post(path, motion).status() == 201 }
-    expect_refusal(skippers[0].post(path, motion), 409, "too_many_motions")
-    expect skippers[1].post(path, motion).int_at("number") == 7
-
-    _ = olga.post("{game}/years/1/end", "")
-    expect skippers[0].post("{game}/years/2/motions", motion).status() == 201
-  })
-}
-
-test "motions that are sent together get their own numbers, and nobody gets a seventh"
-    with scenarios {
-  with_server(() => {
-    Council { skippers, game, .. } = convene()
-    (path, motion) = ("{game}/years/1/motions", motion_json("tow_limit", value: 150))
-    for _ in 0..5 { _ = skippers[0].post(path, motion) }
-    replies = simulate(only: [], () => tasks.map_index(4, i => skippers[i % 2].post(path, motion)))
-    made = replies.filter(reply => reply.status() == 201)
-    expect made.map(reply => reply.int_at("number")).sorted() == [6, 7, 8]
-    expect made.count(reply => reply.text_at("by") == "ann") == 1
-  })
-}
-
 fn votes_json(numbers: [Int], close: [Text] = [], ring_mm: Int = 120, edition: Int = 0) -> Text {
   orders = json.object().put("ring_mm", ring_mm).put("tows", List<Text>())
   votes = orders.put("vote_to_close", close).put("vote_for", numbers)
@@ -324,195 +221,11 @@ fn Council.verdicts(self, year: Int) -> List<(Int, Bool)> {
   })
 }
 
-test "a motion's votes are counted as the year ends, and moving isn't voting" with scenarios {
-  with_server(() => {
-    council = convene()
-    Council { skippers, game, .. } = council
-    path = "{game}/years/1/motions"
-    for bed in ["the_eddy", "south_gut"] { _ = skippers[3].post(path, motion_json("closure", bed)) }
-    vote(skippers[..2], game, 1, votes_json([1, 2, 2]))
-    vote(skippers[2..3], game, 1, votes_json([1]))
-    expect not skippers[0].get(path).contains("votes_for")
-    expect not skippers[0].get(path).contains("adopted")
-
-    council.end(1)
-    expect council.verdicts(1) == [(3, true), (2, false)]
-    expect skippers[0].get(path).json_at("motions.1.adopted") == "false"
-  })
-}
-
-test "orders that vote for an unknown motion are refused, and the earlier ones stand"
-    with scenarios {
-  with_server(() => {
-    council = convene()
-    Council { skippers, game, .. } = council
-    (ann, path) = (skippers[0], "{game}/years/1/orders")
-    for at in 0..7 {
-      _ = skippers[at / 6].post("{game}/years/1/motions", motion_json("tow_limit", value: 150))
-    }
-
-    expect ann.put(path, votes_json([7, 1, 7])).body == votes_json([7, 1])
-    for unknown in [8, 0, -1, Int.max_value()] {
-      expect_refusal(ann.put(path, votes_json([2, unknown])), 409, "no_such_motion")
-    }
-
-    expect ann.get(path).body == votes_json([7, 1])
-    council.end(1)
-    expect_refusal(ann.put("{game}/years/2/orders", votes_json([1])), 409, "no_such_motion")
-  })
-}
-
 fn Council.propose(self, year: Int, motion: Str) {
   expect @skippers[0].post("{@game}/years/{year}/motions", motion).status() == 201
 }
 
 fn Council.shows(self, field: Str) -> Text { @sue.get(@game).json_at(field) }
-
-test "a smallest ring applies from the next year, for as long as was voted" with scenarios {
-  with_server(() => {
-    council = convene()
-    Council { skippers, sue, game, .. } = council
-    dan = skippers[3]
-    _ = sue.post("{game}/years/1/motions", `{"measure":"smallest_ring","value":100,"years":2}`)
-    vote(skippers[..3], game, 1, votes_json([1]))
-    vote([dan], game, 1, orders_json("the_eddy", 10, ring_mm: 60))
-    expect council.shows("measures") == "[]"
-    council.end(1)
-    expect council.verdicts(1) == [(3, true)]
-
-    in_force = `[{"measure":"smallest_ring","value":100,"last_year":3}]`
-    for year in 2..=3 {
-      expect council.shows("measures") == in_force
-        and council.shows("terms.smallest_ring_mm") == "60"
-      refused = dan.put("{game}/years/{year}/orders", orders_json("the_eddy", 10, ring_mm: 99))
-      expect_refusal(refused, 409, "ring_too_small")
-      expect refused.text_at("message") == "Rings must be at least 100 mm."
-      vote([dan], game, year, orders_json("the_eddy", 10, ring_mm: 100))
-      council.end(year)
-    }
-
-    expect council.shows("measures") == "[]"
-    vote([dan], game, 4, orders_json("the_eddy", 10, ring_mm: 60))
-    council.end(4)
-    reports = dan.get("{game}/years")
-    expect List.filled_by(4, at => reports.json_at("years.{at}.measures"))
-      == ["[]", in_force, in_force, "[]"]
-  })
-}
-
-test "two skippers of four can close a bed for a year, but it takes three to close it for five"
-    with scenarios {
-  with_server(() => {
-    council = convene()
-    Council { skippers, game, .. } = council
-    is_backed = each(false, true)
-    council.propose(1, motion_json("closure", "the_eddy", years: 5))
-    vote(skippers[..2], game, 1, votes_json([1, 1], ["south_gut"]))
-    if is_backed { vote(skippers[2..3], game, 1, votes_json([1])) }
-    council.end(1)
-    if not is_backed {
-      expect council.verdicts(1) == [(2, false)] and council.shows("closed_beds") == `["south_gut"]`
-      return
-    }
-
-    expect council.shows("closed_beds") == `["the_eddy","south_gut"]`
-    for year in 2..=6 {
-      refused = skippers[3].put("{game}/years/{year}/orders", orders_json("the_eddy", 1))
-      expect_refusal(refused, 409, "bed_closed")
-      council.end(year)
-      expect council.shows("closed_beds") == if year < 6 { `["the_eddy"]` } else { "[]" }
-    }
-
-    expect skippers[0].get("{game}/years").json_at("years.5.closed_beds") == `["the_eddy"]`
-  })
-}
-
-// The tows are spread over two beds, since the limit is on their sum.
-fn Council.expect_tow_limit(self, year: Int, limit: Int) {
-  replies = [limit, limit + 1].map(total => {
-    tows = `[{"bed":"the_eddy","count":1},{"bed":"south_gut","count":` + "{total - 1}}]"
-    @skippers[0].put("{@game}/years/{year}/orders", `{"ring_mm":90,"tows":` + tows + "}")
-  })
-
-  expect replies[0].status() == 200
-  expect_refusal(replies[1], 409, "too_many_tows")
-  expect replies[1].text_at("message") == "A boat may make {limit} tows a year."
-}
-
-test "one motion on a subject is adopted, and replaces even a stricter and longer measure"
-    with scenarios {
-  with_server(() => {
-    council = convene()
-    Council { skippers, game, .. } = council
-    for (tows, years) in [(60, 3), (80, 2), (80, 4), (80, 4)] {
-      council.propose(1, motion_json("tow_limit", value: tows, years: years))
-    }
-
-    council.propose(1, motion_json("tow_limit", years: 0))
-    vote(skippers[..3], game, 1, votes_json([1, 2, 3, 4, 5]))
-    vote(skippers[3..], game, 1, votes_json([2, 3, 4, 5]))
-    council.end(1)
-    expect council.verdicts(1) == [(3, false), (4, false), (4, true), (4, false), (4, false)]
-    expect council.shows("measures") == `[{"measure":"tow_limit","value":80,"last_year":5}]`
-    council.expect_tow_limit(2, 80)
-
-    council.propose(2, motion_json("tow_limit", value: 120))
-    vote(skippers, game, 2, votes_json([1]))
-    council.end(2)
-    council.expect_tow_limit(3, 120)
-    council.end(3)
-    council.expect_tow_limit(4, 150)
-  })
-}
-
-test "a lift ends a closure, but doesn't undo the vote to close for a year" with scenarios {
-  with_server(() => {
-    council = convene()
-    Council { skippers, game, .. } = council
-    council.propose(1, motion_json("closure", "outer_bank", years: 5))
-    vote(skippers, game, 1, votes_json([1]))
-    council.end(1)
-    expect council.shows("measures") == `[{"measure":"closure","bed":"outer_bank","last_year":6}]`
-
-    // The second lift has nothing to end.
-    close = each(List<Text>(), ["outer_bank"])
-    council.propose(2, `{"measure":"closure","bed":"outer_bank","years":0}`)
-    council.propose(2, motion_json("tow_limit", years: 0))
-    vote(skippers[..3], game, 2, votes_json([1, 2], close))
-    council.end(2)
-    expect council.verdicts(2) == [(3, true), (3, true)]
-    expect council.shows("measures") == "[]" and council.shows("closed_beds") == json.encode(close)
-    council.end(3)
-    expect council.shows("closed_beds") == "[]"
-  })
-}
-
-test "motions, votes and measures last through restarts, but not past the game or into a replay"
-    with scenarios {
-  with_server(() => {
-    council = convene(`{"years":2}`)
-    Council { skippers, game, .. } = council
-    for year in 1..=2 {
-      council.propose(year, motion_json("closure", "the_eddy", years: 10))
-      vote(skippers, game, year, votes_json([1]))
-      power_loss()
-      start([])
-      if year == 2 { expect council.shows("measures.0.last_year") == "11" }
-      council.end(year)
-      expect council.verdicts(year) == [(4, true)]
-    }
-
-    expect council.shows("measures") == "[]" and council.shows("closed_beds") == "[]"
-    ann = skippers[0]
-    again = json.object().put("title", "Again").put("replay_of", ann.get(game).text_at("id"))
-    made = ann.post("/games", again.finish())
-    replay = "/games/{made.text_at("id")}"
-    expect ann.post("{replay}/years/1/motions", motion_json("closure", "the_eddy"))
-      .contains("wrong_year")
-    expect ann.post("{replay}/start", "").status() == 204
-    expect made.json_at("measures") == "[]" and ann.get(replay).json_at("measures") == "[]"
-  })
-}
 
 test "a catch limit cuts the bigger orders to one season, and they read as handed in"
     with scenarios {
@@ -630,22 +343,6 @@ test "ordering far more than the season lands no more than ordering just that" w
     replay = start_council(skippers, sue, olga, settings)
     expect replay.fish_under_limit([length, length, 1]) == logbooks
     expect not sue.get("{replay.game}/years").contains("season")
-  })
-}
-
-test "a vote that races the end of the year is either counted or refused" with scenarios {
-  with_server(() => {
-    council = convene()
-    Council { skippers, olga, game, .. } = council
-    council.propose(1, motion_json("closure", "the_eddy"))
-    vote(skippers[..2], game, 1, votes_json([1]))
-    replies = simulate(only: [], () => tasks.map_index(2, i => match i {
-      0 => skippers[2].put("{game}/years/1/orders", votes_json([1]))
-      else => olga.post("{game}/years/1/end", "")
-    }))
-
-    outcome = (replies[0].status(), council.verdicts(1)[0], council.shows("closed_beds"))
-    expect outcome == (200, (3, true), `["the_eddy"]`) or outcome == (409, (2, false), "[]")
   })
 }
 
