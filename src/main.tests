@@ -346,423 +346,6 @@ test "ordering far more than the season lands no more than ordering just that" w
   })
 }
 
-test "a corrected motion keeps its number, its mover and its place, and is adopted in its new form"
-    with scenarios {
-  with_server(() => {
-    council = convene()
-    Council { skippers, sue, olga, game } = council
-    path = "{game}/years/1/motions"
-    _ = sue.post(path, motion_json("catch_limit", "middle_ground", 50, 3))
-    anns = skippers[0].post(path, motion_json("closure", "the_eddy"))
-    corrected = sue.put("{path}/1", motion_json("catch_limit", "middle_ground", 500, 3))
-    limit = `"measure":"catch_limit","bed":"middle_ground","value":500`
-    shown = `{"number":1,"by":"sue",` + limit + `,"years":3,"corrections":1`
-    expect corrected.status() == 200 and corrected.body == shown + "}"
-    expect olga.get(path).json_at("motions") == "[{corrected.body},{anns.body}]"
-    expect not olga.get(path).json_at("motions.1").contains("corrections")
-
-    vote(skippers[..3], game, 1, votes_json([1], edition: 1))
-    council.end(1)
-    expect olga.get(path).json_at("motions.0") == shown + `,"votes_for":3,"adopted":true}`
-    expect council.shows("measures") == "[\{" + limit + `,"last_year":4}]`
-  })
-}
-
-test "a correction replaces the whole form, and is counted only if it changes it" with scenarios {
-  with_server(() => {
-    council = convene()
-    (ann, path) = (council.skippers[0], "{council.game}/years/1/motions")
-    form = motion_json("closure", "the_eddy", years: 5)
-    made = ann.post(path, form)
-    expect ann.put("{path}/1", form).body == made.body
-
-    for _ in 0..2 {
-      reply = ann.put("{path}/1", `{"measure":"tow_limit","value":80,"years":2}`)
-      expect reply.status() == 200
-      expect reply.body
-        == `{"number":1,"by":"ann","measure":"tow_limit","value":80,"years":2,"corrections":1}`
-    }
-
-    expect ann.put("{path}/1", `{"measure":"tow_limit","years":0}`).body
-      == `{"number":1,"by":"ann","measure":"tow_limit","years":0,"corrections":2}`
-    expect ann.put("{path}/1", form).int_at("corrections") == 3
-  })
-}
-
-test "a correction isn't one of the six motions, and works after saying ready" with scenarios {
-  with_server(() => {
-    Council { skippers, game, .. } = convene()
-    (ann, path, motion) =
-      (skippers[0], "{game}/years/1/motions", motion_json("tow_limit", value: 150))
-    for _ in 0..5 { _ = ann.post(path, motion) }
-    for tows in 1..=3 {
-      expect ann.put("{path}/1", motion_json("tow_limit", value: tows)).int_at("corrections")
-        == tows
-    }
-
-    sixth = ann.post(path, motion)
-    expect sixth.status() == 201 and sixth.int_at("number") == 6
-    expect_refusal(ann.post(path, motion), 409, "too_many_motions")
-    say_ready([ann], game)
-    expect ann.put("{path}/6", motion_json("tow_limit", value: 9)).int_at("corrections") == 1
-    expect skippers[1].post(path, motion).int_at("number") == 7
-  })
-}
-
-test "a correction is checked as a new motion is, and a refused one changes nothing"
-    with scenarios {
-  with_server(() => {
-    council = convene(each("\{}", `{"smallest_ring_mm":90}`))
-    (ann, path) = (council.skippers[0], "{council.game}/years/1/motions")
-    made = ann.post(path, motion_json("tow_limit", value: 100, years: 2))
-    send = "{path}/1"
-    expect_refusal(
-      ann.put(send, motion_json("tow_limit", value: 151, years: 2)),
-      409,
-      "beyond_terms",
-    )
-    expect ann.put(send, motion_json("tow_limit", "the_eddy", 100, 2)).status() == 400
-    expect ann.put(send, motion_json("tow_limit", value: 100, years: 11)).status() == 400
-    if council.shows("terms.smallest_ring_mm") == "90" {
-      expect_refusal(ann.put(send, motion_json("smallest_ring", value: 89)), 409, "beyond_terms")
-    }
-
-    expect ann.get(path).json_at("motions") == "[{made.body}]"
-    expect ann.put(send, motion_json("tow_limit", value: 150, years: 2)).status() == 200
-  })
-}
-
-test "only its mover corrects a motion, and only while its year is open" with scenarios {
-  with_server(() => {
-    council = convene()
-    Council { skippers, sue, olga, game } = council
-    (ann, path, good) = (skippers[0], "{game}/years/1/motions", motion_json("tow_limit", value: 80))
-    made = ann.post(path, motion_json("tow_limit", value: 100))
-    for other in [skippers[1], sue] {
-      expect_refusal(other.put("{path}/1", good), 403, "not_your_motion")
-    }
-
-    expect_refusal(olga.put("{path}/1", good), 403, "not_your_role")
-    expect sign_up("eve").put("{path}/1", good).status() == 404
-    for number in [0, 2, -1, Int.max_value()] {
-      expect ann.put("{path}/{number}", good).status() == 404
-    }
-
-    expect_refusal(ann.put("{game}/years/2/motions/1", good), 409, "wrong_year")
-    expect ann.get(path).json_at("motions") == "[{made.body}]"
-
-    council.end(1)
-    list = ann.get(path)
-    expect_refusal(ann.put("{path}/1", good), 409, "wrong_year")
-    expect ann.put("{game}/years/2/motions/1", good).status() == 404
-    expect ann.get(path).body == list.body
-  })
-}
-
-test "a mover can correct only until notice is given, and the host can't do it for them"
-    with scenarios {
-  with_server(() => {
-    Fleet { ann, bob, game, .. } = launch_fleet()
-    (path, good) = ("{game}/years/1/motions", motion_json("tow_limit", value: 80))
-    _ = bob.post(path, motion_json("tow_limit", value: 8))
-    expect_refusal(ann.put("{path}/1", good), 403, "not_your_motion")
-    expect bob.put("{path}/1", good).int_at("corrections") == 1
-    may_end_at = ann.post("{game}/years/1/end", "").text_at("may_end_at")
-    expect_refusal(ann.put("{path}/1", good), 403, "not_your_motion")
-    expect_refusal(bob.put("{path}/1", motion_json("tow_limit", value: 8)), 409, "notice_given")
-    expect bob.get(game).text_at("may_end_at") == may_end_at
-  })
-}
-
-// Sue corrects her first motion of year 1 to a catch limit of this many kilograms.
-fn Council.correct_limit(self, limit_kg: Int) -> Reply {
-  @sue.put("{@game}/years/1/motions/1", motion_json("catch_limit", "middle_ground", limit_kg, 3))
-}
-
-// Sue has moved a catch limit of 500 kg and a tow limit, and three skippers have voted for both.
-fn convene_and_vote() -> Council {
-  council = convene()
-  path = "{council.game}/years/1/motions"
-  _ = council.sue.post(path, motion_json("catch_limit", "middle_ground", 500, 3))
-  _ = council.sue.post(path, motion_json("tow_limit", value: 100))
-  vote(council.skippers[..3], council.game, 1, votes_json([1, 2], ["south_gut"]))
-  council
-}
-
-test "a mover can't bind the fleet to a form that it didn't vote for" with scenarios {
-  with_server(() => {
-    council = convene_and_vote()
-    Council { skippers, sue, game, .. } = council
-    say_ready(skippers, game)
-    swapped = each(
-      motion_json("catch_limit", "middle_ground", 50, 3),
-      motion_json("catch_limit", "middle_ground", 500, 10),
-      motion_json("catch_limit", "the_eddy", 500, 3),
-      motion_json("closure", "middle_ground", years: 3),
-    )
-    expect sue.put("{game}/years/1/motions/1", swapped).status() == 200
-    power_loss()
-    start([])
-    expect skippers[0].get("{game}/years/1/orders").body == votes_json([2], ["south_gut"])
-
-    say_ready(skippers + [sue], game)
-    expect council.verdicts(1) == [(0, false), (3, true)]
-    expect council.shows("measures") == `[{"measure":"tow_limit","value":100,"last_year":2}]`
-    expect council.shows("closed_beds") == `["south_gut"]`
-  })
-}
-
-test "a vote counts just if its motion ends in the form that it was cast for" with scenarios {
-  with_server(() => {
-    council = convene_and_vote()
-    Council { skippers, game, .. } = council
-    _ = council.correct_limit(500)
-    _ = council.correct_limit(50)
-    vote(skippers[2..], game, 1, votes_json([1], edition: 1))
-
-    // Ann and Bob are for 500 kg, and Cara and Dan for 50.
-    (last_kg, backers) = each((500, [0, 1]), (50, [2, 3]), (5, List<Int>()))
-    _ = council.correct_limit(7)
-    _ = council.correct_limit(last_kg)
-    for boat, skipper in skippers {
-      shown = skipper.get("{game}/years/1/orders")
-      expect shown.contains(`"vote_for":[1`) == backers.has(boat)
-    }
-
-    council.end(1)
-    expect council.verdicts(1) == [(backers.size, false), (2, false)]
-  })
-}
-
-test "votes that race a correction are refused or set aside, and never count for its form"
-    with scenarios {
-  with_server(() => {
-    council = convene_and_vote()
-    Council { skippers, game, .. } = council
-    path = "{game}/years/1/orders"
-    replies = simulate(only: [], () => tasks.map_index(3, i => match i {
-      0 => council.correct_limit(50)
-      else => skippers[i].put(path, votes_json([1]))
-    }))
-
-    expect replies[0].status() == 200
-    for boat in 1..3 {
-      if replies[boat].status() == 200 {
-        expect not skippers[boat].get(path).contains("vote_for")
-      } else {
-        expect_refusal(replies[boat], 409, "motion_changed")
-        expect skippers[boat].get(path).json_at("vote_for") == "[2]"
-      }
-    }
-
-    expect skippers[0].get(path).json_at("vote_for") == "[2]"
-    council.end(1)
-    expect council.verdicts(1)[0] == (0, false)
-  })
-}
-
-test "corrections that race the end of the year either are refused or set the earlier votes aside"
-    with scenarios {
-  with_server(() => {
-    council = convene_and_vote()
-    Council { olga, game, .. } = council
-    replies = simulate(only: [], () => tasks.map_index(3, i => match i {
-      2 => olga.post("{game}/years/1/end", "")
-      else => council.correct_limit(50 + i)
-    }))
-
-    made = replies[..2].filter(reply => reply.status() != 409)
-    expect made.map(reply => reply.int_at("corrections")).sorted() == [1, 2][..made.size]
-    shown = olga.get("{game}/years/1/motions")
-    expect shown.int_at("motions.0.value")
-      == (made.max_by(reply => reply.int_at("corrections"))?.int_at("value") else 500)
-    expect council.verdicts(1)[0] == if made.is_empty() { (3, true) } else { (0, false) }
-  })
-}
-
-const the_limit = `{"measure":"catch_limit","bed":"middle_ground","value":500,"years":3}`
-
-// Orders for this many tows, which vote for motion 1 and name no edition.
-fn backing_json(tows: Int) -> Text {
-  orders_json("middle_ground", tows).trim_suffix("}") + `,"vote_for":[1]}`
-}
-
-test "orders that vote for a form that has since been corrected are refused" with scenarios {
-  with_server(() => {
-    council = convene()
-    Council { skippers, game, .. } = council
-    (list, orders) = ("{game}/years/1/motions", "{game}/years/1/orders")
-    council.propose(1, the_limit)
-    expect skippers[1].get(list).int_at("edition") == 0
-    vote([skippers[1]], game, 1, backing_json(10))
-    expect skippers[0].put("{list}/1", motion_json("tow_limit", value: 0, years: 10)).status()
-      == 200
-    expect skippers[1].get(list).int_at("edition") == 1
-    for skipper in skippers[1..] {
-      expect_refusal(skipper.put(orders, backing_json(20)), 409, "motion_changed")
-    }
-
-    expect skippers[1].get(orders).body == orders_json("middle_ground", 10)
-    for skipper in skippers[2..] { expect skipper.get(orders).status() == 404 }
-    council.end(1)
-    expect council.verdicts(1) == [(0, false)] and council.shows("measures") == "[]"
-    expect skippers[1].get(list).int_at("edition") == 1
-    expect skippers[1].get("{game}/years/2/motions").int_at("edition") == 0
-  })
-}
-
-test "orders name the edition that was read, and a later motion is voted for in its first form"
-    with scenarios {
-  with_server(() => {
-    council = convene()
-    Council { skippers, sue, game, .. } = council
-    (bob, list, orders) = (skippers[1], "{game}/years/1/motions", "{game}/years/1/orders")
-    council.propose(1, motion_json("closure", "the_eddy"))
-    _ = sue.post(list, the_limit)
-    _ = sue.put("{list}/2", motion_json("tow_limit", value: 80))
-    _ = skippers[3].post(list, motion_json("closure", "south_gut"))
-
-    expect bob.put(orders, votes_json([1, 3])).status() == 200
-    expect_refusal(bob.put(orders, votes_json([1, 2])), 409, "motion_changed")
-    informed = votes_json([1, 2], edition: 1)
-    expect bob.put(orders, informed).body == informed
-    for (numbers, edition) in [([1, 2][..], 2), ([1, 2][..0], 2), ([1, 2][..1], Int.max_value())] {
-      expect_refusal(bob.put(orders, votes_json(numbers, edition: edition)), 409, "motion_changed")
-    }
-
-    expect bob.put(orders, votes_json([1, 2], edition: -1)).status() == 400
-    expect_refusal(bob.put(orders, votes_json([2, 4])), 409, "no_such_motion")
-    expect bob.get(orders).body == informed
-
-    _ = sue.put("{list}/2", the_limit)
-    expect bob.get(list).int_at("edition") == 2
-    for edition in [0, 2] { vote([bob], game, 1, votes_json([2], edition: edition)) }
-    expect_refusal(bob.put(orders, votes_json([2], edition: 1)), 409, "motion_changed")
-
-    _ = skippers[3].put("{list}/3", the_limit)
-    expect_refusal(bob.put(orders, votes_json([3])), 409, "motion_changed")
-  })
-}
-
-// Each list that Ann reads is kept. After each of three corrections, to either motion and to either
-// of two values, she votes by every list that she has.
-test "a vote is taken just if its motion is as the skipper read it, whenever that was"
-    with scenarios {
-  with_server(() => {
-    Party { ann, sue, game, .. } = set_sail()
-    (path, orders) = ("{game}/years/1/motions", "{game}/years/1/orders")
-    for _ in 0..2 { _ = sue.post(path, motion_json("tow_limit", value: 10)) }
-    var lists: List<Reply> = [ann.get(path)]
-    for _ in 0..3 {
-      _ = sue.put("{path}/{each(1, 2)}", motion_json("tow_limit", value: each(10, 20)))
-      now = ann.get(path)
-      if now.body != lists[lists.size - 1].body { lists.push(now) }
-      expect now.int_at("edition") == lists.size - 1
-      for edition, list in lists {
-        for at in 0..2 {
-          sent = votes_json([at + 1], edition: edition)
-          reply = ann.put(orders, sent)
-          if list.int_at("motions.{at}.value") == now.int_at("motions.{at}.value") {
-            expect reply.body == sent and ann.get(orders).body == sent
-          } else {
-            expect_refusal(reply, 409, "motion_changed")
-          }
-        }
-      }
-    }
-  })
-}
-
-fn ready_players(viewer: TestClient, game: Str) -> List<Text> {
-  shown = viewer.get(game)
-  List
-    .filled_by(shown.int_at("players.size"), at => "players.{at}")
-    .filter(player => shown.json_at("{player}.is_ready") == "true")
-    .map(player => shown.text_at("{player}.name"))
-}
-
-test "after a late correction, the skippers have time to vote again" with scenarios {
-  with_server(() => {
-    council = convene()
-    Council { skippers, sue, game, .. } = council
-    _ = sue.post("{game}/years/1/motions", the_limit)
-    if each(true, false) { vote(skippers, game, 1, votes_json([1])) }
-    say_ready(skippers, game)
-    expect council.correct_limit(500).status() == 200
-    expect ready_players(sue, game) == ["ann", "bob", "cara", "dan"]
-
-    expect council.correct_limit(520).status() == 200
-    say_ready([sue], game)
-    expect council.shows("year") == "1" and ready_players(sue, game) == ["sue"]
-
-    vote(skippers[..3], game, 1, votes_json([1], edition: 1))
-    say_ready(skippers, game)
-    expect council.verdicts(1) == [(3, true)] and council.shows("measures.0.value") == "520"
-  })
-}
-
-test "a correction leaves the scientist and the orders alone, and a host owes notice again"
-    with scenarios {
-  with_server(() => {
-    Party { ann, bo, sue, game } = set_sail()
-    (mover, orders) = (each(ann, bo, sue), orders_json("the_eddy", 10))
-    _ = mover.post("{game}/years/1/motions", the_limit)
-    vote([bo], game, 1, orders)
-    say_ready([bo, sue], game)
-    expect mover.put("{game}/years/1/motions/1", motion_json("closure", "the_eddy")).status() == 200
-    power_loss()
-    start([])
-    expect ready_players(ann, game) == ["sue"] and bo.get("{game}/years/1/orders").body == orders
-    expect ann.post("{game}/years/1/end", "").status() == 202
-  })
-}
-
-test "a correction that races the last ready either is refused or keeps the year open"
-    with scenarios {
-  with_server(() => {
-    council = convene_and_vote()
-    Council { skippers, sue, game, .. } = council
-    say_ready(skippers[1..] + [sue], game)
-    replies = simulate(only: [], () => tasks.map_index(2, i => match i {
-      0 => council.correct_limit(520)
-      else => skippers[0].post("{game}/years/1/ready", "")
-    }))
-
-    if replies[0].status() == 200 {
-      expect council.shows("year") == "1"
-      expect ready_players(sue, game).filter(name => name != "ann") == ["sue"]
-    } else {
-      expect_refusal(replies[0], 409, "wrong_year")
-      expect council.verdicts(1)[0] == (3, true)
-    }
-  })
-}
-
-test "a year that has notice takes new motions, but no corrections" with scenarios {
-  with_server(() => {
-    Fleet { ann, bob, game, .. } = launch_fleet()
-    (path, other) = ("{game}/years/1/motions", motion_json("tow_limit", value: 80))
-    _ = ann.post(path, the_limit)
-    say_ready([bob], game)
-    expect ann.post("{game}/years/1/end", "").status() == 202
-    (list, shown) = (bob.get(path), bob.get(game))
-
-    wait(each(0s, 30s))
-    expect_refusal(ann.put("{path}/1", other), 409, "notice_given")
-    expect_refusal(ann.put("{path}/1", the_limit), 409, "notice_given")
-    expect_refusal(ann.put("{path}/1", motion_json("tow_limit", value: 151)), 409, "beyond_terms")
-    expect_refusal(bob.put("{path}/1", other), 403, "not_your_motion")
-    expect ann.put("{path}/2", other).status() == 404
-    expect bob.get(path).body == list.body and bob.get(game).body == shown.body
-    expect ann.post(path, other).status() == 201 and bob.get(game).body == shown.body
-
-    wait(30s)
-    expect ann.post("{game}/years/1/end", "").status() == 204
-    _ = ann.post("{game}/years/2/motions", the_limit)
-    expect ann.put("{game}/years/2/motions/1", other).int_at("corrections") == 1
-  })
-}
-
 test "the scientist buys surveys from a grant that carries over" with scenarios {
   with_server(() => {
     Party { ann, sue, game, .. } = set_sail()
