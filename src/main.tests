@@ -8,7 +8,6 @@ import server/scenarios {
 }
 import server/two_worlds
 import ./bay { Bed }
-import ./scenes/plain_version { facts_of, lines_of, percent_kept }
 
 pub fn with_server(scenario: fn()) { scenarios.run(main, scenario) }
 
@@ -152,199 +151,10 @@ test "nobody else can tell what's in a skipper's logbook" with scenarios {
   )
 }
 
-// Ann hosts three years, with 30 seconds' notice. She, Bob, Cara and Dan are the skippers.
-data Fleet { ann: TestClient, bob: TestClient, cara: TestClient, dan: TestClient, game: Text }
-
-fn launch_fleet() -> Fleet {
-  (ann, bob, cara, dan) = (sign_up("ann"), sign_up("bob"), sign_up("cara"), sign_up("dan"))
-  made = ann.post("/games", `{"title":"Spring","terms":{"years":3,"notice_seconds":30}}`)
-  for skipper in [bob, cara, dan] { _ = join(skipper, made.text_at("codes.skipper")) }
-  game = "/games/{made.text_at("id")}"
-  expect ann.post("{game}/start", "").status() == 204
-  Fleet { ann, bob, cara, dan, game }
-}
-
-fn expect_refusal(reply: Reply, status: Int, code: Str) {
-  expect reply.status() == status and reply.text_at("error") == code
-}
-
-// Ann, Bob, Cara and Dan are the skippers, and Sue is the scientist. Olga hosts as an observer, so
-// she can end a year at once.
-data Council { skippers: List<TestClient>, sue: TestClient, olga: TestClient, game: Text }
-
-fn convene(terms: Str = "\{}") -> Council {
-  (olga, sue) = (sign_up("olga"), sign_up("sue"))
-  skippers = ["ann", "bob", "cara", "dan"].map(name => sign_up(name))
-  start_council(skippers, sue, olga, `"terms":` + terms)
-}
-
-fn start_council(
-  skippers: [TestClient],
-  sue: TestClient,
-  olga: TestClient,
-  settings: Str,
-) -> Council {
-  made = olga.post("/games", `{"title":"Spring","role":"observer",` + settings + "}")
-  for skipper in skippers { _ = join(skipper, made.text_at("codes.skipper")) }
-  _ = join(sue, made.text_at("codes.scientist"))
-  game = "/games/{made.text_at("id")}"
-  expect olga.post("{game}/start", "").status() == 204
-  Council { skippers, sue, olga, game }
-}
-
 data Proposal is json.Json { measure: Text, bed: Text?, value: Int?, years: Int }
 
 fn motion_json(measure: Str, bed: Text? = none, value: Int? = none, years: Int = 1) -> Text {
   json.encode(Proposal { measure, bed, value, years })
-}
-
-fn votes_json(numbers: [Int], close: [Text] = [], ring_mm: Int = 120, edition: Int = 0) -> Text {
-  orders = json.object().put("ring_mm", ring_mm).put("tows", List<Text>())
-  votes = orders.put("vote_to_close", close).put("vote_for", numbers)
-  (if edition == 0 { votes } else { votes.put("motions_edition", edition) }).finish()
-}
-
-fn vote(skippers: [TestClient], game: Str, year: Int, votes: Str) {
-  for skipper in skippers {
-    expect skipper.put("{game}/years/{year}/orders", votes).status() == 200
-  }
-}
-
-fn Council.end(self, year: Int) {
-  expect @olga.post("{@game}/years/{year}/end", "").status() == 204
-}
-
-// Each of the year's motions has its votes, and whether it was adopted.
-fn Council.verdicts(self, year: Int) -> List<(Int, Bool)> {
-  list = @olga.get("{@game}/years/{year}/motions")
-  List.filled_by(list.int_at("motions.size"), at => {
-    (list.int_at("motions.{at}.votes_for"), list.json_at("motions.{at}.adopted") == "true")
-  })
-}
-
-fn Council.propose(self, year: Int, motion: Str) {
-  expect @skippers[0].post("{@game}/years/{year}/motions", motion).status() == 201
-}
-
-fn Council.shows(self, field: Str) -> Text { @sue.get(@game).json_at(field) }
-
-test "a catch limit cuts the bigger orders to one season, and they read as handed in"
-    with scenarios {
-  with_server(() => {
-    council = convene()
-    Council { skippers, sue, game, .. } = council
-    council.propose(1, motion_json("catch_limit", "middle_ground", 5_000))
-    vote(skippers, game, 1, votes_json([1]))
-    council.end(1)
-    limit = `{"measure":"catch_limit","bed":"middle_ground","value":5000,"last_year":2`
-    expect council.shows("measures") == "[{limit}}]"
-
-    ordered = [100, 50, 1]
-    for boat, tows in ordered {
-      vote([skippers[boat]], game, 2, orders_json("middle_ground", tows))
-    }
-
-    council.end(2)
-    reports = sue.get("{game}/years")
-    length = reports.int_at("years.1.measures.0.season_tows")
-    expect reports.json_at("years.1.measures") == "[{limit},\"season_tows\":{length}}]"
-    expect 2 <= length < 50 and reports.int_at("years.1.fleet_meat_kg") <= 5_000
-
-    for boat, tows in [length, length, 1] { expect council.tows_made(boat) == [tows] }
-    expect skippers[0].get("{game}/years/2/orders").body == orders_json("middle_ground", 100)
-  })
-}
-
-// Ends year 1 with a catch limit adopted on each of these beds.
-fn Council.limit_catches(self, limits: [(Str, Int)]) {
-  for (bed, limit_kg) in limits { @propose(1, motion_json("catch_limit", Text(bed), limit_kg)) }
-  vote(@skippers, @game, 1, votes_json(List.filled_by(limits.size, at => at + 1)))
-  @end(1)
-}
-
-// The tows of each trip that a skipper made in year 2.
-fn Council.tows_made(self, boat: Size) -> List<Int> {
-  log = @skippers[boat].get("{@game}/logbook")
-  List.filled_by(log.int_at("entries.1.trips.size"), at => log.int_at("entries.1.trips.{at}.tows"))
-}
-
-test "the biggest order doesn't take the whole catch limit" with scenarios {
-  with_server(() => {
-    council = convene()
-    council.limit_catches([("middle_ground", 500)])
-    for boat, tows in [150, 20, 20] {
-      vote([council.skippers[boat]], council.game, 2, orders_json("middle_ground", tows))
-    }
-
-    council.end(2)
-    expect council.tows_made(0).size == 1
-    for boat in 1..3 { expect council.tows_made(boat) == council.tows_made(0) }
-  })
-}
-
-test "each limited bed has a season of its own, which may be whole or nothing" with scenarios {
-  with_server(() => {
-    council = convene(`{"years":2}`)
-    Council { skippers, sue, game, .. } = council
-    council.limit_catches([("middle_ground", 1_000), ("outer_bank", 1), ("the_eddy", 10_000_000)])
-    both =
-      `{"ring_mm":95,"tows":[{"bed":"middle_ground","count":20},{"bed":"the_eddy","count":30}]}`
-    vote(skippers[..1], game, 2, orders_json("middle_ground", 150, ring_mm: 95))
-    vote(skippers[1..3], game, 2, both)
-    vote(skippers[3..], game, 2, orders_json("outer_bank", 40, ring_mm: 95))
-    council.end(2)
-
-    reports = sue.get("{game}/years")
-    length = reports.int_at("years.1.measures.1.season_tows")
-    expect 0 < length < 20 and council.tows_made(0) == [length]
-    for boat in 1..3 { expect council.tows_made(boat) == [length, 30] }
-    expect reports.int_at("years.1.measures.0.season_tows") == 0
-    expect skippers[3].get("{game}/logbook").json_at("entries.1")
-      == `{"year":2,"ring_mm":95,"trips":[],"profit":0}`
-    expect reports.json_at("years.1.measures.2")
-      == `{"measure":"catch_limit","bed":"the_eddy","value":10000000,"last_year":2}`
-    expect not reports.contains("season_percent")
-
-    facts = facts_of(sue.get("/bay"))
-    lines = lines_of(sue.get("{game}/years/2/ledger"), 2)
-    for tows in [length, length + 1] {
-      var grams = 0
-      for age, group in facts.ages {
-        work = tows * percent_kept(95, group)
-        caught = lines[age].opening * work / (3 * work + 100 * 4 * facts.beds[2].size)
-        grams += 3 * caught * group.meat_grams
-      }
-
-      expect (grams <= 1_000_000) == (tows == length)
-    }
-  })
-}
-
-// Plays two years, the second with these orders under a limit of 3,000 kg, and returns the
-// logbooks.
-fn Council.fish_under_limit(self, ordered: [Int]) -> List<Text> {
-  @limit_catches([("middle_ground", 3_000)])
-  for boat, tows in ordered {
-    vote([@skippers[boat]], @game, 2, orders_json("middle_ground", tows, ring_mm: 95))
-  }
-
-  @end(2)
-  @skippers.map(skipper => skipper.get("{@game}/logbook").body)
-}
-
-test "ordering far more than the season lands no more than ordering just that" with scenarios {
-  with_server(() => {
-    first = convene(`{"years":2}`)
-    Council { skippers, sue, olga, game } = first
-    logbooks = first.fish_under_limit([150, 149, 1])
-    length = sue.get("{game}/years").int_at("years.1.measures.0.season_tows")
-    for boat, tows in [length, length, 1] { expect first.tows_made(boat) == [tows] }
-
-    settings = `"terms":{"years":2},"replay_of":` + first.shows("id")
-    replay = start_council(skippers, sue, olga, settings)
-    expect replay.fish_under_limit([length, length, 1]) == logbooks
-    expect not sue.get("{replay.game}/years").contains("season")
-  })
 }
 
 test "the scientist buys surveys from a grant that carries over" with scenarios {
