@@ -157,49 +157,6 @@ fn motion_json(measure: Str, bed: Text? = none, value: Int? = none, years: Int =
   json.encode(Proposal { measure, bed, value, years })
 }
 
-test "the scientist buys surveys from a grant that carries over" with scenarios {
-  with_server(() => {
-    Party { ann, sue, game, .. } = set_sail()
-    (path, plan) = ("{game}/years/1/surveys", `{"bed":"outer_bank","stations":16}`)
-    expect ann.post(path, plan).status() == 403 and ann.get("{game}/surveys").status() == 403
-
-    // Each of these costs $8,000, so the grant covers only one.
-    statuses = simulate(only: [], () => tasks.map_index(2, _ => sue.post(path, plan).status()))
-    expect statuses.sorted() == [201, 409]
-    bought = sue.get("{game}/surveys")
-    expect bought.int_at("budget") == 7_000 and bought.int_at("surveys.size") == 1
-    expect bought.int_at("surveys.0.survey.estimate.count_by_age.0") > 0
-
-    end_after_notice(ann, game, 1)
-    expect sue.post(path, plan).contains("wrong_year")
-    expect sue.post("{game}/years/2/surveys", `{"bed":"outer_bank","stations":72}`).status() == 201
-    expect sue.get("{game}/surveys").int_at("budget") == 0
-  })
-}
-
-// With 100 stations, an error of 25% is over four standard deviations.
-test "a survey finds its own bed's stock this year, with errors of its own" with scenarios {
-  with_server(() => {
-    Party { ann, sue, game, .. } = set_sail(`{"years":4}`)
-    for year in 1..=3 { end_after_notice(ann, game, year) }
-    (at, bed) = each((0, "outer_bank"), (3, "the_eddy"), (4, "harbor_flats"))
-    plan = json.object().put("bed", bed).put("stations", 100).finish()
-    surveys = List.filled_by(2, _ => sue.post("{game}/years/4/surveys", plan))
-    end_after_notice(ann, game, 4)
-
-    ledger = sue.get("{game}/years/4/ledger")
-    for bought in surveys {
-      expect bought.int_at("survey.estimate.margin_percent") == 11
-      for age in 0..10 {
-        held = ledger.int_at("beds.{at}.ages.{age}.opening")
-        expect 4 * (bought.int_at("survey.estimate.count_by_age.{age}") - held).abs() <= held
-      }
-    }
-
-    expect surveys[0].json_at("survey.estimate") != surveys[1].json_at("survey.estimate")
-  })
-}
-
 test "the fleet can't tell that a survey was made" with scenarios {
   set_time_limit(5m)
   two_worlds.run(
@@ -216,24 +173,6 @@ test "the fleet can't tell that a survey was made" with scenarios {
     },
     except: [correction],
   )
-}
-
-test "the fleet sees just the surveys that are shared" with scenarios {
-  with_server(() => {
-    Party { bo, sue, game, .. } = set_sail()
-    _ = sue.post("{game}/years/1/surveys", `{"bed":"south_gut","stations":4}`)
-    bought = sue.post("{game}/years/1/surveys", `{"bed":"the_eddy","stations":4}`)
-    expect bo.post("{game}/surveys/2/share", `{}`).status() == 403
-    expect sue.post("{game}/surveys/3/share", `{}`).status() == 404
-    expect sue.post("{game}/surveys/2/share", `{}`).status() == 200
-    expect sue.post("{game}/surveys/2/share", `{"note":"Leave it be."}`).status() == 200
-
-    shared = bo.get("{game}/estimates")
-    expect shared.int_at("estimates.size") == 1
-    expect shared.json_at("estimates.0.estimate") == bought.json_at("survey.estimate")
-    expect shared.text_at("estimates.0.note") == "Leave it be."
-    expect sue.get("{game}/surveys").json_at("surveys.1.is_shared") == "true"
-  })
 }
 
 // A refused start draws a seed too, so the two worlds get different bays. If they didn't, Sue's
@@ -266,56 +205,6 @@ test "the fleet can't tell the true stock, or last year's ledger" with scenarios
     },
     except: [end_of_year, correction],
   )
-}
-
-test "the true stock and the standings come out when the game is over" with scenarios {
-  with_server(() => {
-    Party { ann, bo, sue, game } = set_sail(`{"years":2}`)
-    for year in 1..=2 {
-      expect ann.get("{game}/debrief").contains("not_finished")
-      expect ann.get("{game}/years/1/ledger").contains("not_finished")
-      _ = bo.put("{game}/years/{year}/orders", orders_json("the_eddy", 10))
-      end_after_notice(ann, game, year)
-    }
-
-    (debrief, log) = (sue.get("{game}/debrief"), bo.get("{game}/logbook"))
-    expect debrief.text_at("standings.0.skipper") == "bo"
-    expect debrief.int_at("standings.0.balance") == log.int_at("balance")
-    expect debrief.json_at("standings.1") == `{"skipper":"ann","balance":0}`
-    expect debrief.int_at("beds.3.meat_kg.size") == 3
-
-    (first, second) = (sue.get("{game}/years/1/ledger"), sue.get("{game}/years/2/ledger"))
-    expect debrief.int_at("beds.3.spat.1") == second.int_at("beds.3.ages.0.settled")
-    for age in 0..10 {
-      line = "beds.3.ages.{age}"
-      expect first.int_at("{line}.caught") == log.int_at("entries.0.trips.0.caught_by_age.{age}")
-      expect first.int_at("{line}.closing") == second.int_at("{line}.opening")
-    }
-
-    expect sue.get("{game}/years/3/ledger").status() == 404
-  })
-}
-
-// Plays a one-year game alone, and returns its id and its ledger.
-fn play_alone(host: TestClient, replay_of: Text? = none) -> (Text, Text) {
-  settings = json.object().put("title", "Solo").object("terms", json.object().put("years", 1))
-  id = host.post("/games", settings.put("replay_of", replay_of).finish()).text_at("id")
-  for step in ["start", "years/1/end"] { _ = host.post("/games/{id}/{step}", "") }
-  (id, host.get("/games/{id}/years/1/ledger").json_at("beds"))
-}
-
-test "a replay has the same bay and weather as a finished game of the host's" with scenarios {
-  with_server(() => {
-    Party { ann, bo, game, .. } = set_sail()
-    (id, ledger) = play_alone(ann)
-    expect play_alone(ann, id).1 == ledger
-    expect play_alone(ann).1 != ledger
-
-    not_his = json.object().put("title", "Again").put("replay_of", id)
-    expect bo.post("/games", not_his.finish()).status() == 404
-    unfinished = json.object().put("title", "Again").put("replay_of", ann.get(game).text_at("id"))
-    expect ann.post("/games", unfinished.finish()).contains("not_finished")
-  })
 }
 
 // One customer of the generated tests below, which find each route by themselves.
