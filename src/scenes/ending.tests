@@ -2,12 +2,12 @@
 import tasks
 import time
 import server/scenarios { TestClient, checkpoint, move_clock, power_loss, start, wait }
+import ../bay { Bed }
 import ../main { with_server }
 import ./helpers {
   Game, Host, Party, Terms, catch_limit_json, expect_refusal, motion_json, orders_json, set_sail,
   sign_up,
 }
-import ../bay { Bed }
 
 const short_notice = Terms { years: 3, notice_seconds: 30 }
 
@@ -138,7 +138,7 @@ test "notice lasts through a restart, and ends no year by itself" with scenarios
   })
 }
 
-// A request arrives up to 1 ms after it's sent, so years.tests has the exact moment.
+// A request arrives up to 1 ms after it's sent, so src/years.tests has the exact moment.
 test "notice runs out at the time that it gave" with scenarios {
   with_server(() => {
     seconds = each(30, 604_800)
