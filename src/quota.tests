@@ -73,3 +73,13 @@ test "the longest season within the limit is found, even if a shorter one is ove
   expect grams_landed(sea_with(700), fleet, :middle_ground, 78) == 7_020
   expect season_for(700, fleet, 7) == 79
 }
+
+// The bed is so bare that the big boat's second tow makes the others' shares round down to 0.
+test "a season isn't 0 while a longer one is within the limit, even if one tow each is too much" {
+  sea = Sea { ..sea_with(5_600), fleet_size: 100 }
+  fleet = [towing(150)] + List.filled(99, towing(1))
+  expect grams_landed(sea, fleet, :middle_ground, 1) == 2_700
+  expect grams_landed(sea, fleet, :middle_ground, 38) == 999
+  expect grams_landed(sea, fleet, :middle_ground, each(39..=150)) > 1_000
+  expect seasons(sea, Set(), limited_to(1), fleet).get(:middle_ground) == 38
+}

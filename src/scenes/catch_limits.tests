@@ -1,7 +1,9 @@
 // The season that a catch limit sets. src/quota.tests has cases that need a chosen stock.
 import server/scenarios
 import ../main { with_server }
-import ./helpers { Game, Party, Terms, motion_json, open_game, orders_json, set_sail }
+import ./helpers {
+  Game, Party, Terms, expect_refusal, motion_json, open_game, orders_json, set_sail,
+}
 import ./plain_version { facts_of, lines_of, percent_kept }
 
 // Ends year 1 with a catch limit adopted on each of these beds.
@@ -117,5 +119,34 @@ test "ordering far more than the season lands no more than ordering just that" w
     }
 
     expect not sue.get("{replay}/years").contains("season")
+  })
+}
+
+test "tows that a season takes away count toward the tow limit, and a closed bed has no season"
+    with scenarios {
+  with_server(() => {
+    Party { ann, game, .. } = set_sail()
+    game.propose(ann, 1, motion_json("tow_limit", value: 100))
+    game.propose(ann, 1, motion_json("catch_limit", "middle_ground", 1))
+    game.propose(ann, 1, motion_json("catch_limit", "the_eddy", 500))
+    game.propose(ann, 1, motion_json("closure", "the_eddy"))
+    game.hand_in(game.skippers, 1, orders_json(vote_for: [1, 2, 3, 4]))
+    game.end(1)
+
+    too_many = orders_json([("middle_ground", 91), ("south_gut", 10)])
+    expect_refusal(ann.put("{game}/years/2/orders", too_many), 409, "too_many_tows")
+    game.hand_in([ann], 2, orders_json([("middle_ground", 90), ("south_gut", 10)]))
+    game.end(2)
+
+    listed = [
+      `{"measure":"closure","bed":"the_eddy","last_year":2}`,
+      `{"measure":"catch_limit","bed":"middle_ground","value":1,"last_year":2,"season_tows":0}`,
+      `{"measure":"catch_limit","bed":"the_eddy","value":500,"last_year":2}`,
+      `{"measure":"tow_limit","value":100,"last_year":2}`,
+    ]
+    expect ann.get("{game}/years").json_at("years.1.measures") == "[{listed.join(",")}]"
+    log = ann.get("{game}/logbook")
+    expect tows_made(game, 0) == [10] and log.text_at("entries.1.trips.0.bed") == "south_gut"
+    expect log.int_at("entries.1.trips.0.fuel") == 7_000
   })
 }

@@ -21,14 +21,6 @@ fn correct_limit(mover: TestClient, game: Game, limit_kg: Int) -> Reply {
   mover.put("{game}/years/1/motions/1", catch_limit_json(limit_kg))
 }
 
-fn ready_players(viewer: TestClient, game: Game) -> List<Text> {
-  shown = viewer.get(game.path)
-  List
-    .filled_by(shown.int_at("players.size"), at => "players.{at}")
-    .filter(player => shown.json_at("{player}.is_ready") == "true")
-    .map(player => shown.text_at("{player}.name"))
-}
-
 test "a corrected motion keeps its number, its mover and its place, and is adopted in its new form"
     with scenarios {
   with_server(() => {
@@ -136,6 +128,23 @@ test "only its mover corrects a motion, and only while its year is open" with sc
     expect_refusal(ann.put("{path}/1", good), 409, "wrong_year")
     expect ann.put("{game}/years/2/motions/1", good).status() == 404
     expect ann.get(path).body == list.body
+  })
+}
+
+test "a correction with several faults is refused for one at a time" with scenarios {
+  with_server(() => {
+    Party { ann, bob, hal, game, .. } = set_sail()
+    game.propose(ann, 1, motion_json("closure", "the_eddy"))
+    (eve, unborn) = (sign_up("eve"), "{game}/years/2/motions/2")
+    expect eve.put(unborn, motion_json("tow_limit", "the_eddy", 151, 3)).status() == 400
+
+    form = motion_json("tow_limit", value: 151, years: 3)
+    expect eve.put(unborn, form).status() == 404
+    expect_refusal(hal.put(unborn, form), 403, "not_your_role")
+    expect_refusal(bob.put(unborn, form), 409, "wrong_year")
+    expect bob.put("{game}/years/1/motions/2", form).status() == 404
+    expect_refusal(bob.put("{game}/years/1/motions/1", form), 403, "not_your_motion")
+    expect_refusal(ann.put("{game}/years/1/motions/1", form), 409, "beyond_terms")
   })
 }
 
@@ -367,11 +376,11 @@ test "after a late correction, the skippers have time to vote again" with scenar
     if each(true, false) { game.hand_in(game.skippers, 1, orders_json(vote_for: [1])) }
     game.say_ready(game.skippers, 1)
     expect correct_limit(sue, game, 500).status() == 200
-    expect ready_players(sue, game) == ["ann", "bob", "cara", "dan"]
+    expect game.ready_players() == ["ann", "bob", "cara", "dan"]
 
     expect correct_limit(sue, game, 520).status() == 200
     game.say_ready([sue], 1)
-    expect game.shows("year") == "1" and ready_players(sue, game) == ["sue"]
+    expect game.shows("year") == "1" and game.ready_players() == ["sue"]
 
     game.hand_in([ann, bob, cara], 1, orders_json(vote_for: [1], edition: 1))
     game.say_ready(game.skippers, 1)
@@ -390,7 +399,7 @@ test "a correction leaves the scientist and the orders alone, and a host owes no
     expect mover.put("{game}/years/1/motions/1", motion_json("closure", "the_eddy")).status() == 200
     power_loss()
     start([])
-    expect ready_players(ann, game) == ["sue"] and bob.get("{game}/years/1/orders").body == orders
+    expect game.ready_players() == ["sue"] and bob.get("{game}/years/1/orders").body == orders
     expect ann.post("{game}/years/1/end", "").status() == 202
   })
 }
@@ -407,7 +416,7 @@ test "a correction that races the last ready either is refused or keeps the year
 
     if replies[0].status() == 200 {
       expect game.shows("year") == "1"
-      expect ready_players(sue, game).filter(name => name != "ann") == ["sue"]
+      expect game.ready_players().filter(name => name != "ann") == ["sue"]
     } else {
       expect_refusal(replies[0], 409, "wrong_year")
       expect game.verdicts(1)[0] == (3, true)

@@ -1,7 +1,8 @@
 // A finished game's debrief, and replaying it.
+import json
 import server/scenarios { TestClient }
 import ../main { with_server }
-import ./helpers { Party, Terms, game_json, open_game, orders_json, set_sail }
+import ./helpers { Party, Terms, game_json, open_game, orders_json, set_sail, sign_up }
 
 test "the true stock and the standings come out when the game is over" with scenarios {
   with_server(() => {
@@ -48,5 +49,22 @@ test "a replay has the same bay and weather as a finished game of the host's" wi
 
     expect bob.post("/games", game_json(replay_of: id)).status() == 404
     expect ann.post("/games", game_json(replay_of: game.id)).contains("not_finished")
+  })
+}
+
+test "skippers with the same balance stand in the order of their names" with scenarios {
+  with_server(() => {
+    skippers: List<TestClient> = ["dan", "cara", "bob", "ann"].map(name => sign_up(name))
+    game = open_game(sign_up("hal"), skippers, sign_up("sue"), terms: Terms { years: 2 })
+    game.start()
+    game.hand_in([skippers[3]], 1, orders_json([("the_eddy", 20)]))
+    for year in 1..=2 { game.end(year) }
+
+    standings = game.host.get("{game}/debrief").json_at("standings")
+    tied = ["bob", "cara", "dan"].map(name => {
+      json.object().put("skipper", name).put("balance", 0).finish()
+    })
+
+    expect standings.contains(tied.join(","))
   })
 }

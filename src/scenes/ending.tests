@@ -5,8 +5,8 @@ import server/scenarios { TestClient, checkpoint, move_clock, power_loss, start,
 import ../bay { Bed }
 import ../main { with_server }
 import ./helpers {
-  Game, Host, Party, Terms, catch_limit_json, expect_refusal, motion_json, orders_json, set_sail,
-  sign_up,
+  Game, Host, Party, Terms, catch_limit_json, expect_refusal, gather, motion_json, orders_json,
+  set_sail, sign_up,
 }
 
 const short_notice = Terms { years: 3, notice_seconds: 30 }
@@ -389,5 +389,20 @@ test "each end is answered as a plain version of the rules on notice says" with 
       expect shown.text_at("status") == "fishing"
       expect notice == if shown.contains("may_end_at") { shown.text_at("may_end_at") } else { none }
     }
+  })
+}
+
+test "while no year is open, a player's end isn't their part, and the host's is the wrong year"
+    with scenarios {
+  with_server(() => {
+    Party { bob, sue, hal, game, .. } = gather(terms: Terms { years: 1 })
+    if each(false, true) {
+      game.start()
+      game.end(1)
+    }
+
+    end = "{game}/years/1/end"
+    for player in [bob, sue] { expect_refusal(player.post(end, ""), 403, "not_your_role") }
+    expect_refusal(hal.post(end, ""), 409, "wrong_year")
   })
 }

@@ -193,9 +193,18 @@ pub fn Game.end_after_notice(self, year: Int) {
   @end(year)
 }
 
-// One field of the game as JSON, as its last skipper sees it.
-pub fn Game.shows(self, field: Str) -> Text {
-  @skippers[@skippers.size - 1].get(@path).json_at(field)
+// The game as its last skipper sees it.
+fn Game.view(self) -> Reply { @skippers[@skippers.size - 1].get(@path) }
+
+// One field of that, as JSON.
+pub fn Game.shows(self, field: Str) -> Text { @view().json_at(field) }
+
+pub fn Game.ready_players(self) -> List<Text> {
+  shown = @view()
+  List
+    .filled_by(shown.int_at("players.size"), at => "players.{at}")
+    .filter(player => shown.json_at("{player}.is_ready") == "true")
+    .map(player => shown.text_at("{player}.name"))
 }
 
 // The votes for each of a past year's motions, and whether it was adopted.

@@ -1,7 +1,7 @@
 // Handing in orders, and what they land and close.
 import server/scenarios { wait }
 import ../main { with_server }
-import ./helpers { Party, Terms, orders_json, set_sail }
+import ./helpers { Party, Terms, expect_refusal, orders_json, set_sail }
 
 test "orders have to keep to the game's terms, and the last good ones stand" with scenarios {
   with_server(() => {
@@ -88,5 +88,48 @@ test "a vote closes a bed for the next year only" with scenarios {
     game.end_after_notice(3)
     expect bob.get(game.path).text_at("status") == "finished"
     expect ann.post("{game}/years/{each(3, 4)}/end", "").contains("wrong_year")
+  })
+}
+
+test "orders with several faults are refused for one at a time" with scenarios {
+  with_server(() => {
+    Party { ann, game, .. } = set_sail(terms: Terms { smallest_ring_mm: 90 })
+    game.hand_in([ann], 1, orders_json(close: ["the_eddy"]))
+    game.end(1)
+
+    tries: List<(Int, Int, List<Int>, Str)> = [
+      (89, 151, [1], "ring_too_small"),
+      (90, 151, [1], "too_many_tows"),
+      (90, 150, [1], "bed_closed"),
+      (90, 0, [1], "no_such_motion"),
+      (90, 0, [], "motion_changed"),
+    ]
+    for (ring, tows, votes, code) in tries {
+      orders = orders_json([("the_eddy", tows)], vote_for: votes, edition: 1, ring_mm: ring)
+      expect_refusal(ann.put("{game}/years/2/orders", orders), 409, code)
+    }
+
+    game.hand_in([ann], 2, orders_json([("the_eddy", 0)], vote_for: [], ring_mm: 90))
+    game.end(2)
+    expect ann.get("{game}/logbook").json_at("entries.1")
+      == `{"year":2,"ring_mm":90,"trips":[],"profit":0}`
+  })
+}
+
+test "orders can be replaced after saying ready, and don't carry over" with scenarios {
+  with_server(() => {
+    Party { ann, game, .. } = set_sail(terms: Terms { years: 2 })
+    game.hand_in([ann], 1, orders_json([("middle_ground", 10)]))
+    game.say_ready([ann], 1)
+    game.hand_in([ann], 1, orders_json([("the_eddy", 20)]))
+    expect game.ready_players() == ["ann"]
+
+    game.end(1)
+    expect ann.get("{game}/years/2/orders").status() == 404
+    game.end(2)
+    log = ann.get("{game}/logbook")
+    expect log.int_at("entries.size") == 1 and log.int_at("entries.0.trips.size") == 1
+    expect log.text_at("entries.0.trips.0.bed") == "the_eddy"
+      and log.int_at("entries.0.trips.0.tows") == 20
   })
 }

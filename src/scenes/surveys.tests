@@ -3,7 +3,7 @@ import json
 import tasks
 import server/scenarios
 import ../main { with_server }
-import ./helpers { Party, Terms, set_sail }
+import ./helpers { Party, Terms, orders_json, set_sail }
 
 test "the scientist buys surveys from a grant that carries over" with scenarios {
   with_server(() => {
@@ -63,5 +63,26 @@ test "the fleet sees just the surveys that are shared" with scenarios {
     expect shared.json_at("estimates.0.estimate") == bought.json_at("survey.estimate")
     expect shared.text_at("estimates.0.note") == "Leave it be."
     expect sue.get("{game}/surveys").json_at("surveys.1.is_shared") == "true"
+  })
+}
+
+test "a closed bed can be surveyed, and the survey shared again once the game is over"
+    with scenarios {
+  with_server(() => {
+    Party { ann, sue, game, .. } = set_sail(terms: Terms { years: 2 })
+    game.hand_in([ann], 1, orders_json(close: ["the_eddy"]))
+    game.end(1)
+    expect game.shows("closed_beds") == `["the_eddy"]`
+
+    bought = sue.post("{game}/years/2/surveys", `{"bed":"the_eddy","stations":4}`)
+    expect bought.status() == 201 and bought.int_at("survey.cost") == 3_000
+    expect sue.get("{game}/surveys").int_at("budget") == 27_000
+    expect sue.post("{game}/surveys/1/share", `{"note":"Leave it be."}`).status() == 200
+
+    game.end(2)
+    expect sue.post("{game}/surveys/1/share", `{}`).status() == 200
+    shared = ann.get("{game}/estimates")
+    expect shared.int_at("estimates.size") == 1 and shared.text_at("estimates.0.note") == ""
+    expect shared.json_at("estimates.0.estimate") == bought.json_at("survey.estimate")
   })
 }
