@@ -5,6 +5,7 @@ import server/http
 import server/private_rows { Private, Reader }
 import server/saved_state { Tx }
 import ./measures { Motion }
+import ./roster
 import ./state { Codes, Game, Seat, State }
 
 // Someone who has a seat in a game.
@@ -55,8 +56,8 @@ fn Viewer.is_host(self) -> Bool { @game.host == @reader.owner }
 
 // The other players may stand in for a host who is the only one that the open year is waiting for.
 pub fn Viewer.permit_ending(self, state: State) {
-  waits_for_host =
-    @game.phase is :fishing(year) and state.players_not_ready(@game_id, year) == [@game.host]
+  waits_for_host = @game.phase is :fishing(year)
+    and roster.players_not_ready(state, @game_id, year) == [@game.host]
   @permit(if waits_for_host { :play } else { :run_game })
 }
 

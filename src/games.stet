@@ -10,6 +10,7 @@ import ./allowance
 import ./bay { Bed }
 import ./dredging { max_skippers }
 import ./measures { MeasureView }
+import ./roster
 import ./state { database, Codes, Game, Name, Role, Seat, State, Terms }
 
 pub fn add_routes(edit router: http.Router<Text>) {
@@ -46,7 +47,7 @@ fn status_of(game: Game) -> Text {
 
 pub fn view(state: State, viewer: Viewer) -> GameView {
   game = viewer.game
-  var players = state.seats_in(viewer.game_id).map(((member, seat)) => Player {
+  var players = roster.seats_in(state, viewer.game_id).map(((member, seat)) => Player {
     name: seat.name,
     role: seat.role,
     is_host: member == game.host,
@@ -140,7 +141,7 @@ fn join(caller: SignedIn<Text>, request: Request, invitation: Invitation) -> Res
     }
 
     places = if role is :skipper { max_skippers } else { 1 }
-    if state.members_with(id, role).size >= places {
+    if roster.members_with(state, id, role).size >= places {
       fail error.conflict("This game has no room for another in that role.", code: "role_full")
     }
 

@@ -11,6 +11,7 @@ import ./books { Books }
 import ./larvae { FleetSize }
 import ./logbook
 import ./season { Orders, Sea }
+import ./roster
 import ./state {
   State, Year, books_balance, is_within_limits, keeps_its_bay, report_is_true, shares_are_due,
   verdicts_are_true,
@@ -25,7 +26,7 @@ pub fn start(edit state: State, host: Viewer, new_seed: u64) {
     fail error.conflict("The game has already started.", code: "started")
   }
 
-  skippers = state.members_with(host.game_id, :skipper).size
+  skippers = roster.members_with(state, host.game_id, :skipper).size
   if skippers == 0 {
     fail error.conflict("A game needs a skipper.", code: "no_skippers")
   }
@@ -54,7 +55,7 @@ pub fn end_year(edit state: State, game_id: Str, year: Year) {
   var game = state.games.get(game_id) else panic("the game exists")
   game.check_is_open(year)
 
-  skippers = state.skippers_at_sea(game_id, year)
+  skippers = roster.skippers_at_sea(state, game_id, year)
   fleet: List<Orders> = skippers.map(skipper => {
     sealed = state.orders.get((game_id, skipper, year)) else panic("a skipper at sea has orders")
     sealed.read(private_rows.read_as(skipper)) else panic("orders are their skipper's")
@@ -91,7 +92,7 @@ pub fn end_year(edit state: State, game_id: Str, year: Year) {
   state.games.put(game_id, game)
 
   // The rules read back the same lists that the books were written from.
-  prove state.skippers_at_sea(game_id, year) == skippers
+  prove roster.skippers_at_sea(state, game_id, year) == skippers
   prove identical(state.fleet_of(game_id, year), fleet)
 
   prove every boat, entry in entries { identical(state.entries_of(game_id, year)[boat], entry) }
@@ -155,7 +156,7 @@ pub fn standings(state: State, viewer: Viewer) -> List<Standing> {
 
   viewer.game.check_is_over()
   var fleet = List<Standing>()
-  for (member, seat) in state.seats_in(viewer.game_id) {
+  for (member, seat) in roster.seats_in(state, viewer.game_id) {
     if seat.role is not :skipper { continue }
 
     reader = private_rows.read_as(member)

@@ -12,6 +12,7 @@ import ./logbook { Entry }
 import ./measures { Measures, Motion, SeasonPercents, Seasons, Verdict }
 import ./quota
 import ./season { Orders, Sea }
+import ./roster
 import ./stock { Ledger }
 import ./survey { Estimate, Stations, Survey }
 
@@ -198,82 +199,6 @@ pub type State {
 
 pub State is store.Tables
 
-// Returns each member's id and seat.
-pub fn State.seats_in(self, game_id: Str) -> List<(Text, Seat)> {
-  @seats.all().under(game_id).to_list().map((((_, member), seat)) => (member, seat))
-}
-
-// A bay's size, and so the majority that a motion needs, come from the size of this list.
-pub fn State.members_with(self, game_id: Str, role: Role) -> List<Text> {
-  claim every member: Text {
-    result.has(member) == (@seats.row((game_id, member))?.role == role)
-  }
-
-  claim every i in 0..result.size {
-    every j in 0..i { result[i] != result[j] }
-  }
-
-  members = @seats.keys_in(:under(game_id)).map(key => key.1)
-  prove every i in 0..members.size {
-    every j in 0..i { members[i] != members[j] }
-  }
-
-  prove every member: Text {
-    if @seats.row((game_id, member)) is not none { members.has(member) }
-  }
-
-  members.filter(member => @seats.get((game_id, member))?.role == role)
-}
-
-// The skippers who have handed in orders for this year. The referee and the rules both start from
-// this list, so only its claims would notice a skipper who was left out or counted twice.
-pub fn State.skippers_at_sea(self, game_id: Str, year: Int) -> List<Text> {
-  claim every member: Text {
-    result.has(member)
-      == (@seats.row((game_id, member))?.role == :skipper
-        and @orders.row((game_id, member, year)) is not none)
-  }
-
-  claim every i in 0..result.size {
-    every j in 0..i { result[i] != result[j] }
-  }
-
-  members = @seats.keys_in(:under(game_id)).map(key => key.1)
-  prove every i in 0..members.size {
-    every j in 0..i { members[i] != members[j] }
-  }
-
-  prove every member: Text {
-    if @seats.row((game_id, member)) is not none { members.has(member) }
-  }
-
-  members.filter(member => {
-    @seats.get((game_id, member))?.role == :skipper and @orders.has((game_id, member, year))
-  })
-}
-
-// The skippers and scientist who haven't said that they're done with this year. The routes and the
-// rules both start from this list, so only its claim would notice a player who was left out.
-pub fn State.players_not_ready(self, game_id: Str, year: Int) -> List<Text> {
-  claim every member: Text {
-    result.has(member)
-      == (@seats.row((game_id, member)) is some(seat)
-        and seat.role is :skipper | :scientist
-        and seat.ready_in != year)
-  }
-
-  members = @seats.keys_in(:under(game_id)).map(key => key.1)
-  prove every member: Text {
-    if @seats.row((game_id, member)) is not none { members.has(member) }
-  }
-
-  members.filter(member => {
-    @seats.get((game_id, member)) is some(seat)
-      and seat.role is not :observer
-      and seat.ready_in != year
-  })
-}
-
 // A motion's number is one more than its place in this list.
 pub fn State.motions_in(self, game_id: Str, year: Int) -> List<Motion> {
   @motions.all().under((game_id, year)).values()
@@ -301,7 +226,7 @@ pub fn State.correct_motion(edit self, game_id: Str, year: Int, number: Int, mot
   place = @edition(game_id, year) + 1
   @old_forms.insert((game_id, year, number, place), was)
   @motions.put((game_id, year, number), motion)
-  skippers = @members_with(game_id, :skipper)
+  skippers = roster.members_with(self, game_id, :skipper)
   for done, skipper in skippers {
     invariant every i in 0..done { @seats.row((game_id, skippers[i]))?.ready_in != year }
 
@@ -375,12 +300,12 @@ fn opened<T: Copy>(stored: Private<T>?, owner: Str) -> T? {
 // This and the next are in the order of `skippers_at_sea`. If an entry is missing, the lists differ
 // in size, and the audit refuses that.
 pub fn State.fleet_of(self, id: Str, year: Int) -> List<Orders> {
-  @skippers_at_sea(id, year)
+  roster.skippers_at_sea(self, id, year)
     .filter_map(skipper => opened(@orders.get((id, skipper, year)), skipper))
 }
 
 pub fn State.entries_of(self, id: Str, year: Int) -> List<Entry> {
-  spec skippers = @skippers_at_sea(id, year)
+  spec skippers = roster.skippers_at_sea(self, id, year)
   claim if (every skipper in skippers { @logbooks.row((id, skipper, year))?.owner == skipper }) {
     result.size == skippers.size and every boat, skipper in skippers {
       @logbooks.row((id, skipper, year)) is some(row)
@@ -388,7 +313,7 @@ pub fn State.entries_of(self, id: Str, year: Int) -> List<Entry> {
     }
   }
 
-  @skippers_at_sea(id, year)
+  roster.skippers_at_sea(self, id, year)
     .filter_map(skipper => opened(@logbooks.get((id, skipper, year)), skipper))
 }
 
@@ -451,7 +376,7 @@ fn has_first_sea(state: State, id: Str) -> Bool {
   }
 
   game.phase == :fishing(1)
-    and sea.fleet_size == state.members_with(id, :skipper).size
+    and sea.fleet_size == roster.members_with(state, id, :skipper).size
     and sea.stock == larvae.first_stock(sea.seed, sea.fleet_size)
 }
 
@@ -470,7 +395,7 @@ fn is_within_grant(state: State, id: Str, member: Str) -> Bool {
 fn may_run_year(state: State, id: Str, year: Int, host: Str, member: Str) -> Bool {
   member == host
     or (state.seats.get((id, member))?.role is some(:skipper | :scientist)
-      and state.players_not_ready(id, year).all(player => player == host))
+      and roster.players_not_ready(state, id, year).all(player => player == host))
 }
 
 // Whether each motion that changed left its old form in the next place, and nothing else was done
@@ -593,7 +518,7 @@ pub State is saved_state.Stored {
       game = games.get(id) else return false
       game.phase == :fishing(year)
         and game.may_end_at is none
-        and after.members_with(id, :skipper)
+        and roster.members_with(after, id, :skipper)
           .all(skipper => seats.get((id, skipper))?.ready_in != year)
     })
 
@@ -675,7 +600,7 @@ pub State is saved_state.Stored {
       has_had_notice = game.may_end_at is some(time) and time <= tx.now
       is_trusted = tx.user_id == game.host and seats.get((id, game.host))?.role != :skipper
       may_run_year(after, id, year, game.host, tx.user_id)
-        and after.players_not_ready(id, year)
+        and roster.players_not_ready(after, id, year)
           .all(player => player == tx.user_id or has_had_notice or is_trusted)
     })
 

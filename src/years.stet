@@ -6,6 +6,7 @@ import server/verbs { Verbs }
 import ./access { Viewer }
 import ./allowance
 import ./referee
+import ./roster
 import ./state { database, State, Year }
 
 pub fn add_routes(edit router: http.Router<Text>) {
@@ -33,7 +34,9 @@ fn declare_ready(caller: SignedIn<Text>, request: Request, id: Str, year: Year) 
     viewer.permit(:play)
     viewer.game.check_is_open(year)
     _ = state.seats.update(viewer.own_rows(), seat => { seat.ready_in = year })
-    if state.players_not_ready(id, year).is_empty() { referee.end_year(edit state, id, year) }
+    if roster.players_not_ready(state, id, year).is_empty() {
+      referee.end_year(edit state, id, year)
+    }
 
     http.empty(204)
   })
@@ -47,7 +50,7 @@ fn end(caller: SignedIn<Text>, request: Request, id: Str, year: Year) -> Respons
     viewer = access.writer_for(state, tx, id)
     viewer.permit_ending(state)
     viewer.game.check_is_open(year)
-    if viewer.owes_notice(state.players_not_ready(id, year)) {
+    if viewer.owes_notice(roster.players_not_ready(state, id, year)) {
       may_end_at = viewer.game.may_end_at else return give_notice(edit state, viewer, tx.now)
       check_has_run(may_end_at, tx.now)
     }
