@@ -3,7 +3,7 @@
 import ./bay { Age, Bed, age_count, age_groups, bed_count }
 import ./dredging { Count, Effort, max_skippers }
 import ./logbook { Entry }
-import ./measures { Measure, Measures, Motion, Seasons, Subject, Verdict }
+import ./measures { Measure, Measures, Motion, Seasons, Subject, Verdict, Votes }
 import ./season { Orders, Sea }
 import ./state { Report, Tally, Year }
 import ./stock { ByAge, Ledger, Movement, Stock }
@@ -120,11 +120,11 @@ pub fn follows_vote(closed: Set<Bed>, fleet: [Orders], in_force: Measures) -> Bo
 pub fn judges_motions(
   verdicts: [Verdict],
   motions: [Motion],
-  fleet: [Orders],
+  cast: [Votes],
   skippers: Size,
 ) -> Bool {
   verdicts.size == motions.size and every at, verdict in verdicts {
-    verdict.votes_for == fleet.count(orders => orders.vote_for.has(at + 1))
+    verdict.votes_for == cast.count(votes => votes.has(at + 1))
       and verdict.is_adopted
         == (verdict.votes_for > skippers / 2 and comes_first(verdicts, motions, at))
   }
@@ -226,17 +226,17 @@ pub proof fn only_a_majority_changes_a_measure(
   year: Year,
   motions: [Motion],
   verdicts: [Verdict],
-  fleet: [Orders],
+  cast: [Votes],
   skippers: Size,
   subject: Subject,
 ) {
-  require judges_motions(verdicts, motions, fleet, skippers)
+  require judges_motions(verdicts, motions, cast, skippers)
   require follows_motions(before, after, year, motions, verdicts)
 
   spec was = before.get(subject)
   spec left = if was is some(running) and running.last_year >= year + 1 { was } else { none }
   claim after.get(subject) == left or any at, motion in motions {
-    backers = fleet.count(orders => orders.vote_for.has(at + 1))
+    backers = cast.count(votes => votes.has(at + 1))
     backers > skippers - backers
       and motion.subject == subject
       and is_as_moved(after.get(subject), motion, year)

@@ -1,7 +1,7 @@
 // The fleet's votes on which beds to close next year, and on the year's motions.
 import ./audit
 import ./bay { Bed }
-import ./measures { Measure, Measures, Motion, Subject, Verdict }
+import ./measures { Measure, Measures, Motion, Subject, Verdict, Votes }
 import ./season { Orders }
 import ./state { Year }
 
@@ -36,12 +36,12 @@ fn strictness(motion: Motion) -> Int {
   if motion.subject is :smallest_ring { value } else { -value }
 }
 
-// `skippers` counts those in port too, so that a few can't bind an absent fleet for years.
-pub fn verdicts(motions: [Motion], fleet: [Orders], skippers: Size) -> List<Verdict> {
-  claim audit.judges_motions(result, motions, fleet, skippers)
+// `cast` has each boat's votes. `skippers` counts those in port too, so that a few can't bind an
+// absent fleet for years.
+pub fn verdicts(motions: [Motion], cast: [Votes], skippers: Size) -> List<Verdict> {
+  claim audit.judges_motions(result, motions, cast, skippers)
 
-  votes: List<Size> =
-    List.filled_by(motions.size, at => fleet.count(orders => orders.vote_for.has(at + 1)))
+  votes: List<Size> = List.filled_by(motions.size, at => cast.count(numbers => numbers.has(at + 1)))
   judged = List.filled_by(motions.size, at => Verdict {
     votes_for: votes[at],
     is_adopted: 2 * votes[at] > skippers and not is_beaten(motions, votes, at),

@@ -12,24 +12,23 @@ test "a tie leaves a bed open, and so does a year with no votes" {
 
 test "the fleet may close the whole bay" { expect closures([voting(Bed.all)], Map()).size == 6 }
 
-fn backing(numbers: [Int]) -> Orders { Orders { ..voting([]), vote_for: numbers } }
-
 fn motion(subject: measures.Subject, value: measures.Value?, years: measures.Years) -> Motion {
   Motion { mover: "ann", subject, value, years }
 }
 
 // The numbers of the motions that are adopted.
-fn adopted(motions: [Motion], fleet: [Orders], skippers: Size) -> List<Int> {
-  judged = verdicts(motions, fleet, skippers)
-  expect audit.judges_motions(judged, motions, fleet, skippers)
+fn adopted(motions: [Motion], cast: [Votes], skippers: Size) -> List<Int> {
+  judged = verdicts(motions, cast, skippers)
+  expect audit.judges_motions(judged, motions, cast, skippers)
   List.filled_by(motions.size, at => at + 1).filter(number => judged[number - 1].is_adopted)
 }
 
 test "a motion needs more than half of all the skippers, counting those in port" {
   (skippers, needed) = each((1, 1), (2, 2), (3, 2), (4, 3), (100, 51))
   motions = [motion(:tow_limit, 10, 1)]
-  expect adopted(motions, List.filled(needed, backing([1])), skippers) == [1]
-  expect adopted(motions, List.filled(needed - 1, backing([1])), skippers).is_empty()
+  vote: Votes = [1]
+  expect adopted(motions, List.filled(needed, vote), skippers) == [1]
+  expect adopted(motions, List.filled(needed - 1, vote), skippers).is_empty()
 }
 
 test "on one subject, votes count first, then strictness, then years" {
@@ -48,10 +47,10 @@ test "on one subject, votes count first, then strictness, then years" {
     (motion(closure, none, 2), motion(closure, none, 1)),
     (motion(quota, 500, 2), motion(quota, 500, 1)),
   )
-  both = backing([1, 2])
+  both: Votes = [1, 2]
   expect adopted([better, worse], [both, both], 3) == [1]
   expect adopted([worse, better], [both, both], 3) == [2]
-  expect adopted([better, worse], [both, both, backing([2])], 3) == [2]
+  expect adopted([better, worse], [both, both, [2]], 3) == [2]
   expect adopted([worse, worse], [both, both], 3) == [1]
 }
 
@@ -61,5 +60,5 @@ test "each measure and bed is a subject of its own" {
     motion(:closure(:south_gut), none, 1),
     motion(:catch_limit(:the_eddy), 500, 1),
   ]
-  expect adopted(motions, [backing([1, 2, 3])], 1) == [1, 2, 3]
+  expect adopted(motions, [[1, 2, 3]], 1) == [1, 2, 3]
 }

@@ -5,7 +5,7 @@ import ./bay { Age, Bed, Wind, age_count }
 import ./dredging { Count, max_skippers, max_tows }
 import ./larvae
 import ./logbook { Entry }
-import ./measures { Measures, Motion }
+import ./measures { Measures, Verdict }
 import ./quota
 import ./season { Orders, Sea }
 import ./state { Report, Tally }
@@ -14,15 +14,13 @@ import ./stock { Ledger, Stock }
 // `stock` is what the year leaves, and `entries` are in the order of the fleet.
 pub data Books { stock: Stock, ledger: Ledger, entries: List<Entry>, report: Report }
 
-// `voters` are the fleet's orders with just the votes that count.
 pub fn write_up(
   sea: Sea,
   year: Int,
   closed: Set<Bed>,
   in_force: Measures,
-  motions: [Motion],
   fleet: [Orders],
-  voters: [Orders],
+  verdicts: [Verdict],
 ) -> Books {
   require fleet.size <= max_skippers
   claim result.entries.size == fleet.size
@@ -40,7 +38,7 @@ pub fn write_up(
     quota.is_set_right(result.report.season_tows.get(bed), sea, closed, in_force, fleet, bed)
   }
 
-  claim audit.judges_motions(result.report.verdicts, motions, voters, sea.fleet_size)
+  claim result.report.verdicts == verdicts
   claim result.report.measures == in_force
   claim result.report.wind == larvae.weather(sea.seed, year).wind
 
@@ -91,7 +89,7 @@ pub fn write_up(
     ..report_on(ledger, larvae.weather(sea.seed, year).wind, closed, fleet),
     measures: in_force,
     season_tows: seasons,
-    verdicts: ballot.verdicts(motions, voters, sea.fleet_size),
+    verdicts,
   }
 
   Books { stock: stock.closing_stock(ledger), ledger, entries, report }

@@ -10,7 +10,7 @@ test "deaths follow the whole fleet's tows, and spat the survivors and that year
   closed: Set<Bed>,
   fleet: [Orders; 3],
 ) {
-  ledger = write_up(Sea(seed, fleet_size), year, closed, Map(), [], fleet, fleet).ledger
+  ledger = write_up(Sea(seed, fleet_size), year, closed, Map(), fleet, []).ledger
   for at, bed in Bed.all {
     tows = if closed.has(bed) { 0 } else { fleet.sum(orders => orders.tows.get(bed) else 0) }
     for age, line in ledger[at] {
@@ -28,7 +28,7 @@ test "the larvae go the way of the wind that's reported" {
   var sea = Sea { seed: 7, fleet_size: 1, stock: List.filled(bed_count, List.filled(age_count, 0)) }
   sea.stock[Int(Bed.gull_ledge)][5] = 400_000
   for year in 1..=40 {
-    Books { ledger, report, .. } = write_up(sea, year, Set(), Map(), [], [], [])
+    Books { ledger, report, .. } = write_up(sea, year, Set(), Map(), [], [])
     expect (ledger[Int(Bed.outer_bank)][0].settled > 0) == (report.wind is :easterly)
     expect (ledger[Int(Bed.south_gut)][0].settled > 0) == (report.wind is :westerly)
   }

@@ -59,6 +59,13 @@ pub fn value_suits(subject: Subject, value: Value?, years: Years) -> Bool {
 pub data Motion { mover: Text, subject: Subject, value: Value?, years: Years }
   where value_suits(subject, value, years)
 
+// A year's list of motions, as it stood after this many corrections. See editions.stet.
+pub type Edition = Int
+
+// The numbers of the year's motions that one skipper votes for. It's a list because orders are kept
+// for good, and a Set of hundreds takes over five times the memory.
+pub type Votes = List<Int>
+
 // How a motion fared at the year's end.
 pub data Verdict { votes_for: Int, is_adopted: Bool }
 

@@ -6,7 +6,8 @@ import server/verbs { Verbs }
 import ./access { Viewer }
 import ./allowance
 import ./bay { Bed }
-import ./measures { Kind, Motion, Value, Verdict, Years }
+import ./editions
+import ./measures { Edition, Kind, Motion, Value, Verdict, Years }
 import ./state { database, State, Terms, Year }
 
 pub fn add_routes(edit router: http.Router<Text>) {
@@ -106,13 +107,13 @@ fn correct(
       fail error.conflict("This year has notice, so its motions stand.", code: "notice_given")
     }
 
-    state.correct_motion(id, year, number, motion)
-    corrections = state.old_forms.count_under((id, year, number))
+    editions.correct_motion(edit state, id, year, number, motion)
+    corrections = editions.times_corrected(state, id, year, number)
     http.json_of(200, view(number, viewer.seat.name, motion, corrections, none))
   })
 }
 
-pub data Motions is Json { motions: List<MotionView>, edition: Int }
+pub data Motions is Json { motions: List<MotionView>, edition: Edition }
 
 fn list(caller: SignedIn<Text>, request: Request, id: Str, year: Year) -> Motions {
   database.read(request, state => motions_for(state, access.viewer_for(state, caller, id), year))
@@ -124,9 +125,9 @@ pub fn motions_for(state: State, viewer: Viewer, year: Year) -> Motions {
   Motions {
     motions: List.filled_by(made.size, at => {
       seat = state.seats.get((viewer.game_id, made[at].mover)) else panic("a mover has a seat")
-      corrections = state.old_forms.count_under((viewer.game_id, year, at + 1))
+      corrections = editions.times_corrected(state, viewer.game_id, year, at + 1)
       view(at + 1, seat.name, made[at], corrections, report.map(ended => ended.verdicts[at]))
     }),
-    edition: state.edition(viewer.game_id, year),
+    edition: editions.current(state, viewer.game_id, year),
   }
 }

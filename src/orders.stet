@@ -8,6 +8,8 @@ import ./access { Viewer }
 import ./allowance
 import ./bay { Bed, RingMm }
 import ./dredging { Tows }
+import ./editions
+import ./measures { Edition, Votes }
 import ./season { Orders }
 import ./state { database, Game, State, Year }
 
@@ -18,14 +20,14 @@ pub fn add_routes(edit router: http.Router<Text>) {
 
 pub data Tow is Json { bed: Bed, count: Tows }
 
-pub type Edition = Int where it >= 0
+pub type NamedEdition = Edition where it >= 0
 
 pub data Form is Json {
   ring_mm: RingMm,
   tows: List<Tow> = [],
   vote_to_close: List<Bed> = [],
-  vote_for: List<Int>?,
-  motions_edition: Edition?,
+  vote_for: Votes?,
+  motions_edition: NamedEdition?,
 }
 
 fn Form.orders(self) -> Orders {
@@ -36,7 +38,7 @@ fn Form.orders(self) -> Orders {
     tows,
     close: Set.of(@vote_to_close),
     vote_for: Set.of(@vote_for else []).keys(),
-    corrections_seen: @motions_edition else 0,
+    edition: @motions_edition else 0,
   }
 }
 
@@ -46,7 +48,7 @@ fn form_of(orders: Orders) -> Form {
     tows: orders.tows.map((bed, count) => Tow { bed, count }),
     vote_to_close: orders.close.keys(),
     vote_for: if orders.vote_for.is_empty() { none } else { orders.vote_for },
-    motions_edition: if orders.corrections_seen == 0 { none } else { orders.corrections_seen },
+    motions_edition: if orders.edition == 0 { none } else { orders.edition },
   }
 }
 
@@ -78,7 +80,7 @@ fn hand_in(caller: SignedIn<Text>, request: Request, id: Str, year: Year, form: 
       fail error.conflict("This year has no motion with that number.", code: "no_such_motion")
     }
 
-    if not state.is_up_to_date(id, year, orders) {
+    if not editions.accepts(state, id, year, orders) {
       fail error.conflict("Read the motions again, and name their edition.", code: "motion_changed")
     }
 
@@ -95,5 +97,8 @@ fn show(caller: SignedIn<Text>, request: Request, id: Str, year: Year) -> Form {
 pub fn orders_for(state: State, viewer: Viewer, year: Year) -> Form {
   viewer.permit(:fish)
   orders = viewer.own(error.found(state.orders.get(viewer.key(year))))
-  form_of(state.as_counted(viewer.game_id, year, orders))
+  form_of(Orders {
+    ..orders,
+    vote_for: editions.counted_votes(state, viewer.game_id, year, orders),
+  })
 }

@@ -22,7 +22,7 @@ fn limited_to(limit_kg: Value) -> Measures {
 test "catch, fuel and crushing go by the tows that the season leaves" {
   fleet = [towing(100), towing(50), towing(2)]
   Books { ledger, entries, report, .. } =
-    books.write_up(sea_with(100_000), 2, Set(), limited_to(500), [], fleet, fleet)
+    books.write_up(sea_with(100_000), 2, Set(), limited_to(500), fleet, [])
   expect report.season_tows.get(:middle_ground) == 24
   expect grams_landed(sea_with(100_000), fleet, :middle_ground, 25) == 516_159
 
@@ -41,7 +41,7 @@ test "a limit is counted in grams, and leaves other beds alone" {
     (1_103, some(99), [(99, 26_684), (50, 13_477), (2, 539)]),
   )
   Books { entries, report, .. } =
-    books.write_up(sea_with(100_000), 2, Set(), limited_to(limit_kg), [], fleet, fleet)
+    books.write_up(sea_with(100_000), 2, Set(), limited_to(limit_kg), fleet, [])
   expect report.season_tows.get(:middle_ground) == length and not report.season_tows.has(:south_gut)
   for boat, entry in entries {
     expect (entry.trips[0].tows, entry.trips[0].caught_by_age[5]) == landed[boat]

@@ -8,6 +8,7 @@ import ./access { Viewer }
 import ./ballot
 import ./bay { Bed }
 import ./books { Books }
+import ./editions
 import ./larvae { FleetSize }
 import ./logbook
 import ./season { Orders, Sea }
@@ -63,9 +64,10 @@ pub fn end_year(edit state: State, game_id: Str, year: Year) {
 
   sea = sea_of(state, private_rows.read_as(game_id))
   motions = state.motions_in(game_id, year)
-  voters = fleet.map(orders => state.as_counted(game_id, year, orders))
+  votes = fleet.map(orders => editions.counted_votes(state, game_id, year, orders))
+  verdicts = ballot.verdicts(motions, votes, sea.fleet_size)
   Books { stock, ledger, entries, report } =
-    books.write_up(sea, year, game.closed, game.measures, motions, fleet, voters)
+    books.write_up(sea, year, game.closed, game.measures, fleet, verdicts)
   state.seas.put(game_id, Private(game_id, Sea { ..sea, stock }))
   state.ledgers.insert((game_id, year), Private(game_id, ledger))
   for boat, skipper in skippers {

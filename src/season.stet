@@ -1,7 +1,9 @@
 // One year in the bay: the fleet fishes, scallops die, and the survivors spawn and age.
+import server/store
 import ./bay { Age, Bed, RingMm, age_count, bed_count }
 import ./dredging { Count, Dredge, Tows, max_skippers }
 import ./larvae { FleetSize }
+import ./measures { Edition, Votes }
 import ./stock { ByAge, ByBed, Ledger, Stock, Toll }
 
 // All that the players can't see. `fleet_size` is the number of skippers that the bay was made for.
@@ -14,16 +16,17 @@ pub fn Sea.new(seed: u64, fleet_size: FleetSize) -> Sea {
   Sea { seed, fleet_size, stock: larvae.first_stock(seed, fleet_size) }
 }
 
-// A skipper's choices for one year. `close` has the beds that they vote to close for the next, and
-// `vote_for` the numbers of the year's motions that they vote for. That's a list because orders are
-// kept for good, and a Set of hundreds takes over five times the memory.
+// A skipper's choices for one year. `close` has the beds that they vote to close for the next.
 pub data Orders {
   ring: RingMm,
   tows: Map<Bed, Tows>,
   close: Set<Bed>,
-  vote_for: List<Int> = [],
-  corrections_seen: Int = 0,  // the edition of the year's motions that the skipper read
+  vote_for: Votes = [],
+  edition: Edition = 0,  // of the motions, as the skipper read them
 }
+
+// The edition was first stored under this name.
+pub Orders is store.Row { edition as "corrections_seen" }
 
 pub fn Orders.tows_on(self, bed: Bed) -> Tows { @tows.get(bed) else 0 }
 

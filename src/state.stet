@@ -7,9 +7,10 @@ import server/store
 import ./audit
 import ./bay { Bed, RingMm, Wind }
 import ./dredging { Tows }
+import ./editions
 import ./larvae
 import ./logbook { Entry }
-import ./measures { Measures, Motion, SeasonPercents, Seasons, Verdict }
+import ./measures { Edition, Measures, Motion, SeasonPercents, Seasons, Verdict }
 import ./quota
 import ./season { Orders, Sea }
 import ./roster
@@ -192,9 +193,8 @@ pub type State {
   // By game, year and the motion's number, which starts at 1 each year.
   pub motions: store.Table<(Text, Int, Int), Motion> = store.Table(),
 
-  // What each correction replaced. By the motion's key, and then the correction's place among all
-  // of that year's, which starts at 1.
-  pub old_forms: store.Table<(Text, Int, Int, Int), Motion> = store.Table(),
+  // What each correction replaced. By the motion's key, and the edition that the correction began.
+  pub old_forms: store.Table<(Text, Int, Int, Edition), Motion> = store.Table(),
 }
 
 pub State is store.Tables
@@ -202,89 +202,6 @@ pub State is store.Tables
 // A motion's number is one more than its place in this list.
 pub fn State.motions_in(self, game_id: Str, year: Int) -> List<Motion> {
   @motions.all().under((game_id, year)).values()
-}
-
-// The number of corrections that have been made in this year.
-pub fn State.edition(self, game_id: Str, year: Int) -> Int {
-  @old_forms.count_under((game_id, year))
-}
-
-// Gives a motion this form, keeps the one that it had, and has the skippers say ready again. The
-// same form again isn't a correction.
-pub fn State.correct_motion(edit self, game_id: Str, year: Int, number: Int, motion: Motion) {
-  claim every member: Text {
-    if (old self).motions.row((game_id, year, number)) != motion
-        and @seats.row((game_id, member)) is some(seat)
-        and seat.role is :skipper {
-      seat.ready_in != year
-    }
-  }
-
-  was = @motions.get((game_id, year, number)) else panic("the motion exists")
-  if motion == was { return }
-
-  place = @edition(game_id, year) + 1
-  @old_forms.insert((game_id, year, number, place), was)
-  @motions.put((game_id, year, number), motion)
-  skippers = roster.members_with(self, game_id, :skipper)
-  for done, skipper in skippers {
-    invariant every i in 0..done { @seats.row((game_id, skippers[i]))?.ready_in != year }
-
-    if @seats.get((game_id, skipper)) is some(seat) and seat.ready_in == year {
-      @seats.put((game_id, skipper), Seat { ..seat, ready_in: none })
-    }
-  }
-}
-
-spec fn State.is_as_first_moved(self, game_id: Str, year: Int, number: Int) -> Bool {
-  every place: Int { @old_forms.row((game_id, year, number, place)) is none }
-}
-
-// The form that a motion had in this edition, or its first if it was moved later. That's the one
-// that was replaced next, or else the one that it still has.
-fn State.motion_as_of(self, game_id: Str, year: Int, number: Int, edition: Int) -> Motion? {
-  claim if @is_as_first_moved(game_id, year, number) {
-    result == @motions.row((game_id, year, number))
-  }
-
-  replaced = @old_forms.all().under((game_id, year, number))
-  for row in replaced.after((game_id, year, number, edition)) {
-    prove @old_forms.row((game_id, year, number, row.key().3)) is not none
-    return row.value()
-  }
-
-  @motions.get((game_id, year, number))
-}
-
-// Whether a motion's form now is the one that a vote in this edition is for.
-fn State.stands_as_of(self, game_id: Str, year: Int, number: Int, edition: Int) -> Bool {
-  @motion_as_of(game_id, year, number, edition) == @motions.get((game_id, year, number))
-}
-
-// Whether each of the orders' votes is for a form that stands. An edition that hasn't been reached
-// would vote for whatever a motion was corrected to later.
-pub fn State.is_up_to_date(self, game_id: Str, year: Int, orders: Orders) -> Bool {
-  edition = orders.corrections_seen
-  edition <= @edition(game_id, year)
-    and orders.vote_for.all(number => @stands_as_of(game_id, year, number, edition))
-}
-
-// Returns the orders without their votes for motions that have had their form changed since. A
-// correction can't strike those out itself, since orders are sealed.
-pub fn State.as_counted(self, game_id: Str, year: Int, orders: Orders) -> Orders {
-  // The referee and the rules both go by this, so they wouldn't notice a vote that it made up, or
-  // one that it took from a motion that was never corrected.
-  claim every number in result.vote_for { orders.vote_for.has(number) }
-  claim every number in orders.vote_for {
-    if @is_as_first_moved(game_id, year, number) { result.vote_for.has(number) }
-  }
-
-  if orders.corrections_seen == @edition(game_id, year) { return orders }
-
-  standing =
-    orders.vote_for.filter(number => @stands_as_of(game_id, year, number, orders.corrections_seen))
-
-  Orders { ..orders, vote_for: standing }
 }
 
 fn State.open_year(self, game_id: Str) -> Int? {
@@ -356,8 +273,8 @@ pub fn report_is_true(before: State, after: State, id: Str, year: Int) -> Bool {
 pub fn verdicts_are_true(before: State, after: State, id: Str, year: Int) -> Bool {
   sea = opened(before.seas.get(id), id) else return false
   report = after.reports.get((id, year)) else return false
-  voters = after.fleet_of(id, year).map(orders => after.as_counted(id, year, orders))
-  audit.judges_motions(report.verdicts, after.motions_in(id, year), voters, sea.fleet_size)
+  votes = after.fleet_of(id, year).map(orders => editions.counted_votes(after, id, year, orders))
+  audit.judges_motions(report.verdicts, after.motions_in(id, year), votes, sea.fleet_size)
 }
 
 pub fn keeps_its_bay(before: State, after: State, id: Str) -> Bool {
@@ -398,16 +315,16 @@ fn may_run_year(state: State, id: Str, year: Int, host: Str, member: Str) -> Boo
       and roster.players_not_ready(state, id, year).all(player => player == host))
 }
 
-// Whether each motion that changed left its old form in the next place, and nothing else was done
-// to the old forms.
+// Whether each motion that changed left its old form under the next edition, and nothing else was
+// done to the old forms.
 fn keeps_old_forms(before: State, after: State) -> Bool {
   after.motions.all_changes(before.motions, ((id, year, number), was, _) => {
-    place = before.old_forms.count_under((id, year)) + 1
-    was is none or after.old_forms.get((id, year, number, place)) == was
+    next_edition = editions.current(before, id, year) + 1
+    was is none or after.old_forms.get((id, year, number, next_edition)) == was
   })
-    and after.old_forms.all_changes(before.old_forms, ((id, year, number, place), was, now) => {
+    and after.old_forms.all_changes(before.old_forms, ((id, year, number, edition), was, now) => {
       was is none
-        and place == before.old_forms.count_under((id, year)) + 1
+        and edition == editions.current(before, id, year) + 1
         and now == before.motions.get((id, year, number))
         and now != after.motions.get((id, year, number))
     })
@@ -435,7 +352,7 @@ pub State is saved_state.Stored {
       surveys,
       bulletins,
       motions,
-      old_forms,
+      old_forms: _,
     } = after
 
     own_games = games.all_new_values(before.games, game => game.host, host => host == tx.user_id)
@@ -471,7 +388,7 @@ pub State is saved_state.Stored {
       (taken, year) = (was else return false, before.open_year(id) else return false)
       taken.role is :skipper
         and seat == Seat { ..taken, ready_in: none }
-        and old_forms.count_under((id, year)) > before.edition(id, year)
+        and editions.current(after, id, year) > editions.current(before, id, year)
     })
 
     kept_own_seats = tx.keeps_rule("a member takes their own seat, and keeps its role", own_seats)
@@ -557,7 +474,7 @@ pub State is saved_state.Stored {
     proved require kept_are_informed
 
     are_dated = orders.all_changes(before.orders, ((id, member, year), _, now) => {
-      opened(now, member) is some(given) and before.is_up_to_date(id, year, given)
+      opened(now, member) is some(given) and editions.accepts(before, id, year, given)
     })
 
     kept_are_dated = tx.keeps_rule("orders vote for motions as they stand", are_dated)

@@ -156,7 +156,9 @@ fn moved() -> State {
   state
 }
 
-fn correct(edit state: State, motion: Motion) { state.correct_motion("g", 1, 1, motion) }
+fn correct(edit state: State, motion: Motion) {
+  editions.correct_motion(edit state, "g", 1, 1, motion)
+}
 
 test "a motion takes the next number, and keeps it and its mover" {
   rule = "a motion takes the next number, and keeps it and its mover"
@@ -241,8 +243,8 @@ test "only a correction touches someone else's seat, and only to make a skipper 
   }) == rule
 }
 
-fn give_votes(edit state: State, skipper: Str, numbers: [Int], corrections_seen: Int = 0) {
-  orders = Orders { ring: 90, tows: Map(), close: Set(), vote_for: numbers, corrections_seen }
+fn give_votes(edit state: State, skipper: Str, numbers: [Int], edition: Int = 0) {
+  orders = Orders { ring: 90, tows: Map(), close: Set(), vote_for: numbers, edition }
   state.orders.put(("g", skipper, 1), Private(skipper, orders))
 }
 
