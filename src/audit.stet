@@ -4,7 +4,7 @@ import ./bay { Age, Bed, age_count, age_groups, bed_count }
 import ./dredging { Count, Effort, max_skippers }
 import ./logbook { Entry }
 import ./measures { Measure, Measures, Motion, Seasons, Subject, Verdict, Votes }
-import ./season { Orders, Sea }
+import ./simulation { Orders, Sea }
 import ./state { Report, Tally, Year }
 import ./stock { ByAge, Ledger, Movement, Stock }
 
@@ -95,7 +95,7 @@ pub fn follows_orders(entry: Entry, orders: Orders) -> Bool {
   }
 }
 
-// Whether each bed's catch is within its limit, and only a bed with a limit has a set season.
+// Whether each bed's catch is within its limit, and only a bed with a limit has a season.
 pub fn keeps_catch_limits(ledger: Ledger, in_force: Measures, seasons: Seasons) -> Bool {
   every at, bed in Bed.all {
     if in_force.get(:catch_limit(bed))?.value is some(limit_kg) {

@@ -1,11 +1,11 @@
 import ./logbook
-import ./season { Orders, Sea }
+import ./simulation { Orders, Sea }
 import ./stock
 
 test "the books of any run of years pass" (seed: u64, years: [(Set<Bed>, Orders, Orders)]) {
   var sea = Sea(seed, 2)
   for year, (closed, first, second) in years {
-    outcome = season.play(sea, year + 1, closed, [first, second])
+    outcome = simulation.play(sea, year + 1, closed, [first, second])
     entries = [logbook.entry(outcome, 0, first), logbook.entry(outcome, 1, second)]
     after = stock.closing_stock(outcome.ledger)
     expect explains(outcome.ledger, sea.stock, after)
@@ -17,7 +17,7 @@ test "the books of any run of years pass" (seed: u64, years: [(Set<Bed>, Orders,
 
 test "a ledger fails if any one figure is off by one" {
   sea = Sea(1, 2)
-  var ledger = season.play(sea, 1, Set(), []).ledger
+  var ledger = simulation.play(sea, 1, Set(), []).ledger
   after = stock.closing_stock(ledger)
   edit line = ledger[2][each(0, 4, 9)]
   match each(0..7) {
@@ -35,7 +35,7 @@ test "a ledger fails if any one figure is off by one" {
 
 test "a ledger that balances still fails if scallops age into nowhere, or settle full-grown" {
   sea = Sea(1, 2)
-  var ledger = season.play(sea, 1, Set(), []).ledger
+  var ledger = simulation.play(sea, 1, Set(), []).ledger
   edit line = ledger[2][each(4, 9)]
   if each(true, false) {
     line.died -= 1

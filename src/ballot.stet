@@ -2,7 +2,7 @@
 import ./audit
 import ./bay { Bed }
 import ./measures { Measure, Measures, Motion, Subject, Verdict, Votes }
-import ./season { Orders }
+import ./simulation { Orders }
 import ./state { Year }
 
 pub fn votes_for(bed: Bed, fleet: [Orders]) -> Size { fleet.count(orders => orders.close.has(bed)) }

@@ -2,12 +2,12 @@
 import ./audit
 import ./ballot
 import ./bay { Age, Bed, Wind, age_count }
-import ./dredging { Count, max_skippers, max_tows }
+import ./dredging { Count, max_skippers }
 import ./larvae
 import ./logbook { Entry }
 import ./measures { Measures, Verdict }
 import ./quota
-import ./season { Orders, Sea }
+import ./simulation { Orders, Sea }
 import ./state { Report, Tally }
 import ./stock { Ledger, Stock }
 
@@ -35,16 +35,16 @@ pub fn write_up(
   claim audit.keeps_catch_limits(result.ledger, in_force, result.report.season_tows)
   claim audit.reports_truly(result.report, result.ledger, closed, fleet)
   claim every bed: Bed {
-    quota.is_set_right(result.report.season_tows.get(bed), sea, closed, in_force, fleet, bed)
+    quota.is_right_season(result.report.season_tows.get(bed), sea, closed, in_force, fleet, bed)
   }
 
   claim result.report.verdicts == verdicts
   claim result.report.measures == in_force
   claim result.report.wind == larvae.weather(sea.seed, year).wind
 
-  seasons = quota.seasons(sea, closed, in_force, fleet)
+  seasons = quota.choose_seasons(sea, closed, in_force, fleet)
   fished = quota.as_fished(fleet, seasons)
-  outcome = season.play(sea, year, closed, fished)
+  outcome = simulation.play(sea, year, closed, fished)
   ledger = outcome.ledger
   entries = List.filled_by(fleet.size, boat => logbook.entry(outcome, boat, fished[boat]))
   prove every at, bed in Bed.all {
@@ -62,13 +62,11 @@ pub fn write_up(
 
   prove every at, bed in Bed.all {
     closed.has(bed)
-      or audit.caught_grams(ledger[at])
-        == quota.grams_at(sea, fleet, bed, seasons.get(bed) else max_tows)
+      or audit.caught_grams(ledger[at]) == quota.grams_at(sea, fleet, bed, seasons.get(bed))
   } by {
     prove every age in 0..age_count {
       closed.has(bed)
-        or ledger[at][age].caught
-          == quota.count_at(sea, fleet, bed, age, seasons.get(bed) else max_tows)
+        or ledger[at][age].caught == quota.count_at(sea, fleet, bed, age, seasons.get(bed))
     } by {
       quota.catch_is_as_foreseen(
         sea,
@@ -78,7 +76,7 @@ pub fn write_up(
         outcome.takes[at][age].by_boat,
         bed,
         age,
-        seasons.get(bed) else max_tows,
+        seasons.get(bed),
       )
     }
   }
@@ -121,7 +119,7 @@ proof fn fair_catch_passes(
   age: Age,
 ) {
   require fleet.size <= max_skippers, entries.size == fleet.size
-  require season.is_fair(by_boat, sea, closed, fleet, bed, age)
+  require simulation.is_fair(by_boat, sea, closed, fleet, bed, age)
   require every boat, entry in entries {
     audit.landed(entry, bed, age) == if fleet[boat].tows_on(bed) > 0 { by_boat[boat] } else { 0 }
   }

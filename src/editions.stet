@@ -5,7 +5,7 @@
 // sealed. So the forms that it replaces are kept, and a vote is judged by those whenever it's read.
 import ./measures { Edition, Motion, Votes }
 import ./roster
-import ./season { Orders }
+import ./simulation { Orders }
 import ./state { Seat, State }
 
 pub fn current(state: State, game_id: Str, year: Int) -> Edition {

@@ -3,7 +3,7 @@ import json { Json }
 import ./audit
 import ./bay { Bed, RingMm, age_count, age_groups }
 import ./dredging { Count, Tows }
-import ./season { Orders, Outcome }
+import ./simulation { Orders, Outcome }
 import ./stock { ByAge }
 
 // All money is in whole dollars. A boat steams to each bed that it works once a year.

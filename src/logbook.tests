@@ -1,5 +1,5 @@
 import ./bay { age_count, bed_count }
-import ./season { Sea }
+import ./simulation { Sea }
 
 test "a trip's profit is its sales less its fuel" {
   var sea = Sea { seed: 1, fleet_size: 1, stock: List.filled(bed_count, List.filled(age_count, 0)) }
@@ -10,7 +10,7 @@ test "a trip's profit is its sales less its fuel" {
     close: Set(),
   }
 
-  written = entry(season.play(sea, 1, Set(), [orders]), 0, orders)
+  written = entry(simulation.play(sea, 1, Set(), [orders]), 0, orders)
 
   // Half of them are caught, at 27 g each and $26 a kilogram. Fuel is for 25 tows and 20 miles.
   caught_by_age: ByAge<Count> = [0, 0, 0, 0, 0, 50_000, 0, 0, 0, 0]
@@ -44,7 +44,7 @@ fn profits(seed: u64, mine: Habit, theirs: Habit, rotates: Bool = false) -> List
   for year in 1..=15 {
     closed = Set.of(Bed.all.filter(bed => rotates and Int(bed) % 3 != year % 3))
     fleet = [mine, theirs, theirs, theirs].map(habit => spread(habit, closed))
-    outcome = season.play(sea, year, closed, fleet)
+    outcome = simulation.play(sea, year, closed, fleet)
     years.push(entry(outcome, 0, fleet[0]).profit())
     sea.stock = stock.closing_stock(outcome.ledger)
   }

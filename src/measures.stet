@@ -74,8 +74,11 @@ pub data Measure { value: Value?, last_year: Int }
 // Those that are in force in one year.
 pub type Measures = Map<Subject, Measure>
 
-// For each bed whose catch limit cut a boat, the most tows that any made there.
-pub type Seasons = Map<Bed, Tows>
+// The most tows that a catch limit lets a boat make on its bed in one year.
+pub type Season = Tows
+
+// Only a bed whose catch limit cut a boat has one.
+pub type Seasons = Map<Bed, Season>
 
 // Years that ended before seasons were set in tows have these instead. For each bed with a catch
 // limit, it's the percent of their ordered tows that the boats made.
@@ -86,7 +89,7 @@ pub data MeasureView is Json {
   bed: Bed?,
   value: Value?,
   last_year: Int,
-  season_tows: Tows?,
+  season_tows: Season?,
   season_percent: Percent?,
 }
 

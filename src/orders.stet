@@ -10,7 +10,7 @@ import ./bay { Bed, RingMm }
 import ./dredging { Tows }
 import ./editions
 import ./measures { Edition, Votes }
-import ./season { Orders }
+import ./simulation { Orders }
 import ./state { database, Game, State, Year }
 
 pub fn add_routes(edit router: http.Router<Text>) {

@@ -1,136 +1,143 @@
-// A catch limit shortens the season on its bed: no boat makes more than so many tows there.
+// A catch limit can set a season on its bed, which is the most tows that a boat may make there. A
+// bed where nobody is cut has no season.
 import ./bay { Age, Bed, age_count, age_groups }
 import ./dredging { Count, Dredge, Tows, max_skippers, max_tows }
 import ./larvae
-import ./measures { Measures, Seasons, Value }
-import ./season { Orders, Sea }
+import ./measures { Measures, Season, Seasons, Value }
+import ./simulation { Orders, Sea }
 import ./stock
 
-pub spec fn effort_at(orders: Orders, bed: Bed, age: Age, length: Int) -> Int {
-  min(orders.tows_on(bed), length) * bay.percent_kept(orders.ring, age)
+// What the claims mean by the tows that a boat makes. The code has `cut_to`.
+pub spec fn tows_at(orders: Orders, bed: Bed, season: Int?) -> Int {
+  if season is some(most) and most < orders.tows_on(bed) { most } else { orders.tows_on(bed) }
 }
 
-// This and the next are what the fleet would land from an open bed in a season of this many tows.
-// One of `max_tows` cuts nobody.
-pub spec fn count_at(sea: Sea, fleet: [Orders], bed: Bed, age: Age, length: Int) -> Int {
+pub spec fn effort_at(orders: Orders, bed: Bed, age: Age, season: Int?) -> Int {
+  tows_at(orders, bed, season) * bay.percent_kept(orders.ring, age)
+}
+
+// This and the next are what the fleet would land from an open bed in this season.
+pub spec fn count_at(sea: Sea, fleet: [Orders], bed: Bed, age: Age, season: Int?) -> Int {
   (held, area) = (sea.stock[Int(bed)][age], bed.size * sea.fleet_size)
-  fleet_effort = fleet.sum(orders => effort_at(orders, bed, age, length))
-  fleet.sum(orders => dredging.due(held, area, effort_at(orders, bed, age, length), fleet_effort))
+  fleet_effort = fleet.sum(orders => effort_at(orders, bed, age, season))
+  fleet.sum(orders => dredging.due(held, area, effort_at(orders, bed, age, season), fleet_effort))
 }
 
-pub spec fn grams_at(sea: Sea, fleet: [Orders], bed: Bed, length: Int) -> Int {
+pub spec fn grams_at(sea: Sea, fleet: [Orders], bed: Bed, season: Int?) -> Int {
   range_list(0, age_count)
-    .sum(age => count_at(sea, fleet, bed, age, length) * age_groups[age].meat_grams)
+    .sum(age => count_at(sea, fleet, bed, age, season) * age_groups[age].meat_grams)
 }
 
-pub spec fn is_longest(length: Int, sea: Sea, fleet: [Orders], bed: Bed, limit_kg: Int) -> Bool {
-  grams_at(sea, fleet, bed, length) <= 1_000 * limit_kg
-    and every longer in length + 1..max_tows + 1 {
+pub spec fn is_longest(season: Int, sea: Sea, fleet: [Orders], bed: Bed, limit_kg: Int) -> Bool {
+  grams_at(sea, fleet, bed, season) <= 1_000 * limit_kg
+    and every longer in season + 1..max_tows + 1 {
       grams_at(sea, fleet, bed, longer) > 1_000 * limit_kg
     }
 }
 
-// A bed has a set season just if the tows as ordered would go over its catch limit.
-pub spec fn is_set_right(
-  set: Tows?,
+// A bed has a season just if the tows as ordered would go over its catch limit.
+pub spec fn is_right_season(
+  season: Season?,
   sea: Sea,
   closed: Set<Bed>,
   in_force: Measures,
   fleet: [Orders],
   bed: Bed,
 ) -> Bool {
-  limit_kg = in_force.get(:catch_limit(bed))?.value else return set is none
-  if closed.has(bed) or grams_at(sea, fleet, bed, max_tows) <= 1_000 * limit_kg {
-    return set is none
+  limit_kg = in_force.get(:catch_limit(bed))?.value else return season is none
+  if closed.has(bed) or grams_at(sea, fleet, bed, none) <= 1_000 * limit_kg {
+    return season is none
   }
 
-  set is some(length) and is_longest(length, sea, fleet, bed, limit_kg)
+  season is some(most) and is_longest(most, sea, fleet, bed, limit_kg)
 }
 
-pub fn seasons(sea: Sea, closed: Set<Bed>, in_force: Measures, fleet: [Orders]) -> Seasons {
+pub fn choose_seasons(sea: Sea, closed: Set<Bed>, in_force: Measures, fleet: [Orders]) -> Seasons {
   require fleet.size <= max_skippers
   claim every bed: Bed {
-    is_set_right(result.get(bed), sea, closed, in_force, fleet, bed)
+    is_right_season(result.get(bed), sea, closed, in_force, fleet, bed)
   }
 
-  var lengths = Seasons()
+  var seasons = Seasons()
   for at, bed in Bed.all {
     invariant every other: Bed {
       if Int(other) < at {
-        is_set_right(lengths.get(other), sea, closed, in_force, fleet, other)
+        is_right_season(seasons.get(other), sea, closed, in_force, fleet, other)
       } else {
-        not lengths.has(other)
+        not seasons.has(other)
       }
     }
 
     limit_kg = in_force.get(:catch_limit(bed))?.value else continue
-    if not closed.has(bed) and grams_landed(sea, fleet, bed, max_tows) > 1_000 * limit_kg {
-      lengths[bed] = longest_season(sea, fleet, bed, limit_kg)
+    if not closed.has(bed) and grams_landed(sea, fleet, bed, none) > 1_000 * limit_kg {
+      seasons[bed] = longest_season(sea, fleet, bed, limit_kg)
     }
   }
 
-  lengths
+  seasons
 }
 
-// This tries every length that cuts a boat, since a longer season can land less: one boat's extra
+// This tries every season that cuts a boat, since a longer one can land less: one boat's extra
 // tow can round down the others' shares by more than it gains.
-fn longest_season(sea: Sea, fleet: [Orders], bed: Bed, limit_kg: Value) -> Tows {
+fn longest_season(sea: Sea, fleet: [Orders], bed: Bed, limit_kg: Value) -> Season {
   require fleet.size <= max_skippers
-  claim if grams_at(sea, fleet, bed, max_tows) > 1_000 * limit_kg {
+  claim if grams_at(sea, fleet, bed, none) > 1_000 * limit_kg {
     is_longest(result, sea, fleet, bed, limit_kg)
   }
 
   biggest_order = fleet.map(orders => orders.tows_on(bed)).max() else 0
-  prove every length in biggest_order..max_tows + 1 {
-    grams_at(sea, fleet, bed, length) == grams_at(sea, fleet, bed, max_tows)
+  prove every season in biggest_order..max_tows + 1 {
+    grams_at(sea, fleet, bed, season) == grams_at(sea, fleet, bed, none)
   } by {
-    long_season_cuts_nobody(sea, fleet, bed, length)
+    long_season_cuts_nobody(sea, fleet, bed, season)
   }
 
-  for length in reverse 1..biggest_order {
-    if grams_landed(sea, fleet, bed, length) <= 1_000 * limit_kg { return length }
+  for season in reverse 1..biggest_order {
+    if grams_landed(sea, fleet, bed, season) <= 1_000 * limit_kg { return season }
   }
 
   0
 }
 
-proof fn long_season_cuts_nobody(sea: Sea, fleet: [Orders], bed: Bed, length: Tows) {
-  require every orders in fleet { orders.tows_on(bed) <= length }
+proof fn long_season_cuts_nobody(sea: Sea, fleet: [Orders], bed: Bed, season: Season) {
+  require every orders in fleet { orders.tows_on(bed) <= season }
 
-  claim grams_at(sea, fleet, bed, length) == grams_at(sea, fleet, bed, max_tows)
+  claim grams_at(sea, fleet, bed, season) == grams_at(sea, fleet, bed, none)
 
   prove every age in 0..age_count {
-    count_at(sea, fleet, bed, age, length) == count_at(sea, fleet, bed, age, max_tows)
+    count_at(sea, fleet, bed, age, season) == count_at(sea, fleet, bed, age, none)
   } by {
     prove every orders in fleet {
-      effort_at(orders, bed, age, length) == effort_at(orders, bed, age, max_tows)
+      effort_at(orders, bed, age, season) == effort_at(orders, bed, age, none)
     }
   }
 }
 
-fn grams_landed(sea: Sea, fleet: [Orders], bed: Bed, length: Tows) -> Int {
+fn cut_to(season: Season?, ordered: Tows) -> Tows { min(ordered, season else ordered) }
+
+fn grams_landed(sea: Sea, fleet: [Orders], bed: Bed, season: Season?) -> Int {
   require fleet.size <= max_skippers
-  claim result == grams_at(sea, fleet, bed, length)
+  claim result == grams_at(sea, fleet, bed, season)
 
   area = larvae.area(bed, sea.fleet_size)
   dredges =
-    fleet.map(orders => Dredge { tows: min(orders.tows_on(bed), length), ring: orders.ring })
+    fleet.map(orders => Dredge { tows: cut_to(season, orders.tows_on(bed)), ring: orders.ring })
   stock.meat_grams(List.filled_by(age_count, age => {
     efforts = dredges.map(dredge => dredge.effort_on(age))
-    prove efforts.sum() == fleet.sum(orders => effort_at(orders, bed, age, length))
+    prove efforts.sum() == fleet.sum(orders => effort_at(orders, bed, age, season))
     landed = Count(dredging.share(sea.stock[Int(bed)][age], area, efforts).sum())
-    prove landed == count_at(sea, fleet, bed, age, length)
+    prove landed == count_at(sea, fleet, bed, age, season)
     landed
   }))
 }
 
 // Returns the fleet's orders with the tows that are really made. The referee and the rules both
 // start from this list, so only its claims would notice a boat that was cut more than another.
-pub fn as_fished(fleet: [Orders], lengths: Seasons) -> List<Orders> {
+pub fn as_fished(fleet: [Orders], seasons: Seasons) -> List<Orders> {
   claim result.size == fleet.size
   claim every boat, orders in fleet {
     result[boat].ring == orders.ring and every bed: Bed {
-      result[boat].tows_on(bed) == min(orders.tows_on(bed), lengths.get(bed) else max_tows)
+      result[boat].tows_on(bed) == tows_at(orders, bed, seasons.get(bed))
     }
   }
 
@@ -145,7 +152,7 @@ pub fn as_fished(fleet: [Orders], lengths: Seasons) -> List<Orders> {
 
   fleet.map(orders => Orders {
     ..orders,
-    tows: Map.of(Bed.all, bed => (bed, min(orders.tows_on(bed), lengths.get(bed) else max_tows))),
+    tows: Map.of(Bed.all, bed => (bed, cut_to(seasons.get(bed), orders.tows_on(bed)))),
   })
 }
 
@@ -158,20 +165,19 @@ pub proof fn catch_is_as_foreseen(
   by_boat: [Count],
   bed: Bed,
   age: Age,
-  length: Tows,
+  season: Season?,
 ) {
-  require fished.size == fleet.size, season.is_fair(by_boat, sea, closed, fished, bed, age)
+  require fished.size == fleet.size, simulation.is_fair(by_boat, sea, closed, fished, bed, age)
   require every boat, orders in fleet {
-    fished[boat].ring == orders.ring
-      and fished[boat].tows_on(bed) == min(orders.tows_on(bed), length)
+    fished[boat].ring == orders.ring and fished[boat].tows_on(bed) == tows_at(orders, bed, season)
   }
 
-  claim closed.has(bed) or by_boat.sum() == count_at(sea, fleet, bed, age, length)
+  claim closed.has(bed) or by_boat.sum() == count_at(sea, fleet, bed, age, season)
 
   prove every boat, orders in fleet {
-    season.effort(fished[boat], bed, age) == effort_at(orders, bed, age, length)
+    simulation.effort(fished[boat], bed, age) == effort_at(orders, bed, age, season)
   }
 
-  prove fished.sum(orders => season.effort(orders, bed, age))
-    == fleet.sum(orders => effort_at(orders, bed, age, length))
+  prove fished.sum(orders => simulation.effort(orders, bed, age))
+    == fleet.sum(orders => effort_at(orders, bed, age, season))
 }

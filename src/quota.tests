@@ -36,21 +36,21 @@ test "catch, fuel and crushing go by the tows that the season leaves" {
 test "a limit is counted in grams, and leaves other beds alone" {
   var fleet = [towing(100), towing(50), towing(2)]
   for edit orders in fleet { orders.tows[:south_gut] = 107 }
-  (limit_kg, length, landed) = each(
+  (limit_kg, season, landed) = each(
     (1_104, none, [(100, 26_881), (50, 13_440), (2, 537)]),
     (1_103, some(99), [(99, 26_684), (50, 13_477), (2, 539)]),
   )
   Books { entries, report, .. } =
     books.write_up(sea_with(100_000), 2, Set(), limited_to(limit_kg), fleet, [])
-  expect report.season_tows.get(:middle_ground) == length and not report.season_tows.has(:south_gut)
+  expect report.season_tows.get(:middle_ground) == season and not report.season_tows.has(:south_gut)
   for boat, entry in entries {
     expect (entry.trips[0].tows, entry.trips[0].caught_by_age[5]) == landed[boat]
     expect entry.trips[1].tows == 107
   }
 }
 
-fn season_for(count: dredging.Count, fleet: [Orders], limit_kg: Value) -> Tows? {
-  seasons(sea_with(count), Set(), limited_to(limit_kg), fleet).get(:middle_ground)
+fn season_for(count: dredging.Count, fleet: [Orders], limit_kg: Value) -> Season? {
+  choose_seasons(sea_with(count), Set(), limited_to(limit_kg), fleet).get(:middle_ground)
 }
 
 // 220 tows land half of the bed, which is 27 kg.
@@ -63,8 +63,9 @@ test "a catch of exactly the limit is within it" {
 test "a season can shrink to nothing, and isn't set where nobody fishes" {
   expect season_for(100_000, [towing(100)], 1) == 0
   expect season_for(100_000, [], 1) is none
-  expect seasons(sea_with(100_000), Set.of([Bed.middle_ground]), limited_to(1), [towing(100)])
-    .is_empty()
+  expect choose_seasons(sea_with(100_000), Set.of([Bed.middle_ground]), limited_to(1), [
+    towing(100),
+  ]).is_empty()
 }
 
 // The first boat's 79th tow lowers the fleet's catch by one scallop.
@@ -81,5 +82,5 @@ test "a season isn't 0 while a longer one is within the limit, even if one tow e
   expect grams_landed(sea, fleet, :middle_ground, 1) == 2_700
   expect grams_landed(sea, fleet, :middle_ground, 38) == 999
   expect grams_landed(sea, fleet, :middle_ground, each(39..=150)) > 1_000
-  expect seasons(sea, Set(), limited_to(1), fleet).get(:middle_ground) == 38
+  expect choose_seasons(sea, Set(), limited_to(1), fleet).get(:middle_ground) == 38
 }

@@ -11,8 +11,8 @@ import ./books { Books }
 import ./editions
 import ./larvae { FleetSize }
 import ./logbook
-import ./season { Orders, Sea }
 import ./roster
+import ./simulation { Orders, Sea }
 import ./state {
   State, Year, books_balance, is_within_limits, keeps_its_bay, report_is_true, shares_are_due,
   verdicts_are_true,

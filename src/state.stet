@@ -12,8 +12,8 @@ import ./larvae
 import ./logbook { Entry }
 import ./measures { Edition, Measures, Motion, SeasonPercents, Seasons, Verdict }
 import ./quota
-import ./season { Orders, Sea }
 import ./roster
+import ./simulation { Orders, Sea }
 import ./stock { Ledger }
 import ./survey { Estimate, Stations, Survey }
 
@@ -154,6 +154,8 @@ pub Report is Json {
   skip season_tows
 }
 
+// While every season was a percent, this field was called `seasons`. Older reports are stored under
+// that name, and couldn't be read without it.
 pub Report is store.Row { season_percents as "seasons" }
 
 pub type Note = Text where it.char_count() <= 500, "must have at most 500 characters"

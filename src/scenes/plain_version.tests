@@ -263,11 +263,11 @@ fn expected_trip(facts: Facts, lines: [Line], fleet: [Plan?], plan: Plan, ground
   Trip { bed, tows, caught_by_age, meat_kg: grams / 1_000, sales: mills / 1_000, fuel }
 }
 
-fn shorten(fleet: [Plan?; 3], ground: Int, length: Int) -> [Plan?; 3] {
+fn shorten(fleet: [Plan?; 3], ground: Int, season: Int) -> [Plan?; 3] {
   var made = fleet
   for boat in 0..3 {
     edit plan = made[boat] else continue
-    plan.tows[ground] = plan.tows[ground].clamp(0, length)
+    plan.tows[ground] = plan.tows[ground].clamp(0, season)
   }
 
   made
@@ -299,14 +299,14 @@ fn expect_measures(
       ground = topic - first_catch_limit
       lines = lines_of(ledger, grounds[ground].0)
       if grams_landed(facts, lines, fleet, ground) > 1_000 * limit_kg {
-        var length = 50
-        while grams_landed(facts, lines, shorten(fleet, ground, length), ground)
+        var season = 50
+        while grams_landed(facts, lines, shorten(fleet, ground, season), ground)
             > 1_000 * limit_kg {
-          length -= 1
+          season -= 1
         }
 
-        made = shorten(made, ground, length)
-        season_tows = length
+        made = shorten(made, ground, season)
+        season_tows = season
       }
     }
 
