@@ -12,6 +12,7 @@ import ./editions
 import ./larvae { FleetSize }
 import ./logbook
 import ./roster
+import ./rules/hidden { entries_of, fleet_of }
 import ./simulation { Orders, Sea }
 import ./state {
   State, Year, books_balance, is_within_limits, keeps_its_bay, report_is_true, shares_are_due,
@@ -95,10 +96,10 @@ pub fn end_year(edit state: State, game_id: Str, year: Year) {
 
   // The rules read back the same lists that the books were written from.
   prove roster.skippers_at_sea(state, game_id, year) == skippers
-  prove identical(state.fleet_of(game_id, year), fleet)
+  prove identical(fleet_of(state, game_id, year), fleet)
 
-  prove every boat, entry in entries { identical(state.entries_of(game_id, year)[boat], entry) }
-  prove identical(state.entries_of(game_id, year), entries)
+  prove every boat, entry in entries { identical(entries_of(state, game_id, year)[boat], entry) }
+  prove identical(entries_of(state, game_id, year), entries)
 }
 
 // What's left of the scientist's grant.

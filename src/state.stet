@@ -13,6 +13,10 @@ import ./logbook { Entry }
 import ./measures { Edition, Measures, Motion, SeasonPercents, Seasons, Verdict }
 import ./quota
 import ./roster
+import ./rules/hidden { entries_of, fleet_of, opened }
+import ./rules/motions as motion_rules
+import ./rules/orders as order_rules
+import ./rules/seats as seat_rules
 import ./simulation { Orders, Sea }
 import ./stock { Ledger }
 import ./survey { Estimate, Stations, Survey }
@@ -94,17 +98,6 @@ pub fn Game.smallest_ring(self) -> Int {
 pub fn Game.tow_limit(self) -> Int {
   voted = @measures.get(:tow_limit)?.value else return @terms.tow_limit
   min(voted, @terms.tow_limit)
-}
-
-// For the rules. The route has its own tests of these, which tell the skipper what's wrong.
-fn Game.allows(self, orders: Orders) -> Bool {
-  tows = Bed.all.sum(bed => orders.tows_on(bed))
-  if @measures.get(:smallest_ring)?.value is some(least) and orders.ring < least { return false }
-  if @measures.get(:tow_limit)?.value is some(most) and tows > most { return false }
-
-  orders.ring >= @terms.smallest_ring_mm
-    and tows <= @terms.tow_limit
-    and @closed.all(bed => orders.tows_on(bed) == 0)
 }
 
 pub data GameIndexes { host: store.Index<Text>, code: store.Index<Text> }
@@ -206,34 +199,8 @@ pub fn State.motions_in(self, game_id: Str, year: Int) -> List<Motion> {
   @motions.all().under((game_id, year)).values()
 }
 
-fn State.open_year(self, game_id: Str) -> Int? {
+pub fn State.open_year(self, game_id: Str) -> Int? {
   if @games.get(game_id)?.phase is some(:fishing(year)) { year } else { none }
-}
-
-// The functions from here on read hidden rows for the rules. Some are `pub` so that the referee's
-// proofs can name them. A route that called one would break the claim in main.stet.
-fn opened<T: Copy>(stored: Private<T>?, owner: Str) -> T? {
-  (try stored).read(private_rows.read_as(owner))
-}
-
-// This and the next are in the order of `skippers_at_sea`. If an entry is missing, the lists differ
-// in size, and the audit refuses that.
-pub fn State.fleet_of(self, id: Str, year: Int) -> List<Orders> {
-  roster.skippers_at_sea(self, id, year)
-    .filter_map(skipper => opened(@orders.get((id, skipper, year)), skipper))
-}
-
-pub fn State.entries_of(self, id: Str, year: Int) -> List<Entry> {
-  spec skippers = roster.skippers_at_sea(self, id, year)
-  claim if (every skipper in skippers { @logbooks.row((id, skipper, year))?.owner == skipper }) {
-    result.size == skippers.size and every boat, skipper in skippers {
-      @logbooks.row((id, skipper, year)) is some(row)
-        and identical(row, Private(skipper, result[boat]))
-    }
-  }
-
-  roster.skippers_at_sea(self, id, year)
-    .filter_map(skipper => opened(@logbooks.get((id, skipper, year)), skipper))
 }
 
 pub fn books_balance(before: State, after: State, id: Str, year: Int) -> Bool {
@@ -241,7 +208,7 @@ pub fn books_balance(before: State, after: State, id: Str, year: Int) -> Bool {
   ledger = opened(after.ledgers.get((id, year)), id) else return false
   old_sea = opened(before.seas.get(id), id) else return false
   new_sea = opened(after.seas.get(id), id) else return false
-  entries = after.entries_of(id, year)
+  entries = entries_of(after, id, year)
   audit.explains(ledger, old_sea.stock, new_sea.stock)
     and audit.matches_landings(ledger, entries, game.closed)
 }
@@ -250,8 +217,8 @@ pub fn shares_are_due(before: State, after: State, id: Str, year: Int) -> Bool {
   game = before.games.get(id) else return false
   sea = opened(before.seas.get(id), id) else return false
   report = after.reports.get((id, year)) else return false
-  fished = quota.as_fished(after.fleet_of(id, year), report.season_tows)
-  audit.gives_each_their_share(sea, game.closed, fished, after.entries_of(id, year))
+  fished = quota.as_fished(fleet_of(after, id, year), report.season_tows)
+  audit.gives_each_their_share(sea, game.closed, fished, entries_of(after, id, year))
 }
 
 pub fn is_within_limits(before: State, after: State, id: Str, year: Int) -> Bool {
@@ -268,14 +235,14 @@ pub fn report_is_true(before: State, after: State, id: Str, year: Int) -> Bool {
   report = after.reports.get((id, year)) else return false
   report.wind == larvae.weather(sea.seed, year).wind
     and report.measures == game.measures
-    and audit.reports_truly(report, ledger, game.closed, after.fleet_of(id, year))
+    and audit.reports_truly(report, ledger, game.closed, fleet_of(after, id, year))
 }
 
 // The bay was sized for all the skippers, and none has joined or left since.
 pub fn verdicts_are_true(before: State, after: State, id: Str, year: Int) -> Bool {
   sea = opened(before.seas.get(id), id) else return false
   report = after.reports.get((id, year)) else return false
-  votes = after.fleet_of(id, year).map(orders => editions.counted_votes(after, id, year, orders))
+  votes = fleet_of(after, id, year).map(orders => editions.counted_votes(after, id, year, orders))
   audit.judges_motions(report.verdicts, after.motions_in(id, year), votes, sea.fleet_size)
 }
 
@@ -317,21 +284,6 @@ fn may_run_year(state: State, id: Str, year: Int, host: Str, member: Str) -> Boo
       and roster.players_not_ready(state, id, year).all(player => player == host))
 }
 
-// Whether each motion that changed left its old form under the next edition, and nothing else was
-// done to the old forms.
-fn keeps_old_forms(before: State, after: State) -> Bool {
-  after.motions.all_changes(before.motions, ((id, year, number), was, _) => {
-    next_edition = editions.current(before, id, year) + 1
-    was is none or after.old_forms.get((id, year, number, next_edition)) == was
-  })
-    and after.old_forms.all_changes(before.old_forms, ((id, year, number, edition), was, now) => {
-      was is none
-        and edition == editions.current(before, id, year) + 1
-        and now == before.motions.get((id, year, number))
-        and now != after.motions.get((id, year, number))
-    })
-}
-
 pub const database = saved_state.Database<State>.new()
 
 const max_games_hosted = 1_000
@@ -353,9 +305,13 @@ pub State is saved_state.Stored {
       reports,
       surveys,
       bulletins,
-      motions,
+      motions: _,
       old_forms: _,
     } = after
+
+    seat_rules.check(before, after, edit tx)
+    motion_rules.check(before, after, edit tx)
+    order_rules.check(before, after, edit tx)
 
     own_games = games.all_new_values(before.games, game => game.host, host => host == tx.user_id)
     kept_own_games = tx.keeps_rule("a game's host is the member who made it", own_games)
@@ -381,106 +337,6 @@ pub State is saved_state.Stored {
     kept_replays_the_past =
       tx.keeps_rule("a replay is of a finished game that its host was in", replays_the_past)
     proved require kept_replays_the_past
-
-    own_seats = seats.all_changes(before.seats, ((id, member), was, now) => {
-      seat = now else return false
-      if member == tx.user_id { return (was?.role else seat.role) == seat.role }
-
-      // All that's done to someone else's is that a correction makes a skipper not ready.
-      (taken, year) = (was else return false, before.open_year(id) else return false)
-      taken.role is :skipper
-        and seat == Seat { ..taken, ready_in: none }
-        and editions.current(after, id, year) > editions.current(before, id, year)
-    })
-
-    kept_own_seats = tx.keeps_rule("a member takes their own seat, and keeps its role", own_seats)
-    proved require kept_own_seats
-
-    seated_in_time = seats.all_changes(before.seats, ((id, _), was, _) => {
-      was is not none or games.get(id)?.phase is some(:gathering)
-    })
-
-    kept_seated_in_time = tx.keeps_rule("nobody joins after the start", seated_in_time)
-    proved require kept_seated_in_time
-
-    // Orders vote for a motion by its number.
-    motions_stand = motions.all_changes(before.motions, ((id, year, number), was, now) => {
-      made = was else return number == before.motions.count_under((id, year)) + 1
-      now?.mover == made.mover
-    })
-
-    kept_motions_stand =
-      tx.keeps_rule("a motion takes the next number, and keeps it and its mover", motions_stand)
-    proved require kept_motions_stand
-
-    own_motions = motions.all_changes(before.motions, ((id, year, _), _, now) => {
-      (game, motion) = (before.games.get(id) else return false, now else return false)
-      motion.mover == tx.user_id
-        and seats.get((id, tx.user_id))?.role is some(:skipper | :scientist)
-        and before.open_year(id) == year
-        and game.terms.have_room_for(motion)
-    })
-
-    kept_own_motions =
-      tx.keeps_rule("a player moves in the open year, and within the terms", own_motions)
-    proved require kept_own_motions
-
-    is_traced = keeps_old_forms(before, after)
-    kept_is_traced = tx.keeps_rule("a correction keeps the form that it replaced", is_traced)
-    proved require kept_is_traced
-
-    // A correction sets votes aside. A skipper who still counted as ready, or a notice that had
-    // already begun to run, would let the year end before they could be cast again.
-    leaves_time = motions.all_changes(before.motions, ((id, year, _), was, _) => {
-      if was is none { return true }
-
-      game = games.get(id) else return false
-      game.phase == :fishing(year)
-        and game.may_end_at is none
-        and roster.members_with(after, id, :skipper)
-          .all(skipper => seats.get((id, skipper))?.ready_in != year)
-    })
-
-    kept_leaves_time =
-      tx.keeps_rule("a correction leaves every skipper time to vote again", leaves_time)
-    proved require kept_leaves_time
-
-    own_orders = orders.all_changes(before.orders, ((id, member, year), _, now) => {
-      member == tx.user_id
-        and now?.owner == member
-        and seats.get((id, member))?.role == :skipper
-        and before.open_year(id) == year
-    })
-
-    kept_own_orders =
-      tx.keeps_rule("only a skipper changes their orders, and only for the open year", own_orders)
-    proved require kept_own_orders
-
-    are_lawful = orders.all_changes(before.orders, ((id, member, _), _, now) => {
-      before.games.get(id) is some(game)
-        and opened(now, member) is some(given)
-        and game.allows(given)
-    })
-
-    kept_are_lawful =
-      tx.keeps_rule("orders keep to the terms and measures, and off closed beds", are_lawful)
-    proved require kept_are_lawful
-
-    // Otherwise a vote would count for whatever was moved under that number later.
-    are_informed = orders.all_changes(before.orders, ((id, member, year), _, now) => {
-      opened(now, member) is some(given)
-        and given.vote_for.all(number => motions.has((id, year, number)))
-    })
-
-    kept_are_informed = tx.keeps_rule("orders vote only for motions that were made", are_informed)
-    proved require kept_are_informed
-
-    are_dated = orders.all_changes(before.orders, ((id, member, year), _, now) => {
-      opened(now, member) is some(given) and editions.accepts(before, id, year, given)
-    })
-
-    kept_are_dated = tx.keeps_rule("orders vote for motions as they stand", are_dated)
-    proved require kept_are_dated
 
     records_stand = logbooks.all_old_rows(before.logbooks, _ => false)
       and ledgers.all_old_rows(before.ledgers, _ => false)
@@ -552,7 +408,7 @@ pub State is saved_state.Stored {
       old_game = was else return game.closed.is_empty()
       match (old_game.phase, game.phase) {
         (:fishing(year), :fishing(next)) if next != year =>
-          audit.follows_vote(game.closed, after.fleet_of(id, year), game.measures)
+          audit.follows_vote(game.closed, fleet_of(after, id, year), game.measures)
         (:fishing(_), :finished) => game.closed.is_empty()
         else => game.closed == old_game.closed
       }

@@ -231,16 +231,21 @@ test "a correction leaves every skipper time to vote again" {
 }
 
 test "only a correction touches someone else's seat, and only to make a skipper not ready" {
-  rule = "a member takes their own seat, and keeps its role"
+  rule = "only a correction touches someone else's seat, and only to make a skipper not ready"
   expect refusal(moved(), "ann", state => set_ready_in(edit state, "bo", none)) == rule
   expect refusal(moved(), "bo", state => {
     correct(edit state, tow_motion("bo", 60))
     match each(0..3) {
       0 => set_ready_in(edit state, "sue", none)
       1 => set_ready_in(edit state, "ann", 2)
-      else => seat(edit state, "ann", :observer)
+      else => _ = state.seats.update(("g", "ann"), seat => { seat.name = "bo" })
     }
   }) == rule
+
+  expect refusal(moved(), "bo", state => {
+    correct(edit state, tow_motion("bo", 60))
+    seat(edit state, "ann", :observer)
+  }) == "a member takes their own seat, and keeps its role"
 }
 
 fn give_votes(edit state: State, skipper: Str, numbers: [Int], edition: Int = 0) {
