@@ -13,11 +13,12 @@ import ./larvae { FleetSize }
 import ./logbook
 import ./roster
 import ./rules/hidden { entries_of, fleet_of }
-import ./simulation { Orders, Sea }
-import ./state {
-  State, Year, books_balance, is_within_limits, keeps_its_bay, report_is_true, shares_are_due,
+import ./rules/year_end {
+  books_balance, catch_is_within_limits, keeps_its_bay, report_is_true, shares_are_due,
   verdicts_are_true,
 }
+import ./simulation { Orders, Sea }
+import ./state { State, Year }
 import ./stock { Ledger }
 import ./survey { Stations, Survey }
 
@@ -51,7 +52,10 @@ pub fn end_year(edit state: State, game_id: Str, year: Year) {
   claim if succeeds and shares_are_due(old state, state, game_id, year) returns held { held }
   claim if succeeds and report_is_true(old state, state, game_id, year) returns held { held }
   claim if succeeds and verdicts_are_true(old state, state, game_id, year) returns held { held }
-  claim if succeeds and is_within_limits(old state, state, game_id, year) returns held { held }
+  claim if succeeds and catch_is_within_limits(old state, state, game_id, year) returns held {
+    held
+  }
+
   claim if succeeds { keeps_its_bay(old state, state, game_id) }
 
   var game = state.games.get(game_id) else panic("the game exists")

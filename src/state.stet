@@ -13,10 +13,11 @@ import ./logbook { Entry }
 import ./measures { Edition, Measures, Motion, SeasonPercents, Seasons, Verdict }
 import ./quota
 import ./roster
-import ./rules/hidden { entries_of, fleet_of, opened }
+import ./rules/hidden { fleet_of, opened }
 import ./rules/motions as motion_rules
 import ./rules/orders as order_rules
 import ./rules/seats as seat_rules
+import ./rules/year_end
 import ./simulation { Orders, Sea }
 import ./stock { Ledger }
 import ./survey { Estimate, Stations, Survey }
@@ -203,69 +204,6 @@ pub fn State.open_year(self, game_id: Str) -> Int? {
   if @games.get(game_id)?.phase is some(:fishing(year)) { year } else { none }
 }
 
-pub fn books_balance(before: State, after: State, id: Str, year: Int) -> Bool {
-  game = before.games.get(id) else return false
-  ledger = opened(after.ledgers.get((id, year)), id) else return false
-  old_sea = opened(before.seas.get(id), id) else return false
-  new_sea = opened(after.seas.get(id), id) else return false
-  entries = entries_of(after, id, year)
-  audit.explains(ledger, old_sea.stock, new_sea.stock)
-    and audit.matches_landings(ledger, entries, game.closed)
-}
-
-pub fn shares_are_due(before: State, after: State, id: Str, year: Int) -> Bool {
-  game = before.games.get(id) else return false
-  sea = opened(before.seas.get(id), id) else return false
-  report = after.reports.get((id, year)) else return false
-  fished = quota.as_fished(fleet_of(after, id, year), report.season_tows)
-  audit.gives_each_their_share(sea, game.closed, fished, entries_of(after, id, year))
-}
-
-pub fn is_within_limits(before: State, after: State, id: Str, year: Int) -> Bool {
-  game = before.games.get(id) else return false
-  ledger = opened(after.ledgers.get((id, year)), id) else return false
-  report = after.reports.get((id, year)) else return false
-  audit.keeps_catch_limits(ledger, game.measures, report.season_tows)
-}
-
-pub fn report_is_true(before: State, after: State, id: Str, year: Int) -> Bool {
-  game = before.games.get(id) else return false
-  sea = opened(before.seas.get(id), id) else return false
-  ledger = opened(after.ledgers.get((id, year)), id) else return false
-  report = after.reports.get((id, year)) else return false
-  report.wind == larvae.weather(sea.seed, year).wind
-    and report.measures == game.measures
-    and audit.reports_truly(report, ledger, game.closed, fleet_of(after, id, year))
-}
-
-// The bay was sized for all the skippers, and none has joined or left since.
-pub fn verdicts_are_true(before: State, after: State, id: Str, year: Int) -> Bool {
-  sea = opened(before.seas.get(id), id) else return false
-  report = after.reports.get((id, year)) else return false
-  votes = fleet_of(after, id, year).map(orders => editions.counted_votes(after, id, year, orders))
-  audit.judges_motions(report.verdicts, after.motions_in(id, year), votes, sea.fleet_size)
-}
-
-pub fn keeps_its_bay(before: State, after: State, id: Str) -> Bool {
-  old_sea = opened(before.seas.get(id), id) else return false
-  new_sea = opened(after.seas.get(id), id) else return false
-  new_sea.seed == old_sea.seed and new_sea.fleet_size == old_sea.fleet_size
-}
-
-// Whether the game has the sea that it should begin with.
-fn has_first_sea(state: State, id: Str) -> Bool {
-  game = state.games.get(id) else return false
-  sea = opened(state.seas.get(id), id) else return false
-  if game.replay_of is some(earlier)
-      and opened(state.seas.get(earlier), earlier)?.seed != sea.seed {
-    return false
-  }
-
-  game.phase == :fishing(1)
-    and sea.fleet_size == roster.members_with(state, id, :skipper).size
-    and sea.stock == larvae.first_stock(sea.seed, sea.fleet_size)
-}
-
 fn is_within_grant(state: State, id: Str, member: Str) -> Bool {
   year = state.open_year(id) else return false
   var spent = 0
@@ -299,8 +237,8 @@ pub State is saved_state.Stored {
       games,
       seats,
       seas,
-      orders,
-      logbooks,
+      orders: _,
+      logbooks: _,
       ledgers,
       reports,
       surveys,
@@ -312,6 +250,7 @@ pub State is saved_state.Stored {
     seat_rules.check(before, after, edit tx)
     motion_rules.check(before, after, edit tx)
     order_rules.check(before, after, edit tx)
+    year_end.check(before, after, edit tx)
 
     own_games = games.all_new_values(before.games, game => game.host, host => host == tx.user_id)
     kept_own_games = tx.keeps_rule("a game's host is the member who made it", own_games)
@@ -337,13 +276,6 @@ pub State is saved_state.Stored {
     kept_replays_the_past =
       tx.keeps_rule("a replay is of a finished game that its host was in", replays_the_past)
     proved require kept_replays_the_past
-
-    records_stand = logbooks.all_old_rows(before.logbooks, _ => false)
-      and ledgers.all_old_rows(before.ledgers, _ => false)
-      and reports.all_old_rows(before.reports, _ => false)
-      and surveys.all_old_rows(before.surveys, _ => false)
-    kept_records_stand = tx.keeps_rule("a year's records never change", records_stand)
-    proved require kept_records_stand
 
     in_order = games.all_changes(before.games, (id, was, now) => match (was?.phase, now?.phase) {
       (none, some(:gathering)) => true
@@ -416,69 +348,6 @@ pub State is saved_state.Stored {
 
     kept_by_vote = tx.keeps_rule("only the vote at a year's end opens or closes a bed", by_vote)
     proved require kept_by_vote
-
-    is_recorded = seas.all_changes(before.seas, (id, was, now) => {
-      was is none
-        or (now is not none and before.open_year(id) is some(year) and ledgers.has((id, year)))
-    })
-
-    kept_is_recorded = tx.keeps_rule("the stock changes only with a new ledger", is_recorded)
-    proved require kept_is_recorded
-
-    is_same_bay = seas.all_changes(before.seas, (id, was, _) => {
-      if was is none { has_first_sea(after, id) } else { keeps_its_bay(before, after, id) }
-    })
-
-    kept_is_same_bay =
-      tx.keeps_rule("a bay is stocked from its seed for its fleet, and keeps both", is_same_bay)
-    proved require kept_is_same_bay
-
-    is_sound = ledgers.all_changes(before.ledgers, ((id, year), _, _) => {
-      before.open_year(id) == year
-        and after.open_year(id) != year
-        and books_balance(before, after, id, year)
-    })
-
-    kept_is_sound = tx.keeps_rule("a ledger matches the stock and the logbooks", is_sound)
-    proved require kept_is_sound
-
-    is_counted = logbooks.all_changes(before.logbooks, ((id, member, year), _, now) => {
-      now?.owner == member
-        and seats.get((id, member))?.role == :skipper
-        and orders.has((id, member, year))
-        and before.open_year(id) == year
-        and ledgers.has((id, year))
-    })
-
-    kept_is_counted = tx.keeps_rule("a logbook is written only with its year's ledger", is_counted)
-    proved require kept_is_counted
-
-    is_reported = ledgers.all_changes(
-      before.ledgers,
-      ((id, year), _, _) => report_is_true(before, after, id, year)
-        and verdicts_are_true(before, after, id, year),
-    )
-      and reports.all_changes(
-        before.reports,
-        (key, _, _) => ledgers.has(key) and not before.ledgers.has(key),
-      )
-    kept_is_reported =
-      tx.keeps_rule("a year's report comes with its ledger, and matches it", is_reported)
-    proved require kept_is_reported
-
-    is_fair = ledgers.all_changes(
-      before.ledgers,
-      ((id, year), _, _) => shares_are_due(before, after, id, year),
-    )
-    kept_is_fair = tx.keeps_rule("each logbook has its own skipper's share", is_fair)
-    proved require kept_is_fair
-
-    is_limited = ledgers.all_changes(
-      before.ledgers,
-      ((id, year), _, _) => is_within_limits(before, after, id, year),
-    )
-    kept_is_limited = tx.keeps_rule("no bed yields more than its catch limit", is_limited)
-    proved require kept_is_limited
 
     // An earlier rule ties the report's verdicts to the votes.
     by_motion = games.all_changes(before.games, (id, was, now) => {
