@@ -2,6 +2,7 @@
 // would notice if a rule were weakened or removed.
 
 import ./referee
+import ./rules/hidden { opened }
 
 // Returns the name or the message of the rule that refuses this edit, or none if it's allowed.
 fn refusal(before: State, user_id: Str, make_edit: fn(edit State)) -> Text? {
