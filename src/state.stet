@@ -4,15 +4,10 @@ import json { Json }
 import server/private_rows { Private }
 import server/saved_state { Tx }
 import server/store
-import ./audit
 import ./bay { Bed, RingMm, Wind }
 import ./dredging { Tows }
-import ./editions
-import ./larvae
 import ./logbook { Entry }
 import ./measures { Edition, Measures, Motion, SeasonPercents, Seasons, Verdict }
-import ./quota
-import ./roster
 import ./rules/games as game_rules
 import ./rules/motions as motion_rules
 import ./rules/orders as order_rules

@@ -6,7 +6,7 @@ import ../roster
 import ../simulation { Orders }
 import ../state { State }
 
-pub fn opened<T: Copy>(stored: Private<T>?, owner: Str) -> T? {
+internal fn opened<T: Copy>(stored: Private<T>?, owner: Str) -> T? {
   (try stored).read(private_rows.read_as(owner))
 }
 
