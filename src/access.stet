@@ -41,9 +41,11 @@ pub fn Viewer.permit(self, action: Action) {
     :survey => @seat.role is :scientist
   }
 
-  if not is_allowed {
-    fail error.forbidden("That isn't your part in this game.", code: "not_your_role")
-  }
+  if not is_allowed { fail not_your_role() }
+}
+
+fn not_your_role() -> error.Error {
+  error.forbidden("That isn't your part in this game.", code: "not_your_role")
 }
 
 pub fn Viewer.permit_correction(self, motion: Motion) {
@@ -54,18 +56,28 @@ pub fn Viewer.permit_correction(self, motion: Motion) {
 
 fn Viewer.is_host(self) -> Bool { @game.host == @reader.owner }
 
-// The other players may stand in for a host who is the only one that the open year is waiting for.
-pub fn Viewer.permit_ending(self, state: State) {
-  waits_for_host = @game.phase is :fishing(year)
-    and roster.players_not_ready(state, @game_id, year) == [@game.host]
-  @permit(if waits_for_host { :play } else { :run_game })
-}
+pub type Ending = at_once | after_notice
 
-// Only a host who doesn't fish is trusted to end a year before the other players have had their
-// turn.
-pub fn Viewer.owes_notice(self, not_ready: [Text]) -> Bool {
-  is_trusted = @is_host() and @seat.role is not :skipper
-  not is_trusted and not_ready.any(player => player != @reader.owner)
+// Says how the viewer may end the open year, or refuses them. It doesn't test that there is one, so
+// the host always gets an answer.
+pub fn Viewer.permit_ending(self, state: State) -> Ending {
+  // A host who doesn't fish is trusted to cut off the players who aren't ready.
+  if @is_host() and @seat.role is not :skipper { return :at_once }
+
+  not_ready: List<Text> = if @game.phase is :fishing(year) {
+    roster.players_not_ready(state, @game_id, year)
+  } else {
+    []
+  }
+
+  if @is_host() {
+    return if not_ready.all(player => player == @game.host) { :at_once } else { :after_notice }
+  }
+
+  // Another player may stand in for a host who is the only one that the year is waiting for.
+  if @seat.role is not :observer and not_ready == [@game.host] { return :after_notice }
+
+  fail not_your_role()
 }
 
 // The host decides who gets to join, and in which role.

@@ -42,15 +42,15 @@ fn declare_ready(caller: SignedIn<Text>, request: Request, id: Str, year: Year) 
   })
 }
 
-// The host needn't wait for a player who has gone missing, nor the players for the host. If the
-// caller owes notice, the year's first call gives it, and they call again once it has run.
+// Ends a year without waiting for everyone. If the caller owes notice, the year's first call gives
+// it, and they call again once it has run.
 fn end(caller: SignedIn<Text>, request: Request, id: Str, year: Year) -> Response {
   allowance.spend(caller, request)
   database.write(request, caller, (state, tx) => {
     viewer = access.writer_for(state, tx, id)
-    viewer.permit_ending(state)
+    ending = viewer.permit_ending(state)
     viewer.game.check_is_open(year)
-    if viewer.owes_notice(roster.players_not_ready(state, id, year)) {
+    if ending is :after_notice {
       may_end_at = viewer.game.may_end_at else return give_notice(edit state, viewer, tx.now)
       check_has_run(may_end_at, tx.now)
     }
