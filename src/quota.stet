@@ -93,6 +93,12 @@ fn longest_season(sea: Sea, fleet: [Orders], bed: Bed, limit_kg: Value) -> Seaso
   }
 
   for season in reverse 1..biggest_order {
+    invariant if grams_at(sea, fleet, bed, none) > 1_000 * limit_kg {
+      every longer in max(season, 1)..max_tows + 1 {
+        grams_at(sea, fleet, bed, longer) > 1_000 * limit_kg
+      }
+    }
+
     if grams_landed(sea, fleet, bed, season) <= 1_000 * limit_kg { return season }
   }
 

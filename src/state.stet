@@ -206,8 +206,7 @@ pub State is saved_state.Stored {
   keeps_members = true
 
   // Every rule is tested on every change, and the first that's broken is the one that's logged.
-  // Those with a `proved require` are also proved, for each route. Their functions are `inline`, so
-  // that the proof is owed by the route that makes a change, and not by this function.
+  // Those with a `proved require` are also proved, for each route.
   fn rules(before: State, after: State, edit tx: Tx) {
     // A new table won't compile until it's listed here, as a reminder to give it rules.
     State {
@@ -230,5 +229,10 @@ pub State is saved_state.Stored {
     year_end_rules.check(before, after, edit tx)
     survey_rules.check(before, after, edit tx)
     game_rules.check(before, after, edit tx)
+
+    // A function passes the `proved require` lines of those that it calls on to its own callers
+    // only if it has one itself. Without this, it would have to prove the rules of any change at
+    // all.
+    proved require true
   }
 }

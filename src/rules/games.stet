@@ -7,7 +7,7 @@ import ./hidden { fleet_of }
 
 const max_games_hosted = 1_000
 
-pub inline fn check(before: State, after: State, edit tx: Tx) {
+pub fn check(before: State, after: State, edit tx: Tx) {
   host_is_the_maker(before, after, edit tx)
   game_keeps_host_and_terms(before, after, edit tx)
   replay_is_of_a_finished_game(before, after, edit tx)
@@ -18,16 +18,17 @@ pub inline fn check(before: State, after: State, edit tx: Tx) {
   closed_beds_follow_the_vote(before, after, edit tx)
   measures_follow_their_motions(before, after, edit tx)
   member_hosts_few_enough_games(after, edit tx)
+  proved require true  // This passes their proofs on to the routes. See `State.rules`.
 }
 
-inline fn host_is_the_maker(before: State, after: State, edit tx: Tx) {
+fn host_is_the_maker(before: State, after: State, edit tx: Tx) {
   holds = after.games.all_new_values(before.games, game => game.host, host => host == tx.user_id)
 
   kept = tx.keeps_rule("a game's host is the member who made it", holds)
   proved require kept
 }
 
-inline fn game_keeps_host_and_terms(before: State, after: State, edit tx: Tx) {
+fn game_keeps_host_and_terms(before: State, after: State, edit tx: Tx) {
   holds = after.games.all_changes(before.games, (_, was, now) => {
     made = was else return true
     now is some(game)
@@ -39,7 +40,7 @@ inline fn game_keeps_host_and_terms(before: State, after: State, edit tx: Tx) {
 }
 
 // A replay's ledgers would show the true stock of a game that's still being played.
-inline fn replay_is_of_a_finished_game(before: State, after: State, edit tx: Tx) {
+fn replay_is_of_a_finished_game(before: State, after: State, edit tx: Tx) {
   holds = after.games.all_changes(before.games, (_, was, now) => {
     earlier = now?.replay_of else return true
     was is not none
@@ -51,7 +52,7 @@ inline fn replay_is_of_a_finished_game(before: State, after: State, edit tx: Tx)
   proved require kept
 }
 
-inline fn game_moves_a_year_at_a_time(before: State, after: State, edit tx: Tx) {
+fn game_moves_a_year_at_a_time(before: State, after: State, edit tx: Tx) {
   holds = after.games.all_changes(before.games, (id, was, now) => match (was?.phase, now?.phase) {
     (none, some(:gathering)) => true
     (some(:gathering), some(:fishing(1))) => after.seas.has(id)
@@ -66,7 +67,7 @@ inline fn game_moves_a_year_at_a_time(before: State, after: State, edit tx: Tx) 
 }
 
 // A game that finished early would show its true stock while there were years left to fish.
-inline fn game_finishes_with_last_year(before: State, after: State, edit tx: Tx) {
+fn game_finishes_with_last_year(before: State, after: State, edit tx: Tx) {
   holds = after.games.all_changes(before.games, (_, was, now) => {
     (old_game, game) = (was else return true, now else return true)
     :fishing(year) = old_game.phase else return true
@@ -78,7 +79,7 @@ inline fn game_finishes_with_last_year(before: State, after: State, edit tx: Tx)
 }
 
 // Whoever ends a year cuts off the players who aren't ready, and a skipper gains by that.
-inline fn year_ends_early_only_with_notice(before: State, after: State, edit tx: Tx) {
+fn year_ends_early_only_with_notice(before: State, after: State, edit tx: Tx) {
   holds = after.games.all_changes(before.games, (id, was, now) => {
     game = was else return true
     :fishing(year) = game.phase else return true
@@ -98,7 +99,7 @@ inline fn year_ends_early_only_with_notice(before: State, after: State, edit tx:
   proved require kept
 }
 
-inline fn notice_is_full_and_stands(before: State, after: State, edit tx: Tx) {
+fn notice_is_full_and_stands(before: State, after: State, edit tx: Tx) {
   holds = after.games.all_changes(before.games, (id, was, now) => {
     game = now else return true
     old_game = was else return game.may_end_at is none
@@ -124,7 +125,7 @@ fn may_run_year(state: State, id: Str, year: Int, host: Str, member: Str) -> Boo
       and roster.players_not_ready(state, id, year).all(player => player == host))
 }
 
-inline fn closed_beds_follow_the_vote(before: State, after: State, edit tx: Tx) {
+fn closed_beds_follow_the_vote(before: State, after: State, edit tx: Tx) {
   holds = after.games.all_changes(before.games, (id, was, now) => {
     game = now else return true
     old_game = was else return game.closed.is_empty()
@@ -141,7 +142,7 @@ inline fn closed_beds_follow_the_vote(before: State, after: State, edit tx: Tx) 
 }
 
 // A rule in year_end.stet ties the report's verdicts to the votes.
-inline fn measures_follow_their_motions(before: State, after: State, edit tx: Tx) {
+fn measures_follow_their_motions(before: State, after: State, edit tx: Tx) {
   holds = after.games.all_changes(before.games, (id, was, now) => {
     game = now else return true
     old_game = was else return game.measures.is_empty()
@@ -161,7 +162,7 @@ inline fn measures_follow_their_motions(before: State, after: State, edit tx: Tx
 }
 
 // No route tests this, so it has a message for the caller.
-inline fn member_hosts_few_enough_games(after: State, edit tx: Tx) {
+fn member_hosts_few_enough_games(after: State, edit tx: Tx) {
   holds = after.games.count_by(it => it.host, tx.user_id) <= max_games_hosted
 
   tx.guard_rule("a member hosts at most 1,000 games", holds, message: "You host too many games.")

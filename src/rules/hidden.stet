@@ -19,15 +19,24 @@ pub fn fleet_of(state: State, id: Str, year: Int) -> List<Orders> {
 
 pub fn entries_of(state: State, id: Str, year: Int) -> List<Entry> {
   spec skippers = roster.skippers_at_sea(state, id, year)
-  claim if (every skipper in skippers {
+  spec are_all_written = every skipper in skippers {
     state.logbooks.row((id, skipper, year))?.owner == skipper
-  }) {
+  }
+
+  claim if are_all_written {
     result.size == skippers.size and every boat, skipper in skippers {
       state.logbooks.row((id, skipper, year)) is some(row)
         and identical(row, Private(skipper, result[boat]))
     }
   }
 
-  roster.skippers_at_sea(state, id, year)
-    .filter_map(skipper => opened(state.logbooks.get((id, skipper, year)), skipper))
+  at_sea = roster.skippers_at_sea(state, id, year)
+  entries = at_sea.filter_map(skipper => opened(state.logbooks.get((id, skipper, year)), skipper))
+  prove if are_all_written {
+    entries.size == at_sea.size and every boat, skipper in at_sea {
+      identical(opened(state.logbooks.row((id, skipper, year)), skipper), some(entries[boat]))
+    }
+  }
+
+  entries
 }

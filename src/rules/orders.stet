@@ -6,14 +6,15 @@ import ../simulation { Orders }
 import ../state { Game, State }
 import ./hidden { opened }
 
-pub inline fn check(before: State, after: State, edit tx: Tx) {
+pub fn check(before: State, after: State, edit tx: Tx) {
   skipper_changes_own_orders(before, after, edit tx)
   orders_keep_to_limits(before, after, edit tx)
   votes_are_for_motions_made(before, after, edit tx)
   votes_are_for_current_forms(before, after, edit tx)
+  proved require true  // This passes their proofs on to the routes. See `State.rules`.
 }
 
-inline fn skipper_changes_own_orders(before: State, after: State, edit tx: Tx) {
+fn skipper_changes_own_orders(before: State, after: State, edit tx: Tx) {
   holds = after.orders.all_changes(before.orders, ((id, member, year), _, now) => {
     member == tx.user_id
       and now?.owner == member
@@ -25,7 +26,7 @@ inline fn skipper_changes_own_orders(before: State, after: State, edit tx: Tx) {
   proved require kept
 }
 
-inline fn orders_keep_to_limits(before: State, after: State, edit tx: Tx) {
+fn orders_keep_to_limits(before: State, after: State, edit tx: Tx) {
   holds = after.orders.all_changes(before.orders, ((id, member, _), _, now) => {
     before.games.get(id) is some(game)
       and opened(now, member) is some(given)
@@ -52,7 +53,7 @@ fn allows(game: Game, orders: Orders) -> Bool {
 }
 
 // Otherwise a vote would count for whatever was moved under that number later.
-inline fn votes_are_for_motions_made(before: State, after: State, edit tx: Tx) {
+fn votes_are_for_motions_made(before: State, after: State, edit tx: Tx) {
   holds = after.orders.all_changes(before.orders, ((id, member, year), _, now) => {
     opened(now, member) is some(given)
       and given.vote_for.all(number => after.motions.has((id, year, number)))
@@ -62,7 +63,7 @@ inline fn votes_are_for_motions_made(before: State, after: State, edit tx: Tx) {
   proved require kept
 }
 
-inline fn votes_are_for_current_forms(before: State, after: State, edit tx: Tx) {
+fn votes_are_for_current_forms(before: State, after: State, edit tx: Tx) {
   holds = after.orders.all_changes(before.orders, ((id, member, year), _, now) => {
     opened(now, member) is some(given) and editions.accepts(before, id, year, given)
   })

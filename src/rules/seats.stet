@@ -3,13 +3,14 @@ import server/saved_state { Tx }
 import ../editions
 import ../state { Seat, State }
 
-pub inline fn check(before: State, after: State, edit tx: Tx) {
+pub fn check(before: State, after: State, edit tx: Tx) {
   member_takes_own_seat(before, after, edit tx)
   only_corrections_touch_other_seats(before, after, edit tx)
   nobody_joins_late(before, after, edit tx)
+  proved require true  // This passes their proofs on to the routes. See `State.rules`.
 }
 
-inline fn member_takes_own_seat(before: State, after: State, edit tx: Tx) {
+fn member_takes_own_seat(before: State, after: State, edit tx: Tx) {
   holds = after.seats.all_changes(before.seats, ((_, member), was, now) => {
     seat = now else return false
     if was is some(taken) { seat.role == taken.role } else { member == tx.user_id }
@@ -19,7 +20,7 @@ inline fn member_takes_own_seat(before: State, after: State, edit tx: Tx) {
   proved require kept
 }
 
-inline fn only_corrections_touch_other_seats(before: State, after: State, edit tx: Tx) {
+fn only_corrections_touch_other_seats(before: State, after: State, edit tx: Tx) {
   holds = after.seats.all_changes(before.seats, ((id, member), was, now) => {
     taken = was else return true
     if member == tx.user_id { return true }
@@ -37,7 +38,7 @@ inline fn only_corrections_touch_other_seats(before: State, after: State, edit t
   proved require kept
 }
 
-inline fn nobody_joins_late(before: State, after: State, edit tx: Tx) {
+fn nobody_joins_late(before: State, after: State, edit tx: Tx) {
   holds = after.seats.all_changes(before.seats, ((id, _), was, _) => {
     was is not none or after.games.get(id)?.phase is some(:gathering)
   })

@@ -9,7 +9,7 @@ import ../roster
 import ../state { State }
 import ./hidden { entries_of, fleet_of, opened }
 
-pub inline fn check(before: State, after: State, edit tx: Tx) {
+pub fn check(before: State, after: State, edit tx: Tx) {
   records_never_change(before, after, edit tx)
   stock_changes_with_a_ledger(before, after, edit tx)
   bay_keeps_seed_and_size(before, after, edit tx)
@@ -18,9 +18,10 @@ pub inline fn check(before: State, after: State, edit tx: Tx) {
   report_matches_its_ledger(before, after, edit tx)
   logbook_has_its_own_share(before, after, edit tx)
   no_bed_exceeds_its_catch_limit(before, after, edit tx)
+  proved require true  // This passes their proofs on to the routes. See `State.rules`.
 }
 
-inline fn records_never_change(before: State, after: State, edit tx: Tx) {
+fn records_never_change(before: State, after: State, edit tx: Tx) {
   holds = after.logbooks.all_old_rows(before.logbooks, _ => false)
     and after.ledgers.all_old_rows(before.ledgers, _ => false)
     and after.reports.all_old_rows(before.reports, _ => false)
@@ -30,7 +31,7 @@ inline fn records_never_change(before: State, after: State, edit tx: Tx) {
   proved require kept
 }
 
-inline fn stock_changes_with_a_ledger(before: State, after: State, edit tx: Tx) {
+fn stock_changes_with_a_ledger(before: State, after: State, edit tx: Tx) {
   holds = after.seas.all_changes(before.seas, (id, was, now) => {
     was is none
       or (now is not none and before.open_year(id) is some(year) and after.ledgers.has((id, year)))
@@ -40,7 +41,7 @@ inline fn stock_changes_with_a_ledger(before: State, after: State, edit tx: Tx) 
   proved require kept
 }
 
-inline fn bay_keeps_seed_and_size(before: State, after: State, edit tx: Tx) {
+fn bay_keeps_seed_and_size(before: State, after: State, edit tx: Tx) {
   holds = after.seas.all_changes(before.seas, (id, was, _) => {
     if was is none { has_first_sea(after, id) } else { keeps_its_bay(before, after, id) }
   })
@@ -69,7 +70,7 @@ pub fn keeps_its_bay(before: State, after: State, id: Str) -> Bool {
   new_sea.seed == old_sea.seed and new_sea.fleet_size == old_sea.fleet_size
 }
 
-inline fn ledger_matches_stock_and_logbooks(before: State, after: State, edit tx: Tx) {
+fn ledger_matches_stock_and_logbooks(before: State, after: State, edit tx: Tx) {
   holds = after.ledgers.all_changes(before.ledgers, ((id, year), _, _) => {
     before.open_year(id) == year
       and after.open_year(id) != year
@@ -90,7 +91,7 @@ pub fn books_balance(before: State, after: State, id: Str, year: Int) -> Bool {
     and audit.matches_landings(ledger, entries, game.closed)
 }
 
-inline fn logbook_comes_with_its_ledger(before: State, after: State, edit tx: Tx) {
+fn logbook_comes_with_its_ledger(before: State, after: State, edit tx: Tx) {
   holds = after.logbooks.all_changes(before.logbooks, ((id, member, year), _, now) => {
     now?.owner == member
       and after.seats.get((id, member))?.role == :skipper
@@ -103,7 +104,7 @@ inline fn logbook_comes_with_its_ledger(before: State, after: State, edit tx: Tx
   proved require kept
 }
 
-inline fn report_matches_its_ledger(before: State, after: State, edit tx: Tx) {
+fn report_matches_its_ledger(before: State, after: State, edit tx: Tx) {
   holds = after.ledgers.all_changes(before.ledgers, ((id, year), _, _) => {
     report_is_true(before, after, id, year) and verdicts_are_true(before, after, id, year)
   })
@@ -133,7 +134,7 @@ pub fn verdicts_are_true(before: State, after: State, id: Str, year: Int) -> Boo
   audit.judges_motions(report.verdicts, after.motions_in(id, year), votes, sea.fleet_size)
 }
 
-inline fn logbook_has_its_own_share(before: State, after: State, edit tx: Tx) {
+fn logbook_has_its_own_share(before: State, after: State, edit tx: Tx) {
   holds = after.ledgers.all_changes(before.ledgers, ((id, year), _, _) => {
     shares_are_due(before, after, id, year)
   })
@@ -150,7 +151,7 @@ pub fn shares_are_due(before: State, after: State, id: Str, year: Int) -> Bool {
   audit.gives_each_their_share(sea, game.closed, fished, entries_of(after, id, year))
 }
 
-inline fn no_bed_exceeds_its_catch_limit(before: State, after: State, edit tx: Tx) {
+fn no_bed_exceeds_its_catch_limit(before: State, after: State, edit tx: Tx) {
   holds = after.ledgers.all_changes(before.ledgers, ((id, year), _, _) => {
     catch_is_within_limits(before, after, id, year)
   })
