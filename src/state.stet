@@ -223,16 +223,47 @@ pub State is saved_state.Stored {
       old_forms: _,
     } = after
 
-    seat_rules.check(before, after, edit tx)
-    motion_rules.check(before, after, edit tx)
-    order_rules.check(before, after, edit tx)
-    year_end_rules.check(before, after, edit tx)
-    survey_rules.check(before, after, edit tx)
-    game_rules.check(before, after, edit tx)
+    seat_rules.member_takes_own_seat(before, after, edit tx)
+    seat_rules.only_corrections_touch_other_seats(before, after, edit tx)
+    seat_rules.nobody_joins_late(before, after, edit tx)
 
-    // A function passes the `proved require` lines of those that it calls on to its own callers
-    // only if it has one itself. Without this, it would have to prove the rules of any change at
-    // all.
+    motion_rules.motion_keeps_number_and_mover(before, after, edit tx)
+    motion_rules.player_moves_within_terms(before, after, edit tx)
+    motion_rules.correction_keeps_old_form(before, after, edit tx)
+    motion_rules.correction_leaves_time_to_vote(before, after, edit tx)
+
+    order_rules.skipper_changes_own_orders(before, after, edit tx)
+    order_rules.orders_keep_to_limits(before, after, edit tx)
+    order_rules.votes_are_for_motions_made(before, after, edit tx)
+    order_rules.votes_are_for_current_forms(before, after, edit tx)
+
+    year_end_rules.records_never_change(before, after, edit tx)
+    year_end_rules.stock_changes_with_a_ledger(before, after, edit tx)
+    year_end_rules.bay_keeps_seed_and_size(before, after, edit tx)
+    year_end_rules.ledger_matches_stock_and_logbooks(before, after, edit tx)
+    year_end_rules.logbook_comes_with_its_ledger(before, after, edit tx)
+    year_end_rules.report_matches_its_ledger(before, after, edit tx)
+    year_end_rules.logbook_has_its_own_share(before, after, edit tx)
+    year_end_rules.no_bed_exceeds_its_catch_limit(before, after, edit tx)
+
+    survey_rules.scientist_pays_the_price(before, after, edit tx)
+    survey_rules.surveys_are_within_the_grant(before, after, edit tx)
+    survey_rules.only_its_buyer_shares_a_survey(before, after, edit tx)
+    survey_rules.shared_survey_shows_what_was_found(before, after, edit tx)
+
+    game_rules.host_is_the_maker(before, after, edit tx)
+    game_rules.game_keeps_host_and_terms(before, after, edit tx)
+    game_rules.replay_is_of_a_finished_game(before, after, edit tx)
+    game_rules.game_moves_a_year_at_a_time(before, after, edit tx)
+    game_rules.game_finishes_with_last_year(before, after, edit tx)
+    game_rules.year_ends_early_only_with_notice(before, after, edit tx)
+    game_rules.notice_is_full_and_stands(before, after, edit tx)
+    game_rules.closed_beds_follow_the_vote(before, after, edit tx)
+    game_rules.measures_follow_their_motions(before, after, edit tx)
+    game_rules.member_hosts_few_enough_games(after, edit tx)
+
+    // A function hands on its callees' `proved require` lines only if it has one too. So this is
+    // what makes each route prove the rules above.
     proved require true
   }
 }

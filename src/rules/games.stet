@@ -7,28 +7,14 @@ import ./hidden { fleet_of }
 
 const max_games_hosted = 1_000
 
-pub fn check(before: State, after: State, edit tx: Tx) {
-  host_is_the_maker(before, after, edit tx)
-  game_keeps_host_and_terms(before, after, edit tx)
-  replay_is_of_a_finished_game(before, after, edit tx)
-  game_moves_a_year_at_a_time(before, after, edit tx)
-  game_finishes_with_last_year(before, after, edit tx)
-  year_ends_early_only_with_notice(before, after, edit tx)
-  notice_is_full_and_stands(before, after, edit tx)
-  closed_beds_follow_the_vote(before, after, edit tx)
-  measures_follow_their_motions(before, after, edit tx)
-  member_hosts_few_enough_games(after, edit tx)
-  proved require true  // This passes their proofs on to the routes. See `State.rules`.
-}
-
-fn host_is_the_maker(before: State, after: State, edit tx: Tx) {
+pub fn host_is_the_maker(before: State, after: State, edit tx: Tx) {
   holds = after.games.all_new_values(before.games, game => game.host, host => host == tx.user_id)
 
   kept = tx.keeps_rule("a game's host is the member who made it", holds)
   proved require kept
 }
 
-fn game_keeps_host_and_terms(before: State, after: State, edit tx: Tx) {
+pub fn game_keeps_host_and_terms(before: State, after: State, edit tx: Tx) {
   holds = after.games.all_changes(before.games, (_, was, now) => {
     made = was else return true
     now is some(game)
@@ -40,7 +26,7 @@ fn game_keeps_host_and_terms(before: State, after: State, edit tx: Tx) {
 }
 
 // A replay's ledgers would show the true stock of a game that's still being played.
-fn replay_is_of_a_finished_game(before: State, after: State, edit tx: Tx) {
+pub fn replay_is_of_a_finished_game(before: State, after: State, edit tx: Tx) {
   holds = after.games.all_changes(before.games, (_, was, now) => {
     earlier = now?.replay_of else return true
     was is not none
@@ -52,7 +38,7 @@ fn replay_is_of_a_finished_game(before: State, after: State, edit tx: Tx) {
   proved require kept
 }
 
-fn game_moves_a_year_at_a_time(before: State, after: State, edit tx: Tx) {
+pub fn game_moves_a_year_at_a_time(before: State, after: State, edit tx: Tx) {
   holds = after.games.all_changes(before.games, (id, was, now) => match (was?.phase, now?.phase) {
     (none, some(:gathering)) => true
     (some(:gathering), some(:fishing(1))) => after.seas.has(id)
@@ -67,7 +53,7 @@ fn game_moves_a_year_at_a_time(before: State, after: State, edit tx: Tx) {
 }
 
 // A game that finished early would show its true stock while there were years left to fish.
-fn game_finishes_with_last_year(before: State, after: State, edit tx: Tx) {
+pub fn game_finishes_with_last_year(before: State, after: State, edit tx: Tx) {
   holds = after.games.all_changes(before.games, (_, was, now) => {
     (old_game, game) = (was else return true, now else return true)
     :fishing(year) = old_game.phase else return true
@@ -79,7 +65,7 @@ fn game_finishes_with_last_year(before: State, after: State, edit tx: Tx) {
 }
 
 // Whoever ends a year cuts off the players who aren't ready, and a skipper gains by that.
-fn year_ends_early_only_with_notice(before: State, after: State, edit tx: Tx) {
+pub fn year_ends_early_only_with_notice(before: State, after: State, edit tx: Tx) {
   holds = after.games.all_changes(before.games, (id, was, now) => {
     game = was else return true
     :fishing(year) = game.phase else return true
@@ -99,7 +85,7 @@ fn year_ends_early_only_with_notice(before: State, after: State, edit tx: Tx) {
   proved require kept
 }
 
-fn notice_is_full_and_stands(before: State, after: State, edit tx: Tx) {
+pub fn notice_is_full_and_stands(before: State, after: State, edit tx: Tx) {
   holds = after.games.all_changes(before.games, (id, was, now) => {
     game = now else return true
     old_game = was else return game.may_end_at is none
@@ -125,7 +111,7 @@ fn may_run_year(state: State, id: Str, year: Int, host: Str, member: Str) -> Boo
       and roster.players_not_ready(state, id, year).all(player => player == host))
 }
 
-fn closed_beds_follow_the_vote(before: State, after: State, edit tx: Tx) {
+pub fn closed_beds_follow_the_vote(before: State, after: State, edit tx: Tx) {
   holds = after.games.all_changes(before.games, (id, was, now) => {
     game = now else return true
     old_game = was else return game.closed.is_empty()
@@ -142,7 +128,7 @@ fn closed_beds_follow_the_vote(before: State, after: State, edit tx: Tx) {
 }
 
 // A rule in year_end.stet ties the report's verdicts to the votes.
-fn measures_follow_their_motions(before: State, after: State, edit tx: Tx) {
+pub fn measures_follow_their_motions(before: State, after: State, edit tx: Tx) {
   holds = after.games.all_changes(before.games, (id, was, now) => {
     game = now else return true
     old_game = was else return game.measures.is_empty()
@@ -162,7 +148,7 @@ fn measures_follow_their_motions(before: State, after: State, edit tx: Tx) {
 }
 
 // No route tests this, so it has a message for the caller.
-fn member_hosts_few_enough_games(after: State, edit tx: Tx) {
+pub fn member_hosts_few_enough_games(after: State, edit tx: Tx) {
   holds = after.games.count_by(it => it.host, tx.user_id) <= max_games_hosted
 
   tx.guard_rule("a member hosts at most 1,000 games", holds, message: "You host too many games.")

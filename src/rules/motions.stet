@@ -4,16 +4,8 @@ import ../editions
 import ../roster
 import ../state { State }
 
-pub fn check(before: State, after: State, edit tx: Tx) {
-  motion_keeps_number_and_mover(before, after, edit tx)
-  player_moves_within_terms(before, after, edit tx)
-  correction_keeps_old_form(before, after, edit tx)
-  correction_leaves_time_to_vote(before, after, edit tx)
-  proved require true  // This passes their proofs on to the routes. See `State.rules`.
-}
-
 // Orders vote for a motion by its number.
-fn motion_keeps_number_and_mover(before: State, after: State, edit tx: Tx) {
+pub fn motion_keeps_number_and_mover(before: State, after: State, edit tx: Tx) {
   holds = after.motions.all_changes(before.motions, ((id, year, number), was, now) => {
     made = was else return number == before.motions.count_under((id, year)) + 1
     now?.mover == made.mover
@@ -23,7 +15,7 @@ fn motion_keeps_number_and_mover(before: State, after: State, edit tx: Tx) {
   proved require kept
 }
 
-fn player_moves_within_terms(before: State, after: State, edit tx: Tx) {
+pub fn player_moves_within_terms(before: State, after: State, edit tx: Tx) {
   holds = after.motions.all_changes(before.motions, ((id, year, _), _, now) => {
     (game, motion) = (before.games.get(id) else return false, now else return false)
     motion.mover == tx.user_id
@@ -38,7 +30,7 @@ fn player_moves_within_terms(before: State, after: State, edit tx: Tx) {
 
 // Each motion that changed left its old form under the next edition, and nothing else was done to
 // the old forms.
-fn correction_keeps_old_form(before: State, after: State, edit tx: Tx) {
+pub fn correction_keeps_old_form(before: State, after: State, edit tx: Tx) {
   holds = after.motions.all_changes(before.motions, ((id, year, number), was, _) => {
     next_edition = editions.current(before, id, year) + 1
     was is none or after.old_forms.get((id, year, number, next_edition)) == was
@@ -56,7 +48,7 @@ fn correction_keeps_old_form(before: State, after: State, edit tx: Tx) {
 
 // A correction sets votes aside. A skipper who still counted as ready, or a notice that had already
 // begun to run, would let the year end before they could be cast again.
-fn correction_leaves_time_to_vote(before: State, after: State, edit tx: Tx) {
+pub fn correction_leaves_time_to_vote(before: State, after: State, edit tx: Tx) {
   holds = after.motions.all_changes(before.motions, ((id, year, _), was, _) => {
     if was is none { return true }
 

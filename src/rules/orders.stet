@@ -6,15 +6,7 @@ import ../simulation { Orders }
 import ../state { Game, State }
 import ./hidden { opened }
 
-pub fn check(before: State, after: State, edit tx: Tx) {
-  skipper_changes_own_orders(before, after, edit tx)
-  orders_keep_to_limits(before, after, edit tx)
-  votes_are_for_motions_made(before, after, edit tx)
-  votes_are_for_current_forms(before, after, edit tx)
-  proved require true  // This passes their proofs on to the routes. See `State.rules`.
-}
-
-fn skipper_changes_own_orders(before: State, after: State, edit tx: Tx) {
+pub fn skipper_changes_own_orders(before: State, after: State, edit tx: Tx) {
   holds = after.orders.all_changes(before.orders, ((id, member, year), _, now) => {
     member == tx.user_id
       and now?.owner == member
@@ -26,7 +18,7 @@ fn skipper_changes_own_orders(before: State, after: State, edit tx: Tx) {
   proved require kept
 }
 
-fn orders_keep_to_limits(before: State, after: State, edit tx: Tx) {
+pub fn orders_keep_to_limits(before: State, after: State, edit tx: Tx) {
   holds = after.orders.all_changes(before.orders, ((id, member, _), _, now) => {
     before.games.get(id) is some(game)
       and opened(now, member) is some(given)
@@ -53,7 +45,7 @@ fn allows(game: Game, orders: Orders) -> Bool {
 }
 
 // Otherwise a vote would count for whatever was moved under that number later.
-fn votes_are_for_motions_made(before: State, after: State, edit tx: Tx) {
+pub fn votes_are_for_motions_made(before: State, after: State, edit tx: Tx) {
   holds = after.orders.all_changes(before.orders, ((id, member, year), _, now) => {
     opened(now, member) is some(given)
       and given.vote_for.all(number => after.motions.has((id, year, number)))
@@ -63,7 +55,7 @@ fn votes_are_for_motions_made(before: State, after: State, edit tx: Tx) {
   proved require kept
 }
 
-fn votes_are_for_current_forms(before: State, after: State, edit tx: Tx) {
+pub fn votes_are_for_current_forms(before: State, after: State, edit tx: Tx) {
   holds = after.orders.all_changes(before.orders, ((id, member, year), _, now) => {
     opened(now, member) is some(given) and editions.accepts(before, id, year, given)
   })

@@ -3,14 +3,7 @@ import server/saved_state { Tx }
 import ../editions
 import ../state { Seat, State }
 
-pub fn check(before: State, after: State, edit tx: Tx) {
-  member_takes_own_seat(before, after, edit tx)
-  only_corrections_touch_other_seats(before, after, edit tx)
-  nobody_joins_late(before, after, edit tx)
-  proved require true  // This passes their proofs on to the routes. See `State.rules`.
-}
-
-fn member_takes_own_seat(before: State, after: State, edit tx: Tx) {
+pub fn member_takes_own_seat(before: State, after: State, edit tx: Tx) {
   holds = after.seats.all_changes(before.seats, ((_, member), was, now) => {
     seat = now else return false
     if was is some(taken) { seat.role == taken.role } else { member == tx.user_id }
@@ -20,7 +13,7 @@ fn member_takes_own_seat(before: State, after: State, edit tx: Tx) {
   proved require kept
 }
 
-fn only_corrections_touch_other_seats(before: State, after: State, edit tx: Tx) {
+pub fn only_corrections_touch_other_seats(before: State, after: State, edit tx: Tx) {
   holds = after.seats.all_changes(before.seats, ((id, member), was, now) => {
     taken = was else return true
     if member == tx.user_id { return true }
@@ -38,7 +31,7 @@ fn only_corrections_touch_other_seats(before: State, after: State, edit tx: Tx) 
   proved require kept
 }
 
-fn nobody_joins_late(before: State, after: State, edit tx: Tx) {
+pub fn nobody_joins_late(before: State, after: State, edit tx: Tx) {
   holds = after.seats.all_changes(before.seats, ((id, _), was, _) => {
     was is not none or after.games.get(id)?.phase is some(:gathering)
   })

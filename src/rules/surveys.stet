@@ -5,15 +5,7 @@ import ../state { Bulletin, State }
 import ../survey
 import ./hidden { opened }
 
-pub fn check(before: State, after: State, edit tx: Tx) {
-  scientist_pays_the_price(before, after, edit tx)
-  surveys_are_within_the_grant(before, after, edit tx)
-  only_its_buyer_shares_a_survey(before, after, edit tx)
-  shared_survey_shows_what_was_found(before, after, edit tx)
-  proved require true  // This passes their proofs on to the routes. See `State.rules`.
-}
-
-fn scientist_pays_the_price(before: State, after: State, edit tx: Tx) {
+pub fn scientist_pays_the_price(before: State, after: State, edit tx: Tx) {
   holds = after.surveys.all_changes(before.surveys, ((id, member, _), _, now) => {
     bought = opened(now, member) else return false
     member == tx.user_id
@@ -26,7 +18,7 @@ fn scientist_pays_the_price(before: State, after: State, edit tx: Tx) {
   proved require kept
 }
 
-fn surveys_are_within_the_grant(before: State, after: State, edit tx: Tx) {
+pub fn surveys_are_within_the_grant(before: State, after: State, edit tx: Tx) {
   holds = after.surveys.all_changes(before.surveys, ((id, member, _), _, _) => {
     is_within_grant(after, id, member)
   })
@@ -45,7 +37,7 @@ fn is_within_grant(state: State, id: Str, member: Str) -> Bool {
   state.seats.get((id, member))?.role == :scientist and spent <= year * survey.yearly_grant
 }
 
-fn only_its_buyer_shares_a_survey(before: State, after: State, edit tx: Tx) {
+pub fn only_its_buyer_shares_a_survey(before: State, after: State, edit tx: Tx) {
   holds = after.bulletins.all_changes(before.bulletins, ((id, number), _, _) => {
     after.surveys.has((id, tx.user_id, number))
   })
@@ -54,7 +46,7 @@ fn only_its_buyer_shares_a_survey(before: State, after: State, edit tx: Tx) {
   proved require kept
 }
 
-fn shared_survey_shows_what_was_found(before: State, after: State, edit tx: Tx) {
+pub fn shared_survey_shows_what_was_found(before: State, after: State, edit tx: Tx) {
   holds = after.bulletins.all_changes(before.bulletins, ((id, number), was, now) => {
     shown = now else return false
     if was is some(earlier) { return shown == Bulletin { ..earlier, note: shown.note } }

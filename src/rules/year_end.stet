@@ -1,5 +1,5 @@
-// The rules on the stock, and on what's written down as a year ends. Some helpers are `pub` so that
-// the claims of `referee.end_year` can name them.
+// The rules on the stock, and on what's written down as a year ends. Some helpers are `pub` too, so
+// that the claims of `referee.end_year` can name them.
 import server/saved_state { Tx }
 import ../audit
 import ../editions
@@ -9,19 +9,7 @@ import ../roster
 import ../state { State }
 import ./hidden { entries_of, fleet_of, opened }
 
-pub fn check(before: State, after: State, edit tx: Tx) {
-  records_never_change(before, after, edit tx)
-  stock_changes_with_a_ledger(before, after, edit tx)
-  bay_keeps_seed_and_size(before, after, edit tx)
-  ledger_matches_stock_and_logbooks(before, after, edit tx)
-  logbook_comes_with_its_ledger(before, after, edit tx)
-  report_matches_its_ledger(before, after, edit tx)
-  logbook_has_its_own_share(before, after, edit tx)
-  no_bed_exceeds_its_catch_limit(before, after, edit tx)
-  proved require true  // This passes their proofs on to the routes. See `State.rules`.
-}
-
-fn records_never_change(before: State, after: State, edit tx: Tx) {
+pub fn records_never_change(before: State, after: State, edit tx: Tx) {
   holds = after.logbooks.all_old_rows(before.logbooks, _ => false)
     and after.ledgers.all_old_rows(before.ledgers, _ => false)
     and after.reports.all_old_rows(before.reports, _ => false)
@@ -31,7 +19,7 @@ fn records_never_change(before: State, after: State, edit tx: Tx) {
   proved require kept
 }
 
-fn stock_changes_with_a_ledger(before: State, after: State, edit tx: Tx) {
+pub fn stock_changes_with_a_ledger(before: State, after: State, edit tx: Tx) {
   holds = after.seas.all_changes(before.seas, (id, was, now) => {
     was is none
       or (now is not none and before.open_year(id) is some(year) and after.ledgers.has((id, year)))
@@ -41,7 +29,7 @@ fn stock_changes_with_a_ledger(before: State, after: State, edit tx: Tx) {
   proved require kept
 }
 
-fn bay_keeps_seed_and_size(before: State, after: State, edit tx: Tx) {
+pub fn bay_keeps_seed_and_size(before: State, after: State, edit tx: Tx) {
   holds = after.seas.all_changes(before.seas, (id, was, _) => {
     if was is none { has_first_sea(after, id) } else { keeps_its_bay(before, after, id) }
   })
@@ -70,7 +58,7 @@ pub fn keeps_its_bay(before: State, after: State, id: Str) -> Bool {
   new_sea.seed == old_sea.seed and new_sea.fleet_size == old_sea.fleet_size
 }
 
-fn ledger_matches_stock_and_logbooks(before: State, after: State, edit tx: Tx) {
+pub fn ledger_matches_stock_and_logbooks(before: State, after: State, edit tx: Tx) {
   holds = after.ledgers.all_changes(before.ledgers, ((id, year), _, _) => {
     before.open_year(id) == year
       and after.open_year(id) != year
@@ -91,7 +79,7 @@ pub fn books_balance(before: State, after: State, id: Str, year: Int) -> Bool {
     and audit.matches_landings(ledger, entries, game.closed)
 }
 
-fn logbook_comes_with_its_ledger(before: State, after: State, edit tx: Tx) {
+pub fn logbook_comes_with_its_ledger(before: State, after: State, edit tx: Tx) {
   holds = after.logbooks.all_changes(before.logbooks, ((id, member, year), _, now) => {
     now?.owner == member
       and after.seats.get((id, member))?.role == :skipper
@@ -104,7 +92,7 @@ fn logbook_comes_with_its_ledger(before: State, after: State, edit tx: Tx) {
   proved require kept
 }
 
-fn report_matches_its_ledger(before: State, after: State, edit tx: Tx) {
+pub fn report_matches_its_ledger(before: State, after: State, edit tx: Tx) {
   holds = after.ledgers.all_changes(before.ledgers, ((id, year), _, _) => {
     report_is_true(before, after, id, year) and verdicts_are_true(before, after, id, year)
   })
@@ -134,7 +122,7 @@ pub fn verdicts_are_true(before: State, after: State, id: Str, year: Int) -> Boo
   audit.judges_motions(report.verdicts, after.motions_in(id, year), votes, sea.fleet_size)
 }
 
-fn logbook_has_its_own_share(before: State, after: State, edit tx: Tx) {
+pub fn logbook_has_its_own_share(before: State, after: State, edit tx: Tx) {
   holds = after.ledgers.all_changes(before.ledgers, ((id, year), _, _) => {
     shares_are_due(before, after, id, year)
   })
@@ -151,7 +139,7 @@ pub fn shares_are_due(before: State, after: State, id: Str, year: Int) -> Bool {
   audit.gives_each_their_share(sea, game.closed, fished, entries_of(after, id, year))
 }
 
-fn no_bed_exceeds_its_catch_limit(before: State, after: State, edit tx: Tx) {
+pub fn no_bed_exceeds_its_catch_limit(before: State, after: State, edit tx: Tx) {
   holds = after.ledgers.all_changes(before.ledgers, ((id, year), _, _) => {
     catch_is_within_limits(before, after, id, year)
   })
