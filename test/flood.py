@@ -3,101 +3,61 @@
 good. The flood comes first from one account, and then from many at one address. A second such
 server is flooded with orders that vote for every motion. Other people's games have to go on.
 """
-import http.client
-import json
-import os
-import subprocess
 from concurrent.futures import ThreadPoolExecutor
+from contextlib import contextmanager
+
+from harness import MAX_SKIPPERS, UnexpectedStatus, running_server, set_sail, sign_up
 
 HALL, HARBOR = "192.0.2.1", "198.51.100.1"
 
 
-class Refused(Exception):
-    pass
-
-
-class Member:
-    def __init__(self, name, address):
-        self.connection = http.client.HTTPConnection("127.0.0.1", int(os.environ["PORT"]))
-        self.headers = {"content-type": "application/json", "x-forwarded-for": address}
-        token = self.post("/join", {"name": name, "password": "a long password"})["token"]
-        self.headers["authorization"] = f"Bearer {token}"
-
-    def send(self, method, path, body):
-        self.connection.request(method, path, None if body is None else json.dumps(body), self.headers)
-        reply = self.connection.getresponse()
-        text = reply.read()
-        if reply.status >= 300:
-            raise Refused(reply.status, path, text)
-        return json.loads(text) if text else None
-
-    def post(self, path, body=None):
-        return self.send("POST", path, body)
-
-    def start_game(self):
-        game = "/games/" + self.post("/games", {"title": "Spring", "terms": {"years": 100}})["id"]
-        self.post(f"{game}/start")
-        return game
+@contextmanager
+def until_out_of_writes():
+    try:
+        yield
+    except UnexpectedStatus as refusal:
+        assert refusal.status == 429, refusal
 
 
 def flood(member):
-    try:
+    with until_out_of_writes():
         while True:
-            game = member.start_game()
+            game = set_sail(member, [member], years=100)
             for year in range(1, 101):
                 member.post(f"{game}/years/{year}/end")
-    except Refused as refusal:
-        assert refusal.args[0] == 429, refusal
 
 
 def play(member):
-    game = member.start_game()
+    game = set_sail(member, [member], years=100)
     for year in range(1, 16):
         orders = {"ring_mm": 90, "tows": [{"bed": "the_eddy", "count": 10}]}
-        member.send("PUT", f"{game}/years/{year}/orders", orders)
+        member.put(f"{game}/years/{year}/orders", orders)
         member.post(f"{game}/years/{year}/ready")
 
 
 def flood_with_years():
-    flood(Member("vandal", HALL))
-    play(Member("neighbor", HALL))
+    flood(sign_up("vandal", HALL))
+    play(sign_up("neighbor", HALL))
 
-    gang = [Member(f"vandal{n}", HALL) for n in range(16)]
+    gang = [sign_up(f"vandal{n}", HALL) for n in range(16)]
     with ThreadPoolExecutor(len(gang)) as pool:
         list(pool.map(flood, gang))
 
 
 def flood_with_votes():
-    gang = [Member(f"vandal{n}", HALL) for n in range(100)]
-    made = gang[0].post("/games", {"title": "Spring", "terms": {"years": 100}})
-    game = f"/games/{made['id']}"
-    for member in gang[1:]:
-        member.post("/seats", {"code": made["codes"]["skipper"]})
-    gang[0].post(f"{game}/start")
-
+    gang = [sign_up(f"vandal{n}", HALL) for n in range(MAX_SKIPPERS)]
+    game = set_sail(gang[0], gang, years=100)
     orders = {"ring_mm": 90, "vote_for": list(range(1, 6 * len(gang) + 1))}
-    try:
+    with until_out_of_writes():
         for year in range(1, 101):
             for member in gang * 6:
                 member.post(f"{game}/years/{year}/motions", {"measure": "tow_limit", "years": 0})
             for member in gang:
-                member.send("PUT", f"{game}/years/{year}/orders", orders)
+                member.put(f"{game}/years/{year}/orders", orders)
                 member.post(f"{game}/years/{year}/ready")
-    except Refused as refusal:
-        assert refusal.args[0] == 429, refusal
 
 
 for attack in flood_with_years, flood_with_votes:
-    server = subprocess.Popen(
-        [os.environ["PROGRAM"]],
-        stdout=subprocess.PIPE,
-        stderr=subprocess.DEVNULL,
-        env={**os.environ, "DATA": attack.__name__, "STET_MEMORY": "128M", "STET_BEHIND_PROXY": "http"},
-    )
-    try:
-        assert server.stdout.readline(), "the server didn't start"
+    with running_server(DATA=attack.__name__, STET_MEMORY="128M", STET_BEHIND_PROXY="http"):
         attack()
-        play(Member("stranger", HARBOR))
-    finally:
-        server.kill()
-        server.wait()
+        play(sign_up("stranger", HARBOR))

@@ -16,16 +16,13 @@ data/before_editions.zip is from before orders named an edition, when a season w
 as an observer, and year 3 is open. A limit of 1,000 kg on the Middle Ground cut year 2's season. Sue
 has corrected a motion, and then Ann, Bob and Cara have voted for it, with 150, 20 and 20 tows there.
 """
-import http.client
-import json
-import os
 import shutil
-import subprocess
 import time
 import zipfile
-from contextlib import contextmanager
 from datetime import datetime
 from pathlib import Path
+
+from harness import log_in, running_server
 
 
 def unpack(name):
@@ -34,51 +31,23 @@ def unpack(name):
         stored.extractall()
 
 
-@contextmanager
-def running_server():
-    server = subprocess.Popen([os.environ["PROGRAM"]], stdout=subprocess.PIPE, stderr=subprocess.DEVNULL)
-    try:
-        assert server.stdout.readline(), "the server didn't start"
-        yield
-    finally:
-        server.kill()
-        server.wait()
-
-
-def call(token, method, path, status, body=None):
-    connection = http.client.HTTPConnection("127.0.0.1", int(os.environ["PORT"]))
-    headers = {"content-type": "application/json"}
-    if token:
-        headers["authorization"] = f"Bearer {token}"
-
-    connection.request(method, path, None if body is None else json.dumps(body), headers)
-    reply = connection.getresponse()
-    text = reply.read()
-    assert reply.status == status, (path, reply.status, text)
-    return json.loads(text) if text else None
-
-
-def log_in(name):
-    return call(None, "POST", "/login", 200, {"name": name, "password": "a long password"})["token"]
-
-
 @running_server()
 def play_with_notice():
     ann, bob = log_in("ann"), log_in("bob")
-    game = "/games/" + call(bob, "GET", "/games", 200)["games"][0]["id"]
-    terms = call(bob, "GET", game, 200)["terms"]
+    game = "/games/" + bob.get("/games")["games"][0]["id"]
+    terms = bob.get(game)["terms"]
     assert terms == {"years": 2, "tow_limit": 150, "smallest_ring_mm": 60, "notice_seconds": 300}
 
-    notice = call(ann, "POST", f"{game}/years/1/end", 202)
+    notice = ann.post(f"{game}/years/1/end", status=202)
     left = datetime.fromisoformat(notice["may_end_at"].replace("Z", "+00:00")).timestamp() - time.time()
     assert 270 < left <= 300, left
 
     for year in 1, 2:
-        call(bob, "POST", f"{game}/years/{year}/ready", 204)
-        call(ann, "POST", f"{game}/years/{year}/end", 204)
+        bob.post(f"{game}/years/{year}/ready", status=204)
+        ann.post(f"{game}/years/{year}/end", status=204)
 
-    assert call(bob, "GET", game, 200)["status"] == "finished"
-    assert call(bob, "GET", f"{game}/logbook", 200)["entries"][0]["trips"][0]["tows"] == 100
+    assert bob.get(game)["status"] == "finished"
+    assert bob.get(f"{game}/logbook")["entries"][0]["trips"][0]["tows"] == 100
 
 
 def play_with_motions():
@@ -87,40 +56,40 @@ def play_with_motions():
 
     with running_server():
         ann, bob = log_in("ann"), log_in("bob")
-        game = "/games/" + call(bob, "GET", "/games", 200)["games"][0]["id"]
-        shown = call(bob, "GET", game, 200)
+        game = "/games/" + bob.get("/games")["games"][0]["id"]
+        shown = bob.get(game)
         assert (shown["year"], shown["measures"], shown["closed_beds"]) == (2, [], ["the_eddy"])
-        [report] = call(bob, "GET", f"{game}/years", 200)["years"]
+        [report] = bob.get(f"{game}/years")["years"]
         assert (report["measures"], report["fleet_meat_kg"]) == ([], 2846)
-        assert call(bob, "GET", f"{game}/years/1/motions", 200) == {"motions": [], "edition": 0}
-        orders = call(bob, "GET", f"{game}/years/2/orders", 200)
+        assert bob.get(f"{game}/years/1/motions") == {"motions": [], "edition": 0}
+        orders = bob.get(f"{game}/years/2/orders")
         assert orders == {"ring_mm": 90, "tows": tows, "vote_to_close": []}
 
-        call(ann, "POST", f"{game}/years/2/motions", 201, {**limit, "years": 5})
+        ann.post(f"{game}/years/2/motions", {**limit, "years": 5}, 201)
         for skipper in ann, bob:
-            call(skipper, "PUT", f"{game}/years/2/orders", 200, {**orders, "vote_for": [1]})
+            skipper.put(f"{game}/years/2/orders", {**orders, "vote_for": [1]})
 
     with running_server():
         for skipper in ann, bob:
-            call(skipper, "POST", f"{game}/years/2/ready", 204)
+            skipper.post(f"{game}/years/2/ready", status=204)
 
     with running_server():
-        [motion] = call(bob, "GET", f"{game}/years/2/motions", 200)["motions"]
+        [motion] = bob.get(f"{game}/years/2/motions")["motions"]
         assert (motion["votes_for"], motion["adopted"]) == (2, True)
-        assert call(bob, "GET", game, 200)["measures"] == [{**limit, "last_year": 7}]
-        call(bob, "PUT", f"{game}/years/3/orders", 200, orders)
+        assert bob.get(game)["measures"] == [{**limit, "last_year": 7}]
+        bob.put(f"{game}/years/3/orders", orders)
         for skipper in ann, bob:
-            call(skipper, "POST", f"{game}/years/3/ready", 204)
+            skipper.post(f"{game}/years/3/ready", status=204)
 
     with running_server():
-        report = call(bob, "GET", f"{game}/years", 200)["years"][2]
+        report = bob.get(f"{game}/years")["years"][2]
         assert 0 < report["fleet_meat_kg"] <= 500 and report["measures"][0]["season_tows"] < 50
-        shown = call(bob, "GET", game, 200)
+        shown = bob.get(game)
         assert (shown["status"], shown["measures"]) == ("finished", [])
 
-        replay = "/games/" + call(bob, "POST", "/games", 201, {"title": "Again", "replay_of": shown["id"]})["id"]
-        call(bob, "POST", f"{replay}/start", 204)
-        assert call(bob, "GET", replay, 200)["measures"] == []
+        replay = "/games/" + bob.post("/games", {"title": "Again", "replay_of": shown["id"]}, 201)["id"]
+        bob.post(f"{replay}/start", status=204)
+        assert bob.get(replay)["measures"] == []
 
 
 def play_with_corrections():
@@ -129,20 +98,20 @@ def play_with_corrections():
 
     with running_server():
         ann, bob = log_in("ann"), log_in("bob")
-        games = {game["title"]: "/games/" + game["id"] for game in call(bob, "GET", "/games", 200)["games"]}
+        games = {game["title"]: "/games/" + game["id"] for game in bob.get("/games")["games"]}
         moved, voted = f"{games['Moved']}/years/1", f"{games['Voted']}/years/1"
-        assert call(bob, "GET", f"{moved}/motions", 200)["motions"] == [{**motion, "value": 50}]
-        assert call(bob, "GET", f"{voted}/orders", 200)["vote_for"] == [1, 2]
+        assert bob.get(f"{moved}/motions")["motions"] == [{**motion, "value": 50}]
+        assert bob.get(f"{voted}/orders")["vote_for"] == [1, 2]
         for year in moved, voted:
-            call(ann, "PUT", f"{year}/motions/1", 200, form)
+            ann.put(f"{year}/motions/1", form)
 
     with running_server():
-        assert call(bob, "GET", f"{moved}/motions", 200)["motions"] == [{**motion, "corrections": 1}]
-        assert call(bob, "GET", f"{voted}/orders", 200)["vote_for"] == [2]
-        call(ann, "PUT", f"{voted}/orders", 200, {"ring_mm": 90, "vote_for": [1, 2], "motions_edition": 1})
+        assert bob.get(f"{moved}/motions")["motions"] == [{**motion, "corrections": 1}]
+        assert bob.get(f"{voted}/orders")["vote_for"] == [2]
+        ann.put(f"{voted}/orders", {"ring_mm": 90, "vote_for": [1, 2], "motions_edition": 1})
         for skipper in ann, bob:
-            call(skipper, "POST", f"{voted}/ready", 204)
-        motions = call(bob, "GET", f"{voted}/motions", 200)["motions"]
+            skipper.post(f"{voted}/ready", status=204)
+        motions = bob.get(f"{voted}/motions")["motions"]
         assert [(motion["votes_for"], motion["adopted"]) for motion in motions] == [(1, False), (2, True)]
 
 
@@ -151,30 +120,30 @@ def play_with_editions():
     unworked = {**limit, "bed": "the_eddy", "last_year": 2}
 
     def check_second_year():
-        report = call(bob, "GET", f"{game}/years", 200)["years"][1]
+        report = bob.get(f"{game}/years")["years"][1]
         assert report["measures"] == [{**limit, "season_percent": 5}, {**unworked, "season_percent": 100}]
         assert report["fleet_meat_kg"] == 895
-        trips = [call(skipper, "GET", f"{game}/logbook", 200)["entries"][1]["trips"] for skipper in (ann, bob)]
+        trips = [skipper.get(f"{game}/logbook")["entries"][1]["trips"] for skipper in (ann, bob)]
         assert [(trip["tows"], trip["meat_kg"], trip["fuel"]) for [trip] in trips] == [(7, 696, 4600), (1, 99, 2800)]
 
     with running_server():
         hal, ann, bob, cara = map(log_in, ["hal", "ann", "bob", "cara"])
-        game = "/games/" + call(bob, "GET", "/games", 200)["games"][0]["id"]
+        game = "/games/" + bob.get("/games")["games"][0]["id"]
         check_second_year()
-        assert call(bob, "GET", f"{game}/years/3/motions", 200)["edition"] == 1
-        orders = call(bob, "GET", f"{game}/years/3/orders", 200)
+        assert bob.get(f"{game}/years/3/motions")["edition"] == 1
+        orders = bob.get(f"{game}/years/3/orders")
         assert (orders["vote_for"], orders["motions_edition"]) == ([1], 1)
-        assert call(bob, "PUT", f"{game}/years/3/orders", 200, orders) == orders
-        call(hal, "POST", f"{game}/years/3/end", 204)
+        assert bob.put(f"{game}/years/3/orders", orders) == orders
+        hal.post(f"{game}/years/3/end", status=204)
 
     with running_server():
         check_second_year()
-        [motion] = call(bob, "GET", f"{game}/years/3/motions", 200)["motions"]
+        [motion] = bob.get(f"{game}/years/3/motions")["motions"]
         assert (motion["votes_for"], motion["adopted"]) == (3, True)
-        report = call(bob, "GET", f"{game}/years", 200)["years"][2]
+        report = bob.get(f"{game}/years")["years"][2]
         assert (report["measures"], report["fleet_meat_kg"]) == ([{**limit, "season_tows": 2}], 721)
         for skipper in ann, bob, cara:
-            assert call(skipper, "GET", f"{game}/logbook", 200)["entries"][2]["trips"][0]["tows"] == 2
+            assert skipper.get(f"{game}/logbook")["entries"][2]["trips"][0]["tows"] == 2
 
 
 unpack("before_notice.zip")
