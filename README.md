@@ -1,12 +1,16 @@
 # The Scallop Grounds
 
-A shared fishery game, served as a JSON API. Each turn is a year. Skippers choose where to dredge,
-what rings to use and which beds to vote closed, while young scallops that they can't see drift,
-settle and grow. A scientist buys surveys and decides which to share, and the fleet can vote in lasting
-measures, such as a catch limit. When the game is over, everyone sees what really happened on the
-seabed, and can replay the same bay under other terms.
+The Scallop Grounds is a shared fishery game, in which a fishing association's members can try out
+management ideas on an imaginary bay. It's a server with a JSON API, and it stores its own data.
+
+Each turn is a year. Skippers choose where to dredge, what rings to use and which beds to vote closed,
+while young scallops that they can't see drift, settle and grow. A scientist buys surveys and decides
+which to share, and the fleet can vote in lasting measures, such as a catch limit. When the game is
+over, everyone sees what really happened on the seabed, and can replay the same bay under other terms.
 
 ## Running it
+
+Build the server and start it, from the top of the project.
 
     stet build
     tmp/main
@@ -20,8 +24,9 @@ its members. "Known gaps", below, says why.
 
 ## A first game
 
-Ann plays one year alone. Others would join before the start, by sending one of the `codes` from
-the new game's reply to `POST /seats`.
+With a new server running, paste this into another terminal. It needs Bash, curl and Python 3. Ann
+signs up, plays one year alone, and reads her logbook and the debrief. Others would join before the
+start, by sending one of the `codes` from the new game's reply to `POST /seats`.
 
 ```sh
 field() { python3 -c "import json, sys; print(json.load(sys.stdin)['$1'])"; }
@@ -42,8 +47,9 @@ ann $game/debrief
 
 ## Voting in a catch limit
 
-In a second game, Ann moves to limit the Middle Ground to 500 kg a year, for three years. Moving isn't
-voting, so her orders vote for it too. She's the only skipper, so that's a majority.
+In the same terminal, Ann makes a second game, and moves to limit the Middle Ground to 500 kg a year,
+for three years. Moving isn't voting, so her orders vote for it too. She's the only skipper, so that's
+a majority.
 
 ```sh
 game=/games/$(ann /games --json '{"title": "Quota trial"}' | field id)
@@ -71,10 +77,12 @@ ann $game/logbook          # She made that many of her 100 tows
 4. Scallops die, naturally or crushed by dredges. The grown survivors spawn, and their larvae drift
    with the year's wind. Then every group ages, and the spat settle.
 5. Each skipper's logbook gets their catch, sales and fuel. Beds that won a majority close for the
-   next year, and the motions that are adopted come into force.
+   next year only, and the motions that are adopted come into force.
 
 Narrow rings and hard towing pay this year and cost the whole fleet later. Big scallops sell for
 more by the kilogram, and a bed's future depends on the beds upstream of it.
+
+## Ending a year early
 
 A host who is a skipper has to give notice before ending a year on another player who isn't ready.
 Their first `end` of that year only gives it, and answers 202 with `{"may_end_at": …}`, the UTC time
@@ -110,6 +118,12 @@ counting those in port. Of those that pass on one subject, one is adopted: most 
 (a lift is least strict), then most years, then lowest number. From the next year it replaces its
 subject's measure, even a stricter or longer one, and runs for its `years`.
 
+The game's `measures` are those in force, each `{measure, bed?, value?, last_year}`. Orders that break
+one get `ring_too_small`, `too_many_tows` or `bed_closed`. A bed is in `closed_beds` whether a measure
+or `vote_to_close` closed it, and a lift doesn't undo that vote.
+
+## Correcting a motion
+
 While its year is open, a motion's mover may correct it by sending a whole new form, which is checked
 as a new motion's is. Other players get 403 `not_your_motion`. The motion keeps its number, and gains
 `corrections`, the number of times that it has changed. That isn't one of the mover's six.
@@ -129,11 +143,9 @@ mover, whoever has voted. Their orders stay in, and the scientist stays as she w
 notice, every correction gets 409 `notice_given`, though new motions are still allowed. **A skipper who
 says ready again without looking at the motions still loses that vote.**
 
-The game's `measures` are those in force, each `{measure, bed?, value?, last_year}`. Orders that break
-one get `ring_too_small`, `too_many_tows` or `bed_closed`. A bed is in `closed_beds` whether a measure
-or `vote_to_close` closed it, and a lift doesn't undo that vote.
+## Catch limits
 
-A catch limit refuses no orders, but may shorten the season on its bed. If the tows as ordered keep
+A catch limit refuses no orders, but may set a season on its bed. If the tows as ordered keep
 within it, nobody is cut. Otherwise each boat makes its ordered tows there or `season_tows`, whichever
 is fewer. That's the largest whole number at which the fleet's catch, counted in grams, is within the
 limit, and it's 0 only if no other number is. Catch, fuel, crushing and the logbook go by the tows that
@@ -206,97 +218,81 @@ The game relies on its players' good faith in these ways.
 - **A small fleet's report gives its orders away.** If only one or two boats sail, the totals show their
   landings and votes.
 
-## What's proved, and what isn't
+## What's proved, and what's only tested
 
-**Proved** of the simulation, for any stock and orders, whenever it completes a year:
-- Each boat's catch follows the formula above, so its place among the orders makes no difference,
-  and it never lands fewer of an age group than a boat that put less effort on it.
-- The fleet takes no more of an age group than the bed holds, and nothing from a closed bed.
-- Each age group's count changes by exactly its recorded settlement, aging, death and catch.
-- A bed is closed just when more of the orders are for that than against, or a measure closes it.
-- A catch limit sets a season only if the tows as ordered would go over it, and then the most tows
-  that keep within it.
-- Wider rings never keep a larger part of an age group, and none keep the two youngest.
+`stet prove` checks the proofs, and `stet test --scripts` runs the tests.
 
-**Proved** of every change that any route saves, and checked again as it's saved (`State.rules`):
-- Each skipper who handed in orders gets a logbook entry for the year, with their own ring and tows
-  and just the catch that the formula gives them. Nobody else gets one, and a closed bed yields nothing.
-- The fleet never lands more from a bed than its catch limit, to the gram. Only a catch limit cuts
-  tows, and only down to the `season_tows` that the year's report stores. So no boat is left fewer tows
-  than it ordered while another makes more than it on that bed.
-- Only a skipper or the scientist makes a motion, and only its mover changes it, both in the open year.
-  It keeps its number, its earlier forms are kept, and nobody votes for it before it's made.
-- Each new or corrected motion is checked against the game's terms, so that it's never looser. That
-  the check itself is right is only tested. Orders keep to the terms whatever a measure says.
-- A motion gets only the votes that were cast for its number, and all of them if it was never
-  corrected. Orders that are saved name no edition that hasn't been reached. Finding the form that a
-  motion had in an edition is only tested, and so is which votes are taken or count after a correction.
-- A correction leaves its year open, with no notice and no skipper ready. Nothing else changes another
-  player's seat, and a correction only makes a skipper not ready.
-- Motions are adopted on their votes as "Motions and measures" says. A measure starts, changes or ends
-  early only by a motion whose number more than half of all the skippers voted for. It follows that
-  motion's last form, and runs from the next year for its years, unless it's replaced or the game ends.
-- The stock changes only along with a ledger, which matches the stock before and after, adds up, and
-  has the catch that the logbooks have. The year's report has that ledger's total, and the year's true
-  wind, closures, measures and votes.
-- Logbook entries, ledgers, yearly reports and surveys are never edited or removed.
-- A bed opens or closes only as a year ends. Next year's closed beds are just those that won the vote
-  or that a measure closes.
-- A game keeps its host and terms, takes no players after the start, moves on one recorded year at a
-  time, and finishes with its last. Its bay keeps its size, and the random seed that sets its first
-  stock and its weather.
-- Only a host who doesn't fish ends a year on another player who isn't ready, except at or after the
-  year's `may_end_at`. Nobody but the host ends one on any player other than the host.
-- Notice is given only by the host, or by a player while nobody but the host isn't ready. Its
-  `may_end_at` is `notice_seconds` from then. It's never moved or withdrawn, and goes when its year ends.
-- A replay is of a finished game that its host was in, and has that game's seed.
-- Only a skipper changes their orders, only for the open year, and within the terms, measures
-  and closures.
-- Only the scientist buys a survey, at its listed price. Once shared it shows what was found, and
-  only its note can change.
+### Proved
 
-**Proved** of what's hidden:
-- Beyond the published totals and shared surveys, a `GET` under `/games/:id` tells nothing of the true
-  stock, the ledgers, or anyone else's orders or logbook, even when it refuses. Only the scientist
-  learns of unshared surveys. The debrief and the ledgers are left out of this once the game is over.
-- Someone who isn't in the game gets a refusal from each of those `GET`s.
-- Hidden data is read only for its owner, by the code that runs the game (src/referee.stet), or by
-  the checks on each save.
+Where one of these is a rule in src/rules/, it's proved for every route, and checked again on every save.
 
-**Proved** of every route but sign-up, login and logout: it passes a rate limit before it saves. The
-limits themselves are only tested.
+- **The catch is shared fairly.** Each skipper who handed in orders, and nobody else, gets a logbook
+  entry with their own ring and tows and just the catch that the formula gives. So handing in first
+  gains nothing, and more effort never lands fewer of an age group. Wider rings never keep a larger
+  part of one, and no ring keeps the two youngest.
+- **The books add up.** The fleet takes no more than a bed holds, and nothing from a closed bed. Each
+  age group changes by just the settlement, aging, death and catch in its ledger, and that catch is
+  the logbooks'. A year's report has its true total, wind, closures, measures and votes. Logbook
+  entries, ledgers, reports and surveys are never edited or removed.
+- **A catch limit holds to the gram.** It sets a season only if the tows as ordered would go over it,
+  and then the longest that's within it. Tows are cut only to the season that the report stores, so
+  no boat is cut while another makes more than it on that bed.
+- **Orders keep to the rules.** Only their skipper changes them, and only in the open year. They keep
+  to the terms, measures and closures, and name no motion or edition that doesn't exist yet.
+- **Only a vote closes a bed or changes a measure.** Both happen only as a year ends. Next year's
+  closed beds are just those that won the vote or that a measure closes. Motions are adopted by a
+  majority of all the skippers, as described above, and a measure runs as its motion's last form says,
+  until it's replaced or the game ends. A motion gets only votes that were cast for its number, and
+  all of them if it was never corrected.
+- **A motion is its mover's.** Only a player makes one and only its mover corrects it, both in the
+  open year and after a check against the terms. It keeps its number and its earlier forms. A
+  correction leaves the year open, with no notice and no skipper ready, and making a skipper not
+  ready in that way is all that's ever done to someone else's seat.
+- **Nobody is cut off without notice,** except by a host who doesn't fish. Only the host gives notice
+  or ends a year early, or else a player who is waiting for nobody but the host. Notice is for the
+  full `notice_seconds`, is never moved or withdrawn, and goes when its year ends.
+- **A game runs its course.** It keeps its host, its terms, and its bay's size and random seed. It takes
+  no players after the start, moves on one recorded year at a time, and finishes with its last. A
+  replay is of a finished game that its host was in, and has that game's seed.
+- **Surveys aren't doctored.** Only the scientist buys one, at its listed price. Once shared, it shows
+  what was found, can't be withdrawn, and changes only in its note.
+- **Reading a game shows no secret.** Beyond the yearly reports, the shared surveys and a finished game's
+  debrief and ledgers, no `GET` under `/games/:id` tells anything of the true stock, or of anyone else's
+  orders, logbook or surveys, even when it refuses. Outsiders are always refused. Hidden data is read
+  only for its owner, by the referee (src/referee.stet) or by the rules.
+- **Every write about a game passes a rate limit** before it saves.
 
-**Where the proofs stop:**
-- They trust the store and sign-in, and say nothing of a request that panics, which saves nothing.
-- Notice is timed by the server's clock, so setting that forward would cut it short.
-- They don't show that a good request is accepted, or that the orders or the motion saved are the
-  ones sent. That includes the edition that orders name.
-- Finding a year's motions by their numbers is only tested. So are the wind, a survey's price and the
-  part of an age group that a ring keeps. The proofs take all of those from the game's own code.
-- A secret may still be worked out. If only one or two boats sail, the totals give away their landings
-  and votes. A finished game's ledgers give away the first stock of any replay of it.
-- The proofs about `GET`s cover the nine routes listed in src/privacy.stet. A new route that only
-  reads fails the proof until it's named there. They trust each handler to send what its function
-  there returns, and don't cover timing, the replies to writes, or a write that copies a secret into
-  a public table or tests an exact guess at one.
+### Checked on every save, but not proved
 
-**Only checked on every save:** the scientist stays within the grant, and a member hosts at most 1,000
-games.
+The scientist stays within the grant, and a member hosts at most 1,000 games.
 
-**Only tested:**
-- Sales, fuel, balances and standings. Generated games of three boats are compared with a plain
-  version of the rules, which also covers their catches, closures, motions, corrections and measures
-  from request to reply.
-- The limit of six motions, and how replies show motions, corrections, measures and seasons.
-- That no route, read or write, gives away orders, logbooks, unshared surveys or the true stock. Each
-  is played in two worlds that differ only in that secret. Ending a year is left out for orders and
-  the stock, since it's meant to publish the totals and the wind. Corrections are tried with a few
-  chosen forms, and other writes with generated ones.
-- The first stock, and how many scallops die, age and settle. The proofs accept any numbers that add
-  up, and don't tie the larvae's drift to the reported wind.
-- That a survey measures its own bed, its accuracy, and the debrief's histories.
-- That only the host sees the codes, and that no reply, even to `GET /games`, shows a game that the
-  caller isn't in.
-- That a year does end when it may, even with one member missing, the replies about notice, and that a
-  player is marked ready only by saying so.
-- Who may start a game, the limits on seats, races, and surviving crashes.
+### Only tested
+
+Among the tests, generated games of three boats are compared with a plain version of the rules, from
+request to reply. Every route is also tried in pairs of worlds that differ only in one secret.
+
+- **Requests and replies.** It's only tested that a good request is accepted, that what's saved is what
+  was sent, and that replies show it rightly. The same goes for the order of refusals, who may start a
+  game, the limits on seats, motions and writes, races, and surviving a crash.
+- **The bay's figures.** The proofs accept any deaths, aging and settlement that add up, so their sizes
+  and the larvae's drift are only tested. So are the first stock, the wind, the part of an age group
+  that a ring keeps and a survey's price, which the proofs take from the game's own code.
+- **Money and science.** Sales, fuel, balances, standings and the debrief's histories are only tested,
+  and so is how well a survey measures its own bed.
+- **Finding motions.** Finding a year's motions by their numbers, and the form that one had in an
+  edition, is only tested. So is which votes are taken or count after a correction, and that the check
+  against the terms refuses a looser motion.
+- **Ending a year.** It's only tested that a year does end when it may, even with one member missing,
+  and that a player is marked ready only by saying so.
+- **Other secrets.** It's only tested that writes give no secret away, that only the host sees the
+  codes, and that `GET /games` shows only the caller's games. The pairs of worlds try corrections with
+  just a few forms. Those for orders and the stock leave out `end`, which is meant to publish totals.
+
+### Where the proofs stop
+
+- They trust the store, sign-in and the server's clock, so setting that forward would cut notice short.
+  They say nothing of a request that panics, which saves nothing.
+- Those about secrets cover the nine routes in src/privacy.stet, and a new route that only reads fails
+  them until it's named there. They trust each handler to send what its function there returns. They
+  don't cover timing, a write that copies a secret into a public table or tests an exact guess at one,
+  or what can be worked out from what's published ("Known gaps").
