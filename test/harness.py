@@ -73,7 +73,7 @@ class Client:
         connection.request(method, path, None if body is None else json.dumps(body), self.headers)
         reply = connection.getresponse()
         text = reply.read()
-        route = path.rstrip("/0123456789").rsplit("/", 1)[1]
+        route = [part for part in path.split("/") if part.isalpha()][-1]
         _slowest[route] = max(_slowest.get(route, 0), time.monotonic() - began)
 
         is_expected = reply.status == status if status else reply.status < 300
