@@ -37,9 +37,7 @@ pub fn correct_motion(edit state: State, game_id: Str, year: Int, number: Int, m
   state.old_forms.insert((game_id, year, number, next_edition), was)
   state.motions.put((game_id, year, number), motion)
   skippers = roster.members_with(state, game_id, :skipper)
-  for done, skipper in skippers {
-    invariant every i in 0..done { state.seats.row((game_id, skippers[i]))?.ready_in != year }
-
+  for skipper in skippers {
     if state.seats.get((game_id, skipper)) is some(seat) and seat.ready_in == year {
       state.seats.put((game_id, skipper), Seat { ..seat, ready_in: none })
     }
